@@ -1,0 +1,32 @@
+// Where things are, and how far apart.
+
+const earth_radius_meters = 6_371_000.0
+
+// Meters from the center of the Earth. A distance then takes no trigonometry, and the date line and
+// the poles need no special care.
+pub type Place { x: F64, y: F64, z: F64 }
+
+pub type Meters = Int where 0 <= it <= 13_000_000
+
+// Returns none if the degrees aren't a latitude and a longitude.
+pub fn Place.from_degrees(latitude: F64, longitude: F64) -> Place? {
+  if not (-90.0 <= latitude <= 90.0 and -180.0 <= longitude <= 180.0) { return none }
+  from_axis = earth_radius_meters * latitude.to_radians().cos()
+  Place {
+    x: from_axis * longitude.to_radians().cos(),
+    y: from_axis * longitude.to_radians().sin(),
+    z: earth_radius_meters * latitude.to_radians().sin(),
+  }
+}
+
+// The place that's this many meters east and north of where the equator meets the prime meridian.
+// It's for made-up towns.
+pub fn Place.on_grid(east: Int, north: Int) -> Place {
+  Place { x: earth_radius_meters, y: F64(east), z: F64(north) }
+}
+
+// The length of a straight line, which across a city is within a meter of one along the ground.
+pub fn Place.distance_to(self, other: Place) -> Meters {
+  (dx, dy, dz) = (other.x - @x, other.y - @y, other.z - @z)
+  (dx * dx + dy * dy + dz * dz).sqrt().round().to_int_clamped(0, 13_000_000)
+}
