@@ -1,0 +1,69 @@
+const two_sites = `
+  {"data": {"stations": [
+  {"station_id": "a", "name": "Quay", "lat": 60, "lon": 10.0, "capacity": 20},
+  {"station_id": 7, "name": [{"text": "Mill", "language": "en"}], "lat": 60.01, "lon": 10.0},
+  {"station_id": "nowhere", "name": "Nowhere", "lat": 600, "lon": 10.0}]}}
+  `
+
+const open = `"is_installed": true, "is_renting": true, "is_returning": true`
+
+fn status_with(entries: [Str], updated: Str = "1800000000") -> Status {
+  stations = entries.map(entry => "\{{entry}}").join(",")
+  parse_status(
+    "\{\"last_updated\": {updated}, \"data\": \{\"stations\": [{stations}]}}",
+    parse_sites(two_sites),
+  )
+}
+
+fn entry(id: Str, bikes: Str = "3", rest: Str = open) -> Text {
+  "\"station_id\": \"{id}\", \"num_bikes_available\": {bikes}, \"num_docks_available\": 4, {rest}"
+}
+
+test "version 2 is read, and capacity doesn't make broken docks free" {
+  status =
+    status_with([entry("a", rest: open + `, "num_bikes_disabled": 5, "num_docks_disabled": 8`)])
+  [quay] = status.snapshot.stations else panic("one station")
+  expect status.snapshot.at == Moment.from_seconds(1_800_000_000) and quay.name == "Quay"
+  expect quay.counts == Counts { bikes: 3, docks: 4, broken_bikes: 5, broken_docks: 8 }
+}
+
+test "version 1 has numbers for flags" {
+  status = status_with([entry("a", rest: `"is_installed": 1, "is_renting": 0, "is_returning": 1`)])
+  expect status.snapshot.stations[0].counts == Counts { bikes: 3, docks: 4, is_renting: false }
+}
+
+test "version 3 has vehicles, translated names and written times" {
+  counts = `"num_vehicles_available": 2, "num_vehicles_disabled": 1, "num_docks_available": 9`
+  status = status_with(["\"station_id\": 7, {counts}, {open}"], `"2027-01-15T09:00:00+01:00"`)
+  [mill] = status.snapshot.stations else panic("one station")
+  expect status.snapshot.at == Moment.from_seconds(1_800_000_000)
+  expect mill.id == "7" and mill.name == "Mill"
+  expect mill.counts == Counts { bikes: 2, docks: 9, broken_bikes: 1 }
+}
+
+test "an entry that can't be used is counted, and the rest are kept" {
+  bad = each(
+    entry("a", bikes: "-1"),
+    entry("a", bikes: "9223372036854775807"),
+    entry("a", bikes: "null"),
+    entry("a", rest: open + `, "num_bikes_disabled": -2`),
+    entry("a", rest: open + `, "last_reported": 1799900000`),
+    entry("7", bikes: "9"),
+    entry("nowhere"),
+    entry("unlisted"),
+  )
+  status = status_with([entry("7"), bad])
+  expect status.left_out == 1
+  expect status.snapshot.stations.map(found => (found.id, found.counts.bikes)) == [("7", 3)]
+}
+
+test "a station that isn't installed is no fault" {
+  status = status_with([entry("a", rest: `"is_installed": false`)])
+  expect status.snapshot.stations.is_empty() and status.left_out == 0
+}
+
+test "a document that isn't a feed is refused" {
+  expect parse_sites("<html>") fails json.Error { .. }
+  expect parse_status(`{"last_updated": 5}`, Map()) fails json.Error { .. }
+  expect status_with([], updated: `"noon"`) fails json.Error { path: "last_updated", .. }
+}
