@@ -1,0 +1,88 @@
+// Learns each station's pickups and returns by the hour.
+import ./hour { Hour, hours_to_learn }
+import ./station { Counts, Need }
+import ./tally { GapSeconds, Tally }
+
+// A station's own hour is trusted alone once it has been watched for this long.
+const enough_seconds = 1800.0
+
+pub type Profile { pickups: [Tally; hours_to_learn], returns: [Tally; hours_to_learn] }
+
+// A station keeps its profile while it's missing from the feed, as many are in winter.
+pub type Demand { profiles: Map<Text, Profile> }
+
+// Riders per hour. A rate is none if there's no evidence, which isn't the same as no riders.
+pub data Rates { pickups: F64?, returns: F64? }
+
+pub fn Rates.of(self, need: Need) -> F64? {
+  match need {
+    :bike => @pickups
+    :dock => @returns
+  }
+}
+
+fn Profile.new() -> Profile {
+  Profile { pickups: [Tally.new(); hours_to_learn], returns: [Tally.new(); hours_to_learn] }
+}
+
+fn Profile.tally(self, need: Need, at: Hour) -> Tally {
+  match need {
+    :bike => @pickups[at.index()]
+    :dock => @returns[at.index()]
+  }
+}
+
+pub fn Demand.new() -> Demand { Demand { profiles: Map() } }
+
+// Learns from two readings in a row of one station.
+pub fn Demand.record(
+  edit self,
+  id: Str,
+  at: Hour,
+  before: Counts,
+  after: Counts,
+  seconds: GapSeconds,
+) {
+  edit profile = @profiles.get_or_insert_by(id, () => Profile.new())
+  profile.pickups[at.index()].record(:bike, before, after, seconds)
+  profile.returns[at.index()].record(:dock, before, after, seconds)
+}
+
+// What has been seen of this very station and hour.
+pub fn Demand.evidence(self, id: Str, need: Need, at: Hour) -> Tally {
+  if @profiles.get(id) is some(profile) { profile.tally(need, at) } else { Tally.new() }
+}
+
+// The evidence from all stations together, for `rates`.
+pub fn Demand.city_profile(self) -> Profile {
+  var city = Profile.new()
+  for _, profile in @profiles {
+    for index in 0..hours_to_learn {
+      city.pickups[index] = city.pickups[index].plus(profile.pickups[index])
+      city.returns[index] = city.returns[index].plus(profile.returns[index])
+    }
+  }
+
+  city
+}
+
+pub fn Demand.rates(self, city: Profile, id: Str, at: Hour) -> Rates {
+  Rates { pickups: @rate(city, id, :bike, at), returns: @rate(city, id, :dock, at) }
+}
+
+// A station that's always empty at eight has no evidence about eight. So what's missing is borrowed
+// from the hour before, and then from the rest of the city.
+fn Demand.rate(self, city: Profile, id: Str, need: Need, at: Hour) -> F64? {
+  own = @evidence(id, need, at)
+  var trips = own.trips(), seconds = F64(own.watched_seconds)
+  earlier = at.previous()
+  for lender in [@evidence(id, need, earlier), city.tally(need, at), city.tally(need, earlier)] {
+    if seconds >= enough_seconds { break }
+    if lender.watched_seconds == 0 { continue }
+    borrowed = min(F64(lender.watched_seconds), enough_seconds - seconds)
+    trips += lender.trips() * borrowed / F64(lender.watched_seconds)
+    seconds += borrowed
+  }
+
+  if seconds > 0.0 { trips * 3600.0 / seconds } else { none }
+}

@@ -1,0 +1,55 @@
+// The evidence about one need at one station in one hour of the day.
+import ./station { Counts, Need, net_used }
+
+// Trips are counted in parts, so that halving a few of them loses nothing that matters.
+const parts_per_trip = 1000
+
+// Past this, about two weeks of one weekday hour, the evidence is halved to follow the seasons.
+const max_watched_seconds = 10 * 3600
+
+// Across a longer gap, too many trips cancel out, and the station may have run out unseen.
+pub const max_gap_seconds = 600
+
+pub type GapSeconds = Int where 0 <= it <= max_gap_seconds
+
+// `watched_seconds` is the time in which a rider who came would have been seen.
+pub type Tally { pub readonly trip_parts: Size = 0, pub readonly watched_seconds: Size = 0 }
+
+pub fn Tally.new() -> Tally { Tally {} }
+
+pub fn Tally.trips(self) -> F64 { F64(@trip_parts) / F64(parts_per_trip) }
+
+pub fn Tally.plus(self, other: Tally) -> Tally {
+  Tally {
+    trip_parts: @trip_parts + other.trip_parts,
+    watched_seconds: @watched_seconds + other.watched_seconds,
+  }
+}
+
+// Learns from two readings in a row.
+pub fn Tally.record(edit self, need: Need, before: Counts, after: Counts, seconds: GapSeconds) {
+  spec was_served_throughout = before.available(need) > 0 and after.available(need) > 0
+
+  // Time without a bike, or without a dock, can't lower the trips per hour.
+  claim if not was_served_throughout {
+    @watched_seconds == old @watched_seconds and @trip_parts >= old @trip_parts
+  }
+
+  // Any other time counts in full, with its trips.
+  claim if was_served_throughout and old @watched_seconds + seconds <= max_watched_seconds {
+    @watched_seconds == old @watched_seconds + seconds
+      and @trip_parts == old @trip_parts + max(net_used(need, before, after), 0) * parts_per_trip
+  }
+
+  if before.available(need) == 0 or not after.is_open_for(need) { return }
+  @trip_parts += max(net_used(need, before, after), 0) * parts_per_trip
+
+  // The last one went at some unknown point between the readings. Its rider counts, but none of the
+  // time does, since some of it was spent with nothing to offer.
+  if after.available(need) == 0 { return }
+  @watched_seconds += seconds
+  if @watched_seconds > max_watched_seconds {
+    @watched_seconds /= 2
+    @trip_parts /= 2
+  }
+}
