@@ -1,0 +1,92 @@
+// Projects one station an hour ahead, a minute at a time.
+import ./demand { Rates }
+import ./station { Counts, Need }
+
+pub const horizon_minutes = 60
+
+// Minutes from now.
+pub type Minute = Int where 0 <= it <= horizon_minutes
+
+// The rates for this hour of the clock, and for the next, which begins at `next_from`.
+pub data Traffic { current: Rates, next: Rates, next_from: Minute }
+
+// A van's call. `bikes` is how many it leaves, and is negative if it collects them.
+pub data VanCall { minute: Minute, bikes: Int }
+
+pub type Forecast {
+  counts: Counts,
+  bikes: [Size; horizon_minutes + 1],
+  riders_without_bike: F64,
+  riders_without_dock: F64,
+}
+  // It starts from the counts, and never has more bikes than there are working docks for.
+  claim @bikes[0] == @counts.bikes
+  claim every count in @bikes { count <= @counts.bikes + @counts.docks }
+
+pub fn project(counts: Counts, traffic: Traffic, van: VanCall?) -> Forecast {
+  usable = counts.usable_docks()
+  var bikes: [Size; horizon_minutes + 1] = [counts.bikes; horizon_minutes + 1]
+  var level = F64(counts.bikes), riders_without_bike = 0.0, riders_without_dock = 0.0
+  for minute in 1..=horizon_minutes {
+    rates = if minute <= traffic.next_from { traffic.current } else { traffic.next }
+    level += net_returns_per_hour(counts, rates) / 60.0
+
+    // Riders who can't be served go elsewhere. They don't queue for the next bike.
+    riders_without_bike += max(-level, 0.0)
+    riders_without_dock += max(level - F64(usable), 0.0)
+    level = level.clamp(0.0, F64(usable))
+
+    // Minute 0 is what was counted, so a van that's due now comes in the next one.
+    if van is some(call) and minute == max(call.minute, 1) {
+      level = (level + F64(call.bikes)).clamp(0.0, F64(usable))
+    }
+
+    bikes[minute] = level.round().to_int_clamped(0, usable)
+  }
+
+  Forecast { counts, bikes, riders_without_bike, riders_without_dock }
+}
+
+// If either rate is unknown, the station is held level. Taking unknown pickups for none would have
+// an empty station fill up by itself.
+fn net_returns_per_hour(counts: Counts, rates: Rates) -> F64 {
+  returns = if counts.is_returning { rates.returns else return 0.0 } else { 0.0 }
+  pickups = if counts.is_renting { rates.pickups else return 0.0 } else { 0.0 }
+  returns - pickups
+}
+
+// The working bikes, or free working docks, that riders will find.
+pub fn Forecast.available(self, need: Need, minute: Minute) -> Size {
+  claim result <= @counts.bikes + @counts.docks
+  claim if minute == 0 { result == @counts.available(need) }
+
+  if not @counts.is_open_for(need) { return 0 }
+  match need {
+    :bike => @bikes[minute]
+    :dock => @counts.usable_docks() - @bikes[minute]
+  }
+}
+
+// The least that's available from this minute to the end of the hour.
+pub fn Forecast.lowest(self, need: Need, from: Minute) -> Size {
+  claim every minute in from..=horizon_minutes { result <= @available(need, minute) }
+
+  var lowest = @available(need, from)
+  for minute in from..horizon_minutes + 1 {
+    invariant every earlier in from..minute { lowest <= @available(need, earlier) }
+
+    lowest = min(lowest, @available(need, minute))
+  }
+
+  lowest
+}
+
+// How many riders will be turned away in the hour, to the nearest one.
+pub fn Forecast.stranded(self, need: Need) -> Size {
+  riders = match need {
+    :bike => @riders_without_bike
+    :dock => @riders_without_dock
+  }
+
+  riders.round().to_int_clamped(0, Size.largest())
+}
