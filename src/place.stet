@@ -6,7 +6,10 @@ const earth_radius_meters = 6_371_000.0
 // the poles need no special care.
 pub type Place { x: F64, y: F64, z: F64 }
 
-pub type Meters = Int where 0 <= it <= 13_000_000
+// A little more than the Earth is wide.
+pub const max_meters = 13_000_000
+
+pub type Meters = Int where 0 <= it <= max_meters
 
 // Returns none if the degrees aren't a latitude and a longitude.
 pub fn Place.from_degrees(latitude: F64, longitude: F64) -> Place? {
@@ -28,5 +31,5 @@ pub fn Place.on_grid(east: Int, north: Int) -> Place {
 // The length of a straight line, which across a city is within a meter of one along the ground.
 pub fn Place.distance_to(self, other: Place) -> Meters {
   (dx, dy, dz) = (other.x - @x, other.y - @y, other.z - @z)
-  (dx * dx + dy * dy + dz * dz).sqrt().round().to_int_clamped(0, 13_000_000)
+  (dx * dx + dy * dy + dz * dz).sqrt().round().to_int_clamped(0, max_meters)
 }

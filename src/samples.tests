@@ -1,0 +1,43 @@
+// Small cities for the other tests. Their stations stand along one street.
+import ./demand { Rates }
+import ./forecast { Traffic, project }
+import ./place { Place }
+import ./shortage { Projection }
+import ./station { Counts, Station }
+
+pub fn station_at(name: Str, east: Int, bikes: Int, docks: Int) -> Station {
+  Station { id: name, name, place: Place.on_grid(east, 0), counts: Counts { bikes, docks } }
+}
+
+// `gain` is the bikes that riders bring in an hour, less the ones that they take.
+pub fn gaining(site: Station, gain: Int) -> Projection {
+  rates = Rates { pickups: F64(max(-gain, 0)), returns: F64(max(gain, 0)) }
+  traffic = Traffic { current: rates, next: rates, next_from: 60 }
+  Projection { station: site, forecast: project(site.counts, traffic, none) }
+}
+
+pub fn projected(name: Str, east: Int, bikes: Int, docks: Int, gain: Int = 0) -> Projection {
+  gaining(station_at(name, east, bikes, docks), gain)
+}
+
+// The numbers are small, so that generated stations often run out and are often neighbors.
+pub type Few = Int where 0 <= it <= 12
+pub type Gain = Int where -15 <= it <= 15
+pub type Service = full_service | no_rentals | no_returns
+pub data Sketch { block: Few, bikes: Few, docks: Few, broken: Few, gain: Gain, service: Service }
+
+pub fn city_of(sketches: [Sketch]) -> List<Projection> {
+  List.filled_by(min(sketches.size, 12), at => {
+    sketch = sketches[at]
+    counts = Counts {
+      bikes: sketch.bikes,
+      docks: sketch.docks,
+      broken_bikes: sketch.broken,
+      broken_docks: sketch.broken,
+      is_renting: sketch.service is not :no_rentals,
+      is_returning: sketch.service is not :no_returns,
+    }
+
+    gaining(Station { ..station_at("s{at}", 200 * sketch.block, 0, 0), counts }, sketch.gain)
+  })
+}
