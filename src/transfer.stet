@@ -1,0 +1,141 @@
+// A van transfer, and how the counts confirm it.
+import ./forecast { Minute, VanCall, horizon_minutes }
+import ./station { Count, Counts, Need, Station, net_used }
+
+// From when it's accepted.
+pub const lifetime = 1h
+
+// How long a van may take over loading, and still be told from riders.
+const loading_window = 10m
+
+// A stop is confirmed before the whole load has moved, so the van is still there for a while.
+const settling_time = 5m
+
+// A transfer that the dispatcher hasn't accepted yet.
+pub data Plan {
+  source: Station,
+  destination: Station,
+  bikes: Count,
+  pickup: Minute,
+  delivery: Minute,
+}
+
+pub data Reading { at: Moment, counts: Counts }
+
+// One end of a transfer. `recent` has the readings that a new one is compared with.
+pub data Stop {
+  station_id: Text,
+  name: Text,
+  due: Moment,
+  recent: List<Reading>,
+  confirmed_at: Moment? = none,
+}
+
+pub data Transfer { number: Size, bikes: Count, accepted_at: Moment, pickup: Stop, delivery: Stop }
+
+// `counted_at` is when the counts in the plan were taken.
+pub fn Transfer.new(number: Size, plan: Plan, counted_at: Moment, now: Moment) -> Transfer {
+  Transfer {
+    number,
+    bikes: plan.bikes,
+    accepted_at: now,
+    pickup: Stop.new(plan.source, now + 1m * plan.pickup, counted_at),
+    delivery: Stop.new(plan.destination, now + 1m * plan.delivery, counted_at),
+  }
+}
+
+fn Stop.new(at: Station, due: Moment, counted_at: Moment) -> Stop {
+  Stop {
+    station_id: at.id,
+    name: at.name,
+    due,
+    recent: [Reading { at: counted_at, counts: at.counts }],
+  }
+}
+
+pub fn Transfer.stops_at(self, id: Str) -> Bool {
+  @pickup.station_id == id or @delivery.station_id == id
+}
+
+pub fn Transfer.expires_at(self) -> Moment { @accepted_at + lifetime }
+
+pub fn Transfer.is_confirmed(self) -> Bool {
+  @pickup.confirmed_at is not none and @delivery.confirmed_at is not none
+}
+
+// What this transfer adds to a station's forecast.
+pub fn Transfer.call_at(self, id: Str, now: Moment) -> VanCall? {
+  spec is_live = now < @accepted_at + 1h
+  spec awaits_pickup = @pickup.station_id == id and @pickup.confirmed_at is none
+  spec awaits_delivery = @delivery.station_id == id and @delivery.confirmed_at is none
+  claim (result is not none) == (is_live and (awaits_pickup or awaits_delivery))
+  claim if result is some(call) {
+    call.bikes == if awaits_pickup { -@bikes } else { @bikes }
+  }
+
+  if now >= @expires_at() { return none }
+  if @pickup.is_awaited_at(id) { return @pickup.call(-@bikes, now) }
+  if @delivery.is_awaited_at(id) { return @delivery.call(@bikes, now) }
+  none
+}
+
+fn Stop.is_awaited_at(self, id: Str) -> Bool { @station_id == id and @confirmed_at is none }
+
+// A van that's late is expected at any moment.
+fn Stop.call(self, bikes: Int, now: Moment) -> VanCall {
+  VanCall { minute: (@due - now).ms().ceil_div(60_000).clamp(0, horizon_minutes), bikes }
+}
+
+// Whether a change in the station's counts from this time on could be the van's doing.
+pub fn Transfer.may_disturb(self, id: Str, at: Moment) -> Bool {
+  [@pickup, @delivery].any(stop => {
+    until = if stop.confirmed_at is some(seen) { seen + settling_time } else { @expires_at() }
+    stop.station_id == id and at < until
+  })
+}
+
+// Takes in a station's new counts. `rider_gain` is the bikes per hour that riders are expected to
+// bring there, less the ones that they take.
+pub fn Transfer.observe(edit self, id: Str, reading: Reading, rider_gain: F64) {
+  claim @pickup.station_id == old @pickup.station_id
+  claim @delivery.station_id == old @delivery.station_id
+
+  if reading.at >= @expires_at() { return }
+  if @pickup.is_awaited_at(id) {
+    @pickup.observe(reading, @accepted_at, :bike, @bikes, -rider_gain)
+  }
+
+  if @delivery.is_awaited_at(id) {
+    @delivery.observe(reading, @accepted_at, :dock, @bikes, rider_gain)
+  }
+}
+
+// The van uses up `need`, as riders do at `rider_rate` an hour.
+fn Stop.observe(
+  edit self,
+  reading: Reading,
+  accepted_at: Moment,
+  need: Need,
+  load: Count,
+  rider_rate: F64,
+) {
+  // A feed runs behind the clock, and what happened before the van was sent isn't its work.
+  if reading.at > accepted_at
+      and @recent.any(earlier => shows_van(earlier, reading, need, load, rider_rate)) {
+    @confirmed_at = reading.at
+    @recent.clear()
+    return
+  }
+
+  @recent.retain(earlier => reading.at > accepted_at and reading.at - earlier.at < loading_window)
+  @recent.push(reading)
+}
+
+// Riders hide part of a load, and a van may find fewer bikes than planned, so two thirds of it will
+// do. Riders who go the van's way are allowed for. Those who go the other way aren't, since at an
+// empty or a full station they never came.
+fn shows_van(earlier: Reading, later: Reading, need: Need, load: Count, rider_rate: F64) -> Bool {
+  by_riders = max(rider_rate, 0.0) * (later.at - earlier.at).float_seconds() / 3600.0
+  by_van = F64(net_used(need, earlier.counts, later.counts)) - by_riders.round()
+  by_van * 3.0 >= F64(load) * 2.0
+}

@@ -1,0 +1,86 @@
+import ./samples { station_at }
+
+const noon = Moment.from_seconds(1_800_014_400)
+
+// Nine bikes from a, which has 18, to b, which has none.
+fn accepted() -> Transfer {
+  plan = Plan {
+    source: station_at("a", 0, 18, 2),
+    destination: station_at("b", 900, 0, 20),
+    bikes: 9,
+    pickup: 10,
+    delivery: 20,
+  }
+
+  Transfer.new(1, plan, noon - 1m, noon)
+}
+
+// Shows the transfer these counts of bikes at one station, a step apart.
+fn after_counts(id: Str, bikes: [Int], step: Duration = 1m, rider_gain: F64 = 0.0) -> Transfer {
+  var job = accepted()
+  for at, count in bikes {
+    counts = Counts { bikes: count, docks: 20 - count }
+    job.observe(id, Reading { at: noon + step * (at + 1), counts }, rider_gain)
+  }
+
+  job
+}
+
+test "both ends are in the forecast, even when the van is late, until it expires" {
+  job = accepted()
+  expect job.call_at("a", noon + 30s) == VanCall { minute: 10, bikes: -9 }
+  expect job.call_at("b", noon + 5m) == VanCall { minute: 15, bikes: 9 }
+  expect job.call_at("b", noon + 59m) == VanCall { minute: 0, bikes: 9 }
+  expect job.call_at("b", noon + 1h) is none and job.call_at("c", noon) is none
+}
+
+test "each end leaves the forecast when its own counts confirm it" {
+  var job = after_counts("a", [18, 9])
+  expect job.call_at("a", noon + 2m) is none and job.call_at("b", noon + 2m) is not none
+  expect not job.is_confirmed()
+  job.observe("b", Reading { at: noon + 9m, counts: Counts { bikes: 8, docks: 12 } }, -20.0)
+  expect job.call_at("b", noon + 9m) is none and job.is_confirmed()
+}
+
+test "a load that's spread over several readings confirms at two thirds" {
+  expect after_counts("b", [0, 2, 4, 5, 6, 9]).delivery.confirmed_at == noon + 5m
+}
+
+test "riders don't confirm it" {
+  expect after_counts("a", [17, 16, 15, 14, 13, 12, 11, 10, 9], step: 3m).pickup.confirmed_at
+    is none
+  expect after_counts("a", [16, 14, 12, 10, 8], rider_gain: -100.0).pickup.confirmed_at is none
+  expect after_counts("b", [0, 0, 0], step: 9m, rider_gain: -100.0).delivery.confirmed_at is none
+}
+
+test "a van is seen among busy riders, and after a gap in the feed" {
+  expect after_counts("a", [16, 14, 3], rider_gain: -100.0).pickup.confirmed_at == noon + 3m
+  expect after_counts("b", [7], step: 40m).delivery.confirmed_at == noon + 40m
+}
+
+test "bikes that are marked as broken weren't collected" {
+  var job = accepted()
+  job.observe(
+    "a",
+    Reading { at: noon + 1m, counts: Counts { bikes: 9, docks: 2, broken_bikes: 9 } },
+    0.0,
+  )
+  expect job.pickup.confirmed_at is none
+}
+
+test "a change from before it was accepted, or after it expired, confirms nothing" {
+  var job = accepted()
+  for at in [noon - 10s, noon + 20s] {
+    job.observe("a", Reading { at, counts: Counts { bikes: 9, docks: 11 } }, 0.0)
+  }
+
+  expect job.pickup.confirmed_at is none
+  expect after_counts("b", [9], step: 1h).delivery.confirmed_at is none
+}
+
+test "the van may disturb a station until soon after it's seen there" {
+  job = after_counts("a", [9])
+  expect job.may_disturb("a", noon + 5m) and not job.may_disturb("a", noon + 6m)
+  expect job.may_disturb("b", noon + 59m) and not job.may_disturb("b", noon + 1h)
+  expect not job.may_disturb("c", noon)
+}
