@@ -1,0 +1,82 @@
+// The transfers that have been accepted.
+import ./forecast { VanCall }
+import ./transfer { Plan, Reading, Transfer }
+
+// How long a transfer stays on the screen after it ends.
+const history_time = 2h
+
+pub type Outcome = confirmed | expired | canceled
+pub data Ended { transfer: Transfer, outcome: Outcome, at: Moment }
+
+// Both lists have the oldest first.
+pub type Ledger {
+  pub readonly open: List<Transfer>,
+  pub readonly ended: List<Ended>,
+  last_number: Size,
+}
+  // No station is in two open transfers. So its bikes and docks are promised only once, and one
+  // jump in its counts can't confirm two.
+  claim every i in 0..@open.size {
+    every j in 0..i {
+      not @open[j].stops_at(@open[i].pickup.station_id)
+        and not @open[j].stops_at(@open[i].delivery.station_id)
+    }
+  }
+
+pub fn Ledger.new() -> Ledger { Ledger { open: [], ended: [], last_number: 0 } }
+
+pub fn Ledger.is_engaged(self, id: Str) -> Bool { @open.any(each => each.stops_at(id)) }
+
+pub fn Ledger.transfer_at(self, id: Str) -> read Transfer? {
+  @open.first_where(each => each.stops_at(id))
+}
+
+pub fn Ledger.call_at(self, id: Str, now: Moment) -> VanCall? {
+  (try @transfer_at(id)).call_at(id, now)
+}
+
+pub fn Ledger.may_disturb(self, id: Str, at: Moment) -> Bool {
+  @open.any(each => each.may_disturb(id, at))
+    or @ended.any(each => each.outcome is :confirmed and each.transfer.may_disturb(id, at))
+}
+
+// Returns the new transfer's number.
+pub fn Ledger.accept(edit self, plan: Plan, counted_at: Moment, now: Moment) -> Size {
+  require not @is_engaged(plan.source.id), not @is_engaged(plan.destination.id)
+
+  @last_number += 1
+  @open.push(Transfer.new(@last_number, plan, counted_at, now))
+  @last_number
+}
+
+pub fn Ledger.observe(edit self, id: Str, reading: Reading, rider_gain: F64) {
+  at = @open.find_where(each => each.stops_at(id)) else return
+  @open[at].observe(id, reading, rider_gain)
+}
+
+pub fn Ledger.cancel(edit self, number: Size, now: Moment) {
+  at = @open.find_where(each => each.number == number) else return
+  @ended.push(Ended { transfer: @open.remove(at), outcome: :canceled, at: now })
+}
+
+// Ends the transfers that have been confirmed or have expired.
+pub fn Ledger.settle(edit self, now: Moment) {
+  claim every each in @open { not each.is_confirmed() and now < each.expires_at() }
+  claim every each in old @open {
+    each.is_confirmed() or now >= each.expires_at() or @open.has(each)
+  }
+
+  for each in @open {
+    if ending(each, now) is some((outcome, at)) {
+      @ended.push(Ended { transfer: each, outcome, at })
+    }
+  }
+
+  @open.retain(each => ending(each, now) is none)
+  @ended.retain(each => now - each.at < history_time)
+}
+
+fn ending(job: Transfer, now: Moment) -> (Outcome, Moment)? {
+  if job.is_confirmed() { return (:confirmed, now) }
+  if now >= job.expires_at() { (:expired, job.expires_at()) } else { none }
+}

@@ -1,0 +1,49 @@
+import ./samples { station_at }
+import ./station { Counts }
+
+const noon = Moment.from_seconds(1_800_014_400)
+
+fn Ledger.send(edit self, from: Str, to: Str, now: Moment) -> Size {
+  (source, destination) = (station_at(from, 0, 18, 2), station_at(to, 900, 0, 20))
+  @accept(Plan { source, destination, bikes: 9, pickup: 10, delivery: 20 }, now, now)
+}
+
+fn Ledger.outcomes(self) -> List<(Size, Outcome)> {
+  @ended.map(each => (each.transfer.number, each.outcome))
+}
+
+fn nine_bikes(at: Moment) -> Reading { Reading { at, counts: Counts { bikes: 9, docks: 11 } } }
+
+test "a transfer holds its stations until both ends are confirmed" {
+  var book = Ledger.new()
+  expect book.send("a", "b", noon) == 1 and book.send("c", "d", noon) == 2
+  book.observe("a", nine_bikes(noon + 9m), 0.0)
+  book.settle(noon + 9m)
+  expect book.is_engaged("a") and book.call_at("a", noon + 9m) is none
+  expect book.call_at("c", noon + 9m) == VanCall { minute: 1, bikes: -9 }
+
+  book.observe("b", nine_bikes(noon + 20m), 0.0)
+  book.settle(noon + 20m)
+  expect book.outcomes() == [(1, :confirmed)] and not book.is_engaged("a") and book.is_engaged("d")
+  expect book.may_disturb("b", noon + 21m) and not book.may_disturb("b", noon + 25m)
+}
+
+test "a transfer expires after an hour, and is forgotten two hours later" {
+  var book = Ledger.new()
+  _ = book.send("a", "b", noon)
+  book.settle(noon + 1h - 1s)
+  expect book.is_engaged("b")
+  book.settle(noon + 1h)
+  expect book.outcomes() == [(1, :expired)] and not book.is_engaged("b")
+  book.settle(noon + 3h)
+  expect book.ended.is_empty() and book.send("a", "b", noon + 3h) == 2
+}
+
+test "a canceled transfer leaves the forecast at once" {
+  var book = Ledger.new()
+  number = book.send("a", "b", noon)
+  book.cancel(number, noon + 1m)
+  book.cancel(number, noon + 2m)
+  expect book.outcomes() == [(1, :canceled)] and book.call_at("b", noon + 1m) is none
+  expect not book.may_disturb("b", noon + 1m)
+}
