@@ -7,6 +7,11 @@ pub table Need | noun: Str   | when_out: Str {
   dock         | "free dock" | "full"
 }
 
+pub table Need.opposite(self) -> Need {
+  :bike => :dock
+  :dock => :bike
+}
+
 // No station comes near this limit, so a larger number is a fault in the feed.
 pub type Count = Int where 0 <= it <= 1_000_000
 

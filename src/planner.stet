@@ -1,0 +1,123 @@
+// Suggests a van transfer for a station that will be empty or full.
+import ./forecast { Minute, horizon_minutes }
+import ./ledger { Ledger }
+import ./shortage { Projection }
+import ./station { Count, Need }
+import ./transfer { Plan }
+
+// The van isn't tracked, so these stand in for where it is and how it drives.
+const minutes_to_source = 10
+const minutes_to_load = 5
+const meters_per_minute = 250
+
+// This leaves a late van a quarter of an hour before its transfer expires.
+const latest_delivery = 45
+
+// The bikes that a source keeps, and the docks that a destination keeps free.
+const reserve = 2
+
+// How many bikes the van holds.
+pub type VanSize = Count where it >= 1
+
+// The load fits the van, the source's working bikes and the destination's free working docks.
+spec fn fits(plan: Plan, van: VanSize) -> Bool {
+  1 <= plan.bikes <= van
+    and plan.source.counts.is_renting
+    and plan.bikes <= plan.source.counts.bikes
+    and plan.destination.counts.is_returning
+    and plan.bikes <= plan.destination.counts.docks
+}
+
+// From the van's call to the end of the hour, the forecast has more than the load to spare.
+spec fn can_spare(at: Projection, need: Need, from: Minute, bikes: Count) -> Bool {
+  every minute in from..=horizon_minutes { bikes + 2 <= at.forecast.available(need, minute) }
+}
+
+// Returns the best transfer for the station at position `target`, or none if none would help.
+pub fn suggest(city: [Projection], book: Ledger, target: Size, need: Need, van: VanSize) -> Plan? {
+  claim if result is some(plan) {
+    fits(plan, van)
+      and plan.source.id != plan.destination.id
+      and not book.is_engaged(plan.source.id)
+      and not book.is_engaged(plan.destination.id)
+      and any each in city {
+        identical(each.station, plan.source) and can_spare(each, :bike, plan.pickup, plan.bikes)
+      }
+      and any each in city {
+        identical(each.station, plan.destination)
+          and can_spare(each, :dock, plan.delivery, plan.bikes)
+      }
+  }
+
+  needy = city[target]
+  if book.is_engaged(needy.station.id) { return none }
+  var best: Plan? = none, best_merit = 0.0
+  for partner in city {
+    if partner.station.id == needy.station.id or book.is_engaged(partner.station.id) { continue }
+    possible = match need {
+      :bike => plan_between(partner, needy, need, van)
+      :dock => plan_between(needy, partner, need, van)
+    }
+
+    plan = possible else continue
+    if merit(plan, partner, need) > best_merit {
+      best_merit = merit(plan, partner, need)
+      best = plan
+    }
+  }
+
+  best
+}
+
+// The largest useful load between two stations. `need` is the destination's if it's for a bike, and
+// the source's if it's for a dock.
+fn plan_between(source: Projection, destination: Projection, need: Need, van: VanSize) -> Plan? {
+  claim if result is some(plan) {
+    fits(plan, van)
+      and identical(plan.source, source.station)
+      and identical(plan.destination, destination.station)
+      and can_spare(source, :bike, plan.pickup, plan.bikes)
+      and can_spare(destination, :dock, plan.delivery, plan.bikes)
+  }
+
+  meters = source.station.place.distance_to(destination.station.place)
+  delivery = minutes_to_source + minutes_to_load + meters.ceil_div(meters_per_minute)
+
+  // Bikes that are left at a station that isn't renting are lost to riders.
+  if delivery > latest_delivery or not destination.station.counts.is_renting { return none }
+  wanted = match need {
+    :bike => shortfall(destination, :bike, delivery)
+    :dock => shortfall(source, :dock, minutes_to_source)
+  }
+
+  supply = spare(source, :bike, minutes_to_source)
+  room = spare(destination, :dock, delivery)
+  bikes = min(min(wanted, van), min(supply, room))
+  if bikes < 1 { return none }
+  Plan {
+    source: source.station,
+    destination: destination.station,
+    bikes,
+    pickup: minutes_to_source,
+    delivery,
+  }
+}
+
+// What a van may use up at this minute. It has to be there now, and not be missed later.
+fn spare(at: Projection, need: Need, from: Minute) -> Int {
+  min(at.station.counts.available(need), at.forecast.lowest(need, from)) - reserve
+}
+
+// Enough for the riders who would be stranded, and to end the hour half full. It's nothing if the
+// shortage will be over before the van comes.
+fn shortfall(at: Projection, need: Need, arrival: Minute) -> Int {
+  if at.forecast.lowest(need, arrival) > 0 { return 0 }
+  at.forecast.stranded(need) + at.station.counts.usable_docks().ceil_div(2)
+}
+
+// Bikes moved for each minute of the van's time. They count twice if the partner is heading for the
+// opposite trouble, since one trip then mends two stations.
+fn merit(plan: Plan, partner: Projection, need: Need) -> F64 {
+  mends_both = partner.forecast.lowest(need.opposite(), minutes_to_source) == 0
+  F64(plan.bikes) / F64(plan.delivery) * if mends_both { 2.0 } else { 1.0 }
+}
