@@ -3,7 +3,7 @@ import ./demand { Rates }
 import ./forecast { Traffic, project }
 import ./place { Place }
 import ./shortage { Projection }
-import ./station { Counts, Station }
+import ./station { Counts, Snapshot, Station }
 
 pub fn station_at(name: Str, east: Int, bikes: Int, docks: Int) -> Station {
   Station { id: name, name, place: Place.on_grid(east, 0), counts: Counts { bikes, docks } }
@@ -40,4 +40,15 @@ pub fn city_of(sketches: [Sketch]) -> List<Projection> {
 
     gaining(Station { ..station_at("s{at}", 200 * sketch.block, 0, 0), counts }, sketch.gain)
   })
+}
+
+// A Friday, in UTC.
+pub const eight_am = Moment.from_seconds(1_800_000_000)
+
+// Two stations with 20 docks, a kilometer apart.
+pub fn hill_and_quay(at: Moment, hill: Int, quay: Int) -> Snapshot {
+  Snapshot {
+    at,
+    stations: [station_at("Hill", 0, hill, 20 - hill), station_at("Quay", 1000, quay, 20 - quay)],
+  }
 }

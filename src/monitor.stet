@@ -1,0 +1,73 @@
+// All that's known about the system, and what a new reading does to it.
+import zone { Zone }
+import ./demand { Demand }
+import ./forecast
+import ./hour { Hour }
+import ./ledger { Ledger }
+import ./station { Counts, Snapshot }
+import ./tally { GapSeconds }
+import ./transfer { Plan, Reading }
+
+// How far the feed's clock may be ahead of this computer's.
+const max_clock_lead = 5m
+
+pub type Monitor {
+  pub readonly demand: Demand,
+  pub readonly ledger: Ledger,
+  pub readonly latest: Snapshot?,
+}
+
+pub data FromTheFuture {}
+
+pub fn Monitor.new(
+  take demand: Demand = Demand.new(),
+  take ledger: Ledger = Ledger.new(),
+) -> Monitor {
+  Monitor { demand, ledger, latest: none }
+}
+
+// Takes in the feed's counts, unless they're no newer than the last ones. Counts that are dated
+// ahead of the clock are refused, since every true reading would then look old.
+pub fn Monitor.observe(edit self, take snapshot: Snapshot, now: Moment, local: Zone) {
+  if snapshot.at > now + max_clock_lead { fail FromTheFuture {} }
+
+  // If the last reading is in the future, the clock has been set back, and it's no use as a guide.
+  if @latest is some(last) and snapshot.at <= last.at <= now + max_clock_lead { return }
+  @learn(snapshot, local)
+  @look_for_vans(snapshot, local)
+  @latest = snapshot
+  @settle(now)
+}
+
+fn Monitor.learn(edit self, snapshot: Snapshot, local: Zone) {
+  last = @latest else return
+  seconds = GapSeconds.of((snapshot.at - last.at).seconds()) else return
+  at = Hour.at(last.at, local)
+  earlier: Map<Text, Counts> = Map.of(last.stations, each => (each.id, each.counts))
+  for each in snapshot.stations {
+    // What the van moves isn't demand.
+    if earlier.get(each.id) is some(before) and not @ledger.may_disturb(each.id, last.at) {
+      @demand.record(each.id, at, before, each.counts, seconds)
+    }
+  }
+}
+
+fn Monitor.look_for_vans(edit self, snapshot: Snapshot, local: Zone) {
+  if @ledger.open.is_empty() { return }
+  (city, at) = (@demand.city_profile(), Hour.at(snapshot.at, local))
+  for each in snapshot.stations {
+    rider_gain = forecast.net_returns_per_hour(each.counts, @demand.rates(city, each.id, at))
+    @ledger.observe(each.id, Reading { at: snapshot.at, counts: each.counts }, rider_gain)
+  }
+}
+
+// Transfers expire by the clock, even while the feed is down.
+pub fn Monitor.settle(edit self, now: Moment) { @ledger.settle(now) }
+
+// Returns the transfer's number.
+pub fn Monitor.accept(edit self, plan: Plan, now: Moment) -> Size {
+  counted_at = @latest?.at else panic("a plan is made from a reading")
+  @ledger.accept(plan, counted_at, now)
+}
+
+pub fn Monitor.cancel(edit self, number: Size, now: Moment) { @ledger.cancel(number, now) }

@@ -1,0 +1,60 @@
+import ./samples { eight_am, hill_and_quay }
+import ./station { Need }
+
+fn Monitor.read(edit self, minute: Int, hill: Int, quay: Int) {
+  now = eight_am + 1m * minute
+  @observe(hill_and_quay(now, hill, quay), now, Zone.new_utc())
+}
+
+// The trips that have been seen from eight to nine, and the minutes that were watched.
+fn Monitor.seen(self, id: Str, need: Need) -> (F64, Int) {
+  evidence = @demand.evidence(id, need, Hour { of_day: 8 })
+  (evidence.trips(), evidence.watched_seconds / 60)
+}
+
+test "each reading is compared with the one before" {
+  var watch = Monitor.new()
+  for (minute, hill, quay) in [(0, 9, 3), (5, 7, 4), (10, 6, 4)] { watch.read(minute, hill, quay) }
+  expect watch.seen("Hill", :bike) == (3.0, 10) and watch.seen("Quay", :dock) == (1.0, 10)
+}
+
+test "a reading that's repeated or out of order is ignored" {
+  var watch = Monitor.new()
+  for (minute, hill) in [(0, 9), (5, 7), (5, 2), (3, 8)] { watch.read(minute, hill, 3) }
+  expect watch.seen("Hill", :bike) == (2.0, 5)
+  expect watch.latest == hill_and_quay(eight_am + 5m, 7, 3)
+}
+
+test "nothing is learned across an outage, or while a station is missing" {
+  var watch = Monitor.new()
+  watch.read(0, 9, 3)
+  watch.read(11, 2, 3)
+  watch.observe(Snapshot { at: eight_am + 12m, stations: [] }, eight_am + 12m, Zone.new_utc())
+  watch.read(13, 1, 3)
+  expect watch.seen("Hill", :bike) == (0.0, 0)
+}
+
+test "neither a feed from the future nor a clock that's set back blocks later readings" {
+  var watch = Monitor.new()
+  expect watch.observe(
+    hill_and_quay(eight_am + 6m, 1, 1),
+    eight_am,
+    Zone.new_utc(),
+  ) fails FromTheFuture {}
+  watch.read(120, 9, 3)
+  watch.read(0, 5, 5)
+  expect watch.latest == hill_and_quay(eight_am, 5, 5) and watch.seen("Hill", :bike) == (0.0, 0)
+}
+
+test "the van's bikes confirm its transfer, and aren't learned as riders" {
+  var watch = Monitor.new()
+  watch.read(0, 1, 18)
+  [destination, source] = hill_and_quay(eight_am, 1, 18).stations else panic("two stations")
+  _ = watch.accept(Plan { source, destination, bikes: 9, pickup: 10, delivery: 19 }, eight_am)
+  for (minute, hill, quay) in [(9, 1, 12), (10, 1, 9), (19, 8, 9), (20, 10, 9)] {
+    watch.read(minute, hill, quay)
+  }
+
+  expect watch.ledger.open.is_empty() and watch.ledger.ended[0].outcome is :confirmed
+  expect watch.seen("Quay", :bike) == (0.0, 1) and watch.seen("Hill", :dock) == (0.0, 0)
+}
