@@ -21,6 +21,11 @@ pub fn Rates.of(self, need: Need) -> F64? {
   }
 }
 
+// Fills in whichever rates are unknown.
+pub fn Rates.or_else(self, fallback: Rates) -> Rates {
+  Rates { pickups: @pickups else fallback.pickups, returns: @returns else fallback.returns }
+}
+
 fn Profile.new() -> Profile {
   Profile { pickups: [Tally.new(); hours_to_learn], returns: [Tally.new(); hours_to_learn] }
 }

@@ -79,6 +79,14 @@ pub fn Transfer.call_at(self, id: Str, now: Moment) -> VanCall? {
   none
 }
 
+// Whether the van has yet to bring this station what it needs.
+pub fn Transfer.will_ease(self, id: Str, need: Need) -> Bool {
+  match need {
+    :bike => @delivery.is_awaited_at(id)
+    :dock => @pickup.is_awaited_at(id)
+  }
+}
+
 fn Stop.is_awaited_at(self, id: Str) -> Bool { @station_id == id and @confirmed_at is none }
 
 // A van that's late is expected at any moment.

@@ -1,0 +1,86 @@
+import ./samples { eight_am, hill_and_quay, projected }
+
+const half_past = eight_am + 30m
+
+fn Monitor.read(edit self, now: Moment, hill: Int, quay: Int) {
+  @observe(hill_and_quay(now, hill, quay), now, Zone.new_utc())
+}
+
+// Hill has been losing six bikes an hour, and has two left.
+fn draining_hill() -> Monitor {
+  var watch = Monitor.new()
+  for step in 0..=3 { watch.read(eight_am + 10m * step, 5 - step, 18) }
+  watch
+}
+
+fn Monitor.at(self, now: Moment) -> Outlook { Outlook.of(self, now, Zone.new_utc()) }
+
+fn Monitor.advice_at(self, now: Moment) -> Advice { @at(now).advice(@ledger, [0], :bike, 12) }
+
+// The bikes that Hill and Quay will have in an hour.
+fn Outlook.final_bikes(self) -> List<Size> { @city.map(each => each.forecast.available(:bike, 60)) }
+
+fn with_transfer() -> Monitor {
+  var watch = draining_hill()
+  :send(plan) = watch.advice_at(half_past) else panic("Quay has bikes to spare")
+  expect plan.bikes == 12 and plan.source.name == "Quay"
+  _ = watch.accept(plan, half_past)
+  watch
+}
+
+expect Monitor.new().at(eight_am).shortages.is_empty()
+
+test "a trend carries on into an hour that hasn't been watched" {
+  ahead = draining_hill().at(half_past)
+  expect ahead.neighborhoods.size == 1 and 15 <= ahead.neighborhoods[0].from <= 16
+  expect ahead.shortages[0].stranded == 4 and ahead.rates[0].pickups == 6.0
+}
+
+test "yesterday's rush is expected before it begins" {
+  var watch = Monitor.new()
+  for step in 0..=6 { watch.read(eight_am - 25h + 10m * step, 19, 10) }
+  for step in 1..=3 { watch.read(eight_am - 24h + 10m * step, 19 - 4 * step, 10) }
+  watch.read(eight_am - 15m, 19, 10)
+  expect watch.at(eight_am - 15m).city[0].forecast.available(:bike, 15) == 19
+  expect watch.at(eight_am - 15m).final_bikes() == [1, 10]
+}
+
+test "an accepted transfer is in the forecast, and isn't counted twice once it's confirmed" {
+  var watch = with_transfer()
+  expect watch.at(half_past).final_bikes() == [8, 6]
+  expect watch.advice_at(half_past) == :under_way(1)
+  watch.read(half_past + 10m, 1, 6)
+  expect watch.at(half_past + 10m).final_bikes() == [7, 6]
+  watch.read(half_past + 20m, 12, 6)
+  expect watch.ledger.open.is_empty() and watch.at(half_past + 20m).final_bikes() == [6, 6]
+}
+
+test "a transfer that never happens leaves the forecast when it expires" {
+  var watch = with_transfer()
+  watch.read(half_past + 59m, 0, 18)
+  expect watch.at(half_past + 59m).final_bikes() == [6, 6]
+  expect watch.at(half_past + 1h).final_bikes() == [0, 18]
+}
+
+test "no van is suggested from old counts" {
+  expect draining_hill().advice_at(half_past + 10m) is :send(_)
+  expect draining_hill().advice_at(half_past + 11m) is :counts_too_old
+}
+
+test "a neighborhood gets one van, at the first of its stations that has room" {
+  ahead = Outlook {
+    city: [
+      projected("tiny", 0, 0, 2),
+      projected("a", 100, 0, 20),
+      projected("b", 2000, 15, 5),
+      projected("c", 3000, 15, 5),
+    ],
+  }
+
+  var book = Ledger.new()
+  expect ahead.advice(book, [0], :bike, 20) is :nothing_fits
+  :send(plan) = ahead.advice(book, [0, 1], :bike, 20) else panic("a has room")
+  expect plan.destination.name == "a"
+  _ = book.accept(plan, eight_am, eight_am)
+  expect ahead.advice(book, [0, 1], :bike, 20) == :under_way(1)
+}
