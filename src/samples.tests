@@ -1,6 +1,9 @@
 // Small cities for the other tests. Their stations stand along one street.
+import zone { Zone }
 import ./demand { Rates }
+import ./desk { Desk }
 import ./forecast { Traffic, project }
+import ./monitor { Monitor }
 import ./place { Place }
 import ./shortage { Projection }
 import ./station { Counts, Snapshot, Station }
@@ -51,4 +54,18 @@ pub fn hill_and_quay(at: Moment, hill: Int, quay: Int) -> Snapshot {
     at,
     stations: [station_at("Hill", 0, hill, 20 - hill), station_at("Quay", 1000, quay, 20 - quay)],
   }
+}
+
+// Nothing has been learned yet. Hill and Mill are empty, and Quay is full.
+pub fn desk_at_eight() -> Desk {
+  var made = Desk.new(Monitor.new(), 12, Zone.new_utc(), eight_am)
+  made.observe(three_stations(eight_am, 0, 0, 20), eight_am)
+  made
+}
+
+// Hill is a kilometer from Quay, and Mill is around the corner from it.
+pub fn three_stations(at: Moment, hill: Int, mill: Int, quay: Int) -> Snapshot {
+  var snapshot = hill_and_quay(at, hill, quay)
+  snapshot.stations.push(station_at("Mill", 1100, mill, 20 - mill))
+  snapshot
 }

@@ -1,0 +1,154 @@
+// The dispatcher's desk: what is on the screen and selected, and what can be done about it.
+import zone { Zone }
+import ./ledger { Outcome }
+import ./monitor { Monitor }
+import ./outlook { Advice, Outlook }
+import ./planner { VanSize }
+import ./shortage { Shortage }
+import ./station { Need, Snapshot }
+import ./transfer { Transfer }
+
+pub table Tab   | title: Str {
+  stations      | "Stations"
+  neighborhoods | "Neighborhoods"
+  transfers     | "Transfers"
+}
+
+// What a row is about, which stays the same while the rows are reordered.
+type RowKey = shortage(Text, Need) | transfer(Size)
+
+// The large parts are Frozen, since the whole state is copied for every key.
+pub type Desk {
+  pub readonly watch: Frozen<Monitor>,
+  pub readonly ahead: Frozen<Outlook>,
+  pub readonly local: Frozen<Zone>,
+  pub readonly van: VanSize,
+  // When the outlook was worked out.
+  pub readonly now: Moment,
+  pub readonly tab: Tab = :stations,
+  pub readonly selected: Size = 0,
+  // For the selected row, if that's a station or a neighborhood.
+  pub readonly advice: Advice? = none,
+  // What the last key did.
+  pub notice: Text = "",
+  pub feed_problem: Text? = none,
+  pub left_out: Size = 0,
+}
+
+pub fn Desk.new(take watch: Monitor, van: VanSize, take local: Zone, now: Moment) -> Desk {
+  var made = Desk {
+    watch: Frozen.of(watch),
+    ahead: Frozen.of(Outlook {}),
+    local: Frozen.of(local),
+    van,
+    now,
+  }
+
+  made.update(now, _ => {})
+  made
+}
+
+pub fn Desk.observe(edit self, snapshot: Snapshot, now: Moment) {
+  local = @local
+  var problem: Text? = none
+  @update(now, watch => watch.observe(snapshot, now, local.value) catch _ {
+    problem = "its counts are dated {snapshot.at}, so check this computer's clock"
+  })
+
+  @feed_problem = problem
+}
+
+// Moves the outlook on at each new minute, whether or not the feed has anything new.
+pub fn Desk.advance(edit self, now: Moment) {
+  if now.round_down(1m) != @now.round_down(1m) {
+    @update(now, _ => {})
+  }
+}
+
+// Every change to the monitor comes through here, so that the outlook and the advice are never left
+// behind, and the selection stays on its row.
+fn Desk.update(edit self, now: Moment, change: nonblocking fn(edit Monitor)) {
+  followed = @row_keys().get(@selected)
+  @watch.edit_value(watch => {
+    change(edit watch)
+    watch.settle(now)
+  })
+
+  @now = now
+  @ahead = Frozen.of(Outlook.of(@watch.value, now, @local.value))
+  keys = @row_keys()
+  moved_to = if followed is some(key) { keys.find(key) } else { none }
+  @select(moved_to else min(@selected, max(keys.size - 1, 0)))
+}
+
+fn Desk.row_keys(self) -> List<RowKey> {
+  match @tab {
+    :stations => @ahead.shortages.map(each => @key_of(each))
+    :neighborhoods => @ahead.neighborhoods.map(each => @key_of(each.center))
+    :transfers => @transfer_rows().map(each => RowKey.transfer(each.0.number))
+  }
+}
+
+fn Desk.key_of(self, at: Shortage) -> RowKey {
+  :shortage(@ahead.city[at.station].station.id, at.need)
+}
+
+// The open transfers, and then the ones that have ended, each with the newest first.
+pub fn Desk.transfer_rows(self) -> List<(Transfer, Outcome?)> {
+  var rows = List<(Transfer, Outcome?)>()
+  for _, each in reverse @watch.ledger.open { rows.push((each, none)) }
+  for _, each in reverse @watch.ledger.ended { rows.push((each.transfer, each.outcome)) }
+  rows
+}
+
+pub fn Desk.show_tab(edit self, tab: Tab) {
+  @tab = tab
+  @select(0)
+}
+
+pub fn Desk.select(edit self, row: Size) {
+  @selected = row
+  @advice = @advice_for_selection()
+}
+
+// The selected station's shortage, or the one at the center of the selected neighborhood.
+pub fn Desk.selected_shortage(self) -> Shortage? {
+  match @tab {
+    :stations => try @ahead.shortages.get(@selected)
+    :neighborhoods => (try @ahead.neighborhoods.get(@selected)).center
+    :transfers => none
+  }
+}
+
+fn Desk.advice_for_selection(self) -> Advice? {
+  at = try @selected_shortage()
+  var targets: List<Size> = [at.station]
+  if @tab is :neighborhoods {
+    for member in @ahead.neighborhoods[@selected].members { targets.push_unique(member) }
+  }
+
+  @ahead.advice(@watch.ledger, targets, at.need, @van)
+}
+
+// Accepts the transfer that's on the screen.
+pub fn Desk.accept(edit self, now: Moment) {
+  some(:send(plan)) = copy @advice else return
+  var number = 0
+  @update(now, watch => number = watch.accept(plan, now))
+  load = plan.bikes.with_noun("bike", "bikes")
+  @notice = "Accepted #{number}: {load} from {plan.source.name} to {plan.destination.name}."
+}
+
+// The open transfer that's selected, or that serves the selected row.
+pub fn Desk.cancelable(self) -> Size? {
+  if @advice is some(:under_way(number)) { return number }
+  if @tab is not :transfers { return none }
+  (job, outcome) = try @transfer_rows().get(@selected)
+  if outcome is none { job.number } else { none }
+}
+
+pub fn Desk.cancel(edit self, now: Moment) {
+  number = @cancelable() else return
+  @update(now, watch => watch.cancel(number, now))
+  @notice = "Canceled #{number}."
+}

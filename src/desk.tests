@@ -1,0 +1,67 @@
+import ./samples { Few, desk_at_eight, eight_am, three_stations }
+
+fn Desk.selected_key(self) -> RowKey? { try @row_keys().get(@selected) }
+
+test "the selection stays on its station as the ranking changes" {
+  var state = desk_at_eight()
+  state.select(1)
+  expect state.selected_key() == :shortage("Mill", :bike)
+  state.observe(three_stations(eight_am + 20m, 5, 0, 20), eight_am + 20m)
+  expect state.selected == 0 and state.selected_key() == :shortage("Mill", :bike)
+  state.observe(three_stations(eight_am + 40m, 5, 5, 5), eight_am + 40m)
+  expect state.selected_key() is none and state.advice is none
+}
+
+test "a suggestion is accepted once, and can be canceled" {
+  var state = desk_at_eight()
+  state.show_tab(:neighborhoods)
+  state.accept(eight_am)
+  state.accept(eight_am)
+  expect state.notice == "Accepted #1: 10 bikes from Quay to Hill."
+  expect state.watch.ledger.open.size == 1 and state.advice == :under_way(1)
+  state.cancel(eight_am)
+  expect state.notice == "Canceled #1." and state.advice is some(:send(_))
+}
+
+test "with no feed, the counts grow old and the transfer expires" {
+  var state = desk_at_eight()
+  state.accept(eight_am)
+  state.advance(eight_am + 1h)
+  expect state.transfer_rows().map(row => row.1) == [:expired] and state.advice == :counts_too_old
+}
+
+test "counts from the future are reported, until true ones come" {
+  var state = desk_at_eight()
+  state.observe(three_stations(eight_am + 1h, 5, 5, 5), eight_am)
+  expect state.feed_problem is some(problem) and problem.contains("clock")
+  state.observe(three_stations(eight_am + 1m, 5, 5, 5), eight_am + 1m)
+  expect state.feed_problem is none
+}
+
+type Step = counts(Few, Few, Few) | wait(Few) | tab(Tab) | select(Few) | accept | cancel
+
+test "whatever happens, what's accepted fits the latest counts" (steps: List<Step>) {
+  var state = desk_at_eight(), now = eight_am
+  for step in steps.first_items(30) {
+    now += 1m
+    state.advance(now)
+    match step {
+      :counts(hill, mill, quay) => state.observe(three_stations(now, hill, mill, 20 - quay), now)
+      :wait(minutes) => now += 1m * minutes
+      :tab(tab) => state.show_tab(tab)
+      :select(row) => state.select(row % 3)
+      :cancel => state.cancel(now)
+      :accept => {
+        open = state.watch.ledger.open.size
+        state.accept(now)
+        job = state.watch.ledger.open.get(open) else continue
+        latest = state.watch.latest else panic("it began with a reading")
+        expect job.bikes <= 12 and now - latest.at <= 10m
+        for each in latest.stations {
+          if each.id == job.pickup.station_id { expect job.bikes <= each.counts.bikes }
+          if each.id == job.delivery.station_id { expect job.bikes <= each.counts.docks }
+        }
+      }
+    }
+  }
+}
