@@ -6,12 +6,16 @@ import ./tally { GapSeconds, Tally }
 // A station's own hour is trusted alone once it has been watched for this long.
 const enough_seconds = 1800.0
 
+// With less than this, even after borrowing, a couple of trips would look like a stampede.
+const least_seconds = 600.0
+
 pub type Profile { pickups: [Tally; hours_to_learn], returns: [Tally; hours_to_learn] }
 
 // A station keeps its profile while it's missing from the feed, as many are in winter.
 pub type Demand { profiles: Map<Text, Profile> }
 
-// Riders per hour. A rate is none if there's no evidence, which isn't the same as no riders.
+// Riders per hour. A rate is none if there's too little evidence, which isn't the same as no
+// riders.
 pub data Rates { pickups: F64?, returns: F64? }
 
 pub fn Rates.of(self, need: Need) -> F64? {
@@ -89,5 +93,5 @@ fn Demand.rate(self, city: Profile, id: Str, need: Need, at: Hour) -> F64? {
     seconds += borrowed
   }
 
-  if seconds > 0.0 { trips * 3600.0 / seconds } else { none }
+  if seconds >= least_seconds { trips * 3600.0 / seconds } else { none }
 }

@@ -66,6 +66,12 @@ test "a short burst is tempered by the rest of the city" {
   expect demand.rates_at("a").pickups == 14.0
 }
 
+test "a few seconds aren't enough for a rate" {
+  var demand = Demand.new()
+  demand.record("a", eight, Counts { bikes: 9, docks: 9 }, Counts { bikes: 2, docks: 16 }, 1)
+  expect demand.rates_at("a") == Rates { pickups: none, returns: none }
+}
+
 test "an old season fades" {
   var demand = Demand.new()
   for _ in 0..100 { demand.watch("a", [15, 13, 11, 9, 7, 5, 3]) }

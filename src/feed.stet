@@ -1,0 +1,64 @@
+// Follows a GBFS feed in a task of its own, so that a slow one never freezes the screen.
+import io
+import tasks
+import ./gbfs { Site, Status }
+
+const poll_interval = 30s
+
+// Stations are seldom added, moved or renamed.
+const sites_lifetime = 10m
+
+// Where the feed's two files are.
+pub type Source = folder(Path)
+
+pub type Update = counts(Status) | problem(Text)
+
+// Holds the newest update until the screen takes it.
+pub shared port Inbox = Tray { put, collect }
+
+pub type Tray { waiting: Update? }
+
+pub fn Tray.new() -> Tray { Tray { waiting: none } }
+
+fn Tray.put(edit self, take update: Update) { @waiting = update }
+
+fn Tray.collect(edit self) -> Update? { @waiting.take() }
+
+type Problem { message: Text }
+type Sites { by_id: Map<Text, Site> = Map(), fetched_at: MonotonicTime? = none }
+
+// Puts an update in the Inbox at once, and then after each interval, until it's canceled.
+pub fn follow(source: Source) {
+  var sites = Sites {}
+  loop {
+    Inbox.put(Update.counts(poll(source, edit sites)) catch e { Update.problem(e.message) })
+    if tasks.sleep(poll_interval) is not :woke { return }
+  }
+}
+
+fn poll(source: Source, edit sites: Sites) -> Status {
+  now = Clock.monotonic()
+  if not (sites.fetched_at is some(then) and now - then < sites_lifetime) {
+    // The old list will do until a new one comes, and counts shouldn't wait for that.
+    sites = Sites { by_id: fetch_sites(source), fetched_at: now } catch e {
+      if sites.fetched_at is none { fail e }
+      sites
+    }
+  }
+
+  contents = fetch(source, gbfs.status_file)
+  gbfs.parse_status(contents, sites.by_id) catch e { fail problem(gbfs.status_file, "{e}") }
+}
+
+fn fetch_sites(source: Source) -> Map<Text, Site> {
+  contents = fetch(source, gbfs.sites_file)
+  gbfs.parse_sites(contents) catch e { fail problem(gbfs.sites_file, "{e}") }
+}
+
+fn fetch(source: Source, name: Str) -> List<u8> {
+  match source {
+    :folder(folder) => io.read("{folder}/{name}") catch e { fail problem(name, "{e.reason}") }
+  }
+}
+
+fn problem(file: Str, reason: Str) -> Problem { Problem { message: "{file}: {reason}" } }

@@ -1,0 +1,8 @@
+#!/usr/bin/env python3
+"""Types into the built program while it follows a small feed."""
+from rig import Program, publish
+
+publish("feed", [("Hill", 60.0, 10.0, 0, 20), ("Quay", 60.01, 10.0, 18, 2)])
+with Program("--folder", "feed") as program:
+    program.press("", "Hill")
+    program.quit()
