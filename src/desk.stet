@@ -31,6 +31,7 @@ pub type Desk {
   pub readonly advice: Advice? = none,
   // What the last key did.
   pub notice: Text = "",
+  pub key_presses: Size = 0,
   pub feed_problem: Text? = none,
   pub left_out: Size = 0,
 }
@@ -100,6 +101,9 @@ pub fn Desk.transfer_rows(self) -> List<(Transfer, Outcome?)> {
   for _, each in reverse @watch.ledger.ended { rows.push((each.transfer, each.outcome)) }
   rows
 }
+
+// The local time of day.
+pub fn Desk.clock(self, at: Moment) -> Text { @local.value.format("%H:%M", at) }
 
 pub fn Desk.show_tab(edit self, tab: Tab) {
   @tab = tab

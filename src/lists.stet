@@ -140,7 +140,7 @@ fn transfer_status(state: Desk, job: Transfer, outcome: Outcome?) -> (Text, Styl
       }
 
       if state.now > due { return ("{stage} is late", Style { color: :yellow }) }
-      ("{stage} due {state.local.value.format("%H:%M", due)}", Style {})
+      ("{stage} due {state.clock(due)}", Style {})
     }
   }
 }

@@ -2,9 +2,11 @@
 import extra/term_ui as ui
 import extra/tui { Style }
 import ./desk { Desk, Tab }
+import ./detail
 import ./lists
 
 const warning = Style { color: :red, bold: true }
+const idle_time = 2m
 
 // This runs again after every key or timer, so it changes the state only inside a handler.
 pub fn show(edit state: Desk, now: Moment) {
@@ -12,8 +14,37 @@ pub fn show(edit state: Desk, now: Moment) {
   warnings(state)
   tab_bar(edit state)
   lists.show(edit state)
-  if ui.is_pressed(:char('q'), help: "quit") { ui.quit() }
+  detail.show(state)
+  ui.label(state.notice, style: Style { bold: true })
+  keys(edit state, now)
   ui.key_help()
+}
+
+fn keys(edit state: Desk, now: Moment) {
+  ui.intercept_keys(_ => {
+    state.notice.clear()
+    state.key_presses += 1
+    false
+  })
+
+  if state.advice is some(:send(_)) and ui.is_pressed(:char('a'), help: "accept") {
+    state.accept(now)
+  }
+
+  if state.cancelable() is not none and ui.is_pressed(:char('x'), help: "cancel the transfer") {
+    state.cancel(now)
+  }
+
+  if ui.is_pressed(:right, help: "next list") { state.show_tab(Tab.all[(Int(state.tab) + 1) % 3]) }
+  if ui.is_pressed(:left) { state.show_tab(Tab.all[(Int(state.tab) + 2) % 3]) }
+  if ui.is_pressed(:char('q'), help: "quit") { ui.quit() }
+
+  // The selection follows its row, which on a screen that's left alone would scroll the worst
+  // shortages out of sight.
+  if ui.every("idle after {state.key_presses}", idle_time) {
+    state.notice.clear()
+    state.select(0)
+  }
 }
 
 fn heading(state: Desk, now: Moment) {
@@ -24,7 +55,7 @@ fn heading(state: Desk, now: Moment) {
     if state.watch.latest is some(counted) {
       size = counted.stations.size.with_noun("station", "stations")
       left_out = if state.left_out > 0 { " ({state.left_out} left out)" } else { "" }
-      ui.label("{size}{left_out}, counted {state.local.value.format("%H:%M", counted.at)}")
+      ui.label("{size}{left_out}, counted {state.clock(counted.at)}")
     }
   })
 }
@@ -59,7 +90,4 @@ fn tab_bar(edit state: Desk) {
       if ui.is_pressed(:char(Char("123"[at]))) { state.show_tab(tab) }
     }
   })
-
-  if ui.is_pressed(:left) { state.show_tab(Tab.all[(Int(state.tab) + 2) % 3]) }
-  if ui.is_pressed(:right) { state.show_tab(Tab.all[(Int(state.tab) + 1) % 3]) }
 }

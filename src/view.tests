@@ -51,3 +51,59 @@ test "a transfer shows what it's waiting for" {
   state.observe(three_stations(eight_am + 20m, 10, 0, 10), eight_am + 20m)
   expect screen_after(edit state, "").contains("#1 10 Quay Hill confirmed")
 }
+
+test "the selected station is explained" {
+  var state = desk_at_eight(), snapshot = three_stations(eight_am + 1m, 0, 0, 20)
+  snapshot.stations[0].counts.broken_bikes = 1
+  snapshot.stations[0].counts.broken_docks = 3
+  state.observe(snapshot, eight_am + 1m)
+  screen = screen_after(edit state, "")
+  expect screen.contains("Now: 0 bikes, 20 free docks, 1 broken bike, 3 broken docks")
+  expect screen.contains("This hour: unknown pickups")
+  expect screen.contains("Riders would walk up to 1.0 km for a bike, to Quay.")
+  expect screen.contains("Suggested: 10 bikes from Quay") and screen.contains("by 08:20 to Hill")
+}
+
+test "a accepts the selected row's suggestion, which shows in the chart, and x cancels it" {
+  var state = desk_at_eight()
+  screen = screen_after(edit state, "\x1b[Ba")
+  expect screen.contains("Accepted #1: 10 bikes from Quay to Mill.")
+  expect screen.contains("Under way: #1") and screen.contains("expires at 09:00")
+  expect screen.contains("empty {"·".repeat(16)}{"█".repeat(45)}")
+  expect screen_after(edit state, each("x", "3x")).contains("Canceled #1.")
+  expect state.watch.ledger.open.is_empty()
+}
+
+test "a screen that's left alone goes back to the worst shortage" {
+  var state = desk_at_eight(), session = ui.Session.new((80, 24))
+  for (keys, wait, row) in [
+    ("\x1b[B", 0s, 1),
+    ("", 90s, 1),
+    ("\x1b[B", 0s, 2),
+    ("", 90s, 2),
+    ("", 31s, 0),
+  ] {
+    session.send_keys(keys)
+    session.advance(wait)
+    _ = session.render((edit provider) => with ui.View = edit provider {
+      show(edit state, eight_am)
+    })
+
+    expect state.selected == row
+  }
+}
+
+test "no keys upset it, at any size" (choices: List<u8>, columns: u8, rows: u8) {
+  var state = desk_at_eight(), session = ui.Session.new((columns, rows % 50))
+  for choice in choices.first_items(20) {
+    _ = session.render((edit provider) => with ui.View = edit provider {
+      show(edit state, eight_am)
+    })
+
+    events = session.active_events()
+    if session.has_quit() { break }
+    session.send_event(events[choice % events.size])
+  }
+
+  expect state.watch.ledger.open.size <= 1
+}

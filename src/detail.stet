@@ -1,0 +1,129 @@
+// The panel that explains the selected row, and says what a van could do about it.
+import extra/term_ui as ui
+import extra/tui { Frame, Style }
+import ./desk { Desk }
+import ./forecast { Forecast, horizon_minutes }
+import ./lists
+import ./outlook { Advice }
+import ./shortage { Shortage }
+import ./station { Counts }
+import ./transfer { Stop, Transfer }
+import ./words
+
+const muted = Style { dim: true }
+const chart_rows = 2
+const bars: [Str; 9] = [" ", "▁", "▂", "▃", "▄", "▅", "▆", "▇", "█"]
+
+pub fn show(state: Desk) {
+  if state.selected_shortage() is some(at) {
+    shortage_panel(state, at)
+  } else if state.tab is :transfers
+      and state.transfer_rows().get(state.selected) is some((job, outcome)) {
+    ui.panel("Transfer #{job.number}: {words.bikes(job.bikes)}", padding: (1, 0), () => {
+      stop_line(state, "Collect from", job.pickup)
+      stop_line(state, "Deliver to", job.delivery)
+      if outcome is none { ui.label(until_expiry(state, job), style: muted) }
+    })
+  }
+}
+
+fn stop_line(state: Desk, action: Str, stop: Stop) {
+  progress = if stop.confirmed_at is some(seen) {
+    "the counts confirmed it at {state.clock(seen)}"
+  } else {
+    "due {state.clock(stop.due)}, not confirmed"
+  }
+
+  ui.text("{action} {stop.name}: {progress}.")
+}
+
+fn until_expiry(state: Desk, job: Transfer) -> Text {
+  "It's in the forecast until it's confirmed, or expires at {state.clock(job.expires_at())}."
+}
+
+fn shortage_panel(state: Desk, at: Shortage) {
+  here = state.ahead.city[at.station]
+  rates = state.ahead.rates[at.station]
+  ui.panel(here.station.name, padding: (1, 0), () => {
+    ui.label(counts_line(here.station.counts))
+    ui.label(
+      "This hour: {rate(rates.pickups)} pickups, {rate(rates.returns)} returns",
+      style: muted,
+    )
+    ui.canvas(height: :fixed(chart_rows + 1), (edit frame) => chart(edit frame, here.forecast))
+    ui.label(walk_line(state, at), style: lists.urgency(at))
+    if state.advice is some(advice) { advice_lines(state, advice) }
+  })
+}
+
+fn counts_line(counts: Counts) -> Text {
+  var line = "Now: {words.bikes(counts.bikes)}, {counts.docks.with_noun("free dock", "free docks")}"
+  if counts.broken_bikes > 0 {
+    line.add(", {counts.broken_bikes.with_noun("broken bike", "broken bikes")}")
+  }
+
+  if counts.broken_docks > 0 {
+    line.add(", {counts.broken_docks.with_noun("broken dock", "broken docks")}")
+  }
+
+  if not counts.is_renting { line.add(", not renting") }
+  if not counts.is_returning { line.add(", not taking returns") }
+  line
+}
+
+fn rate(per_hour: F64?) -> Text {
+  if per_hour is some(known) { known.to_fixed(1) } else { "unknown" }
+}
+
+// Bikes by the minute, from none at the bottom to full at the top.
+fn chart(edit frame: Frame, projected: Forecast) {
+  left = 6
+  frame.put(0, 0, " full", muted)
+  frame.put(0, chart_rows - 1, "empty", muted)
+  for minute in 0..=horizon_minutes {
+    (bikes, docks) = (projected.available(:bike, minute), projected.available(:dock, minute))
+    if bikes == 0 {
+      frame.put(left + minute, chart_rows - 1, "·", Style { color: :red })
+      continue
+    }
+
+    eighths = (bikes * chart_rows * 8).ceil_div(bikes + docks)
+    style = Style { color: if docks == 0 { :red } else { :cyan } }
+    for row in 0..chart_rows {
+      frame.put(left + minute, chart_rows - 1 - row, bars[(eighths - 8 * row).clamp(0, 8)], style)
+    }
+  }
+
+  for minute in 0..=horizon_minutes by 15 {
+    frame.put(left + minute, chart_rows, if minute == 0 { "now" } else { "+{minute}" }, muted)
+  }
+}
+
+fn walk_line(state: Desk, at: Shortage) -> Text {
+  walk = at.walk else return "For a time, no station at all will have a {at.need.noun}."
+  name = state.ahead.city[walk.station].station.name
+  "Riders would walk up to {words.distance(walk)} for a {at.need.noun}, to {name}."
+}
+
+// Both names have a line of their own, so that a long one can't hide the other.
+fn advice_lines(state: Desk, advice: Advice) {
+  ui.column(height: :fixed(2), () => match advice {
+    :send(plan) => {
+      style = Style { color: :green, bold: true }
+      ui.label("Suggested: {words.bikes(plan.bikes)} from {plan.source.name}", style: style)
+      arrival = state.clock(state.now + 1m * plan.delivery)
+      ui.label("           by {arrival} to {plan.destination.name}", style: style)
+    }
+    :under_way(number) => {
+      job = state.watch.ledger.open.first_where(each => each.number == number)
+        else panic("advice only names open transfers")
+      ui.label(
+        "Under way: #{number}, {words.bikes(job.bikes)} from {job.pickup.name} to {job.delivery.name}",
+        style: Style { color: :cyan },
+      )
+      ui.label(until_expiry(state, job), style: muted)
+    }
+    :nothing_fits => ui.text("No transfer would fit and arrive in time to help.")
+    :counts_too_old => ui.text("The counts are too old to suggest a transfer.")
+  })
+}
