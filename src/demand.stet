@@ -1,4 +1,5 @@
 // Learns each station's pickups and returns by the hour.
+import bytes { Bytes }
 import ./hour { Hour, hours_to_learn }
 import ./station { Counts, Need }
 import ./tally { GapSeconds, Tally }
@@ -13,6 +14,9 @@ pub type Profile { pickups: [Tally; hours_to_learn], returns: [Tally; hours_to_l
 
 // A station keeps its profile while it's missing from the feed, as many are in winter.
 pub type Demand { profiles: Map<Text, Profile> }
+
+pub Profile is Bytes
+pub Demand is Bytes
 
 // Riders per hour. A rate is none if there's too little evidence, which isn't the same as no
 // riders.

@@ -33,6 +33,7 @@ pub type Desk {
   pub notice: Text = "",
   pub key_presses: Size = 0,
   pub feed_problem: Text? = none,
+  pub save_problem: Text? = none,
   pub left_out: Size = 0,
 }
 

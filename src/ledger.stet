@@ -1,4 +1,5 @@
 // The transfers that have been accepted.
+import bytes { Bytes }
 import ./forecast { VanCall }
 import ./transfer { Plan, Reading, Transfer }
 
@@ -16,12 +17,15 @@ pub type Ledger {
 }
   // No station is in two open transfers. So its bikes and docks are promised only once, and one
   // jump in its counts can't confirm two.
+  // allow(slow-guard): each open transfer is a key that the dispatcher pressed in the last hour.
   claim every i in 0..@open.size {
     every j in 0..i {
       not @open[j].stops_at(@open[i].pickup.station_id)
         and not @open[j].stops_at(@open[i].delivery.station_id)
     }
   }
+
+pub Ledger is Bytes
 
 pub fn Ledger.new() -> Ledger { Ledger { open: [], ended: [], last_number: 0 } }
 

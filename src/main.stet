@@ -11,17 +11,20 @@ import zone
 import extra/term_ui as ui
 import ./desk { Desk }
 import ./feed { Inbox, Source }
-import ./monitor { Monitor }
 import ./planner { VanSize }
+import ./storage { Autosave }
 import ./view
 
 // Forecasts empty and full bike stations, and suggests van transfers.
 data Options {
   folder: cli.File,   // the folder with a GBFS feed's station files
+  data: cli.File?,    // where to keep what's learned, which is ./data by default
   van: VanSize = 20,  // how many bikes the van holds
 }
 
-Options is cli.Cli { folder as "--folder DIR", van as "--van BIKES" }
+Options is cli.Cli {
+  folder as "--folder DIR", data as "--data DIR", van as "--van BIKES"
+}
 
 // How long the program has to finish after a signal such as SIGTERM.
 const time_to_stop = 5s
@@ -30,6 +33,7 @@ const time_to_stop = 5s
 const tick = 250ms
 
 type Failure { message: LogLine }
+type Live { desk: Desk, autosave: Autosave }
 
 // Takes over the terminal, runs the view until it ends, and then puts the terminal back.
 fn run_on_screen<S: Copy + Owned>(
@@ -60,26 +64,50 @@ fn catch_up(edit state: Desk, now: Moment) {
   state.advance(now)
 }
 
-fn run_live(source: Source, van: VanSize) -> ui.Ending {
+fn run_live(source: Source, data: Path, van: VanSize) -> ui.Ending {
   local = zone.local(system.time_zone()) catch e {
-    fail Failure { message: "{system.unquoted_line("{e}")}" }
+    fail Failure { message: system.unquoted_line("{e}") }
   }
 
-  var state = Desk.new(Monitor.new(), van, local, Clock.now())
-  with Inbox = feed.Tray.new() {
+  _lock = storage.reserve(data) catch e {
+    if e.reason is :busy {
+      fail Failure { message: "another copy is using {data.display()}" }
+    }
+
+    fail Failure { message: "can't use the data folder: {e}" }
+  }
+
+  watch = storage.load(data) catch e {
+    fail match e {
+      io.Error(reason) => Failure { message: "can't read the saved data: {reason}" }
+      storage.Damaged(_) => Failure { message: "the saved data in {data.display()} is damaged" }
+    }
+  }
+
+  var live = Live { autosave: Autosave.new(watch), desk: Desk.new(watch, van, local, Clock.now()) }
+  ending = with Inbox = feed.Tray.new() {
     tasks.cancel_when(
-      () => run_on_screen(edit state, (edit draft, edit provider) => with ui.View = edit provider {
-        if ui.every("tick", tick) { catch_up(edit draft, Clock.now()) }
-        view.show(edit draft, Clock.now())
+      () => run_on_screen(edit live, (edit draft, edit provider) => with ui.View = edit provider {
+        if ui.every("tick", tick) {
+          catch_up(edit draft.desk, Clock.now())
+          draft.autosave.run_if_due(data, draft.desk.watch.value)
+          draft.desk.save_problem = draft.autosave.problem
+        }
+
+        view.show(edit draft.desk, Clock.now())
       }),
       () => feed.follow(source),
     )
   }
+
+  storage.save(data, live.desk.watch.value) catch e { fail Failure { message: "can't save: {e}" } }
+  ending
 }
 
 fn main() -> u8 {
   options = cli.read<Options>("dock-outlook") catch e { return cli.report(e) }
-  ending = run_live(:folder(options.folder.path()), options.van) catch failure {
+  data: Path = options.data?.path() else "data"
+  ending = run_live(:folder(options.folder.path()), data, options.van) catch failure {
     return io.report(1, "dock-outlook: {failure.message}")
   }
 

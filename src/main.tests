@@ -1,7 +1,9 @@
 // These tests run the real main on a simulated machine, where waiting takes no time.
 import json
 import extra/tui
-import server/scenarios { HostProcess, run_command, start_command, write_file }
+import server/scenarios {
+  HostProcess, main_host, read_file, run_command, start_command, write_file,
+}
 
 const sites = `
   {"data": {"stations": [
@@ -102,5 +104,83 @@ test "it says so if there's no terminal, or the van holds nothing" with scenario
   on_machine(() => {
     expect run_command("--folder feed").stderr.contains("can't use the terminal")
     expect run_command("--folder feed --van 0").exit_code == 2
+  })
+}
+
+test "an accepted transfer survives a kill, and is confirmed in the next run" with scenarios {
+  on_machine(() => {
+    first = start()
+    expect_shown(first, "Suggested: 10 bikes from Quay")
+    first.type_text("a")
+    _ = tasks.sleep(1s)
+    first.signal(:kill)
+    _ = tasks.sleep(20m)
+    publish(10, 8)
+    second = start()
+    second.type_text("3")
+    expect_shown(second, "#1 10 Quay Hill confirmed")
+  })
+}
+
+test "what's learned is kept however the program is stopped" with scenarios {
+  on_machine(() => {
+    first = start()
+    for quay in [18, 17, 16, 15] {
+      publish(0, quay)
+      _ = tasks.sleep(5m)
+    }
+
+    // The periodic save has happened by now.
+    _ = tasks.sleep(1m)
+    first.signal(each(:term, :hup, :kill))
+    _ = first.wait_for_exit(10s)
+    publish(5, 2)
+    expect_shown(start(), "This hour: 12.0 pickups, 0.0 returns")
+  })
+}
+
+test "a transfer that's accepted just before quitting is saved" with scenarios {
+  on_machine(() => {
+    first = start()
+    expect_shown(first, "Suggested")
+    first.type_text("aq")
+    expect first.wait_for_exit(1s) == 0
+    expect_shown(start(), "Under way: #1")
+  })
+}
+
+test "two dispatchers can't share a data folder" with scenarios {
+  on_machine(() => {
+    (first, second) = (start(), start())
+    _ = tasks.sleep(2s)
+    screens = [screen(first), screen(second)]
+    expect screens.count(text => text.contains("another copy is using data")) == 1
+    expect screens.count(text => text.contains("Hill empty now")) == 1
+    expect_shown(start("--folder feed --data other"), "Hill empty now")
+  })
+}
+
+test "damaged data is left alone" with scenarios {
+  on_machine(() => {
+    write_file("data/outlook.bin", "shopping list")
+    app = start()
+    expect app.wait_for_exit(1s) == 1 and screen(app).contains("is damaged")
+    expect read_file("data/outlook.bin") == "shopping list"
+  })
+}
+
+test "a full disk is reported, and the save is tried again" with scenarios {
+  on_machine(() => {
+    app = start()
+    expect_shown(app, "Suggested")
+    main_host().edit_disk(disk => disk.free_bytes = 0)
+    app.type_text("a")
+    expect_shown(app, "Not saved")
+    main_host().edit_disk(disk => disk.free_bytes = 1 << 30)
+    _ = tasks.sleep(11s)
+    expect not screen(app).contains("Not saved")
+    app.signal(:kill)
+    _ = app.wait_for_exit(1s)
+    expect_shown(start(), "Under way: #1")
   })
 }

@@ -1,4 +1,5 @@
 // The evidence about one need at one station in one hour of the day.
+import bytes { Bytes }
 import ./station { Counts, Need, net_used }
 
 // Trips are counted in parts, so that halving a few of them loses nothing that matters.
@@ -14,6 +15,8 @@ pub type GapSeconds = Int where 0 <= it <= max_gap_seconds
 
 // `watched_seconds` is the time in which a rider who came would have been seen.
 pub type Tally { pub readonly trip_parts: Size = 0, pub readonly watched_seconds: Size = 0 }
+
+pub Tally is Bytes
 
 pub fn Tally.new() -> Tally { Tally {} }
 

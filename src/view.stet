@@ -65,6 +65,7 @@ fn warnings(state: Desk) {
     ui.text("Can't use the feed: {problem}", style: warning)
   }
 
+  if state.save_problem is some(problem) { ui.text("Not saved: {problem}", style: warning) }
   if state.ahead.is_stale and state.watch.latest is some(counted) {
     age = (state.now - counted.at).seconds() / 60
     ui.text("The counts are {age} minutes old, so don't rely on this outlook.", style: warning)

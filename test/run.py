@@ -7,3 +7,7 @@ with Program("--folder", "feed") as program:
     program.press("", "Hill")
     program.press("a", "Accepted")
     program.quit()
+
+with Program("--folder", "feed") as program:
+    program.press("", "expires")  # The transfer is still under way.
+    program.quit()

@@ -1,0 +1,56 @@
+// Keeps what has been learned, and the transfers, from one run to the next.
+import bytes { Bytes }
+import io
+import ./demand { Demand }
+import ./ledger { Ledger }
+import ./monitor { Monitor }
+
+// Little is lost with a few minutes of learning. A change to the transfers is saved at once.
+const save_interval = 5m
+const retry_interval = 10s
+
+// The counts aren't saved, since they'd be old by the next run.
+data Saved { demand: Demand, ledger: Ledger }
+
+Saved is Bytes { is_saved = true }
+
+pub data Damaged {}
+
+// Decides when to save. `ledger` is as it was at the last attempt.
+pub type Autosave { ledger: Ledger, due: MonotonicTime, pub readonly problem: Text? = none }
+
+fn file_in(folder: Path) -> Path { "{folder}/outlook.bin" }
+
+// Creates the folder, and keeps other runs out of it until the result is dropped.
+pub fn reserve(folder: Path) -> io.Lock {
+  io.make_folders(folder)
+  io.lock("{folder}/", 0s)
+}
+
+pub fn load(folder: Path) -> Monitor {
+  contents = io.read(file_in(folder)) catch io.Error { reason: :missing, .. } {
+    return Monitor.new()
+  }
+
+  saved = bytes.try_decode<Saved>(contents) else fail Damaged {}
+  Monitor.new(saved.demand, saved.ledger)
+}
+
+pub fn save(folder: Path, watch: Monitor) {
+  io.save(file_in(folder), bytes.encode(Saved { demand: watch.demand, ledger: watch.ledger }))
+}
+
+pub fn Autosave.new(watch: Monitor) -> Autosave {
+  Autosave { ledger: watch.ledger, due: Clock.monotonic() + save_interval }
+}
+
+// The dispatcher still needs the screen if the disk is full, so a failure is only noted.
+pub fn Autosave.run_if_due(edit self, folder: Path, watch: Monitor) {
+  now = Clock.monotonic()
+  if now < @due and watch.ledger == @ledger { return }
+  self = Autosave { ledger: watch.ledger, due: now + save_interval }
+  save(folder, watch) catch e {
+    @problem = "{e.reason}"
+    @due = now + retry_interval
+  }
+}
