@@ -1,6 +1,8 @@
 // Follows a GBFS feed in a task of its own, so that a slow one never freezes the screen.
+import client
 import io
 import tasks
+import web
 import ./gbfs { Site, Status }
 
 const poll_interval = 30s
@@ -9,7 +11,7 @@ const poll_interval = 30s
 const sites_lifetime = 10m
 
 // Where the feed's two files are.
-pub type Source = folder(Path)
+pub type Source = folder(Path) | server(web.Site)
 
 pub type Update = counts(Status) | problem(Text)
 
@@ -30,9 +32,13 @@ type Sites { by_id: Map<Text, Site> = Map(), fetched_at: MonotonicTime? = none }
 // Puts an update in the Inbox at once, and then after each interval, until it's canceled.
 pub fn follow(source: Source) {
   var sites = Sites {}
-  loop {
-    Inbox.put(Update.counts(poll(source, edit sites)) catch e { Update.problem(e.message) })
-    if tasks.sleep(poll_interval) is not :woke { return }
+
+  // The usual pool logs its failures, which would scribble on the screen.
+  with Http = client.new_pool(quiet: true) {
+    loop {
+      Inbox.put(Update.counts(poll(source, edit sites)) catch e { Update.problem(e.message) })
+      if tasks.sleep(poll_interval) is not :woke { return }
+    }
   }
 }
 
@@ -58,6 +64,14 @@ fn fetch_sites(source: Source) -> Map<Text, Site> {
 fn fetch(source: Source, name: Str) -> List<u8> {
   match source {
     :folder(folder) => io.read("{folder}/{name}") catch e { fail problem(name, "{e.reason}") }
+    :server(site) => {
+      call = web.Request { decompress: true, max_redirects: 5, timeout: 20s }
+      response = web.Client { site }.request("/{name}", call) catch e {
+        fail problem(name, e.operator_message())
+      }
+
+      response.body
+    }
   }
 }
 

@@ -4,9 +4,11 @@
 import cli
 import io
 import screen_io { ScreenIo }
+import settings
 import system
 import tasks
 import terminal
+import web
 import zone
 import extra/term_ui as ui
 import ./desk { Desk }
@@ -17,13 +19,14 @@ import ./view
 
 // Forecasts empty and full bike stations, and suggests van transfers.
 data Options {
-  folder: cli.File,   // the folder with a GBFS feed's station files
+  url: cli.Setting?,  // the address that a GBFS feed's station files are under
+  folder: cli.File?,  // a folder that has those files, which something else keeps fresh
   data: cli.File?,    // where to keep what's learned, which is ./data by default
   van: VanSize = 20,  // how many bikes the van holds
 }
 
 Options is cli.Cli {
-  folder as "--folder DIR", data as "--data DIR", van as "--van BIKES"
+  url as "--url URL", folder as "--folder DIR", data as "--data DIR", van as "--van BIKES"
 }
 
 // How long the program has to finish after a signal such as SIGTERM.
@@ -104,10 +107,22 @@ fn run_live(source: Source, data: Path, van: VanSize) -> ui.Ending {
   ending
 }
 
+fn source_of(options: Options) -> Source? {
+  match (options.url, options.folder) {
+    (some(url), none) =>
+      :server(web.site(try settings.parse_url(url.setting())) catch _ { return none })
+    (none, some(folder)) => :folder(folder.path())
+    else => none
+  }
+}
+
 fn main() -> u8 {
   options = cli.read<Options>("dock-outlook") catch e { return cli.report(e) }
+  source = source_of(options) else return cli.report(
+    cli.invalid("dock-outlook", "give either an http or https --url, or a --folder")
+  )
   data: Path = options.data?.path() else "data"
-  ending = run_live(:folder(options.folder.path()), data, options.van) catch failure {
+  ending = run_live(source, data, options.van) catch failure {
     return io.report(1, "dock-outlook: {failure.message}")
   }
 

@@ -184,3 +184,10 @@ test "a full disk is reported, and the save is tried again" with scenarios {
     expect_shown(start(), "Under way: #1")
   })
 }
+
+test "it needs exactly one feed" with scenarios {
+  on_machine(() => {
+    arguments = each("", "--url ftp://bikes.example", "--url https://bikes.example --folder feed")
+    expect run_command(arguments).exit_code == 2
+  })
+}
