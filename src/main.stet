@@ -15,12 +15,14 @@ import ./desk { Desk }
 import ./feed { Inbox, Source }
 import ./planner { VanSize }
 import ./storage { Autosave }
+import ./town { Town }
 import ./view
 
 // Forecasts empty and full bike stations, and suggests van transfers.
 data Options {
   url: cli.Setting?,  // the address that a GBFS feed's station files are under
   folder: cli.File?,  // a folder that has those files, which something else keeps fresh
+  demo: Bool,         // follow a made-up town instead, and save nothing
   data: cli.File?,    // where to keep what's learned, which is ./data by default
   van: VanSize = 20,  // how many bikes the van holds
 }
@@ -35,8 +37,13 @@ const time_to_stop = 5s
 // How often the screen looks for news from the feed.
 const tick = 250ms
 
+// How long a minute lasts in the demo.
+const demo_minute = 2s
+
 type Failure { message: LogLine }
+type NoFeed {}
 type Live { desk: Desk, autosave: Autosave }
+type Demo { desk: Desk, town: Town, is_paused: Bool = false }
 
 // Takes over the terminal, runs the view until it ends, and then puts the terminal back.
 fn run_on_screen<S: Copy + Owned>(
@@ -107,6 +114,27 @@ fn run_live(source: Source, data: Path, van: VanSize) -> ui.Ending {
   ending
 }
 
+fn run_demo(van: VanSize) -> ui.Ending {
+  var made_up = Town.new(1)
+  watch = made_up.make_history()
+  var demo = Demo {
+    desk: Desk.new(watch, van, zone.Zone.new_utc(), made_up.counted.at),
+    town: made_up,
+  }
+
+  run_on_screen(edit demo, (edit draft, edit provider) => with ui.View = edit provider {
+    if not draft.is_paused and ui.every("minute", demo_minute) {
+      draft.town.pass_minute(draft.desk.watch.ledger)
+      draft.desk.observe(draft.town.counted, draft.town.counted.at)
+    }
+
+    view.show(edit draft.desk, draft.town.counted.at)
+    if ui.is_pressed(:char(' '), help: if draft.is_paused { "resume" } else { "pause" }) {
+      draft.is_paused = not draft.is_paused
+    }
+  })
+}
+
 fn source_of(options: Options) -> Source? {
   match (options.url, options.folder) {
     (some(url), none) =>
@@ -116,14 +144,27 @@ fn source_of(options: Options) -> Source? {
   }
 }
 
+fn run(options: Options) -> ui.Ending {
+  if options.demo and options.url is none and options.folder is none {
+    return run_demo(options.van)
+  }
+
+  if not options.demo and source_of(options) is some(source) {
+    return run_live(source, options.data?.path() else "data", options.van)
+  }
+
+  fail NoFeed {}
+}
+
 fn main() -> u8 {
   options = cli.read<Options>("dock-outlook") catch e { return cli.report(e) }
-  source = source_of(options) else return cli.report(
-    cli.invalid("dock-outlook", "give either an http or https --url, or a --folder")
-  )
-  data: Path = options.data?.path() else "data"
-  ending = run_live(source, data, options.van) catch failure {
-    return io.report(1, "dock-outlook: {failure.message}")
+  ending = run(options) catch e {
+    return match e {
+      Failure(failure) => io.report(1, "dock-outlook: {failure.message}")
+      NoFeed(_) => cli.report(
+        cli.invalid("dock-outlook", "give one of --url (http or https), --folder and --demo")
+      )
+    }
   }
 
   match ending {

@@ -187,7 +187,26 @@ test "a full disk is reported, and the save is tried again" with scenarios {
 
 test "it needs exactly one feed" with scenarios {
   on_machine(() => {
-    arguments = each("", "--url ftp://bikes.example", "--url https://bikes.example --folder feed")
+    arguments = each(
+      "",
+      "--url ftp://bikes.example",
+      "--url https://bikes.example --folder feed",
+      "--demo --folder feed",
+    )
     expect run_command(arguments).exit_code == 2
+  })
+}
+
+test "the demo runs by itself, pauses, and saves nothing" with scenarios {
+  on_machine(() => {
+    app = start("--demo")
+    expect_shown(app, "Thu 07:42")
+    app.type_text("a ")
+    expect_shown(app, "resume")
+    paused = screen(app)
+    _ = tasks.sleep(10s)
+    expect screen(app) == paused
+    app.type_text("q")
+    expect app.wait_for_exit(1s) == 0 and read_file("data/outlook.bin") is none
   })
 }
