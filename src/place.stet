@@ -33,3 +33,11 @@ pub fn Place.distance_to(self, other: Place) -> Meters {
   (dx, dy, dz) = (other.x - @x, other.y - @y, other.z - @z)
   (dx * dx + dy * dy + dz * dz).sqrt().round().to_int_clamped(0, max_meters)
 }
+
+// How many meters east and north of this place a nearby one is.
+pub fn Place.offset_to(self, other: Place) -> (F64, F64) {
+  (dx, dy, dz) = (other.x - @x, other.y - @y, other.z - @z)
+  from_axis = (@x * @x + @y * @y).sqrt()
+  outward = (@x * dx + @y * dy) / from_axis
+  ((@x * dy - @y * dx) / from_axis, (from_axis * dz - @z * outward) / earth_radius_meters)
+}

@@ -4,17 +4,28 @@ import extra/tui { Style }
 import ./desk { Desk, Tab }
 import ./detail
 import ./lists
+import ./street_map
 
 const warning = Style { color: :red, bold: true }
 const idle_time = 2m
+const least_columns_for_map = 120
 
 // This runs again after every key or timer, so it changes the state only inside a handler.
 pub fn show(edit state: Desk, now: Moment) {
   heading(state, now)
   warnings(state)
   tab_bar(edit state)
-  lists.show(edit state)
-  detail.show(state)
+  ui.with_size((columns, _) => ui.row(height: :fill, gap: 1, () => {
+    ui.column(width: :fill, () => {
+      lists.show(edit state)
+      detail.show(state)
+    })
+
+    if columns >= least_columns_for_map and state.selected_shortage() is some(at) {
+      street_map.show(state, at)
+    }
+  }))
+
   ui.label(state.notice, style: Style { bold: true })
   keys(edit state, now)
   ui.key_help()

@@ -107,3 +107,11 @@ test "no keys upset it, at any size" (choices: List<u8>, columns: u8, rows: u8) 
 
   expect state.watch.ledger.open.size <= 1
 }
+
+test "a wide screen has a map of the selected station's surroundings" {
+  var state = desk_at_eight()
+  expect not screen_after(edit state, "").contains("Map")
+
+  // From west to east: Hill, the van's stop at Quay, and Mill.
+  expect screen_after(edit state, "", (130, 30)).contains("│ ○ V○ │")
+}
