@@ -67,6 +67,8 @@ pub fn Monitor.settle(edit self, now: Moment) { @ledger.settle(now) }
 // Returns the transfer's number.
 pub fn Monitor.accept(edit self, plan: Plan, now: Moment) -> Size {
   counted_at = @latest?.at else panic("a plan is made from a reading")
+
+  // allow(slow-guard): this runs once for a key press, over the few open transfers.
   @ledger.accept(plan, counted_at, now)
 }
 
