@@ -49,7 +49,7 @@ pub fn project(counts: Counts, traffic: Traffic, van: VanCall?) -> Forecast {
 
 // If either rate is unknown, the station is held level. Taking unknown pickups for none would have
 // an empty station fill up by itself.
-pub fn net_returns_per_hour(counts: Counts, rates: Rates) -> F64 {
+fn net_returns_per_hour(counts: Counts, rates: Rates) -> F64 {
   returns = if counts.is_returning { rates.returns else return 0.0 } else { 0.0 }
   pickups = if counts.is_renting { rates.pickups else return 0.0 } else { 0.0 }
   returns - pickups

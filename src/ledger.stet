@@ -1,5 +1,6 @@
 // The transfers that have been accepted.
 import bytes { Bytes }
+import ./demand { Rates }
 import ./forecast { VanCall }
 import ./transfer { Plan, Reading, Transfer }
 
@@ -53,9 +54,9 @@ pub fn Ledger.accept(edit self, plan: Plan, counted_at: Moment, now: Moment) -> 
   @last_number
 }
 
-pub fn Ledger.observe(edit self, id: Str, reading: Reading, rider_gain: F64) {
+pub fn Ledger.observe(edit self, id: Str, reading: Reading, riders: Rates) {
   at = @open.find_where(each => each.stops_at(id)) else return
-  @open[at].observe(id, reading, rider_gain)
+  @open[at].observe(id, reading, riders)
 }
 
 pub fn Ledger.cancel(edit self, number: Size, now: Moment) {

@@ -1,6 +1,7 @@
 import ./samples { station_at }
 import ./station { Counts }
 
+const quiet = Rates { pickups: 0.0, returns: 0.0 }
 const noon = Moment.from_seconds(1_800_014_400)
 
 fn Ledger.send(edit self, from: Str, to: Str, now: Moment) -> Size {
@@ -17,12 +18,12 @@ fn nine_bikes(at: Moment) -> Reading { Reading { at, counts: Counts { bikes: 9, 
 test "a transfer holds its stations until both ends are confirmed" {
   var book = Ledger.new()
   expect book.send("a", "b", noon) == 1 and book.send("c", "d", noon) == 2
-  book.observe("a", nine_bikes(noon + 9m), 0.0)
+  book.observe("a", nine_bikes(noon + 9m), quiet)
   book.settle(noon + 9m)
   expect book.is_engaged("a") and book.call_at("a", noon + 9m) is none
   expect book.call_at("c", noon + 9m) == VanCall { minute: 1, bikes: -9 }
 
-  book.observe("b", nine_bikes(noon + 20m), 0.0)
+  book.observe("b", nine_bikes(noon + 20m), quiet)
   book.settle(noon + 20m)
   expect book.outcomes() == [(1, :confirmed)] and not book.is_engaged("a") and book.is_engaged("d")
   expect book.may_disturb("b", noon + 21m) and not book.may_disturb("b", noon + 25m)

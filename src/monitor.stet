@@ -1,7 +1,6 @@
 // All that's known about the system, and what a new reading does to it.
 import zone { Zone }
 import ./demand { Demand }
-import ./forecast
 import ./hour { Hour }
 import ./ledger { Ledger }
 import ./station { Counts, Snapshot }
@@ -56,8 +55,8 @@ fn Monitor.look_for_vans(edit self, snapshot: Snapshot, local: Zone) {
   if @ledger.open.is_empty() { return }
   (city, at) = (@demand.city_profile(), Hour.at(snapshot.at, local))
   for each in snapshot.stations {
-    rider_gain = forecast.net_returns_per_hour(each.counts, @demand.rates(city, each.id, at))
-    @ledger.observe(each.id, Reading { at: snapshot.at, counts: each.counts }, rider_gain)
+    riders = @demand.rates(city, each.id, at)
+    @ledger.observe(each.id, Reading { at: snapshot.at, counts: each.counts }, riders)
   }
 }
 

@@ -1,4 +1,5 @@
 // A van transfer, and how the counts confirm it.
+import ./demand { Rates }
 import ./forecast { Minute, VanCall, horizon_minutes }
 import ./station { Count, Counts, Need, Station, net_used }
 
@@ -102,48 +103,52 @@ pub fn Transfer.may_disturb(self, id: Str, at: Moment) -> Bool {
   })
 }
 
-// Takes in a station's new counts. `rider_gain` is the bikes per hour that riders are expected to
-// bring there, less the ones that they take.
-pub fn Transfer.observe(edit self, id: Str, reading: Reading, rider_gain: F64) {
+// Takes in a station's new counts. `riders` is the traffic that's expected there.
+pub fn Transfer.observe(edit self, id: Str, reading: Reading, riders: Rates) {
   claim @pickup.station_id == old @pickup.station_id
   claim @delivery.station_id == old @delivery.station_id
 
   if reading.at >= @expires_at() { return }
   if @pickup.is_awaited_at(id) {
-    @pickup.observe(reading, @accepted_at, :bike, @bikes, -rider_gain)
+    @pickup.observe(reading, @accepted_at, :bike, @bikes, riders)
   }
 
-  if @delivery.is_awaited_at(id) {
-    @delivery.observe(reading, @accepted_at, :dock, @bikes, rider_gain)
-  }
+  // The van can't deliver before it has loaded. But riders may have hidden the loading, so the
+  // delivery doesn't wait for that to be confirmed.
+  loaded_at = min(@pickup.confirmed_at else @pickup.due, @pickup.due)
+  if @delivery.is_awaited_at(id) { @delivery.observe(reading, loaded_at, :dock, @bikes, riders) }
 }
 
-// The van uses up `need`, as riders do at `rider_rate` an hour.
+// The van uses up `need` here, and can't have come by `earliest`.
 fn Stop.observe(
   edit self,
   reading: Reading,
-  accepted_at: Moment,
+  earliest: Moment,
   need: Need,
   load: Count,
-  rider_rate: F64,
+  riders: Rates,
 ) {
-  // A feed runs behind the clock, and what happened before the van was sent isn't its work.
-  if reading.at > accepted_at
-      and @recent.any(earlier => shows_van(earlier, reading, need, load, rider_rate)) {
+  if reading.at <= earliest {
+    @recent = [reading]
+  } else if @recent.any(earlier => shows_van(earlier, reading, need, load, riders)) {
     @confirmed_at = reading.at
     @recent.clear()
-    return
+  } else {
+    @recent.retain(earlier => reading.at - earlier.at < loading_window)
+    @recent.push(reading)
   }
-
-  @recent.retain(earlier => reading.at > accepted_at and reading.at - earlier.at < loading_window)
-  @recent.push(reading)
 }
 
-// Riders hide part of a load, and a van may find fewer bikes than planned, so two thirds of it will
-// do. Riders who go the van's way are allowed for. Those who go the other way aren't, since at an
-// empty or a full station they never came.
-fn shows_van(earlier: Reading, later: Reading, need: Need, load: Count, rider_rate: F64) -> Bool {
-  by_riders = max(rider_rate, 0.0) * (later.at - earlier.at).float_seconds() / 3600.0
-  by_van = F64(net_used(need, earlier.counts, later.counts)) - by_riders.round()
-  by_van * 3.0 >= F64(load) * 2.0
+fn shows_van(earlier: Reading, later: Reading, need: Need, load: Count, riders: Rates) -> Bool {
+  hours = max(later.at - earlier.at, 0s).float_seconds() / 3600.0
+  along = (riders.of(need) else 0.0) * hours
+  against = (riders.of(need.opposite()) else 0.0) * hours
+
+  // A drift the van's way is put down to riders. One the other way isn't added to the van's share,
+  // since at an empty or a full station those riders were never served.
+  by_van = F64(net_used(need, earlier.counts, later.counts)) - max(along - against, 0.0).round()
+
+  // Riders hide part of a load, and a van may find fewer bikes than planned, so two thirds will do.
+  // But it has to be three standard deviations beyond what riders do by chance.
+  by_van * 3.0 >= F64(load) * 2.0 and by_van >= 3.0 * (along + against).sqrt()
 }
