@@ -24,6 +24,8 @@ pub type Forecast {
   claim every count in @bikes { count <= @counts.bikes + @counts.docks }
 
 pub fn project(counts: Counts, traffic: Traffic, van: VanCall?) -> Forecast {
+  claim result.counts == counts
+
   usable = counts.usable_docks()
   var bikes: [Size; horizon_minutes + 1] = [counts.bikes; horizon_minutes + 1]
   var level = F64(counts.bikes), riders_without_bike = 0.0, riders_without_dock = 0.0

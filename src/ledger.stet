@@ -37,6 +37,13 @@ pub fn Ledger.transfer_at(self, id: Str) -> read Transfer? {
 }
 
 pub fn Ledger.call_at(self, id: Str, now: Moment) -> VanCall? {
+  // No open transfer is hidden by another, and nothing else reaches the forecast.
+  claim every each in @open {
+    if each.stops_at(id) { result == each.call_at(id, now) }
+  }
+
+  claim if not @is_engaged(id) { result is none }
+
   (try @transfer_at(id)).call_at(id, now)
 }
 
@@ -48,6 +55,14 @@ pub fn Ledger.may_disturb(self, id: Str, at: Moment) -> Bool {
 // Returns the new transfer's number.
 pub fn Ledger.accept(edit self, plan: Plan, counted_at: Moment, now: Moment) -> Size {
   require not @is_engaged(plan.source.id), not @is_engaged(plan.destination.id)
+  claim @open.size == old @open.size + 1 and @open[..old @open.size] == old @open
+  claim @open.last() is some(added)
+    and added.bikes == plan.bikes
+    and added.accepted_at == now
+    and added.pickup.station_id == plan.source.id
+    and added.pickup.confirmed_at is none
+    and added.delivery.station_id == plan.destination.id
+    and added.delivery.confirmed_at is none
 
   @last_number += 1
   @open.push(Transfer.new(@last_number, plan, counted_at, now))

@@ -49,7 +49,11 @@ pub fn ranked(city: [Projection]) -> List<Shortage> {
 }
 
 // Having nowhere to go is worse than any walk.
-fn Shortage.walk_length(self) -> Int { @walk?.meters else max_meters + 1 }
+fn Shortage.walk_length(self) -> Int {
+  claim if @walk is some(walk) { result == walk.meters } else { result > max_meters }
+
+  @walk?.meters else max_meters + 1
+}
 
 // Works outward from the station, until every minute that it's out is covered by another.
 fn shortage_at(supplies: [Supply], at: Size, need: Need, projected: Forecast) -> Shortage? {
@@ -71,6 +75,12 @@ fn shortage_at(supplies: [Supply], at: Size, need: Need, projected: Forecast) ->
 fn nearest(supplies: [Supply], start: Place, wanted: Minutes) -> Walk? {
   claim if result is some(walk) {
     walk.station < supplies.size and supplies[walk.station].minutes.overlaps(wanted)
+  }
+
+  claim every other in supplies {
+    if other.minutes.overlaps(wanted) {
+      result is some(walk) and walk.meters <= start.distance_to(other.place)
+    }
   }
 
   var best: Walk? = none
