@@ -74,11 +74,7 @@ pub fn Forecast.lowest(self, need: Need, from: Minute) -> Size {
   claim every minute in from..=horizon_minutes { result <= @available(need, minute) }
 
   var lowest = @available(need, from)
-  for minute in from..horizon_minutes + 1 {
-    invariant every earlier in from..minute { lowest <= @available(need, earlier) }
-
-    lowest = min(lowest, @available(need, minute))
-  }
+  for minute in from..horizon_minutes + 1 { lowest = min(lowest, @available(need, minute)) }
 
   lowest
 }
