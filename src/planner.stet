@@ -2,7 +2,7 @@
 import ./forecast { Minute, horizon_minutes }
 import ./ledger { Ledger }
 import ./shortage { Projection }
-import ./station { Count, Need }
+import ./station { Count, Need, max_count }
 import ./transfer { Plan }
 
 // The van isn't tracked, so these stand in for where it is and how it drives.
@@ -17,7 +17,7 @@ const latest_delivery = 45
 const reserve = 2
 
 // How many bikes the van holds.
-pub type VanSize = Count where it >= 1
+pub type VanSize = Int where 1 <= it <= max_count
 
 // The load fits the van, the source's working bikes and the destination's free working docks.
 spec fn fits(plan: Plan, van: VanSize) -> Bool {

@@ -13,7 +13,9 @@ pub table Need.opposite(self) -> Need {
 }
 
 // No station comes near this limit, so a larger number is a fault in the feed.
-pub type Count = Int where 0 <= it <= 1_000_000
+pub const max_count = 1_000_000
+
+pub type Count = Int where 0 <= it <= max_count
 
 // `bikes` are the ones that work, and `docks` are the ones that work and are free.
 pub data Counts {
