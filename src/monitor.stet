@@ -54,9 +54,17 @@ fn Monitor.learn(edit self, snapshot: Snapshot, local: Zone) {
 fn Monitor.look_for_vans(edit self, snapshot: Snapshot, local: Zone) {
   if @ledger.open.is_empty() { return }
   (city, at) = (@demand.city_profile(), Hour.at(snapshot.at, local))
-  for each in snapshot.stations {
-    riders = @demand.rates(city, each.id, at)
-    @ledger.observe(each.id, Reading { at: snapshot.at, counts: each.counts }, riders)
+
+  // A pickup comes before its delivery, which depends on it, since one reading may show both.
+  stops = @ledger.open.map(job => job.pickup.station_id)
+    + @ledger.open.map(job => job.delivery.station_id)
+  for id in stops {
+    site = snapshot.stations.first_where(each => each.id == id) else continue
+    @ledger.observe(
+      id,
+      Reading { at: snapshot.at, counts: site.counts },
+      @demand.rates(city, id, at),
+    )
   }
 }
 

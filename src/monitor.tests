@@ -58,3 +58,42 @@ test "the van's bikes confirm its transfer, and aren't learned as riders" {
   expect watch.ledger.open.is_empty() and watch.ledger.ended[0].outcome is :confirmed
   expect watch.seen("Quay", :bike) == (0.0, 1) and watch.seen("Hill", :dock) == (0.0, 0)
 }
+
+// Ten bikes are to go from Quay, which has 18, to Hill, which has none.
+fn with_transfer() -> Monitor {
+  var watch = Monitor.new()
+  watch.read(0, 0, 18)
+  [destination, source] = hill_and_quay(eight_am, 0, 18).stations else panic("two stations")
+  _ = watch.accept(Plan { source, destination, bikes: 10, pickup: 10, delivery: 19 }, eight_am)
+  watch
+}
+
+test "one reading confirms both ends of an early van, whichever station is listed first" {
+  var watch = with_transfer(), snapshot = hill_and_quay(eight_am + 5m, 10, 8)
+  if each(false, true) { snapshot.stations.reverse() }
+  watch.observe(snapshot, snapshot.at, Zone.new_utc())
+  expect watch.ledger.open.is_empty() and watch.ledger.ended[0].outcome is :confirmed
+}
+
+test "an early delivery is confirmed once its source is back in the feed" {
+  var watch = with_transfer()
+  for minute in 5..30 {
+    var snapshot = hill_and_quay(eight_am + 1m * minute, 10, 8)
+    snapshot.stations.truncate(1)
+    watch.observe(snapshot, snapshot.at, Zone.new_utc())
+  }
+
+  watch.read(30, 4, 8)
+  expect watch.ledger.open.is_empty() and watch.ledger.ended[0].outcome is :confirmed
+}
+
+test "bikes that came while the load was still at its source aren't the delivery" {
+  var watch = with_transfer()
+  for (minute, hill, quay) in [(2, 8, 18), (4, 8, 8), (6, 8, 8), (11, 8, 8)] {
+    watch.read(minute, hill, quay)
+  }
+
+  expect watch.ledger.call_at("Hill", eight_am + 11m)?.bikes == 10
+  watch.read(12, 18, 8)
+  expect watch.ledger.open.is_empty()
+}

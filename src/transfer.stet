@@ -23,13 +23,16 @@ pub data Plan {
 
 pub data Reading { at: Moment, counts: Counts }
 
-// One end of a transfer. `recent` has the readings that a new one is compared with.
+// One end of a transfer.
 pub data Stop {
   station_id: Text,
   name: Text,
   due: Moment,
+  // The readings that a new one is compared with. The one that confirms the stop isn't added.
   recent: List<Reading>,
   confirmed_at: Moment? = none,
+  // When the counts first showed their latest move that looks like the van's.
+  moved_at: Moment? = none,
 }
 
 pub data Transfer { number: Size, bikes: Count, accepted_at: Moment, pickup: Stop, delivery: Stop }
@@ -113,13 +116,20 @@ pub fn Transfer.observe(edit self, id: Str, reading: Reading, riders: Rates) {
     @pickup.observe(reading, @accepted_at, :bike, @bikes, riders)
   }
 
-  // The van can't deliver before it has loaded. But riders may have hidden the loading, so the
-  // delivery doesn't wait for that to be confirmed.
-  loaded_at = min(@pickup.confirmed_at else @pickup.due, @pickup.due)
-  if @delivery.is_awaited_at(id) { @delivery.observe(reading, loaded_at, :dock, @bikes, riders) }
+  if @delivery.is_awaited_at(id) {
+    @delivery.observe(reading, @earliest_loading(), :dock, @bikes, riders)
+  }
 }
 
-// The van uses up `need` here, and can't have come by `earliest`.
+// The van can't deliver before it has loaded, which may have been just after the last reading that
+// didn't show it. But riders may have hidden the loading, so nothing waits for that once it's due.
+fn Transfer.earliest_loading(self) -> Moment {
+  seen = @pickup.confirmed_at else return @pickup.due
+  min(@pickup.recent.last()?.at else seen, @pickup.due)
+}
+
+// The van uses up `need` here, and can't have come by `earliest`. A move that seems too early is
+// remembered, since the other end may yet show that the van was early too.
 fn Stop.observe(
   edit self,
   reading: Reading,
@@ -128,15 +138,18 @@ fn Stop.observe(
   load: Count,
   riders: Rates,
 ) {
-  if reading.at <= earliest {
-    @recent = [reading]
-  } else if @recent.any(earlier => shows_van(earlier, reading, need, load, riders)) {
+  start = @recent.find_last_where(earlier => shows_van(earlier, reading, need, load, riders))
+  if start is some(at) { @moved_at = @recent.get(at + 1)?.at else reading.at }
+  if @moved_at is some(moved) and moved > earliest {
     @confirmed_at = reading.at
-    @recent.clear()
   } else {
-    @recent.retain(earlier => reading.at - earlier.at < loading_window)
-    @recent.push(reading)
+    @remember(reading)
   }
+}
+
+fn Stop.remember(edit self, reading: Reading) {
+  @recent.retain(earlier => 0s < reading.at - earlier.at < loading_window)
+  @recent.push(reading)
 }
 
 fn shows_van(earlier: Reading, later: Reading, need: Need, load: Count, riders: Rates) -> Bool {
