@@ -36,7 +36,7 @@
 - The van is taken to reach the source in 10 minutes, load in 5 and drive at 15 km/h. A transfer is only suggested if it would arrive within 45 minutes, and while it's still needed.
 - The load aims to cover the stranded riders and leave the station half full. The partner that moves the most bikes per minute wins, counting double if it has the opposite shortage.
 - A neighborhood isn't offered a second transfer while one is on its way. There's no limit on how many are open across the city.
-- Each end is confirmed by itself, when its count moves by two thirds of the load within about 10 minutes, beyond what riders would plausibly do. Until then the whole load stays in the forecast, so a half-loaded van is briefly counted twice. A small load at a busy station may never be confirmed.
+- Each end is confirmed by itself, when its count moves by two thirds of the load within about 10 minutes, beyond what riders would plausibly do. That's measured from the last reading before those minutes to the first one after, however slow the feed is. Until it's confirmed the whole load stays in the forecast, so a half-loaded van is briefly counted twice. A small load at a busy station may never be confirmed.
 - Bikes that reach the destination before the pickup is due only count as the delivery once the pickup is confirmed, and not if the source's counts still had the load when they came. One reading can confirm both ends.
 - A transfer expires an hour after it's accepted. Until then, a late van is expected at any moment. An ended transfer is listed for two hours.
 

@@ -138,6 +138,8 @@ fn Stop.observe(
   load: Count,
   riders: Rates,
 ) {
+  // A feed may go back after a restart, or when the clock is set back.
+  @recent.retain(earlier => earlier.at < reading.at)
   start = @recent.find_last_where(earlier => shows_van(earlier, reading, need, load, riders))
   if start is some(at) { @moved_at = @recent.get(at + 1)?.at else reading.at }
   if @moved_at is some(moved) and moved > earliest {
@@ -147,8 +149,11 @@ fn Stop.observe(
   }
 }
 
+// Keeps the readings in the loading window, and the last one before it. The first in the window may
+// have caught the van with only part of its load moved.
 fn Stop.remember(edit self, reading: Reading) {
-  @recent.retain(earlier => 0s < reading.at - earlier.at < loading_window)
+  before_window = @recent.find_last_where(earlier => reading.at - earlier.at >= loading_window)
+  @recent.remove_range(0, before_window else 0)
   @recent.push(reading)
 }
 

@@ -53,6 +53,16 @@ test "a load that's spread over several readings confirms at two thirds" {
   expect after_counts("a", [18, 16, 14, 13, 12, 9]).pickup.confirmed_at == noon + 5m
 }
 
+test "a load is confirmed though a slow feed reads it half way" {
+  expect after_counts("a", [13, 9], step: 10m).pickup.confirmed_at == noon + 20m
+}
+
+test "a reading that comes again after a restart isn't compared with later ones" {
+  var job = after_counts("a", [13, 20])
+  job.observe("a", Reading { at: noon + 1m, counts: Counts { bikes: 13, docks: 7 } }, quiet)
+  expect job.pickup.confirmed_at is none
+}
+
 test "riders don't confirm it" {
   expect after_counts("a", [17, 16, 15, 14, 13, 12, 11, 10, 9], step: 3m).pickup.confirmed_at
     is none
