@@ -2,7 +2,7 @@
 import bytes { Bytes }
 import ./demand { Rates }
 import ./forecast { VanCall }
-import ./transfer { Plan, Reading, Transfer }
+import ./transfer { Plan, Reading, Transfer, continues }
 
 // How long a transfer stays on the screen after it ends.
 const history_time = 2h
@@ -24,6 +24,11 @@ pub type Ledger {
       not @open[j].stops_at(@open[i].pickup.station_id)
         and not @open[j].stops_at(@open[i].delivery.station_id)
     }
+  }
+  // No two have the same number, so canceling one can't take another.
+  // allow(slow-guard): they're few, as above.
+  claim every i in 0..@open.size {
+    @open[i].number <= @last_number and every j in 0..i { @open[j].number != @open[i].number }
   }
 
 pub Ledger is Bytes
@@ -57,11 +62,16 @@ pub fn Ledger.accept(edit self, plan: Plan, counted_at: Moment, now: Moment) -> 
   require not @is_engaged(plan.source.id), not @is_engaged(plan.destination.id)
   claim @open.size == old @open.size + 1 and @open[..old @open.size] == old @open
   claim @open.last() is some(added)
+    and added.number == result
     and added.bikes == plan.bikes
     and added.accepted_at == now
     and added.pickup.station_id == plan.source.id
+    and added.pickup.due == now + 1m * plan.pickup
+    and added.pickup.moved_at is none
     and added.pickup.confirmed_at is none
     and added.delivery.station_id == plan.destination.id
+    and added.delivery.due == now + 1m * plan.delivery
+    and added.delivery.moved_at is none
     and added.delivery.confirmed_at is none
 
   @last_number += 1
@@ -70,20 +80,43 @@ pub fn Ledger.accept(edit self, plan: Plan, counted_at: Moment, now: Moment) -> 
 }
 
 pub fn Ledger.observe(edit self, id: Str, reading: Reading, riders: Rates) {
+  // A reading changes no transfer's terms, and nothing at all at another station.
+  claim @open.size == old @open.size and @ended == old @ended
+  claim every i, before in old @open {
+    continues(before, @open[i])
+      and (id == before.pickup.station_id or @open[i].pickup == before.pickup)
+      and (id == before.delivery.station_id or @open[i].delivery == before.delivery)
+  }
+
   at = @open.find_where(each => each.stops_at(id)) else return
   @open[at].observe(id, reading, riders)
 }
 
 pub fn Ledger.cancel(edit self, number: Size, now: Moment) {
+  // That transfer ends, and the others go on as they were.
+  claim every each in @open { each.number != number and (old @open).has(each) }
+  claim every each in old @open { each.number == number or @open.has(each) }
+
   at = @open.find_where(each => each.number == number) else return
   @ended.push(Ended { transfer: @open.remove(at), outcome: :canceled, at: now })
 }
 
+pub spec fn is_under_way(job: Transfer, now: Moment) -> Bool {
+  now < job.accepted_at + 1h
+    and (job.pickup.confirmed_at is none or job.delivery.confirmed_at is none)
+}
+
 // Ends the transfers that have been confirmed or have expired.
 pub fn Ledger.settle(edit self, now: Moment) {
-  claim every each in @open { not each.is_confirmed() and now < each.expires_at() }
+  claim every each in @open { is_under_way(each, now) and (old @open).has(each) }
   claim every each in old @open {
-    each.is_confirmed() or now >= each.expires_at() or @open.has(each)
+    if is_under_way(each, now) { @open.has(each) }
+  }
+
+  claim every each in old @open {
+    if each.is_confirmed() {
+      @ended.has(Ended { transfer: each, outcome: :confirmed, at: now })
+    }
   }
 
   for each in @open {

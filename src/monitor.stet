@@ -2,10 +2,10 @@
 import zone { Zone }
 import ./demand { Demand }
 import ./hour { Hour }
-import ./ledger { Ledger }
+import ./ledger { Ledger, is_under_way }
 import ./station { Counts, Snapshot }
 import ./tally { GapSeconds }
-import ./transfer { Plan, Reading }
+import ./transfer { Plan, Reading, continues }
 
 // How far the feed's clock may be ahead of this computer's.
 const max_clock_lead = 5m
@@ -28,6 +28,20 @@ pub fn Monitor.new(
 // Takes in the feed's counts, unless they're no newer than the last ones. Counts that are dated
 // ahead of the clock are refused, since every true reading would then look old.
 pub fn Monitor.observe(edit self, take snapshot: Snapshot, now: Moment, local: Zone) {
+  // A reading starts no transfer, and changes none's load or expiry.
+  claim every after in @ledger.open {
+    any before in old @ledger.open { continues(before, after) }
+  }
+
+  // It ends one only if both ends are confirmed, or its hour is up.
+  claim every before in old @ledger.open {
+    now >= before.accepted_at + 1h
+      or (any after in @ledger.open { continues(before, after) })
+      or any over in @ledger.ended {
+        continues(before, over.transfer) and over.transfer.is_confirmed()
+      }
+  }
+
   if snapshot.at > now + max_clock_lead { fail FromTheFuture {} }
 
   // If the last reading is in the future, the clock has been set back, and it's no use as a guide.
@@ -52,6 +66,9 @@ fn Monitor.learn(edit self, snapshot: Snapshot, local: Zone) {
 }
 
 fn Monitor.look_for_vans(edit self, snapshot: Snapshot, local: Zone) {
+  claim @ledger.open.size == old @ledger.open.size
+  claim every i, before in old @ledger.open { continues(before, @ledger.open[i]) }
+
   if @ledger.open.is_empty() { return }
   (city, at) = (@demand.city_profile(), Hour.at(snapshot.at, local))
 

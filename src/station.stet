@@ -76,6 +76,10 @@ pub fn net_arrivals(before: Counts, after: Counts) -> Int {
 // How many bikes, or free docks, were used up between two readings. It's negative if the station
 // gained some.
 pub fn net_used(need: Need, before: Counts, after: Counts) -> Int {
+  claim if after.broken_bikes == before.broken_bikes {
+    result == if need is :bike { before.bikes - after.bikes } else { after.bikes - before.bikes }
+  }
+
   match need {
     :bike => -net_arrivals(before, after)
     :dock => net_arrivals(before, after)

@@ -106,10 +106,49 @@ pub fn Transfer.may_disturb(self, id: Str, at: Moment) -> Bool {
   })
 }
 
+// Whether `after` is the same stop, whatever counts it has seen since. A confirmation is final.
+pub spec fn continues_stop(before: Stop, after: Stop) -> Bool {
+  after.station_id == before.station_id
+    and after.name == before.name
+    and after.due == before.due
+    and (before.confirmed_at is none or after == before)
+}
+
+// Whether `after` is the same transfer, with the same load and expiry.
+pub spec fn continues(before: Transfer, after: Transfer) -> Bool {
+  after.number == before.number
+    and after.bikes == before.bikes
+    and after.accepted_at == before.accepted_at
+    and continues_stop(before.pickup, after.pickup)
+    and continues_stop(before.delivery, after.delivery)
+}
+
+// Whether two thirds of the load have been used up since one of the stop's recent readings.
+spec fn has_moved(stop: Stop, reading: Reading, need: Need, load: Count) -> Bool {
+  any earlier in stop.recent {
+    earlier.at < reading.at and 3 * net_used(need, earlier.counts, reading.counts) >= 2 * load
+  }
+}
+
 // Takes in a station's new counts. `riders` is the traffic that's expected there.
 pub fn Transfer.observe(edit self, id: Str, reading: Reading, riders: Rates) {
-  claim @pickup.station_id == old @pickup.station_id
-  claim @delivery.station_id == old @delivery.station_id
+  claim continues(old self, self)
+
+  // Only a station's own counts can confirm it, and only within the hour.
+  claim if id != @pickup.station_id { @pickup == old @pickup }
+  claim if id != @delivery.station_id { @delivery == old @delivery }
+  claim if reading.at >= @accepted_at + 1h { self == old self }
+
+  // They have to have moved the van's way, by two thirds of the load.
+  claim if @pickup.confirmed_at != old @pickup.confirmed_at { @pickup.moved_at is not none }
+  claim if @delivery.confirmed_at != old @delivery.confirmed_at { @delivery.moved_at is not none }
+  claim if @pickup.moved_at != old @pickup.moved_at {
+    has_moved(old @pickup, reading, :bike, @bikes)
+  }
+
+  claim if @delivery.moved_at != old @delivery.moved_at {
+    has_moved(old @delivery, reading, :dock, @bikes)
+  }
 
   if reading.at >= @expires_at() { return }
   if @pickup.is_awaited_at(id) {
@@ -158,15 +197,18 @@ fn Stop.remember(edit self, reading: Reading) {
 }
 
 fn shows_van(earlier: Reading, later: Reading, need: Need, load: Count, riders: Rates) -> Bool {
+  claim if result { 3 * net_used(need, earlier.counts, later.counts) >= 2 * load }
+
   hours = max(later.at - earlier.at, 0s).float_seconds() / 3600.0
   along = (riders.of(need) else 0.0) * hours
   against = (riders.of(need.opposite()) else 0.0) * hours
 
   // A drift the van's way is put down to riders. One the other way isn't added to the van's share,
   // since at an empty or a full station those riders were never served.
-  by_van = F64(net_used(need, earlier.counts, later.counts)) - max(along - against, 0.0).round()
+  by_riders = (along - against).round().to_int_clamped(0, Size.largest())
+  by_van = net_used(need, earlier.counts, later.counts) - by_riders
 
   // Riders hide part of a load, and a van may find fewer bikes than planned, so two thirds will do.
   // But it has to be three standard deviations beyond what riders do by chance.
-  by_van * 3.0 >= F64(load) * 2.0 and by_van >= 3.0 * (along + against).sqrt()
+  by_van * 3 >= load * 2 and F64(by_van) >= 3.0 * (along + against).sqrt()
 }
