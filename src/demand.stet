@@ -22,6 +22,12 @@ pub Demand is Bytes
 // riders.
 pub data Rates { pickups: F64?, returns: F64? }
 
+// No rate is negative, infinite or NaN. The limit is only there to leave sums room.
+pub spec fn Rates.are_sound(self) -> Bool {
+  (if @pickups is some(rate) { 0.0 <= rate <= 1e40 })
+    and (if @returns is some(rate) { 0.0 <= rate <= 1e40 })
+}
+
 pub fn Rates.of(self, need: Need) -> F64? {
   match need {
     :bike => @pickups
@@ -80,16 +86,23 @@ pub fn Demand.city_profile(self) -> Profile {
 }
 
 pub fn Demand.rates(self, city: Profile, id: Str, at: Hour) -> Rates {
+  claim result.are_sound()
+
   Rates { pickups: @rate(city, id, :bike, at), returns: @rate(city, id, :dock, at) }
 }
 
 // A station that's always empty at eight has no evidence about eight. So what's missing is borrowed
 // from the hour before, and then from the rest of the city.
 fn Demand.rate(self, city: Profile, id: Str, need: Need, at: Hour) -> F64? {
+  claim if result is some(rate) { 0.0 <= rate <= 1e40 }
+
   own = @evidence(id, need, at)
   var trips = own.trips(), seconds = F64(own.watched_seconds)
   earlier = at.previous()
-  for lender in [@evidence(id, need, earlier), city.tally(need, at), city.tally(need, earlier)] {
+  lenders = [@evidence(id, need, earlier), city.tally(need, at), city.tally(need, earlier)]
+  for asked, lender in lenders {
+    invariant 0.0 <= trips <= F64(asked + 1) * 1e20 and 0.0 <= seconds <= 1e20
+
     if seconds >= enough_seconds { break }
     if lender.watched_seconds == 0 { continue }
     borrowed = min(F64(lender.watched_seconds), enough_seconds - seconds)

@@ -1,6 +1,8 @@
 // Projects one station an hour ahead, a minute at a time.
 import ./demand { Rates }
-import ./station { Counts, Need }
+import ./station { Counts, Need, max_count }
+
+part proofs/forecast
 
 pub const horizon_minutes = 60
 
@@ -10,8 +12,10 @@ pub type Minute = Int where 0 <= it <= horizon_minutes
 // The rates for this hour of the clock, and for the next, which begins at `next_from`.
 pub data Traffic { current: Rates, next: Rates, next_from: Minute }
 
-// A van's call. `bikes` is how many it leaves, and is negative if it collects them.
-pub data VanCall { minute: Minute, bikes: Int }
+// How many bikes a van leaves. It's negative if the van collects them.
+pub type BikesLeft = Int where -max_count <= it <= max_count
+
+pub data VanCall { minute: Minute, bikes: BikesLeft }
 
 pub type Forecast {
   counts: Counts,
@@ -23,13 +27,51 @@ pub type Forecast {
   claim @bikes[0] == @counts.bikes
   claim every count in @bikes { count <= @counts.bikes + @counts.docks }
 
+// Just after its call, the van's whole load is there, or the docks that it cleared are, as far as
+// the station has working docks.
+pub spec fn Forecast.shows(self, call: VanCall) -> Bool {
+  usable = @counts.bikes + @counts.docks
+  after = @bikes[max(call.minute, 1)]
+  after >= min(call.bikes, usable) and usable - after >= min(-call.bikes, usable)
+}
+
+// The bikes that are expected at a minute: those of the minute before, then riders, then the van.
+spec fn level_at(counts: Counts, traffic: Traffic, van: VanCall?, minute: Int) -> F64 {
+  if minute <= 0 { return F64(counts.bikes) }
+  usable = F64(counts.bikes + counts.docks)
+  rates = if minute <= traffic.next_from { traffic.current } else { traffic.next }
+  before = level_at(counts, traffic, van, minute - 1)
+  by_riders = (before + net_returns_per_hour(counts, rates) / 60.0).clamp(0.0, usable)
+  if van is some(call) and minute == max(call.minute, 1) {
+    (by_riders + F64(call.bikes)).clamp(0.0, usable)
+  } else {
+    by_riders
+  }
+}
+
 pub fn project(counts: Counts, traffic: Traffic, van: VanCall?) -> Forecast {
   claim result.counts == counts
+  claim every minute in 1..=horizon_minutes {
+    result.bikes[minute]
+      == level_at(counts, traffic, van, minute).round().to_int_clamped(0, counts.usable_docks())
+  }
+
+  // No traffic can hide the van.
+  claim if van is some(call) and traffic.current.are_sound() and traffic.next.are_sound() {
+    result.shows(call)
+  } by {
+    if van is some(call) { load_is_there(counts, traffic, call) }
+  }
 
   usable = counts.usable_docks()
   var bikes: [Size; horizon_minutes + 1] = [counts.bikes; horizon_minutes + 1]
   var level = F64(counts.bikes), riders_without_bike = 0.0, riders_without_dock = 0.0
   for minute in 1..=horizon_minutes {
+    invariant identical(level, level_at(counts, traffic, van, minute - 1))
+    invariant every done in 1..minute {
+      bikes[done] == level_at(counts, traffic, van, done).round().to_int_clamped(0, usable)
+    }
+
     rates = if minute <= traffic.next_from { traffic.current } else { traffic.next }
     level += net_returns_per_hour(counts, rates) / 60.0
 

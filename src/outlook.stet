@@ -1,7 +1,7 @@
 // The coming hour, for the whole system.
 import zone { Zone }
-import ./demand { Rates }
-import ./forecast { Traffic }
+import ./demand { Demand, Rates }
+import ./forecast { Traffic, project }
 import ./hour { Hour }
 import ./ledger { Ledger }
 import ./monitor { Monitor }
@@ -26,7 +26,38 @@ pub data Outlook {
 // `under_way` holds a transfer's number.
 pub type Advice = send(Plan) | under_way(Size) | nothing_fits | counts_too_old
 
+// What has been learned of a station's riders, for this hour of the local clock and the next.
+spec fn traffic_at(learned: Demand, id: Str, now: Moment, local: Zone) -> Traffic {
+  next_from = 60 - local.to_local(now).time.minute
+  current = learned.rates(learned.city_profile(), id, Hour.at(now, local))
+  next = learned.rates(learned.city_profile(), id, Hour.at(now + 1m * next_from, local))
+  Traffic { current, next: next.or_else(current), next_from }
+}
+
 pub fn Outlook.of(watch: Monitor, now: Moment, local: Zone) -> Outlook {
+  // It has the stations of the latest counts, and no others.
+  claim if watch.latest is some(counted) {
+    result.is_stale == (now - counted.at > 10m)
+      and result.city.size == counted.stations.size
+      and every i, each in result.city { identical(each.station, counted.stations[i]) }
+  } else {
+    result.city.is_empty()
+  }
+
+  // Each is projected from its own counts and riders, and the van that's still awaited there.
+  claim every each in result.city {
+    id = each.station.id
+    traffic = traffic_at(watch.demand, id, now, local)
+    identical(each.forecast, project(each.station.counts, traffic, watch.ledger.call_at(id, now)))
+  }
+
+  // So no open transfer's bikes are missing from a forecast.
+  claim every each in result.city {
+    every job in watch.ledger.open {
+      if job.call_at(each.station.id, now) is some(call) { each.forecast.shows(call) }
+    }
+  }
+
   snapshot = watch.latest else return Outlook {}
   next_from = 60 - local.to_local(now).time.minute
   (this_hour, next_hour) = (Hour.at(now, local), Hour.at(now + 1m * next_from, local))
@@ -37,7 +68,7 @@ pub fn Outlook.of(watch: Monitor, now: Moment, local: Zone) -> Outlook {
     next = watch.demand.rates(profile, each.id, next_hour).or_else(current)
     traffic = Traffic { current, next, next_from }
     van = watch.ledger.call_at(each.id, now)
-    city.push(Projection { station: each, forecast: forecast.project(each.counts, traffic, van) })
+    city.push(Projection { station: each, forecast: project(each.counts, traffic, van) })
     rates.push(current)
   }
 

@@ -77,6 +77,12 @@ pub fn Transfer.call_at(self, id: Str, now: Moment) -> VanCall? {
     call.bikes == if awaits_pickup { -@bikes } else { @bikes }
   }
 
+  // It comes in the minute that it's due, or at once if it's late.
+  spec wait = (if awaits_pickup { @pickup.due } else { @delivery.due }) - now
+  claim if result is some(call) and wait <= 1h {
+    if wait.ms() <= 0 { call.minute == 0 } else { 0 <= call.minute * 60_000 - wait.ms() < 60_000 }
+  }
+
   if now >= @expires_at() { return none }
   if @pickup.is_awaited_at(id) { return @pickup.call(-@bikes, now) }
   if @delivery.is_awaited_at(id) { return @delivery.call(@bikes, now) }
