@@ -103,12 +103,40 @@ fn net_returns_per_hour(counts: Counts, rates: Rates) -> F64 {
 pub fn Forecast.available(self, need: Need, minute: Minute) -> Size {
   claim result <= @counts.bikes + @counts.docks
   claim if minute == 0 { result == @counts.available(need) }
+  claim if not @counts.is_open_for(need) { result == 0 }
+  claim if need is :bike and @counts.is_renting { result == @bikes[minute] }
+  claim if need is :dock and @counts.is_returning {
+    result + @bikes[minute] == @counts.bikes + @counts.docks
+  }
 
   if not @counts.is_open_for(need) { return 0 }
   match need {
     :bike => @bikes[minute]
     :dock => @counts.usable_docks() - @bikes[minute]
   }
+}
+
+// A working dock holds a bike or is free, and never both. So what's broken can't be offered later.
+pub proof fn shares_the_working_docks(projected: Forecast, minute: Minute) {
+  spec offered = projected.available(:bike, minute) + projected.available(:dock, minute)
+  spec working = projected.counts.bikes + projected.counts.docks
+  claim offered <= working
+  claim if projected.counts.is_renting and projected.counts.is_returning { offered == working }
+}
+
+// However many bikes and docks are broken, the forecast offers the same.
+pub proof fn ignores_what_is_broken(
+  counts: Counts,
+  traffic: Traffic,
+  van: VanCall?,
+  need: Need,
+  minute: Minute,
+) {
+  spec working = Counts { ..counts, broken_bikes: 0, broken_docks: 0 }
+  claim project(counts, traffic, van).available(need, minute)
+    == project(working, traffic, van).available(need, minute)
+
+  level_ignores_broken(counts, traffic, van, minute)
 }
 
 // The least that's available from this minute to the end of the hour.

@@ -67,3 +67,14 @@ test "a document that isn't a feed is refused" {
   expect parse_status(`{"last_updated": 5}`, Map()) fails json.Error { .. }
   expect status_with([], updated: `"noon"`) fails json.Error { path: "last_updated", .. }
 }
+
+test "any station's working and broken counts are read as they were published" (counts: Counts) {
+  kind = each("bikes", "vehicles")
+  fields = """
+    "station_id": "a",
+    "num_{kind}_available": {counts.bikes}, "num_{kind}_disabled": {counts.broken_bikes},
+    "num_docks_available": {counts.docks}, "num_docks_disabled": {counts.broken_docks},
+    "is_renting": {counts.is_renting}, "is_returning": {counts.is_returning}
+    """
+  expect status_with([fields]).snapshot.stations.map(found => found.counts) == [counts]
+}

@@ -1,4 +1,4 @@
-// Why floats lose none of a van's load.
+// Facts about a forecast's level, which need an induction or are about rounding.
 part of forecast
 
 proof fn level_fits(counts: Counts, traffic: Traffic, van: VanCall?, minute: Int) {
@@ -32,4 +32,11 @@ proof fn load_is_there(counts: Counts, traffic: Traffic, call: VanCall) {
     call.bikes,
     usable,
   )
+}
+
+proof fn level_ignores_broken(counts: Counts, traffic: Traffic, van: VanCall?, minute: Int) {
+  spec working = Counts { ..counts, broken_bikes: 0, broken_docks: 0 }
+  claim identical(level_at(counts, traffic, van, minute), level_at(working, traffic, van, minute))
+
+  if minute > 0 { level_ignores_broken(counts, traffic, van, minute - 1) }
 }
