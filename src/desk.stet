@@ -1,12 +1,12 @@
 // The dispatcher's desk: what is on the screen and selected, and what can be done about it.
 import zone { Zone }
-import ./ledger { Outcome }
+import ./ledger { Outcome, is_under_way }
 import ./monitor { Monitor }
 import ./outlook { Advice, Outlook }
 import ./planner { VanSize }
 import ./shortage { Shortage }
 import ./station { Need, Snapshot }
-import ./transfer { Transfer }
+import ./transfer { Plan, Transfer, begins }
 
 pub table Tab   | title: Str {
   stations      | "Stations"
@@ -36,17 +36,19 @@ pub type Desk {
   pub save_problem: Text? = none,
   pub left_out: Size = 0,
 }
-
-pub fn Desk.new(take watch: Monitor, van: VanSize, take local: Zone, now: Moment) -> Desk {
-  var made = Desk {
-    watch: Frozen.of(watch),
-    ahead: Frozen.of(Outlook {}),
-    local: Frozen.of(local),
-    van,
-    now,
+  // The outlook is never behind the counts or the transfers.
+  claim identical(@ahead.value, Outlook.of(@watch.value, @now, @local.value))
+  claim @ahead.value.has_stations_of(@watch.latest)
+  // Nor is the suggestion on the screen.
+  claim if @advice is some(:send(plan)) {
+    not @ahead.is_stale and planner.is_sound(plan, @ahead.city, @watch.ledger, @van)
   }
 
-  made.update(now, _ => {})
+pub fn Desk.new(take watch: Monitor, van: VanSize, take local: Zone, now: Moment) -> Desk {
+  watch.settle(now)
+  ahead = Frozen.of(Outlook.of(watch, now, local))
+  var made = Desk { watch: Frozen.of(watch), ahead, local: Frozen.of(local), van, now }
+  made.select(0)
   made
 }
 
@@ -69,7 +71,7 @@ pub fn Desk.advance(edit self, now: Moment) {
 
 // Every change to the monitor comes through here, so that the outlook and the advice are never left
 // behind, and the selection stays on its row.
-fn Desk.update(edit self, now: Moment, change: nonblocking fn(edit Monitor)) {
+inline fn Desk.update(edit self, now: Moment, change: nonblocking fn(edit Monitor)) {
   followed = @row_keys().get(@selected)
   @watch.edit_value(watch => {
     change(edit watch)
@@ -78,6 +80,7 @@ fn Desk.update(edit self, now: Moment, change: nonblocking fn(edit Monitor)) {
 
   @now = now
   @ahead = Frozen.of(Outlook.of(@watch.value, now, @local.value))
+  @advice = none
   keys = @row_keys()
   moved_to = if followed is some(key) { keys.find(key) } else { none }
   @select(moved_to else min(@selected, max(keys.size - 1, 0)))
@@ -135,8 +138,30 @@ fn Desk.advice_for_selection(self) -> Advice? {
   @ahead.advice(@watch.ledger, targets, at.need, @van)
 }
 
+// The van holds the load, and the counts have the working bikes and the free docks for it.
+spec fn can_be_done(plan: Plan, counted: Snapshot, van: VanSize) -> Bool {
+  1 <= plan.bikes <= van
+    and any each in counted.stations {
+      each.id == plan.source.id and plan.bikes <= each.counts.bikes
+    }
+    and any each in counted.stations {
+      each.id == plan.destination.id and plan.bikes <= each.counts.docks
+    }
+}
+
 // Accepts the transfer that's on the screen.
 pub fn Desk.accept(edit self, now: Moment) {
+  claim if old @advice is not some(:send(_)) { identical(self, old self) }
+
+  // The second condition only leaves out the last moment that a clock can hold.
+  claim if old @advice is some(:send(plan)) and now < now + 1h {
+    any job in @watch.ledger.open { begins(job, plan, now) }
+  }
+
+  claim if old @advice is some(:send(plan)) {
+    old @watch.latest is some(counted) and can_be_done(plan, counted, @van)
+  }
+
   some(:send(plan)) = copy @advice else return
   var number = 0
   @update(now, watch => number = watch.accept(plan, now))
@@ -153,6 +178,14 @@ pub fn Desk.cancelable(self) -> Size? {
 }
 
 pub fn Desk.cancel(edit self, now: Moment) {
+  // It ends the transfer that the screen offers to cancel, and no other that's still under way.
+  claim every job in @watch.ledger.open { (old self).cancelable() != job.number }
+  claim every job in old @watch.ledger.open {
+    if (old self).cancelable() != job.number and is_under_way(job, now) {
+      @watch.ledger.open.has(job)
+    }
+  }
+
   number = @cancelable() else return
   @update(now, watch => watch.cancel(number, now))
   @notice = "Canceled #{number}."

@@ -2,7 +2,7 @@
 import bytes { Bytes }
 import ./demand { Rates }
 import ./forecast { VanCall }
-import ./transfer { Plan, Reading, Transfer, continues }
+import ./transfer { Plan, Reading, Transfer, begins, continues }
 
 // How long a transfer stays on the screen after it ends.
 const history_time = 2h
@@ -61,18 +61,7 @@ pub fn Ledger.may_disturb(self, id: Str, at: Moment) -> Bool {
 pub fn Ledger.accept(edit self, plan: Plan, counted_at: Moment, now: Moment) -> Size {
   require not @is_engaged(plan.source.id), not @is_engaged(plan.destination.id)
   claim @open.size == old @open.size + 1 and @open[..old @open.size] == old @open
-  claim @open.last() is some(added)
-    and added.number == result
-    and added.bikes == plan.bikes
-    and added.accepted_at == now
-    and added.pickup.station_id == plan.source.id
-    and added.pickup.due == now + 1m * plan.pickup
-    and added.pickup.moved_at is none
-    and added.pickup.confirmed_at is none
-    and added.delivery.station_id == plan.destination.id
-    and added.delivery.due == now + 1m * plan.delivery
-    and added.delivery.moved_at is none
-    and added.delivery.confirmed_at is none
+  claim @open.last() is some(added) and added.number == result and begins(added, plan, now)
 
   @last_number += 1
   @open.push(Transfer.new(@last_number, plan, counted_at, now))

@@ -90,6 +90,8 @@ pub fn Monitor.settle(edit self, now: Moment) { @ledger.settle(now) }
 
 // Returns the transfer's number.
 pub fn Monitor.accept(edit self, plan: Plan, now: Moment) -> Size {
+  proved require not @ledger.is_engaged(plan.source.id), not @ledger.is_engaged(plan.destination.id)
+
   counted_at = @latest?.at else panic("a plan is made from a reading")
 
   // allow(slow-guard): this runs once for a key press, over the few open transfers.

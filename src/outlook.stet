@@ -8,7 +8,7 @@ import ./monitor { Monitor }
 import ./neighborhood { Neighborhood }
 import ./planner { VanSize }
 import ./shortage { Projection, Shortage }
-import ./station { Need }
+import ./station { Need, Snapshot }
 import ./transfer { Plan }
 
 // Older counts than this can't say what a van would find.
@@ -34,15 +34,16 @@ spec fn traffic_at(learned: Demand, id: Str, now: Moment, local: Zone) -> Traffi
   Traffic { current, next: next.or_else(current), next_from }
 }
 
+// It has these stations, with these counts, and no others.
+pub spec fn Outlook.has_stations_of(self, latest: Snapshot?) -> Bool {
+  counted = latest else return @city.is_empty()
+  @city.size == counted.stations.size
+    and every i, each in @city { identical(each.station, counted.stations[i]) }
+}
+
 pub fn Outlook.of(watch: Monitor, now: Moment, local: Zone) -> Outlook {
-  // It has the stations of the latest counts, and no others.
-  claim if watch.latest is some(counted) {
-    result.is_stale == (now - counted.at > 10m)
-      and result.city.size == counted.stations.size
-      and every i, each in result.city { identical(each.station, counted.stations[i]) }
-  } else {
-    result.city.is_empty()
-  }
+  claim result.has_stations_of(watch.latest)
+  claim if watch.latest is some(counted) { result.is_stale == (now - counted.at > 10m) }
 
   // Each is projected from its own counts and riders, and the van that's still awaited there.
   claim every each in result.city {
@@ -81,6 +82,12 @@ pub fn Outlook.of(watch: Monitor, now: Moment, local: Zone) -> Outlook {
 // `city`. The earlier ones are preferred.
 pub fn Outlook.advice(self, book: Ledger, targets: [Size], need: Need, van: VanSize) -> Advice {
   claim if @is_stale { result is not :send(_) }
+  claim if result is :send(plan) { planner.is_sound(plan, @city, book, van) }
+
+  // It only gives up if the planner has nothing for any of them.
+  claim if result is :nothing_fits {
+    every target in targets { planner.suggest(@city, book, target, need, van) is none }
+  }
 
   ids = targets.map(target => @city[target].station.id)
   if book.open.first_where(job => ids.any(id => job.will_ease(id, need))) is some(coming) {

@@ -33,20 +33,28 @@ spec fn can_spare(at: Projection, need: Need, from: Minute, bikes: Count) -> Boo
   every minute in from..=horizon_minutes { bikes + 2 <= at.forecast.available(need, minute) }
 }
 
+// The plan fits two different stations of the city, and no open transfer has either.
+pub spec fn is_sound(plan: Plan, city: [Projection], book: Ledger, van: VanSize) -> Bool {
+  fits(plan, van)
+    and plan.source.id != plan.destination.id
+    and not book.is_engaged(plan.source.id)
+    and not book.is_engaged(plan.destination.id)
+    and any each in city {
+      identical(each.station, plan.source) and can_spare(each, :bike, plan.pickup, plan.bikes)
+    }
+    and any each in city {
+      identical(each.station, plan.destination)
+        and can_spare(each, :dock, plan.delivery, plan.bikes)
+    }
+}
+
 // Returns the best transfer for the station at position `target`, or none if none would help.
 pub fn suggest(city: [Projection], book: Ledger, target: Size, need: Need, van: VanSize) -> Plan? {
+  claim if result is some(plan) { is_sound(plan, city, book, van) }
+
+  // It brings bikes to a station that lacks them, or takes them from one that lacks docks.
   claim if result is some(plan) {
-    fits(plan, van)
-      and plan.source.id != plan.destination.id
-      and not book.is_engaged(plan.source.id)
-      and not book.is_engaged(plan.destination.id)
-      and any each in city {
-        identical(each.station, plan.source) and can_spare(each, :bike, plan.pickup, plan.bikes)
-      }
-      and any each in city {
-        identical(each.station, plan.destination)
-          and can_spare(each, :dock, plan.delivery, plan.bikes)
-      }
+    city[target].station.id == if need is :bike { plan.destination.id } else { plan.source.id }
   }
 
   needy = city[target]

@@ -37,6 +37,21 @@ pub data Stop {
 
 pub data Transfer { number: Size, bikes: Count, accepted_at: Moment, pickup: Stop, delivery: Stop }
 
+// Whether this is the plan's transfer, as it stands when it's accepted.
+pub spec fn begins(job: Transfer, plan: Plan, now: Moment) -> Bool {
+  job.bikes == plan.bikes
+    and job.accepted_at == now
+    and begins_stop(job.pickup, plan.source, now + 1m * plan.pickup)
+    and begins_stop(job.delivery, plan.destination, now + 1m * plan.delivery)
+}
+
+spec fn begins_stop(stop: Stop, at: Station, due: Moment) -> Bool {
+  stop.station_id == at.id
+    and stop.due == due
+    and stop.moved_at is none
+    and stop.confirmed_at is none
+}
+
 // `counted_at` is when the counts in the plan were taken.
 pub fn Transfer.new(number: Size, plan: Plan, counted_at: Moment, now: Moment) -> Transfer {
   Transfer {
@@ -113,7 +128,7 @@ pub fn Transfer.may_disturb(self, id: Str, at: Moment) -> Bool {
 }
 
 // Whether `after` is the same stop, whatever counts it has seen since. A confirmation is final.
-pub spec fn continues_stop(before: Stop, after: Stop) -> Bool {
+spec fn continues_stop(before: Stop, after: Stop) -> Bool {
   after.station_id == before.station_id
     and after.name == before.name
     and after.due == before.due
