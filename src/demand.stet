@@ -62,6 +62,16 @@ pub fn Demand.record(
   after: Counts,
   seconds: GapSeconds,
 ) {
+  claim every need: Need {
+    @evidence(id, need, at).follows((old self).evidence(id, need, at), need, before, after, seconds)
+  }
+
+  claim every other: Text, need: Need, when: Hour {
+    if other != id or when != at {
+      @evidence(other, need, when) == (old self).evidence(other, need, when)
+    }
+  }
+
   edit profile = @profiles.get_or_insert_by(id, () => Profile.new())
   profile.pickups[at.index()].record(:bike, before, after, seconds)
   profile.returns[at.index()].record(:dock, before, after, seconds)

@@ -3,7 +3,7 @@ import zone { Zone }
 import ./demand { Demand }
 import ./hour { Hour }
 import ./ledger { Ledger, is_under_way }
-import ./station { Counts, Snapshot }
+import ./station { Counts, Need, Snapshot }
 import ./tally { GapSeconds }
 import ./transfer { Plan, Reading, continues }
 
@@ -25,9 +25,26 @@ pub fn Monitor.new(
   Monitor { demand, ledger, latest: none }
 }
 
+// Whether a rider would have found what they came for at this station.
+spec fn serves(counted: Snapshot, id: Str, need: Need) -> Bool {
+  any each in counted.stations { each.id == id and each.counts.available(need) > 0 }
+}
+
+// Unless both readings had something to offer, no time is added to a station's evidence, and no
+// trip is taken away. So nothing makes it look less wanted.
+spec fn ignores_time_out(had: Demand, has: Demand, last: Snapshot?, next: Snapshot) -> Bool {
+  every id: Text, need: Need, at: Hour {
+    (before, after) = (had.evidence(id, need, at), has.evidence(id, need, at))
+    (last is some(counted) and serves(counted, id, need) and serves(next, id, need))
+      or (after.watched_seconds == before.watched_seconds and after.trip_parts >= before.trip_parts)
+  }
+}
+
 // Takes in the feed's counts, unless they're no newer than the last ones. Counts that are dated
 // ahead of the clock are refused, since every true reading would then look old.
 pub fn Monitor.observe(edit self, take snapshot: Snapshot, now: Moment, local: Zone) {
+  claim ignores_time_out(old @demand, @demand, old @latest, snapshot)
+
   // A reading starts no transfer, and changes none's load or expiry.
   claim every after in @ledger.open {
     any before in old @ledger.open { continues(before, after) }
@@ -53,12 +70,20 @@ pub fn Monitor.observe(edit self, take snapshot: Snapshot, now: Moment, local: Z
 }
 
 fn Monitor.learn(edit self, snapshot: Snapshot, local: Zone) {
+  claim ignores_time_out(old @demand, @demand, @latest, snapshot)
+
+  // What a van may have moved is never taken for riders.
+  claim every id: Text, need: Need, at: Hour {
+    if @latest is some(last) and @ledger.may_disturb(id, last.at) {
+      @demand.evidence(id, need, at) == (old @demand).evidence(id, need, at)
+    }
+  }
+
   last = @latest else return
   seconds = GapSeconds.of((snapshot.at - last.at).seconds()) else return
   at = Hour.at(last.at, local)
   earlier: Map<Text, Counts> = Map.of(last.stations, each => (each.id, each.counts))
   for each in snapshot.stations {
-    // What the van moves isn't demand.
     if earlier.get(each.id) is some(before) and not @ledger.may_disturb(each.id, last.at) {
       @demand.record(each.id, at, before, each.counts, seconds)
     }

@@ -1,5 +1,5 @@
-import ./samples { eight_am, hill_and_quay }
-import ./station { Need }
+import ./samples { Few, Service, eight_am, hill_and_quay, station_at }
+import ./station { Station }
 
 fn Monitor.read(edit self, minute: Int, hill: Int, quay: Int) {
   now = eight_am + 1m * minute
@@ -96,4 +96,63 @@ test "bikes that came while the load was still at its source aren't the delivery
   expect watch.ledger.call_at("Hill", eight_am + 11m)?.bikes == 10
   watch.read(12, 18, 8)
   expect watch.ledger.open.is_empty()
+}
+
+// A station with three docks, which is often empty or full.
+type Stock = Int where 0 <= it <= 3
+data Entry { bikes: Stock, service: Service }
+data Poll { minutes_later: Few, entries: [Entry?; 2], is_reversed: Bool }
+
+const ids = ["a", "b"]
+
+fn Poll.snapshot(self, at: Moment) -> Snapshot {
+  var stations = List<Station>()
+  for index, id in ids {
+    entry = @entries[index] else continue
+    var site = station_at(id, 0, entry.bikes, 3 - entry.bikes)
+    site.counts.is_renting = entry.service is not :no_rentals
+    site.counts.is_returning = entry.service is not :no_returns
+    stations.push(site)
+  }
+
+  if @is_reversed { stations.reverse() }
+  Snapshot { at, stations }
+}
+
+// What `seen` should say of one station, worked out from NOTES.md.
+fn plainly_seen(polls: [Poll], index: Size, need: Need) -> (F64, Int) {
+  var minute = -10, had = 0, trips = 0, watched = 0
+  for poll in polls {
+    gap = poll.minutes_later + 1
+    left: Int? = match (poll.entries[index], need) {
+      (some(entry), :bike) if entry.service is not :no_rentals => entry.bikes
+      (some(entry), :dock) if entry.service is not :no_returns => 3 - entry.bikes
+      else => none
+    }
+
+    if 0 <= minute < 60 and gap <= 10 and had > 0 and left is some(has) {
+      trips += max(had - has, 0)
+      if has > 0 { watched += gap }
+    }
+
+    minute += gap
+    had = left else 0
+  }
+
+  (F64(trips), watched)
+}
+
+test "any feed teaches each station what a plain count of its trips and minutes does" (
+  polls: List<Poll>,
+  need: Need,
+) {
+  var watch = Monitor.new(), now = eight_am - 10m
+  for poll in polls {
+    now += 1m * (poll.minutes_later + 1)
+    watch.observe(poll.snapshot(now), now, Zone.new_utc())
+  }
+
+  for index, id in ids {
+    expect watch.seen(id, need) == plainly_seen(polls, index, need)
+  }
 }

@@ -29,19 +29,33 @@ pub fn Tally.plus(self, other: Tally) -> Tally {
   }
 }
 
-// Learns from two readings in a row.
-pub fn Tally.record(edit self, need: Need, before: Counts, after: Counts, seconds: GapSeconds) {
-  spec was_served_throughout = before.available(need) > 0 and after.available(need) > 0
-
-  // Time without a bike, or without a dock, can't lower the trips per hour.
-  claim if not was_served_throughout {
-    @watched_seconds == old @watched_seconds and @trip_parts >= old @trip_parts
+// What two readings in a row may do to the evidence, which was `had`.
+pub spec fn Tally.follows(
+  self,
+  had: Tally,
+  need: Need,
+  before: Counts,
+  after: Counts,
+  seconds: Int,
+) -> Bool {
+  if before.available(need) == 0 or not after.is_open_for(need) { return self == had }
+  trip_parts = had.trip_parts + max(net_used(need, before, after), 0) * parts_per_trip
+  if after.available(need) == 0 {
+    return @trip_parts == trip_parts and @watched_seconds == had.watched_seconds
   }
 
-  // Any other time counts in full, with its trips.
-  claim if was_served_throughout and old @watched_seconds + seconds <= max_watched_seconds {
-    @watched_seconds == old @watched_seconds + seconds
-      and @trip_parts == old @trip_parts + max(net_used(need, before, after), 0) * parts_per_trip
+  watched_seconds = had.watched_seconds + seconds
+  fading = if watched_seconds > 10 * 3600 { 2 } else { 1 }
+  @trip_parts == trip_parts / fading and @watched_seconds == watched_seconds / fading
+}
+
+// Learns from two readings in a row.
+pub fn Tally.record(edit self, need: Need, before: Counts, after: Counts, seconds: GapSeconds) {
+  claim @follows(old self, need, before, after, seconds)
+
+  // Time without a bike, or without a dock, can't lower the trips per hour.
+  claim if before.available(need) == 0 or after.available(need) == 0 {
+    @watched_seconds == old @watched_seconds and @trip_parts >= old @trip_parts
   }
 
   if before.available(need) == 0 or not after.is_open_for(need) { return }
