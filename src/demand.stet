@@ -51,6 +51,18 @@ fn Profile.tally(self, need: Need, at: Hour) -> Tally {
   }
 }
 
+fn Profile.add(edit self, other: Profile) {
+  claim every index in 0..hours_to_learn {
+    @pickups[index].is_sum_of(old @pickups[index], other.pickups[index])
+      and @returns[index].is_sum_of(old @returns[index], other.returns[index])
+  }
+
+  for index in 0..hours_to_learn {
+    @pickups[index] = @pickups[index].plus(other.pickups[index])
+    @returns[index] = @returns[index].plus(other.returns[index])
+  }
+}
+
 pub fn Demand.new() -> Demand { Demand { profiles: Map() } }
 
 // Learns from two readings in a row of one station.
@@ -72,9 +84,27 @@ pub fn Demand.record(
     }
   }
 
+  // Time that begins with no bike changes no rate of pickups, even one that's borrowed by another
+  // station or hour. The same goes for docks and returns.
+  claim if (old self).city_profile() returns old_city and @city_profile() returns city {
+    every other: Text, need: Need, when: Hour {
+      if before.available(need) == 0 {
+        identical(@rate(city, other, need, when), (old self).rate(old_city, other, need, when))
+      }
+    }
+  }
+
   edit profile = @profiles.get_or_insert_by(id, () => Profile.new())
   profile.pickups[at.index()].record(:bike, before, after, seconds)
   profile.returns[at.index()].record(:dock, before, after, seconds)
+  prove every need: Need, when: Hour {
+    if before.available(need) == 0 {
+      all_trip_parts(@profiles.entry_list(), need, when)
+          == all_trip_parts((old @profiles).entry_list(), need, when)
+        and all_watched_seconds(@profiles.entry_list(), need, when)
+          == all_watched_seconds((old @profiles).entry_list(), need, when)
+    }
+  }
 }
 
 // What has been seen of this very station and hour.
@@ -82,14 +112,32 @@ pub fn Demand.evidence(self, id: Str, need: Need, at: Hour) -> Tally {
   if @profiles.get(id) is some(profile) { profile.tally(need, at) } else { Tally.new() }
 }
 
+spec fn all_trip_parts(profiles: [MapEntry<Text, Profile>], need: Need, at: Hour) -> Int {
+  profiles.sum(each => each.value.tally(need, at).trip_parts)
+}
+
+spec fn all_watched_seconds(profiles: [MapEntry<Text, Profile>], need: Need, at: Hour) -> Int {
+  profiles.sum(each => each.value.tally(need, at).watched_seconds)
+}
+
 // The evidence from all stations together, for `rates`.
 pub fn Demand.city_profile(self) -> Profile {
+  spec all = @profiles.entry_list()
+  claim every need: Need, at: Hour {
+    result.tally(need, at).trip_parts == all_trip_parts(all, need, at)
+      and result.tally(need, at).watched_seconds == all_watched_seconds(all, need, at)
+  }
+
   var city = Profile.new()
   for _, profile in @profiles {
-    for index in 0..hours_to_learn {
-      city.pickups[index] = city.pickups[index].plus(profile.pickups[index])
-      city.returns[index] = city.returns[index].plus(profile.returns[index])
+    invariant every need: Need, at: Hour {
+      city.tally(need, at).trip_parts + all_trip_parts(_rest.entry_list(), need, at)
+          == all_trip_parts(all, need, at)
+        and city.tally(need, at).watched_seconds + all_watched_seconds(_rest.entry_list(), need, at)
+          == all_watched_seconds(all, need, at)
     }
+
+    city.add(profile)
   }
 
   city
@@ -97,6 +145,8 @@ pub fn Demand.city_profile(self) -> Profile {
 
 pub fn Demand.rates(self, city: Profile, id: Str, at: Hour) -> Rates {
   claim result.are_sound()
+  claim identical(result.pickups, @rate(city, id, :bike, at))
+  claim identical(result.returns, @rate(city, id, :dock, at))
 
   Rates { pickups: @rate(city, id, :bike, at), returns: @rate(city, id, :dock, at) }
 }
@@ -104,12 +154,25 @@ pub fn Demand.rates(self, city: Profile, id: Str, at: Hour) -> Rates {
 // A station that's always empty at eight has no evidence about eight. So what's missing is borrowed
 // from the hour before, and then from the rest of the city.
 fn Demand.rate(self, city: Profile, id: Str, need: Need, at: Hour) -> F64? {
-  claim if result is some(rate) { 0.0 <= rate <= 1e40 }
-
-  own = @evidence(id, need, at)
-  var trips = own.trips(), seconds = F64(own.watched_seconds)
   earlier = at.previous()
   lenders = [@evidence(id, need, earlier), city.tally(need, at), city.tally(need, earlier)]
+  trips_per_hour(@evidence(id, need, at), lenders)
+}
+
+fn trips_per_hour(own: Tally, lenders: [Tally; 3]) -> F64? {
+  claim if result is some(rate) { 0.0 <= rate <= 1e40 }
+
+  // Once an hour has been watched enough, its rate is its trips over its watched time alone.
+  claim if own.watched_seconds >= 1800 {
+    result is some(rate) and identical(rate, own.trips() * 3600.0 / F64(own.watched_seconds))
+  }
+
+  // With no watched time to go on, it's unknown, and not zero.
+  claim if own.watched_seconds == 0 and lenders.all(each => each.watched_seconds == 0) {
+    result is none
+  }
+
+  var trips = own.trips(), seconds = F64(own.watched_seconds)
   for asked, lender in lenders {
     invariant 0.0 <= trips <= F64(asked + 1) * 1e20 and 0.0 <= seconds <= 1e20
 

@@ -99,6 +99,22 @@ test "time spent empty changes no station's pickups in any hour" (
   }
 }
 
+test "running empty between two readings lowers no station's pickups in any hour" (
+  history: List<Reading>,
+  spell: Reading,
+) {
+  var demand = Demand.new()
+  for reading in history { demand.add(reading) }
+  before = copy demand
+  demand.add(Reading { ..spell, after: 0 })
+  for id in ["a", "b", "new"] {
+    for of_day in 7..=9 {
+      earlier = before.rates_at(id, Hour { of_day }).pickups else continue
+      expect demand.rates_at(id, Hour { of_day }).pickups is some(later) and later >= earlier
+    }
+  }
+}
+
 fn Demand.add(edit self, reading: Reading) {
   at = if reading.is_earlier { eight.previous() } else { eight }
   @watch(if reading.at_b { "b" } else { "a" }, [reading.before, reading.after], at)

@@ -22,6 +22,11 @@ pub fn Tally.new() -> Tally { Tally {} }
 
 pub fn Tally.trips(self) -> F64 { F64(@trip_parts) / F64(parts_per_trip) }
 
+pub spec fn Tally.is_sum_of(self, a: Tally, b: Tally) -> Bool {
+  @trip_parts == a.trip_parts + b.trip_parts
+    and @watched_seconds == a.watched_seconds + b.watched_seconds
+}
+
 pub fn Tally.plus(self, other: Tally) -> Tally {
   Tally {
     trip_parts: @trip_parts + other.trip_parts,
