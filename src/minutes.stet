@@ -4,21 +4,59 @@ import ./forecast { Forecast, Minute, horizon_minutes }
 import ./station { Need }
 
 pub type Minutes { bits: u64 }
+  claim @bits < 1 << (horizon_minutes + 1)
+
+pub spec fn Minutes.has(self, minute: Minute) -> Bool { ((@bits >> minute) & 1) == 1 }
 
 // The minutes in which a rider would find what they came for.
 pub fn Minutes.served(projected: Forecast, need: Need) -> Minutes {
-  var bits: u64 = 0
-  for minute in 0..=horizon_minutes {
-    if projected.available(need, minute) > 0 { bits |= u64(1) << minute }
+  claim every minute: Minute {
+    result.has(minute) == (projected.available(need, minute) > 0)
   }
 
-  Minutes { bits }
+  var served = Minutes { bits: 0 }
+  for minute in 0..horizon_minutes + 1 {
+    invariant every each: Minute {
+      served.has(each) == (each < minute and projected.available(need, each) > 0)
+    }
+
+    if projected.available(need, minute) > 0 { served = served.including(minute) }
+  }
+
+  served
 }
 
-pub fn Minutes.all() -> Minutes { Minutes { bits: (u64(1) << (horizon_minutes + 1)) - 1 } }
+pub fn Minutes.all() -> Minutes {
+  claim every minute: Minute { result.has(minute) }
 
-pub fn Minutes.without(self, other: Minutes) -> Minutes { Minutes { bits: @bits & ~other.bits } }
+  Minutes { bits: (u64(1) << (horizon_minutes + 1)) - 1 }
+}
 
-pub fn Minutes.overlaps(self, other: Minutes) -> Bool { (@bits & other.bits) != 0 }
+fn Minutes.including(self, added: Minute) -> Minutes {
+  claim every minute: Minute { result.has(minute) == (@has(minute) or minute == added) }
 
-pub fn Minutes.first(self) -> Minute? { Minute.of(@bits.trailing_zeros()) }
+  Minutes { bits: @bits | (u64(1) << added) }
+}
+
+pub fn Minutes.without(self, other: Minutes) -> Minutes {
+  claim every minute: Minute {
+    result.has(minute) == (@has(minute) and not other.has(minute))
+  }
+
+  Minutes { bits: @bits & ~other.bits }
+}
+
+pub fn Minutes.overlaps(self, other: Minutes) -> Bool {
+  claim result == any minute in 0..=horizon_minutes { @has(minute) and other.has(minute) }
+
+  (@bits & other.bits) != 0
+}
+
+pub fn Minutes.first(self) -> Minute? {
+  claim if result is some(first) { @has(first) }
+  claim every minute: Minute {
+    if @has(minute) { result is some(first) and first <= minute }
+  }
+
+  Minute.of(@bits.trailing_zeros())
+}

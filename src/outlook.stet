@@ -43,6 +43,7 @@ pub spec fn Outlook.has_stations_of(self, latest: Snapshot?) -> Bool {
 
 pub fn Outlook.of(watch: Monitor, now: Moment, local: Zone) -> Outlook {
   claim result.has_stations_of(watch.latest)
+  claim result.shortages == shortage.ranked(result.city)
   claim if watch.latest is some(counted) { result.is_stale == (now - counted.at > 10m) }
 
   // Each is projected from its own counts and riders, and the van that's still awaited there.
