@@ -52,9 +52,25 @@ pub fn Ledger.call_at(self, id: Str, now: Moment) -> VanCall? {
   (try @transfer_at(id)).call_at(id, now)
 }
 
+spec fn was_just_seen(job: Transfer, id: Str, at: Moment) -> Bool {
+  any stop in [job.pickup, job.delivery] {
+    stop.station_id == id and stop.confirmed_at is some(seen) and at < seen + 5m
+  }
+}
+
 pub fn Ledger.may_disturb(self, id: Str, at: Moment) -> Bool {
+  // It's true while a van is awaited, and for 5 minutes after it's seen, however its transfer ends.
+  claim if @call_at(id, at) is not none { result }
+  claim every job in @open {
+    if was_just_seen(job, id, at) { result }
+  }
+
+  claim every over in @ended {
+    if was_just_seen(over.transfer, id, at) { result }
+  }
+
   @open.any(each => each.may_disturb(id, at))
-    or @ended.any(each => each.outcome is :confirmed and each.transfer.may_disturb(id, at))
+    or @ended.any(each => each.transfer.may_still_be_at(id, at))
 }
 
 // Returns the new transfer's number.

@@ -60,8 +60,7 @@ test "the van's bikes confirm its transfer, and aren't learned as riders" {
 }
 
 // Ten bikes are to go from Quay, which has 18, to Hill, which has none.
-fn with_transfer() -> Monitor {
-  var watch = Monitor.new()
+fn with_transfer(take watch: Monitor = Monitor.new()) -> Monitor {
   watch.read(0, 0, 18)
   [destination, source] = hill_and_quay(eight_am, 0, 18).stations else panic("two stations")
   _ = watch.accept(Plan { source, destination, bikes: 10, pickup: 10, delivery: 19 }, eight_am)
@@ -155,4 +154,31 @@ test "any feed teaches each station what a plain count of its trips and minutes 
   for index, id in ids {
     expect watch.seen(id, need) == plainly_seen(polls, index, need)
   }
+}
+
+test "a van is judged against its own station's riders" {
+  var watch = Monitor.new()
+
+  // Quay loses a bike a minute, and is refilled during outages. Hill has no riders.
+  for day in 1..=3 {
+    start = -24 * 60 * (4 - day)
+    watch.read(start, 5, 18)
+    watch.read(start + 10, 5, 8)
+  }
+
+  watch = with_transfer(watch)
+  watch.read(8, 0, 10)
+  expect watch.ledger.open[0].pickup.confirmed_at is none
+  watch.read(18, 7, 0)
+  expect watch.ledger.open[0].delivery.confirmed_at is not none
+}
+
+test "the rest of a load isn't learned as riders if its transfer is canceled or expires meanwhile" {
+  var watch = with_transfer()
+  start = each(5, 58)
+  watch.read(start, 0, 18)
+  watch.read(start + 1, 0, 11)
+  if start == 5 { watch.cancel(1, eight_am + 6m) } else { watch.settle(eight_am + 1h) }
+  watch.read(start + 2, 0, 8)
+  expect watch.ledger.open.is_empty() and watch.seen("Quay", :bike) == (0.0, 0)
 }

@@ -121,10 +121,17 @@ fn Stop.call(self, bikes: Int, now: Moment) -> VanCall {
 
 // Whether a change in the station's counts from this time on could be the van's doing.
 pub fn Transfer.may_disturb(self, id: Str, at: Moment) -> Bool {
-  [@pickup, @delivery].any(stop => {
-    until = if stop.confirmed_at is some(seen) { seen + settling_time } else { @expires_at() }
-    stop.station_id == id and at < until
-  })
+  is_awaited = @pickup.is_awaited_at(id) or @delivery.is_awaited_at(id)
+  (is_awaited and at < @expires_at()) or @may_still_be_at(id, at)
+}
+
+// Whether the van has been seen at the station, and may not have finished there by this time.
+pub fn Transfer.may_still_be_at(self, id: Str, at: Moment) -> Bool {
+  @pickup.is_settling(id, at) or @delivery.is_settling(id, at)
+}
+
+fn Stop.is_settling(self, id: Str, at: Moment) -> Bool {
+  @station_id == id and @confirmed_at is some(seen) and at < seen + settling_time
 }
 
 // Whether `after` is the same stop, whatever counts it has seen since. A confirmation is final.

@@ -2,11 +2,13 @@
 // and look only at what the dispatcher is told.
 import bytes
 import zone { Zone }
+import ./demand { Rates }
 import ./ledger { Ledger }
 import ./monitor { Monitor }
-import ./samples { eight_am, hill_and_quay }
-import ./station { Snapshot }
-import ./transfer { Plan }
+import ./outlook { Outlook }
+import ./samples { eight_am, hill_and_quay, station_at }
+import ./station { Counts, Snapshot }
+import ./transfer { Plan, Reading }
 
 // In half minutes, which is how often the feed is read.
 type Ticks = Int where 0 <= it <= 119
@@ -62,6 +64,12 @@ fn Monitor.awaited(self, id: Str, at: Ticks) -> Int {
   @ledger.call_at(id, eight_am + tick * at)?.bikes else 0
 }
 
+// The bikes that Hill and Quay are forecast to have.
+fn Monitor.in_an_hour(self, at: Ticks) -> List<Int> {
+  ahead = Outlook.of(self, eight_am + tick * at, Zone.new_utc())
+  ahead.city.map(each => Int(each.forecast.available(:bike, 60)))
+}
+
 fn follow(trip: Trip, polls: [Poll]) {
   var watch = accepted(trip), at = 0, seen_collected = 0
   for poll in polls {
@@ -74,6 +82,12 @@ fn follow(trip: Trip, polls: [Poll]) {
     if 3 * trip.collected(at) < 2 * trip.load { expect watch.awaited("Quay", at) == -trip.load }
     if 3 * trip.delivered(at) < 2 * trip.load { expect watch.awaited("Hill", at) == trip.load }
 
+    // Unless the van is at work, the forecast has its load exactly once, and no riders from it.
+    is_at_work = 0 < trip.collected(at) < trip.load or 0 < trip.delivered(at) < trip.load
+    if not is_at_work and poll.listing is :both {
+      expect watch.in_an_hour(at) == [trip.load, 18 - trip.load]
+    }
+
     // It's never awaited once the counts have shown that they all did.
     if poll.listing is not :only_hill { seen_collected = trip.collected(at) }
     if seen_collected < trip.load { continue }
@@ -85,6 +99,7 @@ fn follow(trip: Trip, polls: [Poll]) {
 
   watch.read(trip.snapshot(119, :both))
   expect watch.ledger.ended.map(each => each.outcome) == [:confirmed]
+  expect watch.in_an_hour(119) == [trip.load, 18 - trip.load]
 }
 
 test "a van that does its job is confirmed, whenever it comes and however the readings fall" (
@@ -96,4 +111,44 @@ test "a van that does its job is confirmed, whenever it comes and however the re
 
 test "a van is confirmed on a steady feed of any pace" (trip: Trip, wait: Wait) {
   follow(trip, List.filled(119, Poll { wait, listing: :both, is_after_restart: false }))
+}
+
+// Nine bikes stand out from these riders even over 20 minutes: the slowest loading, with the
+// longest of these gaps on each side. NOTES.md allows a smaller load to be lost among more riders.
+type Gain = Int where -9 <= it <= 9
+type Gap = Int where 1 <= it <= 10
+type LargeLoad = Int where 9 <= it <= 16
+
+// Reads a station that began with 30 bikes, and to which riders bring `gain` more in an hour.
+fn Ledger.read(edit self, id: Str, at: Ticks, gain: Gain, by_van: Int) {
+  bikes = 30 + gain * at / 120 + by_van
+  reading = Reading { at: eight_am + tick * at, counts: Counts { bikes, docks: 60 - bikes } }
+  @observe(id, reading, Rates { pickups: F64(max(-gain, 0)), returns: F64(max(gain, 0)) })
+}
+
+test "a van is told from steady riders, whichever way they go" (
+  times: Trip,
+  load: LargeLoad,
+  gap: Gap,
+  quay_gain: Gain,
+  hill_gain: Gain,
+) {
+  trip = Trip { ..times, load }
+  (source, destination) = (station_at("Quay", 1000, 30, 30), station_at("Hill", 0, 30, 30))
+  var book = Ledger.new()
+  _ = book.accept(
+    Plan { source, destination, bikes: load, pickup: 10, delivery: 19 },
+    eight_am,
+    eight_am,
+  )
+  for at in 1..=119 {
+    if at % gap != 0 and at < 119 { continue }
+    book.read("Quay", at, quay_gain, -trip.collected(at))
+    book.read("Hill", at, hill_gain, trip.delivered(at))
+    job = book.open[0]
+    for (stop, moved) in [(job.pickup, trip.collected(at)), (job.delivery, trip.delivered(at))] {
+      if moved == 0 { expect stop.confirmed_at is none }
+      if moved == load { expect stop.confirmed_at is not none }
+    }
+  }
 }
