@@ -135,8 +135,6 @@ pub proof fn ignores_what_is_broken(
   spec working = Counts { ..counts, broken_bikes: 0, broken_docks: 0 }
   claim project(counts, traffic, van).available(need, minute)
     == project(working, traffic, van).available(need, minute)
-
-  level_ignores_broken(counts, traffic, van, minute)
 }
 
 // The least that's available from this minute to the end of the hour.

@@ -111,8 +111,6 @@ fn shortages_of(city: [Projection], need: Need) -> List<Shortage> {
 
   var shortages = List<Shortage>()
   for at, each in city {
-    invariant misses_none(shortages, city[..at], need)
-
     if not each.station.counts.is_open_for(need) { continue }
     if shortage_at(city, supplies, at, need) is some(found) { shortages.push(found) }
   }

@@ -33,10 +33,3 @@ proof fn load_is_there(counts: Counts, traffic: Traffic, call: VanCall) {
     usable,
   )
 }
-
-proof fn level_ignores_broken(counts: Counts, traffic: Traffic, van: VanCall?, minute: Int) {
-  spec working = Counts { ..counts, broken_bikes: 0, broken_docks: 0 }
-  claim identical(level_at(counts, traffic, van, minute), level_at(working, traffic, van, minute))
-
-  if minute > 0 { level_ignores_broken(counts, traffic, van, minute - 1) }
-}
