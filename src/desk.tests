@@ -1,4 +1,4 @@
-import ./samples { Few, desk_at_eight, eight_am, three_stations }
+import ./samples { Few, desk_at_eight, eight_am, station_at, three_stations }
 
 fn Desk.selected_key(self) -> RowKey? { try @row_keys().get(@selected) }
 
@@ -21,6 +21,25 @@ test "a suggestion is accepted once, and can be canceled" {
   expect state.watch.ledger.open.size == 1 and state.advice == :under_way(1)
   state.cancel(eight_am)
   expect state.notice == "Canceled #1." and state.advice is some(:send(_))
+}
+
+test "a transfer that has ended can't be canceled" {
+  var state = desk_at_eight()
+  state.accept(eight_am)
+  state.show_tab(:transfers)
+  expect state.cancelable() == 1
+  state.advance(eight_am + 1h)
+  expect state.cancelable() is none
+}
+
+test "a neighborhood's van goes next door if its center has no room" {
+  var state = desk_at_eight(), counted = three_stations(eight_am + 20m, 0, 5, 18)
+  counted.stations[0].counts.docks = 2
+  counted.stations.push(station_at("Lane", 100, 0, 20))
+  state.observe(counted, counted.at)
+  expect state.selected_key() == :shortage("Hill", :bike) and state.advice == :nothing_fits
+  state.show_tab(:neighborhoods)
+  expect state.advice is some(:send(plan)) and plan.destination.name == "Lane"
 }
 
 test "with no feed, the counts grow old and the transfer expires" {

@@ -57,6 +57,11 @@ test "an entry that can't be used is counted, and the rest are kept" {
   expect status.snapshot.stations.map(found => (found.id, found.counts.bikes)) == [("7", 3)]
 }
 
+test "a station is kept until it has been silent for a day" {
+  expect status_with([entry("a", rest: open + `, "last_reported": 1799913600`)]).left_out == 0
+  expect status_with([entry("a", rest: open + `, "last_reported": 1799913599`)]).left_out == 1
+}
+
 test "a station that isn't installed is no fault" {
   status = status_with([entry("a", rest: `"is_installed": false`)])
   expect status.snapshot.stations.is_empty() and status.left_out == 0

@@ -36,6 +36,8 @@ test "a transfer expires after an hour, and is forgotten two hours later" {
   expect book.is_engaged("b")
   book.settle(noon + 1h)
   expect book.outcomes() == [(1, :expired)] and not book.is_engaged("b")
+  book.settle(noon + 3h - 1s)
+  expect book.outcomes() == [(1, :expired)]
   book.settle(noon + 3h)
   expect book.ended.is_empty() and book.send("a", "b", noon + 3h) == 2
 }

@@ -91,6 +91,17 @@ test "a damaged list of stations doesn't hold up the counts once there has been 
   })
 }
 
+test "the list of stations is read again after ten minutes" with scenarios {
+  on_machine(() => {
+    app = start()
+    expect_shown(app, "Hill empty now")
+    write_file("feed/station_information.json", sites.replace("Hill", "Peak"))
+    _ = tasks.sleep(10m)
+    publish(0, 18)
+    expect_shown(app, "Peak empty now")
+  })
+}
+
 test "Ctrl-C isn't a success" with scenarios {
   on_machine(() => {
     app = start()

@@ -60,7 +60,8 @@ test "the van's bikes confirm its transfer, and aren't learned as riders" {
 }
 
 // Ten bikes are to go from Quay, which has 18, to Hill, which has none.
-fn with_transfer(take watch: Monitor = Monitor.new()) -> Monitor {
+fn with_transfer(learned: Demand = Demand.new()) -> Monitor {
+  var watch = Monitor.new(learned)
   watch.read(0, 0, 18)
   [destination, source] = hill_and_quay(eight_am, 0, 18).stations else panic("two stations")
   _ = watch.accept(Plan { source, destination, bikes: 10, pickup: 10, delivery: 19 }, eight_am)
@@ -166,7 +167,7 @@ test "a van is judged against its own station's riders" {
     watch.read(start + 10, 5, 8)
   }
 
-  watch = with_transfer(watch)
+  watch = with_transfer(watch.demand)
   watch.read(8, 0, 10)
   expect watch.ledger.open[0].pickup.confirmed_at is none
   watch.read(18, 7, 0)

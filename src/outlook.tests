@@ -84,3 +84,20 @@ test "a neighborhood gets one van, at the first of its stations that has room" {
   _ = book.accept(plan, eight_am, eight_am)
   expect ahead.advice(book, [0, 1], :bike, 20) == :under_way(1)
 }
+
+test "a full neighborhood gets one van too, and a station that's held says by which transfer" {
+  ahead = Outlook {
+    city: [
+      projected("a", 0, 20, 0),
+      projected("b", 100, 20, 0),
+      projected("c", 2000, 5, 15),
+      projected("d", 3000, 5, 15),
+    ],
+  }
+
+  var book = Ledger.new()
+  :send(plan) = ahead.advice(book, [0, 1], :dock, 20) else panic("c has room")
+  _ = book.accept(plan, eight_am, eight_am)
+  expect ahead.advice(book, [0, 1], :dock, 20) == :under_way(1)
+  expect ahead.advice(book, [2], :dock, 20) == :under_way(1)
+}

@@ -57,6 +57,21 @@ test "a load is confirmed though a slow feed reads it half way" {
   expect after_counts("a", [13, 9], step: 10m).pickup.confirmed_at == noon + 20m
 }
 
+test "bikes that go too slowly aren't the van, though the feed is quick" {
+  expect after_counts("a", List.filled(10, 17) + [12]).pickup.confirmed_at == noon + 11m
+  expect after_counts("a", List.filled(11, 17) + [12]).pickup.confirmed_at is none
+}
+
+test "a delivery doesn't wait for a pickup that's confirmed late" {
+  var job = after_counts("a", [18, 9], step: 15m)
+  for (minute, bikes) in [(14, 5), (30, 9)] {
+    counts = Counts { bikes, docks: 20 - bikes }
+    job.observe("b", Reading { at: noon + 1m * minute, counts }, quiet)
+  }
+
+  expect job.is_confirmed()
+}
+
 test "a reading that comes again after a restart isn't compared with later ones" {
   var job = after_counts("a", [13, 20])
   job.observe("a", Reading { at: noon + 1m, counts: Counts { bikes: 13, docks: 7 } }, quiet)
