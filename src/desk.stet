@@ -53,6 +53,8 @@ pub fn Desk.new(take watch: Monitor, van: VanSize, take local: Zone, now: Moment
 }
 
 pub fn Desk.observe(edit self, snapshot: Snapshot, now: Moment) {
+  claim @watch.ledger.carries_on(old @watch.ledger, now)
+
   local = @local
   var problem: Text? = none
   @update(now, watch => watch.observe(snapshot, now, local.value) catch _ {
@@ -64,6 +66,8 @@ pub fn Desk.observe(edit self, snapshot: Snapshot, now: Moment) {
 
 // Moves the outlook on at each new minute, whether or not the feed has anything new.
 pub fn Desk.advance(edit self, now: Moment) {
+  claim @watch.ledger.carries_on(old @watch.ledger, now)
+
   if now.round_down(1m) != @now.round_down(1m) {
     @update(now, _ => {})
   }
@@ -152,6 +156,9 @@ spec fn can_be_done(plan: Plan, counted: Snapshot, van: VanSize) -> Bool {
 // Accepts the transfer that's on the screen.
 pub fn Desk.accept(edit self, now: Moment) {
   claim if old @advice is not some(:send(_)) { identical(self, old self) }
+  claim every job in old @watch.ledger.open {
+    if is_under_way(job, now) { @watch.ledger.open.has(job) }
+  }
 
   // The second condition only leaves out the last moment that a clock can hold.
   claim if old @advice is some(:send(plan)) and now < now + 1h {

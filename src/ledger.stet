@@ -106,6 +106,24 @@ pub fn Ledger.cancel(edit self, number: Size, now: Moment) {
   @ended.push(Ended { transfer: @open.remove(at), outcome: :canceled, at: now })
 }
 
+// What readings and the passing of time may do to the ledger, which was `had`. They start no
+// transfer, and change none's terms. They end one only if it's confirmed, or its hour is up.
+pub spec fn Ledger.carries_on(self, had: Ledger, now: Moment) -> Bool {
+  starts_none = every after in @open {
+    any before in had.open { continues(before, after) }
+  }
+
+  loses_none = every before in had.open {
+    now >= before.accepted_at + 1h
+      or (any after in @open { continues(before, after) })
+      or any over in @ended {
+        continues(before, over.transfer) and over.transfer.is_confirmed() and over.at == now
+      }
+  }
+
+  starts_none and loses_none
+}
+
 pub spec fn is_under_way(job: Transfer, now: Moment) -> Bool {
   now < job.accepted_at + 1h
     and (job.pickup.confirmed_at is none or job.delivery.confirmed_at is none)
@@ -122,6 +140,10 @@ pub fn Ledger.settle(edit self, now: Moment) {
     if each.is_confirmed() {
       @ended.has(Ended { transfer: each, outcome: :confirmed, at: now })
     }
+  }
+
+  claim every over in old @ended {
+    if now - over.at < 2h { @ended.has(over) }
   }
 
   for each in @open {

@@ -44,20 +44,7 @@ spec fn ignores_time_out(had: Demand, has: Demand, last: Snapshot?, next: Snapsh
 // ahead of the clock are refused, since every true reading would then look old.
 pub fn Monitor.observe(edit self, take snapshot: Snapshot, now: Moment, local: Zone) {
   claim ignores_time_out(old @demand, @demand, old @latest, snapshot)
-
-  // A reading starts no transfer, and changes none's load or expiry.
-  claim every after in @ledger.open {
-    any before in old @ledger.open { continues(before, after) }
-  }
-
-  // It ends one only if both ends are confirmed, or its hour is up.
-  claim every before in old @ledger.open {
-    now >= before.accepted_at + 1h
-      or (any after in @ledger.open { continues(before, after) })
-      or any over in @ledger.ended {
-        continues(before, over.transfer) and over.transfer.is_confirmed()
-      }
-  }
+  claim @ledger.carries_on(old @ledger, now)
 
   if snapshot.at > now + max_clock_lead { fail FromTheFuture {} }
 
