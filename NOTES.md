@@ -4,6 +4,7 @@
 - **Where do the counts come from?** The spec doesn't say. The program reads GBFS, which most bike share systems publish.
 - **Is the ranking by one rider's walk, or by all the walking added up?** It's by one rider's walk, as the spec's first line reads. So a remote, quiet station outranks a busy one with a shorter walk. The number of riders is shown, and breaks ties.
 - **What is a neighborhood?** Feeds don't name any, so it's a station and all the others within 400 m, about five minutes on foot.
+- **Can a van deliver before it collects, from bikes that it already carries?** It's taken not to. So bikes that reach the destination before the pickup is due, while the source's counts still have the load, are put down to riders, and the delivery stays in the forecast. The same happens if the source's entry in the feed lags that far behind.
 
 ## Rules that must always hold
 1. Time that a station spends empty is never taken as evidence that nobody wanted a bike. The same goes for a full station and docks.
@@ -24,7 +25,7 @@
 - Weekdays and weekends are learned apart. Evidence is halved each time an hour of the day has been watched for ten hours in all.
 - Only the net change between readings is seen, so a pickup and a return in the same interval cancel out. A bike that's marked as broken or repaired isn't a trip.
 - When a station runs out between two readings, the trips count and the time doesn't. That errs toward more demand, most of all on a feed that seldom updates.
-- Nothing is learned across a gap of over 10 minutes, or at a transfer's station until 5 minutes after the van is confirmed there. A van that wasn't accepted here is taken for riders.
+- Nothing is learned across a gap of over 10 minutes, or at a transfer's station until 5 minutes after the van is confirmed there, even if the transfer ends meanwhile. A van that wasn't accepted here is taken for riders.
 - An hour with under 30 minutes of evidence borrows from the station's hour before, and then from the whole city. With under 10 minutes even so, the rate is unknown and the station is projected level.
 
 **The outlook**
@@ -37,7 +38,7 @@
 - The load aims to cover the stranded riders and leave the station half full. The partner that moves the most bikes per minute wins, counting double if it has the opposite shortage.
 - A neighborhood isn't offered a second transfer while one is on its way. There's no limit on how many are open across the city.
 - Each end is confirmed by itself, when its count moves by two thirds of the load within about 10 minutes, beyond what riders would plausibly do. That's measured from the last reading before those minutes to the first one after, however slow the feed is. Until it's confirmed the whole load stays in the forecast, so a half-loaded van is briefly counted twice. A small load at a busy station may never be confirmed.
-- Bikes that reach the destination before the pickup is due only count as the delivery once the pickup is confirmed, and not if the source's counts still had the load when they came. One reading can confirm both ends.
+- Bikes that reach the destination before the pickup is due can only count as the delivery once the pickup is confirmed. One reading can confirm both ends.
 - A transfer expires an hour after it's accepted. Until then, a late van is expected at any moment. An ended transfer is listed for two hours.
 
 **The screen and the saved data**

@@ -25,11 +25,18 @@ A new system has only its current counts to go on. Trends appear within minutes,
 *Walk* is the longest walk in the hour, to the nearest station that will then have a bike or a dock. *Stranded* is the riders who are expected to be turned away. A row is red if nothing is left within 400 m, and yellow if that will happen. The screen fits 80 by 24, and has a map from 120 columns. NOTES.md has the finer rules.
 
 ## What's proved
-- Time between two readings never counts as time in which nobody wanted a bike if either reading had none to rent. The same goes for docks. Turning that evidence into rates is only tested.
-- No forecast offers more bikes or free docks than the station has working docks for. Reading the working and broken counts from the feed is only tested.
-- A suggested transfer is between two different stations, and fits the van, the source's working bikes and the destination's free working docks. The forecast has two more of each to spare from the van's call to the end of the hour. That a transfer is found when one would help is only tested.
-- No station is in two open transfers. That's checked again on each acceptance and when the saved data is read.
-- Each end of an accepted transfer is offered to its station's forecast, with its whole load, until that end is confirmed, or the transfer is canceled or an hour old. Adding it to the forecast, and telling a van from riders, are only tested.
-- The stations are listed with the longest walk first. Working out each walk is only tested, against a minute-by-minute model.
+The numbers are those of the rules in NOTES.md. The proofs are about calls that return, and don't rule out a crash.
 
-The neighborhoods, the screen, the feed and saving are only tested. The learning is also tested against the demo town's known demand, and the built program is run on 5,000 stations. It hasn't been tried on a real system's feed, or over HTTPS.
+1. **Time spent empty.** If either of two readings in a row has no bike to rent at a station, the time between them isn't counted as watched for pickups, and no pickup is forgotten. If the first has none, learning from the pair changes no rate of pickups, even one that another station or hour borrows. The same goes for docks and returns. An hour that has been watched for 30 minutes has its own trips over that time as its rate, and the forecast uses the learned rates.
+   *Only tested:* that every usable pair of readings is learned from, once and under the right hour; how much is borrowed; and that running out between two readings lowers no rate.
+2. **Broken bikes and docks.** At every minute, a forecast's bikes and free docks together are no more than the working bikes and free docks that were counted, and exactly that many if the station is renting and taking returns. Given the same rates and van, the broken counts change no forecast.
+   *Only tested:* reading the working and broken counts from the feed.
+3. **A transfer fits.** The suggestion that the desk holds is between two different stations, and fits the van, the source's working bikes and the destination's free working docks, by the latest counts. Those were at most 10 minutes old when the outlook was worked out. The forecast has two more of each to spare from the van's call to the end of the hour. Accepting it opens a transfer with those stations and that load.
+   *Only tested:* that a transfer is found when one would help, and which one is chosen.
+4. **Nothing is promised twice.** No station is in two open transfers, and none that's in one is suggested for another. The first is also checked at run time, on each acceptance and when the saved data is read.
+5. **An accepted transfer.** Each end is in its station's forecast until that end is confirmed, or the transfer is canceled or an hour old, and not after that. It's there with its whole load, as far as the station has the bikes or the docks. No reading changes a load or an expiry, or undoes a confirmation. A reading of one station can only confirm that station's end, and only once its count has moved the van's way by two thirds of the load. Accepting or canceling a transfer leaves the others that are under way as they were.
+   *Only tested:* which readings are compared, telling a van from riders, and that a van which does its job is confirmed. That's tried on drawn vans and feeds, with gaps, missing stations and restarts, and separately among light, steady riders. Heavier traffic can hide a van.
+6. **The ranking.** Every open station that's forecast to run out is listed, with the longest walk first. Its walk is the longest that a rider stranded there in the hour would take, to the nearest station that's forecast to have a bike, or a dock, at the minute when they set out.
+   *Only tested:* the distance between two places, the order of ties, and the count of stranded riders.
+
+How the two rates make a station's drift, the neighborhoods, the screen, the feed and saving are only tested. The learning is also tested against a plain model and the demo town's known demand, and the built program is run on 5,000 stations. It hasn't been tried on a real system's feed, or over HTTPS.
