@@ -154,6 +154,12 @@ pub fn Demand.rates(self, city: Profile, id: Str, at: Hour) -> Rates {
 // A station that's always empty at eight has no evidence about eight. So what's missing is borrowed
 // from the hour before, and then from the rest of the city.
 fn Demand.rate(self, city: Profile, id: Str, need: Need, at: Hour) -> F64? {
+  spec own = @evidence(id, need, at)
+  claim if own.watched_seconds >= 1800 {
+    trips = F64(own.trip_parts) / 1000.0
+    result is some(rate) and identical(rate, trips * 3600.0 / F64(own.watched_seconds))
+  }
+
   earlier = at.previous()
   lenders = [@evidence(id, need, earlier), city.tally(need, at), city.tally(need, earlier)]
   trips_per_hour(@evidence(id, need, at), lenders)
