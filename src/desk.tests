@@ -42,6 +42,20 @@ test "a neighborhood's van goes next door if its center has no room" {
   expect state.advice is some(:send(plan)) and plan.destination.name == "Lane"
 }
 
+test "a full neighborhood's van doesn't clear docks that take no returns" {
+  var state = desk_at_eight(), shut = station_at("Shut", 100, 15, 5)
+  shut.counts.is_returning = false
+  stations: List<station.Station> = [
+    station_at("Tiny", 0, 2, 0),
+    shut,
+    station_at("Lane", 200, 20, 0),
+    station_at("Quay", 1000, 5, 15),
+  ]
+  state.observe(Snapshot { at: eight_am + 20m, stations }, eight_am + 20m)
+  state.show_tab(:neighborhoods)
+  expect state.advice is some(:send(plan)) and plan.source.name == "Lane"
+}
+
 test "with no feed, the counts grow old and the transfer expires" {
   var state = desk_at_eight()
   state.accept(eight_am)

@@ -52,6 +52,13 @@ test "a near source beats a far one, unless that one is full" {
   expect describe([draining(), near, projected("far", 2000, 30, 0)]) == "14 from far to a by 23"
 }
 
+test "a source that isn't taking returns isn't preferred as if it were full" {
+  var far = station_at("far", 2000, 30, 5)
+  far.counts.is_returning = false
+  expect describe([draining(), projected("near", 500, 30, 5), gaining(far, 0)])
+    == "14 from near to a by 17"
+}
+
 test "no van is sent if it would come too late" {
   expect describe([draining(), projected("b", 7500, 30, 5)]) == "14 from b to a by 45"
   expect describe([draining(), projected("b", 7501, 30, 5)]) == "none"
