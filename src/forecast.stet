@@ -18,7 +18,7 @@ pub type BikesLeft = Int where -max_count <= it <= max_count
 pub data VanCall { minute: Minute, bikes: BikesLeft }
 
 pub type Forecast {
-  counts: Counts,
+  pub readonly counts: Counts,
   bikes: [Size; horizon_minutes + 1],
   riders_without_bike: F64,
   riders_without_dock: F64,
@@ -140,6 +140,7 @@ pub proof fn ignores_what_is_broken(
 // The least that's available from this minute to the end of the hour.
 pub fn Forecast.lowest(self, need: Need, from: Minute) -> Size {
   claim every minute in from..=horizon_minutes { result <= @available(need, minute) }
+  claim any minute in from..=horizon_minutes { result == @available(need, minute) }
 
   var lowest = @available(need, from)
   for minute in from..horizon_minutes + 1 { lowest = min(lowest, @available(need, minute)) }

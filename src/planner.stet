@@ -48,9 +48,17 @@ pub spec fn is_sound(plan: Plan, city: [Projection], book: Ledger, van: VanSize)
     }
 }
 
+// Riders may use the station, and without the van they'd find nothing there after its call.
+spec fn is_needed(plan: Plan, at: Projection, need: Need) -> Bool {
+  call = if need is :bike { plan.delivery } else { plan.pickup }
+  at.forecast.counts.is_open_for(need)
+    and any minute in call..=horizon_minutes { at.forecast.available(need, minute) == 0 }
+}
+
 // Returns the best transfer for the station at position `target`, or none if none would help.
 pub fn suggest(city: [Projection], book: Ledger, target: Size, need: Need, van: VanSize) -> Plan? {
   claim if result is some(plan) { is_sound(plan, city, book, van) }
+  claim if result is some(plan) { is_needed(plan, city[target], need) }
 
   // It brings bikes to a station that lacks them, or takes them from one that lacks docks.
   claim if result is some(plan) {
@@ -86,6 +94,7 @@ fn plan_between(source: Projection, destination: Projection, need: Need, van: Va
       and identical(plan.destination, destination.station)
       and can_spare(source, :bike, plan.pickup, plan.bikes)
       and can_spare(destination, :dock, plan.delivery, plan.bikes)
+      and is_needed(plan, if need is :bike { destination } else { source }, need)
   }
 
   meters = source.station.place.distance_to(destination.station.place)
