@@ -148,6 +148,12 @@ pub fn Forecast.lowest(self, need: Need, from: Minute) -> Size {
   lowest
 }
 
+// Whether it's empty, or full, at this minute or a later one. Being closed is neither, since no van
+// could help.
+pub fn Forecast.runs_out(self, need: Need, from: Minute) -> Bool {
+  @counts.is_open_for(need) and @lowest(need, from) == 0
+}
+
 // How many riders will be turned away in the hour, to the nearest one.
 pub fn Forecast.stranded(self, need: Need) -> Size {
   riders = match need {

@@ -128,13 +128,13 @@ fn spare(at: Projection, need: Need, from: Minute) -> Int {
 // Enough for the riders who would be stranded, and to end the hour half full. It's nothing if the
 // shortage will be over before the van comes.
 fn shortfall(at: Projection, need: Need, arrival: Minute) -> Int {
-  if at.forecast.lowest(need, arrival) > 0 { return 0 }
+  if not at.forecast.runs_out(need, arrival) { return 0 }
   at.forecast.stranded(need) + at.station.counts.usable_docks().ceil_div(2)
 }
 
 // Bikes moved for each minute of the van's time. They count twice if the partner is heading for the
 // opposite trouble, since one trip then mends two stations.
 fn merit(plan: Plan, partner: Projection, need: Need) -> F64 {
-  mends_both = partner.forecast.lowest(need.opposite(), minutes_to_source) == 0
+  mends_both = partner.forecast.runs_out(need.opposite(), minutes_to_source)
   F64(plan.bikes) / F64(plan.delivery) * if mends_both { 2.0 } else { 1.0 }
 }
