@@ -115,3 +115,13 @@ test "a wide screen has a map of the selected station's surroundings" {
   // From west to east: Hill, the van's stop at Quay, and Mill.
   expect screen_after(edit state, "", (130, 30)).contains("│ ○ V○ │")
 }
+
+test "a full station that isn't renting is drawn full, and a closed neighbor isn't" {
+  var state = desk_at_eight(), counted = three_stations(eight_am + 20m, 20, 5, 3)
+  counted.stations[0].counts.is_renting = false
+  counted.stations[1].counts.is_returning = false
+  state.observe(counted, counted.at)
+  screen = screen_after(edit state, "", (130, 30))
+  expect screen.contains("Hill full now")
+  expect screen.contains(each("full {"█".repeat(61)}", "│ ● ×• │"))
+}
