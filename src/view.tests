@@ -1,7 +1,8 @@
 // A Session runs the view with no terminal.
 import zone { Zone }
 import ./monitor { Monitor }
-import ./samples { desk_at_eight, eight_am, three_stations }
+import ./station { Snapshot }
+import ./samples { Sketch, city_of, desk_at_eight, eight_am, three_stations }
 
 // Returns the text on the screen after these keys are typed, with each run of spaces made one.
 fn screen_after(edit state: Desk, keys: Str, size: (Int, Int) = (80, 24)) -> Text {
@@ -124,4 +125,15 @@ test "a full station that isn't renting is drawn full, and a closed neighbor isn
   screen = screen_after(edit state, "", (130, 30))
   expect screen.contains("Hill full now")
   expect screen.contains(each("full {"█".repeat(61)}", "│ ● ×• │"))
+}
+
+test "the chart and the map agree with the row, whatever state its station is in" (sketch: Sketch) {
+  var site = city_of([sketch])[0].station, state = desk_at_eight()
+  if each(false, true) { site.counts.bikes = 0 } else { site.counts.docks = 0 }
+  state.observe(Snapshot { at: eight_am + 20m, stations: [site] }, eight_am + 20m)
+  state.select(each(0, 1))
+  at = state.selected_shortage() else return
+  screen = screen_after(edit state, "", (130, 30))
+  expect screen.contains(if at.need is :bike { "│ ○ │" } else { "│ ● │" })
+  expect screen.contains(if site.counts.bikes == 0 { "empty ···" } else { "full ███" })
 }
