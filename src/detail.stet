@@ -80,15 +80,15 @@ fn chart(edit frame: Frame, projected: Forecast) {
   left = 6
   frame.put(0, 0, " full", muted)
   frame.put(0, chart_rows - 1, "empty", muted)
-  for minute in 0..=horizon_minutes {
-    (bikes, docks) = (projected.available(:bike, minute), projected.available(:dock, minute))
+  usable = projected.counts.usable_docks()
+  for minute, bikes in projected.bikes {
     if bikes == 0 {
       frame.put(left + minute, chart_rows - 1, "·", Style { color: :red })
       continue
     }
 
-    eighths = (bikes * chart_rows * 8).ceil_div(bikes + docks)
-    style = Style { color: if docks == 0 { :red } else { :cyan } }
+    eighths = (bikes * chart_rows * 8).ceil_div(usable)
+    style = Style { color: if bikes == usable { :red } else { :cyan } }
     for row in 0..chart_rows {
       frame.put(left + minute, chart_rows - 1 - row, bars[(eighths - 8 * row).clamp(0, 8)], style)
     }

@@ -19,7 +19,8 @@ pub data VanCall { minute: Minute, bikes: BikesLeft }
 
 pub type Forecast {
   pub readonly counts: Counts,
-  bikes: [Size; horizon_minutes + 1],
+  // The working bikes that stand there at each minute, whether or not they can be rented.
+  pub readonly bikes: [Size; horizon_minutes + 1],
   riders_without_bike: F64,
   riders_without_dock: F64,
 }

@@ -5,6 +5,7 @@ import ./desk { Desk }
 import ./forecast { Minute }
 import ./place { Place }
 import ./shortage { Projection, Shortage }
+import ./station { Need }
 import ./words
 
 const columns = 44
@@ -17,7 +18,7 @@ pub fn show(state: Desk, at: Shortage) {
   minute = at.cut_off_from else at.from
   ui.panel("Map, {words.how_soon(minute)}", width: :fixed(columns), padding: (1, 0), () => {
     ui.canvas((edit frame) => draw(edit frame, state, at, minute))
-    ui.label("○ empty  ● full  • has both  × closed", style: Style { dim: true })
+    ui.label("○ empty  ● full  • usable  × closed", style: Style { dim: true })
     ui.label("V the van's other stop   ├─────┤ 400 m", style: Style { dim: true })
   })
 }
@@ -25,7 +26,7 @@ pub fn show(state: Desk, at: Shortage) {
 fn draw(edit frame: Frame, state: Desk, at: Shortage, minute: Minute) {
   center = state.ahead.city[at.station]
   for each in state.ahead.city {
-    (mark, style) = mark_for(each, minute)
+    (mark, style) = mark_for(each, at.need, minute)
     plot(edit frame, center.station.place, each.station.place, mark, style)
   }
 
@@ -35,7 +36,7 @@ fn draw(edit frame: Frame, state: Desk, at: Shortage, minute: Minute) {
     plot(edit frame, center.station.place, partner.place, "V", Style { color: :green, bold: true })
   }
 
-  (mark, style) = mark_for(center, minute)
+  (mark, style) = mark_for(center, at.need, minute)
   frame.put(frame.columns / 2, frame.rows / 2, mark, Style { ..style, reverse: true })
 }
 
@@ -46,10 +47,22 @@ fn plot(edit frame: Frame, center: Place, spot: Place, mark: Str, style: Style) 
   frame.put(column, row, mark, style)
 }
 
-fn mark_for(at: Projection, minute: Minute) -> (Str, Style) {
+// What a rider who has this need would find.
+fn mark_for(at: Projection, need: Need, minute: Minute) -> (Str, Style) {
   counts = at.station.counts
-  if not counts.is_renting and not counts.is_returning { return ("×", Style { dim: true }) }
-  if at.forecast.available(:bike, minute) == 0 { return ("○", Style { color: :red, bold: true }) }
-  if at.forecast.available(:dock, minute) == 0 { return ("●", Style { color: :magenta }) }
+  if not counts.is_open_for(need) { return ("×", Style { dim: true }) }
+  for lacking in [need, need.opposite()] {
+    if counts.is_open_for(lacking) and at.forecast.available(lacking, minute) == 0 {
+      return mark_without(lacking)
+    }
+  }
+
   ("•", Style { color: :cyan })
+}
+
+fn mark_without(need: Need) -> (Str, Style) {
+  match need {
+    :bike => ("○", Style { color: :red, bold: true })
+    :dock => ("●", Style { color: :magenta })
+  }
 }
