@@ -183,3 +183,17 @@ test "the rest of a load isn't learned as riders if its transfer is canceled or 
   watch.read(start + 2, 0, 8)
   expect watch.ledger.open.is_empty() and watch.seen("Quay", :bike) == (0.0, 0)
 }
+
+test "a source that shuts down, and reports no bikes and no docks, hasn't been collected from" {
+  var watch = with_transfer(), snapshot = hill_and_quay(eight_am + 1m, 0, 18)
+  snapshot.stations[1].counts = Counts {
+    bikes: 0,
+    docks: 0,
+    is_renting: false,
+    is_returning: false,
+  }
+
+  watch.observe(snapshot, snapshot.at, Zone.new_utc())
+  watch.read(2, 0, 18)
+  expect watch.ledger.call_at("Quay", eight_am + 2m)?.bikes == -10
+}
