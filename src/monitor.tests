@@ -197,3 +197,47 @@ test "a source that shuts down, and reports no bikes and no docks, hasn't been c
   watch.read(2, 0, 18)
   expect watch.ledger.call_at("Quay", eight_am + 2m)?.bikes == -10
 }
+
+// What may happen to a station's entry while every bike stays where it is.
+type Mishap = bikes_break(Few) | docks_break(Few) | shuts_down
+data Lull { mishap: Mishap, service: Service }
+
+fn Lull.applied_to(self, usual: Counts) -> Counts {
+  counts = match @mishap {
+    :bikes_break(count) => Counts { ..usual, bikes: usual.bikes - count, broken_bikes: count }
+    :docks_break(count) => Counts { ..usual, docks: usual.docks - count, broken_docks: count }
+    :shuts_down => Counts { bikes: 0, docks: 0 }
+  }
+
+  Counts {
+    ..counts,
+    is_renting: @service is not :no_rentals,
+    is_returning: @service is not :no_returns,
+  }
+}
+
+test "while no bike moves, no trip is learned and no van is seen, but the real van still is" (
+  lulls: List<Lull>,
+  has_transfer: Bool,
+) {
+  (source, destination) = (station_at("Quay", 1000, 12, 12), station_at("Hill", 0, 12, 12))
+  var watch = Monitor.new(), now = eight_am
+  watch.observe(Snapshot { at: now, stations: [source, destination] }, now, Zone.new_utc())
+  if has_transfer {
+    _ = watch.accept(Plan { source, destination, bikes: 6, pickup: 10, delivery: 19 }, now)
+  }
+
+  for lull in lulls.first_items(14) {
+    now += 4m
+    stations =
+      [source, destination].map(each => Station { ..each, counts: lull.applied_to(each.counts) })
+    watch.observe(Snapshot { at: now, stations }, now, Zone.new_utc())
+    for id in ["Quay", "Hill"] {
+      expect watch.seen(id, :bike).0 == 0.0 and watch.seen(id, :dock).0 == 0.0
+      expect (watch.ledger.call_at(id, now) is not none) == has_transfer
+    }
+  }
+
+  watch.read(59, 18, 6)
+  expect watch.ledger.open.is_empty()
+}
