@@ -71,6 +71,7 @@ fn Monitor.learn(edit self, snapshot: Snapshot, local: Zone) {
   at = Hour.at(last.at, local)
   earlier: Map<Text, Counts> = Map.of(last.stations, each => (each.id, each.counts))
   for each in snapshot.stations {
+    if each.counts.is_shut_down() { continue }
     if earlier.get(each.id) is some(before) and not @ledger.may_disturb(each.id, last.at) {
       @demand.record(each.id, at, before, each.counts, seconds)
     }
@@ -89,6 +90,7 @@ fn Monitor.look_for_vans(edit self, snapshot: Snapshot, local: Zone) {
     + @ledger.open.map(job => job.delivery.station_id)
   for id in stops {
     site = snapshot.stations.first_where(each => each.id == id) else continue
+    if site.counts.is_shut_down() { continue }
     @ledger.observe(
       id,
       Reading { at: snapshot.at, counts: site.counts },

@@ -220,24 +220,28 @@ test "while no bike moves, no trip is learned and no van is seen, but the real v
   lulls: List<Lull>,
   has_transfer: Bool,
 ) {
-  (source, destination) = (station_at("Quay", 1000, 12, 12), station_at("Hill", 0, 12, 12))
-  var watch = Monitor.new(), now = eight_am
-  watch.observe(Snapshot { at: now, stations: [source, destination] }, now, Zone.new_utc())
+  (source, destination) = (station_at("Quay", 1000, 18, 18), station_at("Hill", 0, 18, 18))
+  var watch = Monitor.new(), counted = Snapshot { at: eight_am, stations: [source, destination] }
+  watch.observe(counted, eight_am, Zone.new_utc())
   if has_transfer {
-    _ = watch.accept(Plan { source, destination, bikes: 6, pickup: 10, delivery: 19 }, now)
+    _ = watch.accept(Plan { source, destination, bikes: 6, pickup: 10, delivery: 19 }, eight_am)
   }
 
+  var left = source.counts
   for lull in lulls.first_items(14) {
-    now += 4m
-    stations =
-      [source, destination].map(each => Station { ..each, counts: lull.applied_to(each.counts) })
-    watch.observe(Snapshot { at: now, stations }, now, Zone.new_utc())
+    if lull.mishap is not :shuts_down { left = lull.applied_to(source.counts) }
+    for edit each in counted.stations { each.counts = lull.applied_to(source.counts) }
+    counted.at += 4m
+    watch.observe(counted, counted.at, Zone.new_utc())
     for id in ["Quay", "Hill"] {
       expect watch.seen(id, :bike).0 == 0.0 and watch.seen(id, :dock).0 == 0.0
-      expect (watch.ledger.call_at(id, now) is not none) == has_transfer
+      expect (watch.ledger.call_at(id, counted.at) is not none) == has_transfer
     }
   }
 
-  watch.read(59, 18, 6)
+  counted.at = eight_am + 59m
+  counted.stations[0].counts = Counts { ..left, bikes: left.bikes - 6, docks: left.docks + 6 }
+  counted.stations[1].counts = Counts { ..left, bikes: left.bikes + 6, docks: left.docks - 6 }
+  watch.observe(counted, counted.at, Zone.new_utc())
   expect watch.ledger.open.is_empty()
 }

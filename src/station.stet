@@ -60,6 +60,10 @@ pub fn Counts.available(self, need: Need) -> Count {
 // bike, can't take one.
 pub fn Counts.usable_docks(self) -> Size { @bikes + @docks }
 
+// A station that has shut down has no working bike and no free dock. That doesn't say where its
+// bikes are, since any that had left would have freed their docks.
+pub fn Counts.is_shut_down(self) -> Bool { @usable_docks() == 0 }
+
 // How many more working bikes came than went between two readings. A bike that's marked as broken,
 // or is repaired where it stands, hasn't gone anywhere.
 pub fn net_arrivals(before: Counts, after: Counts) -> Int {
