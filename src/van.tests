@@ -3,6 +3,7 @@
 import bytes
 import zone { Zone }
 import ./demand { Rates }
+import ./desk { Desk }
 import ./ledger { Ledger }
 import ./monitor { Monitor }
 import ./outlook { Outlook }
@@ -111,6 +112,26 @@ test "a van that does its job is confirmed, whenever it comes and however the re
 
 test "a van is confirmed on a steady feed of any pace" (trip: Trip, wait: Wait) {
   follow(trip, List.filled(119, Poll { wait, listing: :both, is_after_restart: false }))
+}
+
+// The loads that the desk suggests, reading by reading, for a full station that only Hill is within
+// a van's reach of.
+fn second_loads(trip: Trip) -> List<Int> {
+  var state = Desk.new(accepted(trip), 20, Zone.new_utc(), eight_am), loads = List<Int>()
+  for at in 1..=119 {
+    var counted = trip.snapshot(at, :both)
+    counted.stations.push(station_at("Mill", -7000, 20, 0))
+    state.observe(counted, counted.at)
+    state.select(0)
+    if state.advice is some(:send(plan)) { loads.push(plan.bikes) }
+  }
+
+  loads
+}
+
+test "the docks that a van is still filling aren't offered to a second one" {
+  loads = second_loads(Trip { load: 16, to_source: 20, loading: 10, driving: 8, unloading: 10 })
+  expect loads.max() == 2
 }
 
 // Nine bikes stand out from these riders even over 20 minutes: the slowest loading, with the
