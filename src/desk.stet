@@ -1,6 +1,6 @@
 // The dispatcher's desk: what is on the screen and selected, and what can be done about it.
 import zone { Zone }
-import ./ledger { Outcome, is_under_way }
+import ./ledger { Outcome, is_under_way, was_just_seen }
 import ./monitor { Monitor }
 import ./outlook { Advice, Outlook }
 import ./planner { VanSize }
@@ -42,6 +42,13 @@ pub type Desk {
   // Nor is the suggestion on the screen.
   claim if @advice is some(:send(plan)) {
     not @ahead.is_stale and planner.is_sound(plan, @ahead.city, @watch.ledger, @van)
+  }
+  // It doesn't rely on counts that a van may have been in the middle of changing.
+  claim if @advice is some(:send(plan)) and @watch.latest is some(counted) {
+    every over in @watch.ledger.ended {
+      not was_just_seen(over.transfer, plan.source.id, counted.at)
+        and not was_just_seen(over.transfer, plan.destination.id, counted.at)
+    }
   }
 
 pub fn Desk.new(take watch: Monitor, van: VanSize, take local: Zone, now: Moment) -> Desk {

@@ -52,7 +52,7 @@ pub fn Ledger.call_at(self, id: Str, now: Moment) -> VanCall? {
   (try @transfer_at(id)).call_at(id, now)
 }
 
-spec fn was_just_seen(job: Transfer, id: Str, at: Moment) -> Bool {
+pub spec fn was_just_seen(job: Transfer, id: Str, at: Moment) -> Bool {
   any stop in [job.pickup, job.delivery] {
     stop.station_id == id and stop.confirmed_at is some(seen) and at < seen + 5m
   }

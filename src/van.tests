@@ -134,6 +134,10 @@ test "the docks that a van is still filling aren't offered to a second one" {
   expect loads.max() == 2
 }
 
+test "a second load fits beside the first, however that one is unloaded" (trip: Trip) {
+  expect second_loads(trip).all(load => trip.load + load <= 20)
+}
+
 // Nine bikes stand out from these riders even over 20 minutes: the slowest loading, with the
 // longest of these gaps on each side. NOTES.md allows a smaller load to be lost among more riders.
 type Gain = Int where -9 <= it <= 9
