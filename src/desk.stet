@@ -41,7 +41,8 @@ pub type Desk {
   claim @ahead.value.has_stations_of(@watch.latest)
   // Nor is the suggestion on the screen.
   claim if @advice is some(:send(plan)) {
-    not @ahead.is_stale and planner.is_sound(plan, @ahead.city, @watch.ledger, @van)
+    not @ahead.is_stale
+      and planner.is_sound(plan, @ahead.city, @ahead.counted_at, @watch.ledger, @van)
   }
   // It doesn't rely on counts that a van may have been in the middle of changing.
   claim if @advice is some(:send(plan)) and @watch.latest is some(counted) {
@@ -140,6 +141,11 @@ pub fn Desk.selected_shortage(self) -> Shortage? {
 }
 
 fn Desk.advice_for_selection(self) -> Advice? {
+  claim if result is some(:send(plan)) {
+    not @ahead.is_stale
+      and planner.is_sound(plan, @ahead.city, @ahead.counted_at, @watch.ledger, @van)
+  }
+
   at = try @selected_shortage()
   var targets: List<Size> = [at.station]
   if @tab is :neighborhoods {

@@ -123,6 +123,7 @@ fn advice_lines(state: Desk, advice: Advice) {
       )
       ui.label(until_expiry(state, job), style: muted)
     }
+    :van_at_work => ui.text("A van has just called, so the counts may still be changing.")
     :nothing_fits => ui.text("No transfer would fit and arrive in time to help.")
     :counts_too_old => ui.text("The counts are too old to suggest a transfer.")
   })

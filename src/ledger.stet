@@ -58,6 +58,14 @@ pub spec fn was_just_seen(job: Transfer, id: Str, at: Moment) -> Bool {
   }
 }
 
+// A transfer ends before its whole load has moved. This says whether the van of one that has ended
+// may have been at work at the station when these counts were taken.
+pub fn Ledger.is_settling(self, id: Str, counted_at: Moment) -> Bool {
+  claim result == any over in @ended { was_just_seen(over.transfer, id, counted_at) }
+
+  @ended.any(each => each.transfer.may_still_be_at(id, counted_at))
+}
+
 pub fn Ledger.may_disturb(self, id: Str, at: Moment) -> Bool {
   // It's true while a van is awaited, and for 5 minutes after it's seen, however its transfer ends.
   claim if @call_at(id, at) is not none { result }
@@ -69,8 +77,7 @@ pub fn Ledger.may_disturb(self, id: Str, at: Moment) -> Bool {
     if was_just_seen(over.transfer, id, at) { result }
   }
 
-  @open.any(each => each.may_disturb(id, at))
-    or @ended.any(each => each.transfer.may_still_be_at(id, at))
+  @open.any(each => each.may_disturb(id, at)) or @is_settling(id, at)
 }
 
 // Returns the new transfer's number.

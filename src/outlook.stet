@@ -20,11 +20,12 @@ pub data Outlook {
   rates: List<Rates> = [],
   shortages: List<Shortage> = [],
   neighborhoods: List<Neighborhood> = [],
+  counted_at: Moment = Moment.epoch(),
   is_stale: Bool = false,
 }
 
 // `under_way` holds a transfer's number.
-pub type Advice = send(Plan) | under_way(Size) | nothing_fits | counts_too_old
+pub type Advice = send(Plan) | under_way(Size) | van_at_work | nothing_fits | counts_too_old
 
 // What has been learned of a station's riders, for this hour of the local clock and the next.
 spec fn traffic_at(learned: Demand, id: Str, now: Moment, local: Zone) -> Traffic {
@@ -37,7 +38,8 @@ spec fn traffic_at(learned: Demand, id: Str, now: Moment, local: Zone) -> Traffi
 // It has these stations, with these counts, and no others.
 pub spec fn Outlook.has_stations_of(self, latest: Snapshot?) -> Bool {
   counted = latest else return @city.is_empty()
-  @city.size == counted.stations.size
+  @counted_at == counted.at
+    and @city.size == counted.stations.size
     and every i, each in @city { identical(each.station, counted.stations[i]) }
 }
 
@@ -76,18 +78,21 @@ pub fn Outlook.of(watch: Monitor, now: Moment, local: Zone) -> Outlook {
 
   shortages = shortage.ranked(city)
   neighborhoods = neighborhood.find(city, shortages)
-  Outlook { city, rates, shortages, neighborhoods, is_stale: now - snapshot.at > max_count_age }
+  is_stale = now - snapshot.at > max_count_age
+  Outlook { city, rates, shortages, neighborhoods, counted_at: snapshot.at, is_stale }
 }
 
 // What to do about a shortage that a van could ease at any of `targets`, which are positions in
 // `city`. The earlier ones are preferred.
 pub fn Outlook.advice(self, book: Ledger, targets: [Size], need: Need, van: VanSize) -> Advice {
   claim if @is_stale { result is not :send(_) }
-  claim if result is :send(plan) { planner.is_sound(plan, @city, book, van) }
+  claim if result is :send(plan) { planner.is_sound(plan, @city, @counted_at, book, van) }
 
   // It only gives up if the planner has nothing for any of them.
   claim if result is :nothing_fits {
-    every target in targets { planner.suggest(@city, book, target, need, van) is none }
+    every target in targets {
+      planner.suggest(@city, @counted_at, book, target, need, van) is none
+    }
   }
 
   ids = targets.map(target => @city[target].station.id)
@@ -97,12 +102,14 @@ pub fn Outlook.advice(self, book: Ledger, targets: [Size], need: Need, van: VanS
 
   if @is_stale { return :counts_too_old }
   for target in targets {
-    if planner.suggest(@city, book, target, need, van) is some(plan) { return :send(plan) }
+    if planner.suggest(@city, @counted_at, book, target, need, van) is some(plan) {
+      return :send(plan)
+    }
   }
 
   if book.open.first_where(job => ids.any(id => job.stops_at(id))) is some(holder) {
     return :under_way(holder.number)
   }
 
-  :nothing_fits
+  if ids.any(id => book.is_settling(id, @counted_at)) { :van_at_work } else { :nothing_fits }
 }

@@ -33,12 +33,20 @@ spec fn can_spare(at: Projection, need: Need, from: Minute, bikes: Count) -> Boo
   every minute in from..=horizon_minutes { bikes + 2 <= at.forecast.available(need, minute) }
 }
 
-// The plan fits two different stations of the city, and no open transfer has either.
-pub spec fn is_sound(plan: Plan, city: [Projection], book: Ledger, van: VanSize) -> Bool {
+// The plan fits two different stations of the city, and no other van is due or at work at either.
+pub spec fn is_sound(
+  plan: Plan,
+  city: [Projection],
+  counted_at: Moment,
+  book: Ledger,
+  van: VanSize,
+) -> Bool {
   fits(plan, van)
     and plan.source.id != plan.destination.id
     and not book.is_engaged(plan.source.id)
     and not book.is_engaged(plan.destination.id)
+    and not book.is_settling(plan.source.id, counted_at)
+    and not book.is_settling(plan.destination.id, counted_at)
     and any each in city {
       identical(each.station, plan.source) and can_spare(each, :bike, plan.pickup, plan.bikes)
     }
@@ -56,8 +64,15 @@ spec fn is_needed(plan: Plan, at: Projection, need: Need) -> Bool {
 }
 
 // Returns the best transfer for the station at position `target`, or none if none would help.
-pub fn suggest(city: [Projection], book: Ledger, target: Size, need: Need, van: VanSize) -> Plan? {
-  claim if result is some(plan) { is_sound(plan, city, book, van) }
+pub fn suggest(
+  city: [Projection],
+  counted_at: Moment,
+  book: Ledger,
+  target: Size,
+  need: Need,
+  van: VanSize,
+) -> Plan? {
+  claim if result is some(plan) { is_sound(plan, city, counted_at, book, van) }
   claim if result is some(plan) { is_needed(plan, city[target], need) }
 
   // It brings bikes to a station that lacks them, or takes them from one that lacks docks.
@@ -66,10 +81,13 @@ pub fn suggest(city: [Projection], book: Ledger, target: Size, need: Need, van: 
   }
 
   needy = city[target]
-  if book.is_engaged(needy.station.id) { return none }
+  if is_taken(book, needy.station.id, counted_at) { return none }
   var best: Plan? = none, best_merit = 0.0
   for partner in city {
-    if partner.station.id == needy.station.id or book.is_engaged(partner.station.id) { continue }
+    if partner.station.id == needy.station.id or is_taken(book, partner.station.id, counted_at) {
+      continue
+    }
+
     possible = match need {
       :bike => plan_between(partner, needy, need, van)
       :dock => plan_between(needy, partner, need, van)
@@ -83,6 +101,10 @@ pub fn suggest(city: [Projection], book: Ledger, target: Size, need: Need, van: 
   }
 
   best
+}
+
+fn is_taken(book: Ledger, id: Str, counted_at: Moment) -> Bool {
+  book.is_engaged(id) or book.is_settling(id, counted_at)
 }
 
 // The largest useful load between two stations. `need` is the destination's if it's for a bike, and

@@ -9,7 +9,7 @@ fn describe(
   van: VanSize = 20,
   book: Ledger = Ledger.new(),
 ) -> Text {
-  plan = suggest(city, book, 0, need, van) else return "none"
+  plan = suggest(city, Moment.epoch(), book, 0, need, van) else return "none"
   "{plan.bikes} from {plan.source.name} to {plan.destination.name} by {plan.delivery}"
 }
 
@@ -73,10 +73,10 @@ test "stations that are in a transfer aren't offered again" {
     projected("d", 3000, 9, 5),
   ]
   var book = Ledger.new()
-  plan = suggest(city, book, 2, :bike, 20) else panic("b can supply c")
+  plan = suggest(city, Moment.epoch(), book, 2, :bike, 20) else panic("b can supply c")
   _ = book.accept(plan, Moment.epoch(), Moment.epoch())
   expect describe(city, book: book) == "7 from d to a by 27"
-  expect suggest(city, book, 2, :bike, 20) is none
+  expect suggest(city, Moment.epoch(), book, 2, :bike, 20) is none
 }
 
 fn with_van(sketch: Sketch, site: station.Station, call: VanCall) -> forecast.Forecast {
@@ -92,6 +92,7 @@ test "carrying out a suggestion never empties its source or fills its destinatio
 ) {
   plan = suggest(
     city_of([from, to]),
+    Moment.epoch(),
     Ledger.new(),
     if need is :bike { 1 } else { 0 },
     need,

@@ -137,3 +137,16 @@ test "the chart and the map agree with the row, whatever state its station is in
   expect screen.contains(if at.need is :bike { "│ ○ │" } else { "│ ● │" })
   expect screen.contains(if site.counts.bikes == 0 { "empty ···" } else { "full ███" })
 }
+
+test "a station that a van has just called at says why it isn't offered another yet" {
+  var state = desk_at_eight()
+  state.accept(eight_am)
+  for (minute, hill) in [(20, 10), (24, 0)] {
+    now = eight_am + 1m * minute
+    state.observe(three_stations(now, hill, 10, 10), now)
+  }
+
+  expect screen_after(edit state, "").contains("A van has just called")
+  state.observe(three_stations(eight_am + 25m, 0, 10, 10), eight_am + 25m)
+  expect screen_after(edit state, "").contains("Suggested: 8 bikes from Quay")
+}
