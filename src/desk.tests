@@ -71,6 +71,20 @@ test "counts from the future are reported, until true ones come" {
   expect state.feed_problem is none
 }
 
+test "old counts don't pass for new ones when the clock is set back" {
+  var state = desk_at_eight()
+  state.advance(eight_am - 1h)
+  state.advance(eight_am - each(30m, 0s))
+  expect state.advice is not some(:send(_))
+}
+
+test "a suggestion can't be accepted once its counts are too old, though it's still shown" {
+  var state = desk_at_eight()
+  age = each(10m, 10m + 1s, 3h)
+  state.accept(eight_am + age)
+  expect state.watch.ledger.open.size == if age == 10m { 1 } else { 0 }
+}
+
 type Step = counts(Few, Few, Few) | wait(Few) | tab(Tab) | select(Few) | accept | cancel
 
 test "whatever happens, what's accepted fits the latest counts" (steps: List<Step>) {
