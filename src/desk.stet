@@ -39,7 +39,9 @@ pub type Desk {
   // The outlook is never behind the counts or the transfers.
   claim identical(@ahead.value, Outlook.of(@watch.value, @now, @local.value))
   claim @ahead.value.has_stations_of(@watch.latest)
-  // Nor is the suggestion on the screen.
+  // No counts are kept that could look younger than they are, as the clock catches up with them.
+  claim if @watch.latest is some(counted) { counted.at <= @now + 5m }
+  // The suggestion on the screen is never behind either.
   claim if @advice is some(:send(plan)) {
     not @ahead.is_stale
       and planner.is_sound(plan, @ahead.city, @ahead.counted_at, @watch.ledger, @van)
@@ -180,6 +182,11 @@ pub fn Desk.accept(edit self, now: Moment) {
 
   claim if old @advice is some(:send(plan)) {
     old @watch.latest is some(counted) and can_be_done(plan, counted, @van)
+  }
+
+  // Nothing is accepted from counts that are over 10 minutes old at this very moment.
+  claim if old @watch.latest is some(counted) and now - counted.at > 10m {
+    every job in @watch.ledger.open { (old @watch.ledger.open).has(job) }
   }
 
   some(:send(plan)) = copy @advice else return
