@@ -2,7 +2,7 @@
 import zone { Zone }
 import ./ledger { Outcome, is_under_way, was_just_seen }
 import ./monitor { Monitor }
-import ./outlook { Advice, Outlook }
+import ./outlook { Advice, Outlook, max_count_age }
 import ./planner { VanSize }
 import ./shortage { Shortage }
 import ./station { Need, Snapshot }
@@ -175,8 +175,10 @@ pub fn Desk.accept(edit self, now: Moment) {
     if is_under_way(job, now) { @watch.ledger.open.has(job) }
   }
 
-  // The second condition only leaves out the last moment that a clock can hold.
-  claim if old @advice is some(:send(plan)) and now < now + 1h {
+  // The last condition only leaves out the last moment that a clock can hold.
+  claim if old @advice is some(:send(plan))
+      and now - old @ahead.counted_at <= 10m
+      and now < now + 1h {
     any job in @watch.ledger.open { begins(job, plan, now) }
   }
 
@@ -190,6 +192,12 @@ pub fn Desk.accept(edit self, now: Moment) {
   }
 
   some(:send(plan)) = copy @advice else return
+  if now - @ahead.counted_at > max_count_age {
+    @update(now, _ => {})
+    @notice = "Not accepted: the counts have grown too old."
+    return
+  }
+
   var number = 0
   @update(now, watch => number = watch.accept(plan, now))
   load = plan.bikes.with_noun("bike", "bikes")

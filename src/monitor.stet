@@ -100,7 +100,12 @@ fn Monitor.look_for_vans(edit self, snapshot: Snapshot, local: Zone) {
 }
 
 // Transfers expire by the clock, even while the feed is down.
-pub fn Monitor.settle(edit self, now: Moment) { @ledger.settle(now) }
+pub fn Monitor.settle(edit self, now: Moment) {
+  @ledger.settle(now)
+
+  // Once the clock has been set back past the counts, there's no telling how old they are.
+  if @latest is some(last) and last.at > now + max_clock_lead { @latest = none }
+}
 
 // Returns the transfer's number.
 pub fn Monitor.accept(edit self, plan: Plan, now: Moment) -> Size {
