@@ -184,6 +184,14 @@ test "the rest of a load isn't learned as riders if its transfer is canceled or 
   expect watch.ledger.open.is_empty() and watch.seen("Quay", :bike) == (0.0, 0)
 }
 
+test "a van isn't learned as riders if its transfer ends before the reading that shows it" {
+  var watch = with_transfer()
+  watch.read(55, 0, 18)
+  if each(true, false) { watch.cancel(1, eight_am + 59m) } else { watch.settle(eight_am + 1h) }
+  watch.observe(hill_and_quay(eight_am + 58m, 0, 8), eight_am + 61m, Zone.new_utc())
+  expect watch.seen("Quay", :bike) == (0.0, 0)
+}
+
 test "a source that shuts down, and reports no bikes and no docks, hasn't been collected from" {
   var watch = with_transfer(), snapshot = hill_and_quay(eight_am + 1m, 0, 18)
   snapshot.stations[1].counts = Counts {
