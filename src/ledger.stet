@@ -77,6 +77,11 @@ pub fn Ledger.may_disturb(self, id: Str, at: Moment) -> Bool {
     if was_just_seen(over.transfer, id, at) { result }
   }
 
+  // Ending a transfer changes nothing about the time before that.
+  claim every over in @ended {
+    if at < over.at and over.transfer.call_at(id, at) is not none { result }
+  }
+
   @open.any(each => each.may_disturb(id, at)) or @is_settling(id, at)
 }
 
