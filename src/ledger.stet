@@ -82,7 +82,9 @@ pub fn Ledger.may_disturb(self, id: Str, at: Moment) -> Bool {
     if at < over.at and over.transfer.call_at(id, at) is not none { result }
   }
 
-  @open.any(each => each.may_disturb(id, at)) or @is_settling(id, at)
+  @open.any(each => each.may_disturb(id, at))
+    or @ended.any(each => at < each.at and each.transfer.may_disturb(id, at))
+    or @is_settling(id, at)
 }
 
 // Returns the new transfer's number.
