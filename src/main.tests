@@ -91,6 +91,20 @@ test "a damaged list of stations doesn't hold up the counts once there has been 
   })
 }
 
+const no_stations = `{"last_updated": 0, "data": {"stations": []}}`
+
+test "a list of stations that's empty for a moment doesn't blank the screen" with scenarios {
+  on_machine(() => {
+    app = start()
+    expect_shown(app, "Hill empty now")
+    write_file("feed/station_information.json", no_stations)
+    _ = tasks.sleep(11m)
+    write_file("feed/station_information.json", sites)
+    publish(5, 20)
+    expect_shown(app, "Quay full now")
+  })
+}
+
 test "the list of stations is read again after ten minutes" with scenarios {
   on_machine(() => {
     app = start()
