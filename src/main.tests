@@ -79,6 +79,28 @@ test "a damaged feed is reported, and the last counts stay until it's mended" wi
   })
 }
 
+test "whatever makes a reading useless, it's reported and the last one stays whole" with scenarios {
+  on_machine(() => {
+    app = start()
+    expect_shown(app, "Hill empty now")
+    _ = tasks.sleep(5s)
+    (next, now) = (status(5, 20), Clock.now().seconds())
+    useless = each(
+      "\{\"last_updated\": {now}, \"data\": \{\"stations\": []}}",
+      next.replace("stations", "bikes"),
+      next.replace("station_id", "id"),
+      next.replace("num_docks_available", "docks"),
+      next.replace("{now}", "null"),
+      next.replace("{now}", "{now + 3600}").replace(`"q"`, `"unlisted"`),
+    )
+    write_file("feed/station_status.json", useless)
+    expect_shown(app, "Can't use the feed")
+    expect screen(app).contains("2 stations, counted") and screen(app).contains("Hill empty now")
+    write_file("feed/station_status.json", status(0, 20).replace(`"q"`, `"unlisted"`))
+    expect_shown(app, "1 station (1 left out)")
+  })
+}
+
 test "a damaged list of stations doesn't hold up the counts once there has been a good one"
     with scenarios {
   on_machine(() => {
