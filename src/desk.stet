@@ -34,7 +34,6 @@ pub type Desk {
   pub key_presses: Size = 0,
   pub feed_problem: Text? = none,
   pub save_problem: Text? = none,
-  pub left_out: Size = 0,
 }
   // The outlook is never behind the counts or the transfers.
   claim identical(@ahead.value, Outlook.of(@watch.value, @now, @local.value))

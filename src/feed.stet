@@ -3,17 +3,20 @@ import client
 import io
 import tasks
 import web
-import ./gbfs { Site, Status }
+import ./gbfs { Site }
+import ./station { Snapshot }
 
 const poll_interval = 30s
 
 // Stations are seldom added, moved or renamed.
 const sites_lifetime = 10m
 
+const no_stations = "has no station that can be used"
+
 // Where the feed's two files are.
 pub type Source = folder(Path) | server(web.Site)
 
-pub type Update = counts(Status) | problem(Text)
+pub type Update = counts(Snapshot) | problem(Text)
 
 // Holds the newest update until the screen takes it.
 pub shared port Inbox = Tray { put, collect }
@@ -42,7 +45,7 @@ pub fn follow(source: Source) {
   }
 }
 
-fn poll(source: Source, edit sites: Sites) -> Status {
+fn poll(source: Source, edit sites: Sites) -> Snapshot {
   now = Clock.monotonic()
   if not (sites.fetched_at is some(then) and now - then < sites_lifetime) {
     // The old list will do until a new one comes, and counts shouldn't wait for that.
@@ -53,12 +56,19 @@ fn poll(source: Source, edit sites: Sites) -> Status {
   }
 
   contents = fetch(source, gbfs.status_file)
-  gbfs.parse_status(contents, sites.by_id) catch e { fail problem(gbfs.status_file, "{e}") }
+  counted = gbfs.parse_status(contents, sites.by_id) catch e {
+    fail problem(gbfs.status_file, "{e}")
+  }
+
+  if counted.stations.is_empty() { fail problem(gbfs.status_file, no_stations) }
+  counted
 }
 
 fn fetch_sites(source: Source) -> Map<Text, Site> {
   contents = fetch(source, gbfs.sites_file)
-  gbfs.parse_sites(contents) catch e { fail problem(gbfs.sites_file, "{e}") }
+  sites = gbfs.parse_sites(contents) catch e { fail problem(gbfs.sites_file, "{e}") }
+  if sites.is_empty() { fail problem(gbfs.sites_file, no_stations) }
+  sites
 }
 
 fn fetch(source: Source, name: Str) -> List<u8> {

@@ -13,9 +13,6 @@ const max_silence = 24h
 // The part of a station that seldom changes.
 pub data Site { name: Text, place: Place }
 
-// `left_out` counts the installed stations whose entries couldn't be used.
-pub data Status { snapshot: Snapshot, left_out: Size }
-
 // Reads station_information.json, and returns the sites by id. An entry that can't be used is
 // skipped here, and counted when its status is read.
 pub fn parse_sites(contents: [u8]) -> Map<Text, Site> {
@@ -29,7 +26,7 @@ pub fn parse_sites(contents: [u8]) -> Map<Text, Site> {
 }
 
 // Reads station_status.json. One bad entry doesn't cost the dispatcher the rest of the city.
-pub fn parse_status(contents: [u8], sites: Map<Text, Site>) -> Status {
+pub fn parse_status(contents: [u8], sites: Map<Text, Site>) -> Snapshot {
   document = json.parse(contents)
   updated = document.at("last_updated")
   at = moment_of(updated) else fail updated.error("must be a time")
@@ -43,7 +40,7 @@ pub fn parse_status(contents: [u8], sites: Map<Text, Site>) -> Status {
     }
   }
 
-  Status { snapshot: Snapshot { at, stations }, left_out }
+  Snapshot { at, stations, left_out }
 }
 
 fn site_of(entry: Node) -> Site? {

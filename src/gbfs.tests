@@ -7,7 +7,7 @@ const two_sites = `
 
 const open = `"is_installed": true, "is_renting": true, "is_returning": true`
 
-fn status_with(entries: [Str], updated: Str = "1800000000") -> Status {
+fn status_with(entries: [Str], updated: Str = "1800000000") -> Snapshot {
   stations = entries.map(entry => "\{{entry}}").join(",")
   parse_status(
     "\{\"last_updated\": {updated}, \"data\": \{\"stations\": [{stations}]}}",
@@ -22,21 +22,21 @@ fn entry(id: Str, bikes: Str = "3", rest: Str = open) -> Text {
 test "version 2 is read, and capacity doesn't make broken docks free" {
   status =
     status_with([entry("a", rest: open + `, "num_bikes_disabled": 5, "num_docks_disabled": 8`)])
-  [quay] = status.snapshot.stations else panic("one station")
-  expect status.snapshot.at == Moment.from_seconds(1_800_000_000) and quay.name == "Quay"
+  [quay] = status.stations else panic("one station")
+  expect status.at == Moment.from_seconds(1_800_000_000) and quay.name == "Quay"
   expect quay.counts == Counts { bikes: 3, docks: 4, broken_bikes: 5, broken_docks: 8 }
 }
 
 test "version 1 has numbers for flags" {
   status = status_with([entry("a", rest: `"is_installed": 1, "is_renting": 0, "is_returning": 1`)])
-  expect status.snapshot.stations[0].counts == Counts { bikes: 3, docks: 4, is_renting: false }
+  expect status.stations[0].counts == Counts { bikes: 3, docks: 4, is_renting: false }
 }
 
 test "version 3 has vehicles, translated names and written times" {
   counts = `"num_vehicles_available": 2, "num_vehicles_disabled": 1, "num_docks_available": 9`
   status = status_with(["\"station_id\": 7, {counts}, {open}"], `"2027-01-15T09:00:00+01:00"`)
-  [mill] = status.snapshot.stations else panic("one station")
-  expect status.snapshot.at == Moment.from_seconds(1_800_000_000)
+  [mill] = status.stations else panic("one station")
+  expect status.at == Moment.from_seconds(1_800_000_000)
   expect mill.id == "7" and mill.name == "Mill"
   expect mill.counts == Counts { bikes: 2, docks: 9, broken_bikes: 1 }
 }
@@ -54,7 +54,7 @@ test "an entry that can't be used is counted, and the rest are kept" {
   )
   status = status_with([entry("7"), bad])
   expect status.left_out == 1
-  expect status.snapshot.stations.map(found => (found.id, found.counts.bikes)) == [("7", 3)]
+  expect status.stations.map(found => (found.id, found.counts.bikes)) == [("7", 3)]
 }
 
 test "a station is kept until it has been silent for a day" {
@@ -64,7 +64,7 @@ test "a station is kept until it has been silent for a day" {
 
 test "a station that isn't installed is no fault" {
   status = status_with([entry("a", rest: `"is_installed": false`)])
-  expect status.snapshot.stations.is_empty() and status.left_out == 0
+  expect status.stations.is_empty() and status.left_out == 0
 }
 
 test "a document that isn't a feed is refused" {
@@ -81,5 +81,5 @@ test "any station's working and broken counts are read as they were published" (
     "num_docks_available": {counts.docks}, "num_docks_disabled": {counts.broken_docks},
     "is_renting": {counts.is_renting}, "is_returning": {counts.is_returning}
     """
-  expect status_with([fields]).snapshot.stations.map(found => found.counts) == [counts]
+  expect status_with([fields]).stations.map(found => found.counts) == [counts]
 }

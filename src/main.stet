@@ -63,10 +63,7 @@ fn run_on_screen<S: Copy + Owned>(
 
 fn catch_up(edit state: Desk, now: Moment) {
   match Inbox.collect() {
-    some(:counts(status)) => {
-      state.observe(status.snapshot, now)
-      state.left_out = status.left_out
-    }
+    some(:counts(snapshot)) => state.observe(snapshot, now)
     some(:problem(message)) => state.feed_problem = message
     none => {}
   }

@@ -29,8 +29,9 @@ pub data Counts {
 
 pub data Station { id: Text, name: Text, place: Place, counts: Counts }
 
-// The whole system at one moment. No two of its stations have the same id.
-pub data Snapshot { at: Moment, stations: List<Station> }
+// The whole system at one moment. No two of its stations have the same id. `left_out` counts the
+// installed stations whose entries couldn't be used.
+pub data Snapshot { at: Moment, stations: List<Station>, left_out: Size = 0 }
 
 pub fn Counts.is_open_for(self, need: Need) -> Bool {
   match need {

@@ -65,7 +65,7 @@ fn heading(state: Desk, now: Moment) {
     ui.spacer()
     if state.watch.latest is some(counted) {
       size = counted.stations.size.with_noun("station", "stations")
-      left_out = if state.left_out > 0 { " ({state.left_out} left out)" } else { "" }
+      left_out = if counted.left_out > 0 { " ({counted.left_out} left out)" } else { "" }
       ui.label("{size}{left_out}, counted {state.clock(counted.at)}")
     }
   })
