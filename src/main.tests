@@ -2,7 +2,7 @@
 import json
 import extra/tui
 import server/scenarios {
-  HostProcess, main_host, read_file, run_command, start_command, write_file,
+  HostProcess, main_host, read_file, read_file_bytes, run_command, start_command, write_file,
 }
 
 const sites = `
@@ -213,6 +213,20 @@ test "damaged data is left alone" with scenarios {
     app = start()
     expect app.wait_for_exit(1s) == 1 and screen(app).contains("is damaged")
     expect read_file("data/outlook.bin") == "shopping list"
+  })
+}
+
+test "data that's damaged in one letter is left alone too" with scenarios {
+  on_machine(() => {
+    first = start()
+    expect_shown(first, "Suggested")
+    first.type_text("aq")
+    expect first.wait_for_exit(1s) == 0
+    var saved = read_file_bytes("data/outlook.bin") else panic("it saves on exit")
+    saved[saved.find_bytes("Hill") else panic("the transfer names it")] = 'M'
+    write_file("data/outlook.bin", saved)
+    expect_shown(start(), "is damaged")
+    expect read_file_bytes("data/outlook.bin") == saved
   })
 }
 
