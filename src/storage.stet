@@ -1,5 +1,6 @@
 // Keeps what has been learned, and the transfers, from one run to the next.
 import bytes { Bytes }
+import crc
 import io
 import ./demand { Demand }
 import ./ledger { Ledger }
@@ -13,6 +14,10 @@ const retry_interval = 10s
 data Saved { demand: Demand, ledger: Ledger }
 
 Saved is Bytes { is_saved = true }
+
+// A file has this mark, the CRC-32 of the rest, and then the Saved. Files from before there was a
+// checksum have just the Saved.
+const mark = "outlook\n"
 
 pub data Damaged {}
 
@@ -32,12 +37,24 @@ pub fn load(folder: Path) -> Monitor {
     return Monitor.new()
   }
 
-  saved = bytes.try_decode<Saved>(contents) else fail Damaged {}
+  saved = decode(contents) else fail Damaged {}
   Monitor.new(saved.demand, saved.ledger)
 }
 
 pub fn save(folder: Path, watch: Monitor) {
-  io.save(file_in(folder), bytes.encode(Saved { demand: watch.demand, ledger: watch.ledger }))
+  io.save(file_in(folder), encode(Saved { demand: watch.demand, ledger: watch.ledger }))
+}
+
+fn encode(saved: Saved) -> List<u8> {
+  body = bytes.encode(saved)
+  concat([mark, crc.crc32(0, body).be_bytes(), body])
+}
+
+fn decode(contents: [u8]) -> Saved? {
+  marked = contents.strip_prefix(mark) else return bytes.try_decode<Saved>(contents)
+  body = try marked.slice(4, marked.size)
+  if marked.be32(0) != crc.crc32(0, body) { return none }
+  bytes.try_decode<Saved>(body)
 }
 
 pub fn Autosave.new(watch: Monitor) -> Autosave {
