@@ -5,6 +5,9 @@
 - **Is the ranking by one rider's walk, or by all the walking added up?** It's by one rider's walk, as the spec's first line reads. So a remote, quiet station outranks a busy one with a shorter walk. The number of riders is shown, and breaks ties.
 - **What is a neighborhood?** Feeds don't name any, so it's a station and all the others within 400 m, about five minutes on foot.
 - **Can a van deliver before it collects, from bikes that it already carries?** It's taken not to. So bikes that reach the destination before the pickup is due, while the source's counts still have the load, are put down to riders, and the delivery stays in the forecast. The same happens if the source's entry in the feed lags that far behind.
+- **Are the counts enough to confirm a small load?** They're all that's used, as the spec says, but they often can't tell a few bikes from riders. In simulation, a van that unloads over 5 minutes at an empty station with 30 pickups an hour is confirmed 7% of the time with 3 bikes, 23% with 5, 86% with 10 and 99% with 20. A missed one stays in the forecast until it expires. With 10 pickups and 10 returns an hour, a van that never comes is confirmed 58% of the time for 3 bikes, 15% for 5 and 1% for 10. Moving the threshold trades one mistake for the other. The alternatives are a smallest load, or a key to confirm by hand.
+- **How long may a station be silent?** A day, since some only report when a bike comes or goes. So one that has lost its connection is trusted for that long: a van may be sent for bikes that have gone, and its frozen count is learned as no riders, even if it's really empty. A shorter limit would drop quiet stations at night.
+- **How many vans are there?** As many as the dispatcher accepts transfers for, each 10 minutes from its source. With just one, a second transfer's times are too early.
 
 ## Rules that must always hold
 1. Time that a station spends empty is never taken as evidence that nobody wanted a bike. The same goes for a full station and docks.
@@ -16,31 +19,35 @@
 
 ## Other rules
 **The feed**
-- It's read every 30 seconds, and its list of stations every 10 minutes. If it fails, the last counts stay, with a warning.
-- Counts over 10 minutes old are still shown, with a warning, but no transfer is suggested from them. Counts dated over 5 minutes ahead of the clock are refused.
+- It's read every 30 seconds, and its list of stations every 10 minutes. If it fails, or has no station that can be used, the last counts stay, with a warning.
+- Counts over 10 minutes old are still shown, with a warning, but no transfer is suggested or accepted from them. Counts dated over 5 minutes ahead of the clock are refused, or dropped if the clock is set back that far.
 - A station is left out, and counted in the heading, if its entry is faulty, it has no dock count or it hasn't reported for a day. One that isn't installed is ignored.
-- A station that isn't renting offers no bikes, and isn't listed as empty, since no van could help. The same goes for one that isn't taking returns.
+- A station that isn't renting offers no bikes, and isn't listed as empty, since no van could help. The same goes for one that isn't taking returns. No van is sent to a station that isn't renting, even if it's full.
+- A reading with no working bike and no free dock is taken as a shutdown. It teaches nothing about that station, and confirms no van there.
 
 **Learning**
 - Weekdays and weekends are learned apart. Evidence is halved each time an hour of the day has been watched for ten hours in all.
-- Only the net change between readings is seen, so a pickup and a return in the same interval cancel out. A bike that's marked as broken or repaired isn't a trip.
+- Only the net change between readings is seen, so a pickup and a return in the same interval cancel out. A bike that's marked as broken or repaired isn't a trip, if the feed counts broken bikes. If it doesn't, that looks like a rider or a van.
 - When a station runs out between two readings, the trips count and the time doesn't. That errs toward more demand, most of all on a feed that seldom updates.
-- Nothing is learned across a gap of over 10 minutes, or at a transfer's station until 5 minutes after the van is confirmed there, even if the transfer ends meanwhile. A van that wasn't accepted here is taken for riders.
+- Nothing is learned across a gap of over 10 minutes, or at a transfer's station until 5 minutes after the van is confirmed there, even if the transfer ends meanwhile. If it ends unconfirmed, learning starts again from the next reading. A van that wasn't accepted here is taken for riders.
 - An hour with under 30 minutes of evidence borrows from the station's hour before, and then from the whole city. With under 10 minutes even so, the rate is unknown and the station is projected level.
 
 **The outlook**
+- It's worked out again at each reading and each minute, and takes the latest counts for the present ones.
 - Forecasts are averages, so a busy station whose pickups and returns balance isn't flagged, though it may run out by chance.
 - Walks are straight lines. Having nowhere to go ranks above any walk.
-- Stations that are cut off within 400 m of each other are one neighborhood, named after the first to be cut off.
+- Stations that are cut off within 400 m of each other are one neighborhood, which takes the name and the walk of the first to be cut off.
 
 **Transfers**
 - The van is taken to reach the source in 10 minutes, load in 5 and drive at 15 km/h. A transfer is only suggested if it would arrive within 45 minutes, and while it's still needed.
 - The load aims to cover the stranded riders and leave the station half full. The partner that moves the most bikes per minute wins, counting double if it has the opposite shortage.
-- A neighborhood isn't offered a second transfer while one is on its way. There's no limit on how many are open across the city.
-- Each end is confirmed by itself, when its count moves by two thirds of the load within about 10 minutes, beyond what riders would plausibly do. That's measured from the last reading before those minutes to the first one after, however slow the feed is. Until it's confirmed the whole load stays in the forecast, so a half-loaded van is briefly counted twice. A small load at a busy station may never be confirmed.
+- A neighborhood isn't offered a second transfer while one is on its way. A station isn't offered again until 5 minutes after a van is confirmed there.
+- Each end is confirmed by itself, when its count moves by two thirds of the load within about 10 minutes, beyond what riders would plausibly do. That's measured from the last reading before those minutes to the first one after, however slow the feed is. Until it's confirmed the whole load stays in the forecast, so a half-loaded van is briefly counted twice. Where the rates are unknown, no riders are allowed for.
 - Bikes that reach the destination before the pickup is due can only count as the delivery once the pickup is confirmed. One reading can confirm both ends.
 - A transfer expires an hour after it's accepted. Until then, a late van is expected at any moment. An ended transfer is listed for two hours.
 
 **The screen and the saved data**
 - The selection follows its row as the ranking changes, and goes back to the top after two minutes without a key.
+- The chart shows the working bikes that a station holds, even if it's closed. The map marks a station as closed if it isn't offering what the selected row lacks.
+- In the demo, a transfer that's canceled after its pickup takes those bikes out of the town.
 - Transfers are saved as they change, and learning every 5 minutes and on exit. Only one copy can use a data folder at a time. A damaged file stops the program, and is never overwritten.

@@ -31,12 +31,13 @@ The numbers are those of the rules in NOTES.md. The proofs are about calls that 
    *Only tested:* that every usable pair of readings is learned from, once and under the right hour; how much is borrowed; and that running out between two readings lowers no rate.
 2. **Broken bikes and docks.** At every minute, a forecast's bikes and free docks together are no more than the working bikes and free docks that were counted, and exactly that many if the station is renting and taking returns. Given the same rates and van, the broken counts change no forecast.
    *Only tested:* reading the working and broken counts from the feed.
-3. **A transfer fits.** The suggestion that the desk holds is between two different stations, and fits the van, the source's working bikes and the destination's free working docks, by the latest counts. Those were at most 10 minutes old when the outlook was worked out. The forecast has two more of each to spare from the van's call to the end of the hour. Accepting it opens a transfer with those stations and that load.
+3. **A transfer fits.** The suggestion that the desk holds is between two different stations, and fits the van, the source's working bikes and the destination's free working docks, by the latest counts. By the feed's date, which isn't each station's own, those were at most 10 minutes old when the outlook was worked out. The forecast has two more of each to spare from the van's call to the end of the hour. Accepting it opens a transfer with those stations and that load, or none if the counts are over 10 minutes old by then. The planner only suggests a van for a station that's open, and is forecast to be empty, or full, when the van calls or later.
    *Only tested:* that a transfer is found when one would help, and which one is chosen.
-4. **Nothing is promised twice.** No station is in two open transfers, and none that's in one is suggested for another. The first is also checked at run time, on each acceptance and when the saved data is read.
+4. **Nothing is promised twice.** No station is in two open transfers, and none that's in one is suggested for another. The first is also checked at run time, on each acceptance and when the saved data is read. Nor is a station of an ended transfer suggested from counts taken within 5 minutes of the van's being confirmed there.
+   *Only tested:* that this is long enough for a second load to fit beside the first, for vans that unload steadily in up to 10 minutes.
 5. **An accepted transfer.** Each end is in its station's forecast until that end is confirmed, or the transfer is canceled or an hour old, and not after that. It's there with its whole load, as far as the station has the bikes or the docks. No reading changes a load or an expiry, or undoes a confirmation. A reading of one station can only confirm that station's end, and only once its count has moved the van's way by two thirds of the load. Accepting or canceling a transfer leaves the others that are under way as they were.
-   *Only tested:* which readings are compared, telling a van from riders, and that a van which does its job is confirmed. That's tried on drawn vans and feeds, with gaps, missing stations and restarts, and separately among light, steady riders. Heavier traffic can hide a van.
+   *Only tested:* which readings are compared, telling a van from riders, and that a van which does its job is confirmed. That's tried on drawn vans and feeds, with gaps, missing stations and restarts, and separately among light, steady riders. Heavier traffic can hide a van, or pass for one. NOTES.md says how often.
 6. **The ranking.** Every open station that's forecast to run out is listed, with the longest walk first. Its walk is the longest that a rider stranded there in the hour would take, to the nearest station that's forecast to have a bike, or a dock, at the minute when they set out.
    *Only tested:* the distance between two places, the order of ties, and the count of stranded riders.
 
-How the two rates make a station's drift, the neighborhoods, the screen, the feed and saving are only tested. The learning is also tested against a plain model and the demo town's known demand, and the built program is run on 5,000 stations. It hasn't been tried on a real system's feed, or over HTTPS.
+How the two rates make a station's drift, the neighborhoods, the screen, the feed and saving are only tested. The learning is also tested against a plain model and the demo town's known demand, and the built program is run on 5,000 stations. It hasn't been tried on a real system's feed, and HTTPS has only been tried by hand.
