@@ -35,12 +35,12 @@ pub type Desk {
   pub feed_problem: Text? = none,
   pub save_problem: Text? = none,
 }
+  // No counts are kept that could look younger than they are, as the clock catches up with them.
+  claim if @watch.latest is some(counted) { counted.at <= @now + 5m }
   // The outlook is never behind the counts or the transfers.
   claim identical(@ahead.value, Outlook.of(@watch.value, @now, @local.value))
   claim @ahead.value.has_stations_of(@watch.latest)
-  // No counts are kept that could look younger than they are, as the clock catches up with them.
-  claim if @watch.latest is some(counted) { counted.at <= @now + 5m }
-  // The suggestion on the screen is never behind either.
+  // Nor is the suggestion on the screen.
   claim if @advice is some(:send(plan)) {
     not @ahead.is_stale
       and planner.is_sound(plan, @ahead.city, @ahead.counted_at, @watch.ledger, @van)

@@ -89,7 +89,7 @@ pub fn Outlook.advice(self, book: Ledger, targets: [Size], need: Need, van: VanS
   claim if result is :send(plan) { planner.is_sound(plan, @city, @counted_at, book, van) }
 
   // It only gives up if the planner has nothing for any of them.
-  claim if result is :nothing_fits {
+  claim if result is :nothing_fits | :van_at_work {
     every target in targets {
       planner.suggest(@city, @counted_at, book, target, need, van) is none
     }
