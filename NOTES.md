@@ -1,25 +1,20 @@
 # Notes
 
 ## Open questions about the spec
-- **Where do the counts come from?** The spec doesn't say. The program reads GBFS, which most bike share systems publish.
-- **Is the ranking by one rider's walk, or by all the walking added up?** It's by one rider's walk, as the spec's first line reads. So a remote, quiet station outranks a busy one with a shorter walk. The number of riders is shown, and breaks ties.
-- **What is a neighborhood?** Feeds don't name any, so it's a station and all the others within 400 m, about five minutes on foot.
-- **Can a van deliver before it collects, from bikes that it already carries?** It's taken not to. So bikes that reach the destination before the pickup is due, while the source's counts still have the load, are put down to riders, and the delivery stays in the forecast. The same happens if the source's entry in the feed lags that far behind.
 - **Are the counts enough to confirm a small load?** They're all that's used, as the spec says, but they often can't tell a few bikes from riders. In simulation, a van that unloads over 5 minutes at an empty station with 30 pickups an hour is confirmed 7% of the time with 3 bikes, 23% with 5, 86% with 10 and 99% with 20. A missed one stays in the forecast until it expires. With 10 pickups and 10 returns an hour, a van that never comes is confirmed 58% of the time for 3 bikes, 15% for 5 and 1% for 10. Moving the threshold trades one mistake for the other. The alternatives are a smallest load, or a key to confirm by hand.
 - **How long may a station be silent?** A day, since some only report when a bike comes or goes. So one that has lost its connection is trusted for that long: a van may be sent for bikes that have gone, and its frozen count is learned as no riders, even if it's really empty. A shorter limit would drop quiet stations at night.
-- **How many vans are there?** As many as the dispatcher accepts transfers for, each 10 minutes from its source. With just one, a second transfer's times are too early.
 
 ## Rules that must always hold
 1. Time that a station spends empty is never taken as evidence that nobody wanted a bike. The same goes for a full station and docks.
 2. Broken bikes and broken docks never count as available, now or in a forecast.
 3. A suggested transfer fits the van, the source's supply and the destination's free docks.
 4. The same bikes or docks are never promised to two transfers.
-5. An accepted transfer is in the forecast until the counts confirm it or it expires, and isn't after that.
+5. Each stop of an accepted transfer is in the forecast until the counts confirm it, the dispatcher marks it, or the transfer is canceled or expires, and not after. One press of d changes one stop at most.
 6. The longer a stranded rider's walk, the higher the station ranks, and nobody is sent to a station that will have run out too.
 
 ## Other rules
 **The feed**
-- It's read every 30 seconds, and its list of stations every 10 minutes. If it fails, or has no station that can be used, the last counts stay, with a warning.
+- The counts come from GBFS. It's read every 30 seconds, and its list of stations every 10 minutes. If it fails, or has no station that can be used, the last counts stay, with a warning.
 - Counts over 10 minutes old are still shown, with a warning, but no transfer is suggested or accepted from them. Counts dated over 5 minutes ahead of the clock are refused, or dropped if the clock is set back that far.
 - A station is left out, and counted in the heading, if its entry is faulty, it has no dock count or it hasn't reported for a day. One that isn't installed is ignored.
 - A station that isn't renting offers no bikes, and isn't listed as empty, since no van could help. The same goes for one that isn't taking returns. No van is sent to a station that isn't renting, even if it's full.
@@ -35,19 +30,22 @@
 **The outlook**
 - It's worked out again at each reading and each minute, and takes the latest counts for the present ones.
 - Forecasts are averages, so a busy station whose pickups and returns balance isn't flagged, though it may run out by chance.
+- The ranking is by one rider's walk, so a remote, quiet station outranks a busy one with a shorter walk. The number of riders breaks ties.
 - Walks are straight lines. Having nowhere to go ranks above any walk.
-- Stations that are cut off within 400 m of each other are one neighborhood, which takes the name and the walk of the first to be cut off.
+- A neighborhood is a station and all the others within 400 m. Stations that are cut off within 400 m of each other are one neighborhood, which takes the name and the walk of the first to be cut off.
 
 **Transfers**
-- The van is taken to reach the source in 10 minutes, load in 5 and drive at 15 km/h. A transfer is only suggested if it would arrive within 45 minutes, and while it's still needed.
+- Any number of vans is assumed. Each is taken to reach the source in 10 minutes, load in 5 and drive at 15 km/h. A transfer is only suggested if it would arrive within 45 minutes, and while it's still needed.
 - The load aims to cover the stranded riders and leave the station half full. The partner that moves the most bikes per minute wins, counting double if it has the opposite shortage.
 - A neighborhood isn't offered a second transfer while one is on its way. A station isn't offered again until 5 minutes after a van is confirmed there.
 - Each end is confirmed by itself, when its count moves by two thirds of the load within about 10 minutes, beyond what riders would plausibly do. That's measured from the last reading before those minutes to the first one after, however slow the feed is. Until it's confirmed the whole load stays in the forecast, so a half-loaded van is briefly counted twice. Where the rates are unknown, no riders are allowed for.
-- Bikes that reach the destination before the pickup is due can only count as the delivery once the pickup is confirmed. One reading can confirm both ends.
+- A van doesn't deliver before it collects. Bikes that reach the destination before the pickup is due can only count as the delivery once the pickup is confirmed or marked. They're put down to riders if the source was read then, or later, with its pickup still awaited. One reading can confirm both ends.
+- d marks a stop of the transfer that x would cancel: the pickup if that isn't confirmed, and else the delivery. It works for any load, and while the feed is down or old, but not once the transfer has ended or its hour is up.
+- A marked stop is treated as one that the counts confirmed when the key was pressed, so it's final, and its station waits the same 5 minutes. The key changes no count.
 - A transfer expires an hour after it's accepted. Until then, a late van is expected at any moment. An ended transfer is listed for two hours.
 
 **The screen and the saved data**
 - The selection follows its row as the ranking changes, and goes back to the top after two minutes without a key.
 - The chart shows the working bikes that a station holds, even if it's closed. The map marks a station as closed if it isn't offering what the selected row lacks.
-- In the demo, a transfer that's canceled after its pickup takes those bikes out of the town.
+- In the demo, the van keeps to its times, and stops when its transfer ends. So one that's canceled or marked as delivered with bikes on board takes them out of the town.
 - Transfers are saved as they change, and learning every 5 minutes and on exit. Only one copy can use a data folder at a time. A damaged file stops the program, and is never overwritten.
