@@ -2,7 +2,7 @@
 import bytes { Bytes }
 import ./demand { Rates }
 import ./forecast { VanCall }
-import ./transfer { Plan, Reading, Transfer, begins, continues }
+import ./transfer { Marked, Plan, Reading, Transfer, begins, continues, marks_one_stop }
 
 // How long a transfer stays on the screen after it ends.
 const history_time = 2h
@@ -118,6 +118,22 @@ pub fn Ledger.cancel(edit self, number: Size, now: Moment) {
 
   at = @open.find_where(each => each.number == number) else return
   @ended.push(Ended { transfer: @open.remove(at), outcome: :canceled, at: now })
+}
+
+// Marks the transfer's next stop as done. Returns none if it's no longer under way.
+pub fn Ledger.mark(edit self, number: Size, now: Moment) -> Marked? {
+  claim @open.size == old @open.size and @ended == old @ended
+  claim every i, before in old @open {
+    if before.number == number and is_under_way(before, now) {
+      marks_one_stop(before, @open[i], now)
+    } else {
+      @open[i] == before
+    }
+  }
+
+  at = try @open.find_where(each => each.number == number)
+  if ending(@open[at], now) is not none { return none }
+  @open[at].mark(now)
 }
 
 // What readings and the passing of time may do to the ledger, which was `had`. They start no

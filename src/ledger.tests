@@ -50,3 +50,25 @@ test "a canceled transfer leaves the forecast at once" {
   expect book.outcomes() == [(1, :canceled)] and book.call_at("b", noon + 1m) is none
   expect not book.may_disturb("b", noon + 1m)
 }
+
+test "marking takes one stop out of the forecast, and holds its station for five minutes" {
+  var book = Ledger.new()
+  expect book.send("a", "b", noon) == 1 and book.send("c", "d", noon) == 2
+  expect book.mark(2, noon + 1m) == :pickup("c")
+  expect ["a", "b", "c", "d"].map(id => book.call_at(id, noon + 1m)?.bikes) == [-9, 9, none, 9]
+  expect book.may_disturb("c", noon + 6m - 1s) and not book.may_disturb("c", noon + 6m)
+
+  expect book.mark(2, noon + 2m) == :delivery("d")
+  expect book.mark(2, noon + 3m) is none
+  book.settle(noon + 3m)
+  expect book.outcomes() == [(2, :confirmed)] and book.call_at("d", noon + 3m) is none
+  expect book.may_disturb("d", noon + 7m - 1s) and not book.may_disturb("d", noon + 7m)
+}
+
+test "a pickup that the counts missed is marked after they've confirmed the delivery" {
+  var book = Ledger.new()
+  number = book.send("a", "b", noon)
+  book.observe("b", nine_bikes(noon + 20m), quiet)
+  expect book.mark(number, noon + 21m) == :pickup("a")
+  expect book.open[0].is_confirmed() and not book.open[0].delivery.is_marked
+}

@@ -35,3 +35,18 @@ test "a file that an earlier build saved still loads" {
   watch = load_bytes(codec.from_hex(hex.replace("\n", "")) else panic("it's hex"))
   expect watch.ledger.open.map(job => "{job.bikes} to {job.delivery.name}") == ["10 to Hill"]
 }
+
+test "a stop that was saved before stops could be marked is still confirmed by the counts" {
+  hex = """
+    6f75746c6f6f6b0a713b262d827b7af0f281fd7360837f1097170ba501a1053f07766bdd99dac290c31e0080
+    982817650601860b045f21df30eec299f604fba102ad427ae21e00809828176506863b044b077d1513274767
+    dac2010f000001051e00072c2c17650644517561791e00072c2c17650644517561791e00c65b4c1765060386
+    0b045f21df30eec299f604fba202ad427ae21e00809828176506863b044b077d1513274767dac20114000001
+    001e00072c2c176506863b044b077d1513274767dac2011400000100e04448696c6ce04448696c6c1e00858b
+    6c17650660
+    """
+  watch = load_bytes(codec.from_hex(hex.replace("\n", "")) else panic("it's hex"))
+  [job] = watch.ledger.open else panic("one transfer")
+  expect job.bikes == 3 and job.delivery.confirmed_at is none
+  expect job.pickup.confirmed_at == eight_am + 1m and not job.pickup.is_marked
+}

@@ -1,4 +1,4 @@
-// A van transfer, and how the counts confirm it.
+// A van transfer, and how the counts or the dispatcher confirm it.
 import ./demand { Rates }
 import ./forecast { Minute, VanCall, horizon_minutes }
 import ./station { Count, Counts, Need, Station, net_used }
@@ -33,7 +33,12 @@ pub data Stop {
   confirmed_at: Moment? = none,
   // When the counts first showed their latest move that looks like the van's.
   moved_at: Moment? = none,
+  // Whether it was the dispatcher who confirmed it, and not the counts.
+  is_marked: Bool = false,
 }
+
+// The stop that the dispatcher has just marked, with its station's name.
+pub type Marked = pickup(Text) | delivery(Text)
 
 pub data Transfer { number: Size, bikes: Count, accepted_at: Moment, pickup: Stop, delivery: Stop }
 
@@ -50,6 +55,7 @@ spec fn begins_stop(stop: Stop, at: Station, due: Moment) -> Bool {
     and stop.due == due
     and stop.moved_at is none
     and stop.confirmed_at is none
+    and not stop.is_marked
 }
 
 // `counted_at` is when the counts in the plan were taken.
@@ -139,6 +145,7 @@ spec fn continues_stop(before: Stop, after: Stop) -> Bool {
   after.station_id == before.station_id
     and after.name == before.name
     and after.due == before.due
+    and after.is_marked == before.is_marked
     and (before.confirmed_at is none or after == before)
 }
 
@@ -149,6 +156,38 @@ pub spec fn continues(before: Transfer, after: Transfer) -> Bool {
     and after.accepted_at == before.accepted_at
     and continues_stop(before.pickup, after.pickup)
     and continues_stop(before.delivery, after.delivery)
+}
+
+// Whether `after` is the same transfer, but with its first unconfirmed stop marked at this time.
+pub spec fn marks_one_stop(before: Transfer, after: Transfer, now: Moment) -> Bool {
+  after
+    == if before.pickup.confirmed_at is none {
+      Transfer { ..before, pickup: Stop { ..before.pickup, confirmed_at: now, is_marked: true } }
+    } else {
+      Transfer {
+        ..before,
+        delivery: Stop { ..before.delivery, confirmed_at: now, is_marked: true },
+      }
+    }
+}
+
+// Takes the dispatcher's word that the van's next stop is done.
+pub fn Transfer.mark(edit self, now: Moment) -> Marked {
+  proved require not @is_confirmed()
+  claim marks_one_stop(old self, self, now)
+
+  if @pickup.confirmed_at is none {
+    @pickup.mark(now)
+    :pickup(@pickup.name)
+  } else {
+    @delivery.mark(now)
+    :delivery(@delivery.name)
+  }
+}
+
+fn Stop.mark(edit self, now: Moment) {
+  @confirmed_at = now
+  @is_marked = true
 }
 
 // Whether two thirds of the load have been used up since one of the stop's recent readings.
@@ -192,7 +231,10 @@ pub fn Transfer.observe(edit self, id: Str, reading: Reading, riders: Rates) {
 // didn't show it. But riders may have hidden the loading, so nothing waits for that once it's due.
 fn Transfer.earliest_loading(self) -> Moment {
   seen = @pickup.confirmed_at else return @pickup.due
-  min(@pickup.recent.last()?.at else seen, @pickup.due)
+  loading = min(@pickup.recent.last()?.at else seen, @pickup.due)
+
+  // A pickup can be marked while readings from before the acceptance are still to come.
+  if @pickup.is_marked { max(loading, @accepted_at) } else { loading }
 }
 
 // The van uses up `need` here, and can't have come by `earliest`. A move that seems too early is

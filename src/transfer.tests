@@ -141,3 +141,18 @@ test "the chance swings of a very busy station seldom pass for the van" {
 
   expect mistakes <= 10
 }
+
+test "a marked pickup is final, whatever the counts show later" {
+  var job = accepted()
+  _ = job.mark(noon + 1m)
+  job.observe("a", Reading { at: noon + 2m, counts: Counts { bikes: 9, docks: 11 } }, quiet)
+  expect job.pickup.confirmed_at == noon + 1m and job.pickup.is_marked
+}
+
+test "once the pickup is marked, an early delivery counts, but not one from before the acceptance" {
+  var job = accepted()
+  _ = job.mark(noon)
+  at = noon + each(-10s, 10s)
+  job.observe("b", Reading { at, counts: Counts { bikes: 9, docks: 11 } }, quiet)
+  expect job.is_confirmed() == (at > noon)
+}
