@@ -1,6 +1,6 @@
 # Bike Dock Outlook
 
-A terminal screen for a bike share's dispatcher. It follows the dock counts, learns each station's hourly pickups and returns, and projects every station an hour ahead. Stations that will be empty or full are ranked by how far their riders would have to walk. It finds neighborhoods that are about to lose every bike or free dock, and suggests a van transfer. One that you accept is in the forecast until the counts confirm it or it expires.
+A terminal screen for a bike share's dispatcher. It follows the dock counts, learns each station's hourly pickups and returns, and projects every station an hour ahead. Stations that will be empty or full are ranked by how far their riders would have to walk. It finds neighborhoods that are about to lose every bike or free dock, and suggests a van transfer. Once you accept it, each of its stops is in the forecast until the counts confirm it, you mark it as done, or the transfer is canceled or expires.
 
 ## Running it
 
@@ -19,6 +19,7 @@ A new system has only its current counts to go on. Trends appear within minutes,
 | Up, Down, Page Up, Page Down, Home, End | Selects a row, which is explained below the list |
 | a | Accepts the suggested transfer |
 | x | Cancels the selected row's transfer |
+| d | Marks that transfer's pickup as done, or its delivery if the pickup is done already |
 | Space | Pauses the demo |
 | q | Quits |
 

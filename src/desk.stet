@@ -6,7 +6,7 @@ import ./outlook { Advice, Outlook, max_count_age }
 import ./planner { VanSize }
 import ./shortage { Shortage }
 import ./station { Need, Snapshot }
-import ./transfer { Plan, Transfer, begins }
+import ./transfer { Marked, Plan, Transfer, begins, marks_one_stop }
 
 pub table Tab   | title: Str {
   stations      | "Stations"
@@ -223,4 +223,36 @@ pub fn Desk.cancel(edit self, now: Moment) {
   number = @cancelable() else return
   @update(now, watch => watch.cancel(number, now))
   @notice = "Canceled #{number}."
+}
+
+// Marks one stop as done, in the transfer that the screen offers to cancel.
+pub fn Desk.mark(edit self, now: Moment) {
+  spec had = old @watch.ledger
+  spec chosen = (old self).cancelable()
+  claim if chosen is none { identical(self, old self) }
+
+  // That transfer gains one mark, and ends only if both stops are then done. The others go on.
+  claim every job in had.open {
+    if is_under_way(job, now) and chosen == job.number {
+      (any after in @watch.ledger.open { marks_one_stop(job, after, now) })
+        or any over in @watch.ledger.ended {
+          marks_one_stop(job, over.transfer, now)
+            and over.transfer.is_confirmed()
+            and over.outcome is :confirmed
+        }
+    }
+  }
+
+  claim every job in had.open {
+    if is_under_way(job, now) and chosen != job.number { @watch.ledger.open.has(job) }
+  }
+
+  number = @cancelable() else return
+  var marked: Marked? = none
+  @update(now, watch => marked = watch.mark(number, now))
+  @notice = match marked {
+    some(:pickup(name)) => "Marked as done: #{number}'s pickup at {name}."
+    some(:delivery(name)) => "Marked as done: #{number}'s delivery to {name}."
+    none => "Not marked: #{number} has expired."
+  }
 }

@@ -85,7 +85,40 @@ test "a suggestion can't be accepted once its counts are too old, though it's st
   expect state.watch.ledger.open.size == if age == 10m { 1 } else { 0 }
 }
 
-type Step = counts(Few, Few, Few) | wait(Few) | tab(Tab) | select(Few) | accept | cancel
+test "a stop can be marked though the counts are old or missing, but not once the hour is up" {
+  var state = desk_at_eight()
+  state.accept(eight_am)
+  if each(false, true) {
+    state = Desk.new(Monitor.new(ledger: state.watch.ledger), 12, Zone.new_utc(), eight_am)
+  }
+
+  state.show_tab(:transfers)
+  age = each(1h - 1s, 1h)
+  state.mark(eight_am + age)
+  [(job, outcome)] = state.transfer_rows() else panic("one was accepted")
+  if age < 1h {
+    expect job.pickup.confirmed_at == eight_am + age and outcome is none
+  } else {
+    expect job.pickup.confirmed_at is none and outcome == :expired
+    expect state.notice == "Not marked: #1 has expired."
+  }
+}
+
+test "marking once too often doesn't reach the next transfer" {
+  var state = desk_at_eight(), counted = three_stations(eight_am + 1m, 0, 0, 20)
+  counted.stations.push(station_at("Lane", 2000, 15, 5))
+  state.accept(eight_am)
+  state.observe(counted, counted.at)
+  state.select(1)
+  state.accept(counted.at)
+  state.show_tab(:transfers)
+  first = state.watch.ledger.open[0]
+  for _ in 0..3 { state.mark(counted.at) }
+  expect state.transfer_rows().map(row => row.1) == [none, :confirmed]
+  expect state.watch.ledger.open == [first]
+}
+
+type Step = counts(Few, Few, Few) | wait(Few) | tab(Tab) | select(Few) | accept | cancel | mark
 
 test "whatever happens, what's accepted fits the latest counts" (steps: List<Step>) {
   var state = desk_at_eight(), now = eight_am
@@ -98,6 +131,7 @@ test "whatever happens, what's accepted fits the latest counts" (steps: List<Ste
       :tab(tab) => state.show_tab(tab)
       :select(row) => state.select(row % 3)
       :cancel => state.cancel(now)
+      :mark => state.mark(now)
       :accept => {
         open = state.watch.ledger.open.size
         state.accept(now)

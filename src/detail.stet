@@ -29,7 +29,8 @@ pub fn show(state: Desk) {
 
 fn stop_line(state: Desk, action: Str, stop: Stop) {
   progress = if stop.confirmed_at is some(seen) {
-    "the counts confirmed it at {state.clock(seen)}"
+    how = if stop.is_marked { "marked by hand" } else { "the counts confirmed it" }
+    "{how} at {state.clock(seen)}"
   } else {
     "due {state.clock(stop.due)}, not confirmed"
   }

@@ -169,6 +169,34 @@ test "an accepted transfer survives a kill, and is confirmed in the next run" wi
   })
 }
 
+test "a part load is marked by hand, a stop at a time, across a restart" with scenarios {
+  on_machine(() => {
+    first = start()
+    expect_shown(first, "Suggested: 10 bikes from Quay")
+    first.type_text("a3")
+    _ = tasks.sleep(1m)
+    publish(6, 12)
+    _ = tasks.sleep(1m)
+    expect screen(first).count("not confirmed") == 2
+    first.type_text("d")
+    expect_shown(first, "Collect from Quay: marked by hand")
+    if each(true, false) { first.type_text("q") } else { first.signal(:kill) }
+    _ = first.wait_for_exit(1s)
+
+    second = start()
+    second.type_text("3")
+    expect_shown(second, "Collect from Quay: marked by hand")
+    expect screen(second).contains("#1 10 Quay Hill delivery due")
+    second.type_text("d")
+    expect_shown(second, "#1 10 Quay Hill confirmed")
+    expect screen(second).count("marked by hand") == 2
+
+    saved = read_file_bytes("data/outlook.bin")
+    second.type_text("dq")
+    expect second.wait_for_exit(1s) == 0 and read_file_bytes("data/outlook.bin") == saved
+  })
+}
+
 test "what's learned is kept however the program is stopped" with scenarios {
   on_machine(() => {
     first = start()

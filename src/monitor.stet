@@ -5,7 +5,7 @@ import ./hour { Hour }
 import ./ledger { Ledger, is_under_way }
 import ./station { Counts, Need, Snapshot }
 import ./tally { GapSeconds }
-import ./transfer { Plan, Reading, continues }
+import ./transfer { Marked, Plan, Reading, continues }
 
 // How far the feed's clock may be ahead of this computer's.
 const max_clock_lead = 5m
@@ -118,3 +118,5 @@ pub fn Monitor.accept(edit self, plan: Plan, now: Moment) -> Size {
 }
 
 pub fn Monitor.cancel(edit self, number: Size, now: Moment) { @ledger.cancel(number, now) }
+
+pub fn Monitor.mark(edit self, number: Size, now: Moment) -> Marked? { @ledger.mark(number, now) }

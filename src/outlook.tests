@@ -55,6 +55,18 @@ test "an accepted transfer is in the forecast, and isn't counted twice once it's
   expect watch.ledger.open.is_empty() and watch.at(half_past + 20m).final_bikes() == [6, 6]
 }
 
+test "a marked stop is forecast from its own counts, however many bikes the van moved" {
+  var watch = Monitor.new()
+  watch.read(eight_am, 0, 18)
+  :send(plan) = watch.advice_at(eight_am) else panic("Quay has bikes to spare")
+  (number, now) = (watch.accept(plan, eight_am), eight_am + 1m)
+  watch.read(now, 6, 12)
+  for expected in [[16, 2], [16, 12], [6, 12]] {
+    expect watch.at(now).final_bikes() == expected
+    _ = watch.mark(number, now)
+  }
+}
+
 test "a transfer that never happens leaves the forecast when it expires" {
   var watch = with_transfer()
   watch.read(half_past + 59m, 0, 18)

@@ -46,6 +46,10 @@ fn keys(edit state: Desk, now: Moment) {
     state.cancel(now)
   }
 
+  if state.cancelable() is not none and ui.is_pressed(:char('d'), help: "mark a stop done") {
+    state.mark(now)
+  }
+
   if ui.is_pressed(:right, help: "next list") { state.show_tab(Tab.all[(Int(state.tab) + 1) % 3]) }
   if ui.is_pressed(:left) { state.show_tab(Tab.all[(Int(state.tab) + 2) % 3]) }
   if ui.is_pressed(:char('q'), help: "quit") { ui.quit() }

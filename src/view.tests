@@ -2,7 +2,7 @@
 import zone { Zone }
 import ./monitor { Monitor }
 import ./station { Snapshot }
-import ./samples { Sketch, city_of, desk_at_eight, eight_am, three_stations }
+import ./samples { Sketch, city_of, desk_at_eight, eight_am, hill_and_quay, three_stations }
 
 // Returns the text on the screen after these keys are typed, with each run of spaces made one.
 fn screen_after(edit state: Desk, keys: Str, size: (Int, Int) = (80, 24)) -> Text {
@@ -149,4 +149,48 @@ test "a station that a van has just called at says why it isn't offered another 
   expect screen_after(edit state, "").contains("A van has just called")
   state.observe(three_stations(eight_am + 25m, 0, 10, 10), eight_am + 25m)
   expect screen_after(edit state, "").contains("Suggested: 8 bikes from Quay")
+}
+
+fn Desk.read(edit self, after: Duration, hill: Int, quay: Int) {
+  @observe(hill_and_quay(eight_am + after, hill, quay), eight_am + after)
+}
+
+// At eight, Hill is empty, Quay has this many bikes, and the suggestion is accepted.
+fn accepted_from(quay: Int) -> Desk {
+  var state = Desk.new(Monitor.new(), 20, Zone.new_utc(), eight_am)
+  state.read(0m, 0, quay)
+  state.accept(eight_am)
+  state
+}
+
+test "d is offered wherever x is, and says which stop it marked" {
+  var state = accepted_from(18)
+  expect screen_after(edit state, each("1", "2", "3"))
+    .contains("x cancel the transfer d mark a stop done")
+  expect screen_after(edit state, "d").contains("Marked as done: #1's pickup at Quay.")
+  screen = screen_after(edit state, "d")
+  expect screen.contains("Marked as done: #1's delivery to Hill.")
+  expect not screen.contains("x cancel") and not screen.contains("d mark")
+}
+
+test "the counts confirm a delivery after a marked pickup, though the source's entry lags" {
+  var state = accepted_from(18)
+  _ = screen_after(edit state, "3d")
+  state.read(1m, 10, 18)
+  screen = screen_after(edit state, "")
+  expect screen.contains("#1 10 Quay Hill confirmed")
+  expect screen.contains("Collect from Quay: marked by hand at 08:00.")
+  expect screen.contains("Deliver to Hill: the counts confirmed it at 08:01.")
+}
+
+test "a marked delivery changes no count, and its station waits five minutes for another van" {
+  var state = accepted_from(18)
+  _ = screen_after(edit state, "3d")
+  state.advance(eight_am + 2m)
+  screen = screen_after(edit state, "d1")
+  expect screen.contains("Hill empty now 0 20") and screen.contains("empty {"·".repeat(61)}")
+  state.observe(hill_and_quay(eight_am + 7m - 1s, 0, 18), eight_am + 7m)
+  expect state.advice == :van_at_work
+  state.read(7m, 0, 18)
+  expect screen_after(edit state, "").contains("Suggested: 10 bikes from Quay")
 }
