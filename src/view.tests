@@ -194,3 +194,20 @@ test "a marked delivery changes no count, and its station waits five minutes for
   state.read(7m, 0, 18)
   expect screen_after(edit state, "").contains("Suggested: 10 bikes from Quay")
 }
+
+test "two riders at each end don't pass for a van of three, and nor do three" {
+  var state = accepted_from(5)
+  moved = each(2, 3)
+  state.read(1m, 0, 5 - moved)
+  state.read(2m, moved, 5 - moved)
+  screen = screen_after(edit state, "3")
+  expect screen.contains("#1 3 Quay Hill pickup due") and screen.count("not confirmed") == 2
+}
+
+test "the counts confirm a van of five" {
+  var state = accepted_from(7)
+  state.read(1m, 0, 3)
+  state.read(2m, 4, 3)
+  screen = screen_after(edit state, "3")
+  expect screen.contains("#1 5 Quay Hill confirmed") and screen.count("the counts confirmed") == 2
+}
