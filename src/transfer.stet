@@ -149,13 +149,18 @@ spec fn continues_stop(before: Stop, after: Stop) -> Bool {
     and (before.confirmed_at is none or after == before)
 }
 
-// Whether `after` is the same transfer, with the same load and expiry.
+// Whether `after` is the same transfer, with the same load and expiry, whatever counts it has seen
+// since. They never confirm a load of under 5 bikes.
 pub spec fn continues(before: Transfer, after: Transfer) -> Bool {
   after.number == before.number
     and after.bikes == before.bikes
     and after.accepted_at == before.accepted_at
     and continues_stop(before.pickup, after.pickup)
     and continues_stop(before.delivery, after.delivery)
+    and if before.bikes < 5 {
+      after.pickup.confirmed_at == before.pickup.confirmed_at
+        and after.delivery.confirmed_at == before.delivery.confirmed_at
+    }
 }
 
 // Whether `after` is the same transfer, but with its first unconfirmed stop marked at this time.
