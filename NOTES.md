@@ -1,7 +1,6 @@
 # Notes
 
 ## Open questions about the spec
-- **Are the counts enough to confirm a small load?** They're all that's used, as the spec says, but they often can't tell a few bikes from riders. In simulation, a van that unloads over 5 minutes at an empty station with 30 pickups an hour is confirmed 7% of the time with 3 bikes, 23% with 5, 86% with 10 and 99% with 20. A missed one stays in the forecast until it expires. With 10 pickups and 10 returns an hour, a van that never comes is confirmed 58% of the time for 3 bikes, 15% for 5 and 1% for 10. Moving the threshold trades one mistake for the other. The alternatives are a smallest load, or a key to confirm by hand.
 - **How long may a station be silent?** A day, since some only report when a bike comes or goes. So one that has lost its connection is trusted for that long: a van may be sent for bikes that have gone, and its frozen count is learned as no riders, even if it's really empty. A shorter limit would drop quiet stations at night.
 
 ## Rules that must always hold
@@ -11,6 +10,7 @@
 4. The same bikes or docks are never promised to two transfers.
 5. Each stop of an accepted transfer is in the forecast until the counts confirm it, the dispatcher marks it, or the transfer is canceled or expires, and not after. One press of d changes one stop at most.
 6. The longer a stranded rider's walk, the higher the station ranks, and nobody is sent to a station that will have run out too.
+7. The counts never confirm a load of under 5 bikes.
 
 ## Other rules
 **The feed**
@@ -38,7 +38,8 @@
 - Any number of vans is assumed. Each is taken to reach the source in 10 minutes, load in 5 and drive at 15 km/h. A transfer is only suggested if it would arrive within 45 minutes, and while it's still needed.
 - The load aims to cover the stranded riders and leave the station half full. The partner that moves the most bikes per minute wins, counting double if it has the opposite shortage.
 - A neighborhood isn't offered a second transfer while one is on its way. A station isn't offered again until 5 minutes after a van is confirmed there.
-- Each end is confirmed by itself, when its count moves by two thirds of the load within about 10 minutes, beyond what riders would plausibly do. That's measured from the last reading before those minutes to the first one after, however slow the feed is. Until it's confirmed the whole load stays in the forecast, so a half-loaded van is briefly counted twice. Where the rates are unknown, no riders are allowed for.
+- A load of under 5 bikes is still suggested. While it's under way, its details say that its stops must be marked by hand.
+- With 5 bikes or more, each end is confirmed by itself, when its count moves by two thirds of the load within about 10 minutes, beyond what riders would plausibly do. That's measured from the last reading before those minutes to the first one after, however slow the feed is. Until it's confirmed the whole load stays in the forecast, so a half-loaded van is briefly counted twice. Where the rates are unknown, no riders are allowed for.
 - A van doesn't deliver before it collects. Bikes that reach the destination before the pickup is due can only count as the delivery once the pickup is confirmed or marked. They're put down to riders if the source was read then, or later, with its pickup still awaited. One reading can confirm both ends.
 - d marks a stop of the transfer that x would cancel: the pickup if that isn't confirmed, and else the delivery. It works for any load, and while the feed is down or old, but not once the transfer has ended or its hour is up.
 - A marked stop is treated as one that the counts confirmed when the key was pressed, so it's final, and its station waits the same 5 minutes. The key changes no count.

@@ -39,7 +39,12 @@ fn stop_line(state: Desk, action: Str, stop: Stop) {
 }
 
 fn until_expiry(state: Desk, job: Transfer) -> Text {
-  "It's in the forecast until it's confirmed, or expires at {state.clock(job.expires_at())}."
+  expiry = state.clock(job.expires_at())
+  if job.must_be_marked() {
+    "A small load's stops must be marked by hand. It expires at {expiry}."
+  } else {
+    "It's in the forecast until it's confirmed, or expires at {expiry}."
+  }
 }
 
 fn shortage_panel(state: Desk, at: Shortage) {

@@ -12,6 +12,9 @@ const loading_window = 10m
 // A stop is confirmed before the whole load has moved, so the van is still there for a while.
 const settling_time = 5m
 
+// A smaller load can't be told from a few riders.
+const least_countable_load = 5
+
 // A transfer that the dispatcher hasn't accepted yet.
 pub data Plan {
   source: Station,
@@ -87,6 +90,8 @@ pub fn Transfer.expires_at(self) -> Moment { @accepted_at + lifetime }
 pub fn Transfer.is_confirmed(self) -> Bool {
   @pickup.confirmed_at is not none and @delivery.confirmed_at is not none
 }
+
+pub fn Transfer.must_be_marked(self) -> Bool { @bikes < least_countable_load }
 
 // What this transfer adds to a station's forecast.
 pub fn Transfer.call_at(self, id: Str, now: Moment) -> VanCall? {
@@ -222,7 +227,7 @@ pub fn Transfer.observe(edit self, id: Str, reading: Reading, riders: Rates) {
     has_moved(old @delivery, reading, :dock, @bikes)
   }
 
-  if reading.at >= @expires_at() { return }
+  if reading.at >= @expires_at() or @must_be_marked() { return }
   if @pickup.is_awaited_at(id) {
     @pickup.observe(reading, @accepted_at, :bike, @bikes, riders)
   }

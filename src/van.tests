@@ -79,6 +79,12 @@ fn follow(trip: Trip, polls: [Poll]) {
     if poll.is_after_restart { watch = watch.restarted() }
     watch.read(trip.snapshot(at, poll.listing))
 
+    // The counts say nothing of a small load, so both its ends are awaited.
+    if trip.load < 5 {
+      expect watch.awaited("Quay", at) == -trip.load and watch.awaited("Hill", at) == trip.load
+      continue
+    }
+
     // Each end is awaited in full until most of its bikes have moved.
     if 3 * trip.collected(at) < 2 * trip.load { expect watch.awaited("Quay", at) == -trip.load }
     if 3 * trip.delivered(at) < 2 * trip.load { expect watch.awaited("Hill", at) == trip.load }
@@ -99,6 +105,13 @@ fn follow(trip: Trip, polls: [Poll]) {
   }
 
   watch.read(trip.snapshot(119, :both))
+  if trip.load < 5 {
+    now = eight_am + tick * 119
+    expect watch.mark(1, now) == :pickup("Quay")
+    expect watch.mark(1, now) == :delivery("Hill")
+    watch.settle(now)
+  }
+
   expect watch.ledger.ended.map(each => each.outcome) == [:confirmed]
   expect watch.in_an_hour(119) == [trip.load, 18 - trip.load]
 }

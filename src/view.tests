@@ -202,6 +202,14 @@ test "two riders at each end don't pass for a van of three, and nor do three" {
   state.read(2m, moved, 5 - moved)
   screen = screen_after(edit state, "3")
   expect screen.contains("#1 3 Quay Hill pickup due") and screen.count("not confirmed") == 2
+  expect screen.contains("stops must be marked by hand")
+}
+
+test "only a small load that's under way says that its stops must be marked" {
+  load = each(4, 5)
+  var state = accepted_from(load + 2)
+  expect screen_after(edit state, each("1", "2", "3")).contains("must be marked") == (load == 4)
+  expect not screen_after(edit state, each("x", "dd")).contains("must be marked")
 }
 
 test "the counts confirm a van of five" {
