@@ -11,17 +11,21 @@ const sites = `
     {"station_id": "q", "name": "Quay", "lat": 60.01, "lon": 10}]}}
   `
 
-// Both stations have 20 docks.
+// Every station has 20 docks.
+fn entry(id: Str, bikes: Int) -> json.Writer {
+  json.object()
+    .put("station_id", id)
+    .put("num_bikes_available", bikes)
+    .put("num_docks_available", 20 - bikes)
+    .put("is_renting", true)
+    .put("is_returning", true)
+}
+
 fn status(hill: Int, quay: Int) -> Text {
-  entries = [("h", hill), ("q", quay)].map(
-    ((id, bikes)) => json.object()
-      .put("station_id", id)
-      .put("num_bikes_available", bikes)
-      .put("num_docks_available", 20 - bikes)
-      .put("is_renting", true)
-      .put("is_returning", true)
-      .finish()
-  )
+  status_of([entry("h", hill).finish(), entry("q", quay).finish()])
+}
+
+fn status_of(entries: [Text]) -> Text {
   "\{\"last_updated\": {Clock.now().seconds()}, \"data\": \{\"stations\": [{entries.join(",")}]}}"
 }
 
@@ -297,5 +301,60 @@ test "the demo runs by itself, pauses, and saves nothing" with scenarios {
     expect screen(app) == paused
     app.type_text("q")
     expect app.wait_for_exit(1s) == 0 and read_file("data/outlook.bin") is none
+  })
+}
+
+// Quay is a kilometer north of Hill, and Park is 1.9 km south.
+const three_sites = `
+  {"data": {"stations": [
+    {"station_id": "Hill", "name": "Hill", "lat": 60.00000, "lon": 10},
+    {"station_id": "Quay", "name": "Quay", "lat": 60.00899, "lon": 10},
+    {"station_id": "Park", "name": "Park", "lat": 59.98291, "lon": 10}]}}
+  `
+
+// Each report has one of those stations, its bikes, and how long ago it was made.
+fn publish_reports(reports: [(Str, Int, Duration)]) {
+  entries = reports.map(
+    ((id, bikes, age)) => entry(id, bikes)
+      .put("last_reported", (Clock.now() - age).seconds())
+      .finish()
+  )
+  write_file("feed/station_information.json", three_sites)
+  write_file("feed/station_status.json", status_of(entries))
+}
+
+test "no van is sent for the bikes of a station that's been silent for over an hour"
+    with scenarios {
+  on_machine(() => {
+    age = each(60m, 61m, 20h)
+    publish_reports([("Hill", 0, 0s), ("Quay", 18, age), ("Park", 18, 0s)])
+    (source, trip) = if age == 60m { ("Quay", 19m) } else { ("Park", 23m) }
+    arrival = zone.Zone.new_utc().format("%H:%M", Clock.now() + trip)
+    app = start()
+    expect_shown(app, "Suggested: 10 bikes from {source}")
+    expect screen(app).contains("by {arrival} to Hill")
+    expect screen(app).contains("walk up to 1.0 km for a bike, to Quay")
+  })
+}
+
+test "nothing is suggested if the only partner is silent" with scenarios {
+  on_machine(() => {
+    (hill, quay) = each((0, 18), (20, 2))
+    publish_reports([("Hill", hill, 0s), ("Quay", quay, 61m)])
+    expect_shown(start(), "No transfer would fit")
+  })
+}
+
+test "a silent station's frozen count isn't learned as no pickups" with scenarios {
+  on_machine(() => {
+    publish_reports([("Quay", 20, 3h)])
+    (app, began) = (start(), Clock.now())
+    for _ in 0..3 {
+      _ = tasks.sleep(10m)
+      publish_reports([("Quay", 20, Clock.now() - began + 3h)])
+    }
+
+    _ = tasks.sleep(1m)
+    expect_shown(app, "This hour: unknown pickups")
   })
 }
