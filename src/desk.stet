@@ -147,6 +147,12 @@ fn Desk.advice_for_selection(self) -> Advice? {
       and planner.is_sound(plan, @ahead.city, @ahead.counted_at, @watch.ledger, @van)
   }
 
+  claim if result is some(:send(plan)) {
+    @selected_shortage() is some(own)
+      and @watch.latest is some(counted)
+      and not planner.partner_of(plan, own.need).is_silent(counted.at)
+  }
+
   at = try @selected_shortage()
   var targets: List<Size> = [at.station]
   if @tab is :neighborhoods {

@@ -51,10 +51,11 @@ fn site_of(entry: Node) -> Site? {
 }
 
 fn station_of(entry: Node, sites: Map<Text, Site>, at: Moment) -> Station? {
-  if moment_of(entry.at("last_reported")) is some(last) and at - last > max_silence { return none }
+  reported_at = moment_of(entry.at("last_reported"))
+  if reported_at is some(last) and at - last > max_silence { return none }
   id = try id_of(entry)
   site = try sites.get(id)
-  Station { id, name: site.name, place: site.place, counts: try counts_of(entry) }
+  Station { id, name: site.name, place: site.place, counts: try counts_of(entry), reported_at }
 }
 
 // The feed's "available" counts already leave out what's broken. A station's capacity doesn't, so

@@ -62,6 +62,19 @@ test "a station is kept until it has been silent for a day" {
   expect status_with([entry("a", rest: open + `, "last_reported": 1799913599`)]).left_out == 1
 }
 
+test "a station's time of report is kept, if it's usable" {
+  hour_ago: Moment? = Moment.from_seconds(1_799_996_400)
+  (written, expected) = each(
+    ("1799996400", hour_ago),
+    (`"2027-01-15T08:00:00+01:00"`, hour_ago),
+    ("null", none),
+    (`"lately"`, none),
+    ("1799996400000", none),
+  )
+  status = status_with([entry("a", rest: "{open}, \"last_reported\": {written}")])
+  expect status.stations.map(found => found.reported_at) == [expected]
+}
+
 test "a station that isn't installed is no fault" {
   status = status_with([entry("a", rest: `"is_installed": false`)])
   expect status.stations.is_empty() and status.left_out == 0

@@ -40,10 +40,23 @@ spec fn ignores_time_out(had: Demand, has: Demand, last: Snapshot?, next: Snapsh
   }
 }
 
+spec fn hears_from(counted: Snapshot, id: Str) -> Bool {
+  any each in counted.stations { each.id == id and not each.is_silent(counted.at) }
+}
+
+// A station's evidence changes only if it's in both readings, and is silent in neither.
+spec fn ignores_silence(had: Demand, has: Demand, last: Snapshot?, next: Snapshot) -> Bool {
+  every id: Text, need: Need, at: Hour {
+    (last is some(counted) and hears_from(counted, id) and hears_from(next, id))
+      or has.evidence(id, need, at) == had.evidence(id, need, at)
+  }
+}
+
 // Takes in the feed's counts, unless they're no newer than the last ones. Counts that are dated
 // ahead of the clock are refused, since every true reading would then look old.
 pub fn Monitor.observe(edit self, take snapshot: Snapshot, now: Moment, local: Zone) {
   claim ignores_time_out(old @demand, @demand, old @latest, snapshot)
+  claim ignores_silence(old @demand, @demand, old @latest, snapshot)
   claim @ledger.carries_on(old @ledger, now)
 
   if snapshot.at > now + max_clock_lead { fail FromTheFuture {} }
@@ -58,6 +71,7 @@ pub fn Monitor.observe(edit self, take snapshot: Snapshot, now: Moment, local: Z
 
 fn Monitor.learn(edit self, snapshot: Snapshot, local: Zone) {
   claim ignores_time_out(old @demand, @demand, @latest, snapshot)
+  claim ignores_silence(old @demand, @demand, @latest, snapshot)
 
   // What a van may have moved is never taken for riders.
   claim every id: Text, need: Need, at: Hour {

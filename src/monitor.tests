@@ -98,9 +98,18 @@ test "bikes that came while the load was still at its source aren't the delivery
   expect watch.ledger.open.is_empty()
 }
 
+// When a station says that it last reported, as of the reading's date.
+table Report   | age: Duration? {
+  undated      | none
+  just_now     | 0s
+  ahead        | -3h
+  an_hour_ago  | 60m
+  over_an_hour | 60m + 1s
+}
+
 // A station with three docks, which is often empty or full.
 type Stock = Int where 0 <= it <= 3
-data Entry { bikes: Stock, service: Service }
+data Entry { bikes: Stock, service: Service, report: Report }
 data Poll { minutes_later: Few, entries: [Entry?; 2], is_reversed: Bool }
 
 const ids = ["a", "b"]
@@ -112,6 +121,7 @@ fn Poll.snapshot(self, at: Moment) -> Snapshot {
     var site = station_at(id, 0, entry.bikes, 3 - entry.bikes)
     site.counts.is_renting = entry.service is not :no_rentals
     site.counts.is_returning = entry.service is not :no_returns
+    site.reported_at = entry.report.age.map(age => at - age)
     stations.push(site)
   }
 
@@ -125,6 +135,7 @@ fn plainly_seen(polls: [Poll], index: Size, need: Need) -> (F64, Int) {
   for poll in polls {
     gap = poll.minutes_later + 1
     left: Int? = match (poll.entries[index], need) {
+      (some(entry), _) if entry.report is :over_an_hour => none
       (some(entry), :bike) if entry.service is not :no_rentals => entry.bikes
       (some(entry), :dock) if entry.service is not :no_returns => 3 - entry.bikes
       else => none

@@ -87,6 +87,7 @@ pub fn Outlook.of(watch: Monitor, now: Moment, local: Zone) -> Outlook {
 pub fn Outlook.advice(self, book: Ledger, targets: [Size], need: Need, van: VanSize) -> Advice {
   claim if @is_stale { result is not :send(_) }
   claim if result is :send(plan) { planner.is_sound(plan, @city, @counted_at, book, van) }
+  claim if result is :send(plan) { not planner.partner_of(plan, need).is_silent(@counted_at) }
 
   // It only gives up if the planner has nothing for any of them.
   claim if result is :nothing_fits | :van_at_work {

@@ -2,7 +2,7 @@
 import ./forecast { Minute, horizon_minutes }
 import ./ledger { Ledger }
 import ./shortage { Projection }
-import ./station { Count, Need, max_count }
+import ./station { Count, Need, Station, max_count }
 import ./transfer { Plan }
 
 // The van isn't tracked, so these stand in for where it is and how it drives.
@@ -63,6 +63,11 @@ spec fn is_needed(plan: Plan, at: Projection, need: Need) -> Bool {
     and any minute in call..=horizon_minutes { at.forecast.available(need, minute) == 0 }
 }
 
+// The station at the other end from the one that has this need.
+pub spec fn partner_of(plan: Plan, need: Need) -> Station {
+  if need is :bike { plan.source } else { plan.destination }
+}
+
 // Returns the best transfer for the station at position `target`, or none if none would help.
 pub fn suggest(
   city: [Projection],
@@ -74,6 +79,7 @@ pub fn suggest(
 ) -> Plan? {
   claim if result is some(plan) { is_sound(plan, city, counted_at, book, van) }
   claim if result is some(plan) { is_needed(plan, city[target], need) }
+  claim if result is some(plan) { not partner_of(plan, need).is_silent(counted_at) }
 
   // It brings bikes to a station that lacks them, or takes them from one that lacks docks.
   claim if result is some(plan) {

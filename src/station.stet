@@ -27,11 +27,16 @@ pub data Counts {
   is_returning: Bool = true,
 }
 
-pub data Station { id: Text, name: Text, place: Place, counts: Counts }
+// `reported_at` is the station's own last report, if the feed gives a usable time for it.
+pub data Station { id: Text, name: Text, place: Place, counts: Counts, reported_at: Moment? = none }
 
 // The whole system at one moment. No two of its stations have the same id. `left_out` counts the
 // installed stations whose entries couldn't be used.
 pub data Snapshot { at: Moment, stations: List<Station>, left_out: Size = 0 }
+
+pub spec fn Station.is_silent(self, counted_at: Moment) -> Bool {
+  @reported_at is some(last) and counted_at - last > 60m
+}
 
 pub fn Counts.is_open_for(self, need: Need) -> Bool {
   match need {
