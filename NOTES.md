@@ -1,7 +1,7 @@
 # Notes
 
 ## Open questions about the spec
-- **How long may a station be silent?** A day, since some only report when a bike comes or goes. So one that has lost its connection is trusted for that long: a van may be sent for bikes that have gone, and its frozen count is learned as no riders, even if it's really empty. A shorter limit would drop quiet stations at night.
+None.
 
 ## Rules that must always hold
 1. Time that a station spends empty is never taken as evidence that nobody wanted a bike. The same goes for a full station and docks.
@@ -11,12 +11,14 @@
 5. Each stop of an accepted transfer is in the forecast until the counts confirm it, the dispatcher marks it, or the transfer is canceled or expires, and not after. One press of d changes one stop at most.
 6. The longer a stranded rider's walk, the higher the station ranks, and nobody is sent to a station that will have run out too.
 7. The counts never confirm a load of under 5 bikes.
+8. A silent station teaches nothing, and is never another station's partner.
 
 ## Other rules
 **The feed**
 - The counts come from GBFS. It's read every 30 seconds, and its list of stations every 10 minutes. If it fails, or has no station that can be used, the last counts stay, with a warning.
 - Counts over 10 minutes old are still shown, with a warning, but no transfer is suggested or accepted from them. Counts dated over 5 minutes ahead of the clock are refused, or dropped if the clock is set back that far.
 - A station is left out, and counted in the heading, if its entry is faulty, it has no dock count or it hasn't reported for a day. One that isn't installed is ignored.
+- A station is silent in a reading if its own last report is over 60 minutes before that reading's date. One that gives no usable time isn't. A silent station is still forecast, ranked and walked to, can get a van for its own shortage, and keeps its open transfer.
 - A station that isn't renting offers no bikes, and isn't listed as empty, since no van could help. The same goes for one that isn't taking returns. No van is sent to a station that isn't renting, even if it's full.
 - A reading with no working bike and no free dock is taken as a shutdown. It teaches nothing about that station, and confirms no van there.
 
@@ -25,6 +27,7 @@
 - Only the net change between readings is seen, so a pickup and a return in the same interval cancel out. A bike that's marked as broken or repaired isn't a trip, if the feed counts broken bikes. If it doesn't, that looks like a rider or a van.
 - When a station runs out between two readings, the trips count and the time doesn't. That errs toward more demand, most of all on a feed that seldom updates.
 - Nothing is learned across a gap of over 10 minutes, or at a transfer's station until 5 minutes after the van is confirmed there, even if the transfer ends meanwhile. If it ends unconfirmed, learning starts again from the next reading. A van that wasn't accepted here is taken for riders.
+- Nothing is learned about a station from two readings if it's silent in either.
 - An hour with under 30 minutes of evidence borrows from the station's hour before, and then from the whole city. With under 10 minutes even so, the rate is unknown and the station is projected level.
 
 **The outlook**

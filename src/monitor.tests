@@ -264,3 +264,12 @@ test "while no bike moves, no trip is learned and no van is seen, but the real v
   watch.observe(counted, counted.at, Zone.new_utc())
   expect watch.ledger.open.is_empty()
 }
+
+test "a transfer goes on while its stations are silent, and is confirmed once they report" {
+  var watch = with_transfer(), snapshot = hill_and_quay(eight_am + 15m, 0, 18)
+  for edit each in snapshot.stations { each.reported_at = eight_am - 50m }
+  watch.observe(snapshot, snapshot.at, Zone.new_utc())
+  expect ["Quay", "Hill"].map(id => watch.ledger.call_at(id, snapshot.at)?.bikes) == [-10, 10]
+  watch.read(20, 10, 8)
+  expect watch.ledger.ended.map(each => each.outcome) == [:confirmed]
+}

@@ -94,6 +94,9 @@ pub fn suggest(
       continue
     }
 
+    // A silent station's counts may be frozen. The needy one is let off, since an empty or a full
+    // station has little to report.
+    if partner.station.silence(counted_at) is not none { continue }
     possible = match need {
       :bike => plan_between(partner, needy, need, van)
       :dock => plan_between(needy, partner, need, van)

@@ -17,6 +17,9 @@ pub const max_count = 1_000_000
 
 pub type Count = Int where 0 <= it <= max_count
 
+// The feed can't tell a quiet station from one that has lost its connection.
+const max_quiet_time = 60m
+
 // `bikes` are the ones that work, and `docks` are the ones that work and are free.
 pub data Counts {
   bikes: Count,
@@ -36,6 +39,14 @@ pub data Snapshot { at: Moment, stations: List<Station>, left_out: Size = 0 }
 
 pub spec fn Station.is_silent(self, counted_at: Moment) -> Bool {
   @reported_at is some(last) and counted_at - last > 60m
+}
+
+// How long the station has been silent in a reading of this date, or none if it isn't silent.
+pub fn Station.silence(self, counted_at: Moment) -> Duration? {
+  claim (result is not none) == @is_silent(counted_at)
+
+  age = counted_at - try @reported_at
+  if age > max_quiet_time { age } else { none }
 }
 
 pub fn Counts.is_open_for(self, need: Need) -> Bool {
