@@ -50,6 +50,7 @@ None.
 
 **The screen and the saved data**
 - The selection follows its row as the ranking changes, and goes back to the top after two minutes without a key.
+- A silent station's details, and any suggestion that stops there, say how long it had been silent at the latest reading's date, in whole minutes.
 - The chart shows the working bikes that a station holds, even if it's closed. The map marks a station as closed if it isn't offering what the selected row lacks.
 - In the demo, the van keeps to its times, and stops when its transfer ends. So one that's canceled or marked as delivered with bikes on board takes them out of the town.
 - Transfers are saved as they change, and learning every 5 minutes and on exit. Only one copy can use a data folder at a time. A damaged file stops the program, and is never overwritten.

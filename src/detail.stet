@@ -6,11 +6,12 @@ import ./forecast { Forecast, horizon_minutes }
 import ./lists
 import ./outlook { Advice }
 import ./shortage { Shortage }
-import ./station { Counts }
+import ./station { Counts, Station }
 import ./transfer { Stop, Transfer }
 import ./words
 
 const muted = Style { dim: true }
+const caution = Style { color: :yellow, bold: true }
 const chart_rows = 2
 const bars: [Str; 9] = [" ", "▁", "▂", "▃", "▄", "▅", "▆", "▇", "█"]
 
@@ -52,6 +53,10 @@ fn shortage_panel(state: Desk, at: Shortage) {
   rates = state.ahead.rates[at.station]
   ui.panel(here.station.name, padding: (1, 0), () => {
     ui.label(counts_line(here.station.counts))
+    if silence(state, here.station) is some(note) {
+      ui.label("It has been {note}, so these counts may be wrong.", style: caution)
+    }
+
     ui.label(
       "This hour: {rate(rates.pickups)} pickups, {rate(rates.returns)} returns",
       style: muted,
@@ -75,6 +80,10 @@ fn counts_line(counts: Counts) -> Text {
   if not counts.is_renting { line.add(", not renting") }
   if not counts.is_returning { line.add(", not taking returns") }
   line
+}
+
+fn silence(state: Desk, site: Station) -> Text? {
+  "silent for {words.hours_and_minutes(try site.silence(state.ahead.counted_at))}"
 }
 
 fn rate(per_hour: F64?) -> Text {
@@ -115,10 +124,9 @@ fn walk_line(state: Desk, at: Shortage) -> Text {
 fn advice_lines(state: Desk, advice: Advice) {
   ui.column(height: :fixed(2), () => match advice {
     :send(plan) => {
-      style = Style { color: :green, bold: true }
-      ui.label("Suggested: {words.bikes(plan.bikes)} from {plan.source.name}", style: style)
+      suggested_stop(state, "Suggested: {words.bikes(plan.bikes)} from", plan.source)
       arrival = state.clock(state.now + 1m * plan.delivery)
-      ui.label("           by {arrival} to {plan.destination.name}", style: style)
+      suggested_stop(state, "           by {arrival} to", plan.destination)
     }
     :under_way(number) => {
       job = state.watch.ledger.open.first_where(each => each.number == number)
@@ -132,5 +140,13 @@ fn advice_lines(state: Desk, advice: Advice) {
     :van_at_work => ui.text("A van has just called, so the counts may still be changing.")
     :nothing_fits => ui.text("No transfer would fit and arrive in time to help.")
     :counts_too_old => ui.text("The counts are too old to suggest a transfer.")
+  })
+}
+
+// A long name is cut short, and the warning isn't.
+fn suggested_stop(state: Desk, lead: Str, site: Station) {
+  ui.row(gap: 1, () => {
+    ui.label("{lead} {site.name}", style: Style { color: :green, bold: true }, width: :fill)
+    if silence(state, site) is some(note) { ui.label("({note})", style: caution) }
   })
 }

@@ -2,7 +2,9 @@
 import zone { Zone }
 import ./monitor { Monitor }
 import ./station { Snapshot }
-import ./samples { Sketch, city_of, desk_at_eight, eight_am, hill_and_quay, three_stations }
+import ./samples {
+  Sketch, city_of, desk_at_eight, eight_am, hill_and_quay, station_at, three_stations,
+}
 
 // Returns the text on the screen after these keys are typed, with each run of spaces made one.
 fn screen_after(edit state: Desk, keys: Str, size: (Int, Int) = (80, 24)) -> Text {
@@ -218,4 +220,42 @@ test "the counts confirm a van of five" {
   state.read(2m, 4, 3)
   screen = screen_after(edit state, "3")
   expect screen.contains("#1 5 Quay Hill confirmed") and screen.count("the counts confirmed") == 2
+}
+
+test "a silent station gets a van for its own shortage, with a warning" {
+  (hill, quay, listed, stop) = each(
+    (0, 18, "Hill empty now", "10 bikes from Quay │\n│ by 08:20 to Hill"),
+    (20, 2, "Hill full now", "10 bikes from Hill"),
+  )
+  var state = desk_at_eight(), counted = hill_and_quay(eight_am + 1m, hill, quay)
+  age = each(60m, 3h)
+  counted.stations[0].reported_at = counted.at - age
+  state.observe(counted, counted.at)
+  screen = screen_after(edit state, "\x1b[H")
+  expect screen.contains(listed) and screen.contains(stop)
+  expect screen.contains("It has been silent for 3 hours") == (age == 3h)
+  expect screen.contains("{stop} (silent for 3 hours)") == (age == 3h)
+  expect screen.count("silent") == if age == 3h { 2 } else { 0 }
+}
+
+test "a neighborhood's suggestion warns of a silent station that isn't its center" {
+  var state = desk_at_eight(), counted = hill_and_quay(eight_am + 20m, 0, 18)
+  counted.stations[0].counts.docks = 2
+  counted.stations.push(station_at("Lane", 100, 0, 20))
+  counted.stations[2].reported_at = counted.at - 90m
+  state.observe(counted, counted.at)
+  screen = screen_after(edit state, "2")
+  expect screen.contains("to Lane (silent for 1 hour 30 min)") and screen.count("silent") == 1
+}
+
+test "a silent station with a long name fits 80 by 24, beside other warnings" {
+  var state = desk_at_eight(), counted = hill_and_quay(eight_am + 1m, 0, 18)
+  counted.stations[0].name = "Hill ".repeat(30)
+  counted.stations[0].reported_at = counted.at - 24h + 1m
+  state.observe(counted, counted.at)
+  state.feed_problem = "it's down ".repeat(12)
+  state.save_problem = "the disk is full"
+  screen = screen_after(edit state, "")
+  expect screen.count("silent for 23 hours 59 min") == 2
+  expect screen.contains(each("the disk is full", "empty now 0 20", "╰", "a accept", "q quit"))
 }
