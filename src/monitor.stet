@@ -83,11 +83,8 @@ fn Monitor.learn(edit self, snapshot: Snapshot, local: Zone) {
   last = @latest else return
   seconds = GapSeconds.of((snapshot.at - last.at).seconds()) else return
   at = Hour.at(last.at, local)
-  var earlier = Map<Text, Counts>()
-  for each in last.stations {
-    if each.silence(last.at) is none { earlier[each.id] = each.counts }
-  }
-
+  heard = last.stations.filter(each => each.silence(last.at) is none)
+  earlier: Map<Text, Counts> = Map.of(heard, each => (each.id, each.counts))
   for each in snapshot.stations {
     if each.counts.is_shut_down() or each.silence(snapshot.at) is not none { continue }
     if earlier.get(each.id) is some(before) and not @ledger.may_disturb(each.id, last.at) {
