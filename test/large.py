@@ -16,11 +16,12 @@ def city(bikes_at):
 
 
 for name, bikes_at in [("mixed", lambda at: [0, 20, 9][at % 3]), ("empty", lambda at: 0 if at % 100 else 20)]:
-    publish(name, city(bikes_at))
+    publish(name, city(bikes_at), silent={f"Stop{at}" for at in range(0, 5000, 7)})
     start = time.monotonic()
     with Program("--folder", name, "--data", f"{name}-data") as program:
         program.press("", "Suggested")
         shown = time.monotonic()
         program.press("2a", "Accepted")
         print(f"{name}: shown in {shown - start:.2f} s, accepted in {time.monotonic() - shown:.2f} s")
+        program.press("3d", "Marked")
         program.quit()

@@ -10,18 +10,23 @@ import termios
 import time
 
 
-def publish(folder, stations):
-    """Writes a feed. Each station is (name, latitude, longitude, bikes, free docks)."""
+def publish(folder, stations, silent=()):
+    """Writes a feed. Each station is (name, latitude, longitude, bikes, free docks).
+
+    Those named in `silent` last reported three hours ago.
+    """
+    now = int(time.time())
     sites = [dict(station_id=name, name=name, lat=lat, lon=lon) for name, lat, lon, _, _ in stations]
     counts = [
         dict(station_id=name, num_bikes_available=bikes, num_docks_available=docks,
-             is_installed=True, is_renting=True, is_returning=True)
+             is_installed=True, is_renting=True, is_returning=True,
+             last_reported=now - 3 * 3600 if name in silent else now)
         for name, _, _, bikes, docks in stations
     ]
     os.makedirs(folder, exist_ok=True)
     for name, entries in [("station_information", sites), ("station_status", counts)]:
         with open(f"{folder}/{name}.json", "w") as file:
-            json.dump(dict(last_updated=int(time.time()), data=dict(stations=entries)), file)
+            json.dump(dict(last_updated=now, data=dict(stations=entries)), file)
 
 
 class Program:
