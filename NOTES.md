@@ -41,7 +41,7 @@ None.
 - Any number of vans is assumed. Each is taken to reach the source in 10 minutes, load in 5 and drive at 15 km/h. A transfer is only suggested if it would arrive within 45 minutes, and while it's still needed.
 - The load aims to cover the stranded riders and leave the station half full. The partner that moves the most bikes per minute wins, counting double if it has the opposite shortage.
 - A neighborhood isn't offered a second transfer while one is on its way. A station isn't offered again until 5 minutes after a van is confirmed there.
-- A load of under 5 bikes is still suggested. While it's under way, its details say that its stops must be marked by hand.
+- A load of under 5 bikes is still suggested. While it's under way, its details say that its stops must be marked by hand. A confirmation that an earlier build saved still stands.
 - With 5 bikes or more, each end is confirmed by itself, when its count moves by two thirds of the load within about 10 minutes, beyond what riders would plausibly do. That's measured from the last reading before those minutes to the first one after, however slow the feed is. Until it's confirmed the whole load stays in the forecast, so a half-loaded van is briefly counted twice. Where the rates are unknown, no riders are allowed for.
 - A van doesn't deliver before it collects. Bikes that reach the destination before the pickup is due can only count as the delivery once the pickup is confirmed or marked. They're put down to riders if the source was read then, or later, with its pickup still awaited. One reading can confirm both ends.
 - d marks a stop of the transfer that x would cancel: the pickup if that isn't confirmed, and else the delivery. It works for any load, and while the feed is down or old, but not once the transfer has ended or its hour is up.

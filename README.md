@@ -25,6 +25,11 @@ A new system has only its current counts to go on. Trends appear within minutes,
 
 *Walk* is the longest walk in the hour, to the nearest station that will then have a bike or a dock. *Stranded* is the riders who are expected to be turned away. A row is red if nothing is left within 400 m, and yellow if that will happen. The screen fits 80 by 24, and has a map from 120 columns. NOTES.md has the finer rules.
 
+## Limits
+- **Riders can hide a van of 5 bikes or more, or pass for one.** If the counts miss a stop, or the driver moves only part of the load, press d. The counts never confirm a load of under 5, so both its stops must be marked by hand.
+- **A station that loses its connection is trusted for an hour,** since the feed can't tell it from a quiet one. After that it's *silent*: nothing is learned from it, and a van is only suggested there for its own shortage, with a warning. It's still forecast and walked to, until it's left out after a day.
+- **A slow feed overstates the pickups of a mostly empty station.**
+
 ## What's proved
 The numbers are those of the rules in NOTES.md. The proofs are about calls that return, and don't rule out a crash.
 
@@ -36,9 +41,12 @@ The numbers are those of the rules in NOTES.md. The proofs are about calls that 
    *Only tested:* that a transfer is found when one would help, and which one is chosen.
 4. **Nothing is promised twice.** No station is in two open transfers, and none that's in one is suggested for another. The first is also checked at run time, on each acceptance and when the saved data is read. Nor is a station of an ended transfer suggested from counts taken within 5 minutes of the van's being confirmed there.
    *Only tested:* that this is long enough for a second load to fit beside the first, for vans that unload steadily in up to 10 minutes.
-5. **An accepted transfer.** Each end is in its station's forecast until that end is confirmed, or the transfer is canceled or an hour old, and not after that. It's there with its whole load, as far as the station has the bikes or the docks. No reading changes a load or an expiry, or undoes a confirmation. A reading of one station can only confirm that station's end, and only once its count has moved the van's way by two thirds of the load. Accepting or canceling a transfer leaves the others that are under way as they were.
-   *Only tested:* which readings are compared, telling a van from riders, and that a van which does its job is confirmed. That's tried on drawn vans and feeds, with gaps, missing stations and restarts, and separately among light, steady riders. Heavier traffic can hide a van, or pass for one. NOTES.md says how often.
+5. **An accepted transfer.** Each end is in its station's forecast until that end is confirmed or marked, or the transfer is canceled or an hour old, and not after that. It's there with its whole load, as far as the station has the bikes or the docks. No reading changes a load or an expiry, or undoes a confirmation or a mark. A reading of one station can only confirm that station's end, and only once its count has moved the van's way by two thirds of the load. Marking changes exactly one stop of the transfer that would be canceled: the pickup if that isn't confirmed, and else the delivery. It marks nothing in a transfer that has ended or is an hour old. Accepting, canceling or marking a transfer leaves the others that are under way as they were.
+   *Only tested:* which readings are compared, telling a van from riders, and that a van of 5 or more which does its job is confirmed. That's tried on drawn vans and feeds, with gaps, missing stations and restarts, and separately among light, steady riders. Heavier traffic can hide a van, or pass for one.
 6. **The ranking.** Every open station that's forecast to run out is listed, with the longest walk first. Its walk is the longest that a rider stranded there in the hour would take, to the nearest station that's forecast to have a bike, or a dock, at the minute when they set out.
    *Only tested:* the distance between two places, the order of ties, and the count of stranded riders.
+7. **Small loads.** No reading confirms either stop of a load of under 5 bikes.
+8. **Silent stations.** A pair of readings changes nothing that's been seen of a station's riders if, in either, its last report is over 60 minutes before that reading's date. A station that's silent in the latest reading is never suggested as the source for one that lacks bikes, or the destination for one that lacks docks.
+   *Only tested:* reading the time of report from the feed, and that a silent station still gets a van for its own shortage.
 
-How the two rates make a station's drift, the neighborhoods, the screen, the feed and saving are only tested. The learning is also tested against a plain model and the demo town's known demand, and the built program is run on 5,000 stations. It hasn't been tried on a real system's feed, and HTTPS has only been tried by hand.
+How the two rates make a station's drift, the neighborhoods, the screen and its keys, the feed and saving are only tested. The learning is also tested against a plain model and the demo town's known demand, and the built program is run on 5,000 stations. It hasn't been tried on a real system's feed, and HTTPS has only been tried by hand.
