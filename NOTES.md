@@ -6,12 +6,14 @@ None.
 ## Rules that must always hold
 1. Time that a station spends empty is never taken as evidence that nobody wanted a bike. The same goes for a full station and docks.
 2. Broken bikes and broken docks never count as available, now or in a forecast.
-3. A suggested transfer fits the van, the source's supply and the destination's free docks.
+3. A suggested transfer fits the van that it names, and the source's supply and the destination's free docks at the times when that van would call.
 4. The same bikes or docks are never promised to two transfers.
 5. Each stop of an accepted transfer is in the forecast until the counts confirm it, the dispatcher marks it, or the transfer is canceled or expires, and not after. One press of d changes one stop at most.
 6. The longer a stranded rider's walk, the higher the station ranks, and nobody is sent to a station that will have run out too.
 7. The counts never confirm a load of under 5 bikes.
 8. A silent station teaches nothing, and is never another station's partner.
+9. A van never has two open transfers, and only a free van is suggested: one that's on duty, has no open transfer and has no bikes on board.
+10. Bikes left on board are never forgotten until the dispatcher presses h.
 
 ## Other rules
 **The feed**
@@ -38,8 +40,8 @@ None.
 - A neighborhood is a station and all the others within 400 m. Stations that are cut off within 400 m of each other are one neighborhood, which takes the name and the walk of the first to be cut off.
 
 **Transfers**
-- Any number of vans is assumed. Each is taken to reach the source in 10 minutes, load in 5 and drive at 15 km/h. A transfer is only suggested if it would arrive within 45 minutes, and while it's still needed.
-- The load aims to cover the stranded riders and leave the station half full. The partner that moves the most bikes per minute wins, counting double if it has the opposite shortage.
+- Without a fleet, any number of vans is assumed, and each reaches the source in 10 minutes. A van of a fleet takes 2 minutes to set out, and drives straight there. Either loads in 5 minutes and drives at 15 km/h, with each drive rounded up to whole minutes. A transfer is only suggested if it would arrive within 45 minutes, and while it's still needed.
+- The load aims to cover the stranded riders and leave the station half full. The van and partner that move the most bikes per minute until delivery win, counting double if the partner has the opposite shortage at that van's pickup or later. A tie goes to the van that's earlier in the file, and then to the partner that's earlier in the feed.
 - A neighborhood isn't offered a second transfer while one is on its way. A station isn't offered again until 5 minutes after a van is confirmed there.
 - A load of under 5 bikes is still suggested. While it's under way, its details say that its stops must be marked by hand. A confirmation that an earlier build saved still stands.
 - With 5 bikes or more, each end is confirmed by itself, when its count moves by two thirds of the load within about 10 minutes, beyond what riders would plausibly do. That's measured from the last reading before those minutes to the first one after, however slow the feed is. Until it's confirmed the whole load stays in the forecast, so a half-loaded van is briefly counted twice. Where the rates are unknown, no riders are allowed for.
@@ -48,9 +50,18 @@ None.
 - A marked stop is treated as one that the counts confirmed when the key was pressed, so it's final, and its station waits the same 5 minutes. The key changes no count.
 - A transfer expires an hour after it's accepted. Until then, a late van is expected at any moment. An ended transfer is listed for two hours.
 
+**The fleet**
+- A name's characters are counted as a person sees them. Names are compared exactly, so Blue and blue are two vans. A van holds 1 to 1,000,000 bikes, as with `--van`.
+- A van starts at its depot, empty and on duty. However its transfer ends, it's then at the destination and empty if the delivery was confirmed or marked, at the source with the whole load if only the pickup was, and otherwise where it was before. Until then, it's listed where it set out from.
+- A van's stop keeps the name and the place that the station had when the transfer was accepted, even if the station moves or leaves the feed.
+- o changes only a van's duty. h empties it and puts it at its depot, on duty or off as it was, and does nothing while it has an open transfer. Both work while the feed is down.
+- "No van is free" takes the place of "No transfer would fit", and of no other message. It names the van in this run's file whose unconfirmed delivery is due first, even if that's late or the van is off duty.
+- Vans are known by name. Sizes and depots come from the file, so a van that's at its depot moves with it. One that's left out of a run keeps its place, load and duty, and its transfer goes on, still under its name.
+- A transfer that was accepted without a fleet has no van, and keeps none busy.
+
 **The screen and the saved data**
 - The selection follows its row as the ranking changes, and goes back to the top after two minutes without a key.
 - A silent station's details, and any suggestion that stops there, say how long it had been silent at the latest reading's date, in whole minutes.
 - The chart shows the working bikes that a station holds, even if it's closed. The map marks a station as closed if it isn't offering what the selected row lacks.
 - In the demo, the van keeps to its times, and stops when its transfer ends. So one that's canceled or marked as delivered with bikes on board takes them out of the town.
-- Transfers are saved as they change, and learning every 5 minutes and on exit. Only one copy can use a data folder at a time. A damaged file stops the program, and is never overwritten.
+- Transfers, and the vans' places, loads and duty, are saved as they change, and learning every 5 minutes and on exit. Only one copy can use a data folder at a time. A damaged file stops the program, and is never overwritten.
