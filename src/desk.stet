@@ -1,9 +1,10 @@
 // The dispatcher's desk: what is on the screen and selected, and what can be done about it.
 import zone { Zone }
+import ./fleet { VanSize }
 import ./ledger { Outcome, is_under_way, was_just_seen }
 import ./monitor { Monitor }
 import ./outlook { Advice, Outlook, max_count_age }
-import ./planner { VanSize }
+import ./planner
 import ./shortage { Shortage }
 import ./station { Need, Snapshot }
 import ./transfer { Marked, Plan, Transfer, begins, marks_one_stop }

@@ -13,7 +13,7 @@ import zone
 import extra/term_ui as ui
 import ./desk { Desk }
 import ./feed { Inbox, Source }
-import ./planner { VanSize }
+import ./fleet { VanSize }
 import ./storage { Autosave }
 import ./town { Town }
 import ./view

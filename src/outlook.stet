@@ -1,12 +1,13 @@
 // The coming hour, for the whole system.
 import zone { Zone }
 import ./demand { Demand, Rates }
+import ./fleet { VanSize }
 import ./forecast { Traffic, project }
 import ./hour { Hour }
 import ./ledger { Ledger }
 import ./monitor { Monitor }
 import ./neighborhood { Neighborhood }
-import ./planner { VanSize }
+import ./planner
 import ./shortage { Projection, Shortage }
 import ./station { Need, Snapshot }
 import ./transfer { Plan }

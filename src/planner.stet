@@ -1,8 +1,9 @@
 // Suggests a van transfer for a station that will be empty or full.
+import ./fleet { VanSize }
 import ./forecast { Minute, horizon_minutes }
 import ./ledger { Ledger }
 import ./shortage { Projection }
-import ./station { Count, Need, Station, max_count }
+import ./station { Count, Need, Station }
 import ./transfer { Plan }
 
 // The van isn't tracked, so these stand in for where it is and how it drives.
@@ -15,9 +16,6 @@ const latest_delivery = 45
 
 // The bikes that a source keeps, and the docks that a destination keeps free.
 const reserve = 2
-
-// How many bikes the van holds.
-pub type VanSize = Int where 1 <= it <= max_count
 
 // The load fits the van, the source's working bikes and the destination's free working docks.
 spec fn fits(plan: Plan, van: VanSize) -> Bool {
