@@ -1,8 +1,9 @@
-// The transfers that have been accepted.
+// The transfers that have been accepted, and how they've left the vans.
 import bytes { Bytes }
 import ./demand { Rates }
 import ./forecast { VanCall }
 import ./transfer { Marked, Plan, Reading, Transfer, begins, continues, marks_one_stop }
+import ./van_state { VanState }
 
 // How long a transfer stays on the screen after it ends.
 const history_time = 2h
@@ -15,6 +16,8 @@ pub type Ledger {
   pub readonly open: List<Transfer>,
   pub readonly ended: List<Ended>,
   last_number: Size,
+  // By name, with those that aren't in this run's fleet. One that's missing is as it started.
+  vans: Map<Text, VanState> = Map(),
 }
   // No station is in two open transfers. So its bikes and docks are promised only once, and one
   // jump in its counts can't confirm two.
@@ -30,6 +33,15 @@ pub type Ledger {
   claim every i in 0..@open.size {
     @open[i].number <= @last_number and every j in 0..i { @open[j].number != @open[i].number }
   }
+  // No van is in two open transfers, and one that's in any set out empty.
+  // allow(slow-guard): they're few, as above.
+  claim every i in 0..@open.size {
+    if @open[i].run is some(run) {
+      (@vans.get(run.van)?.on_board else 0) == 0 and every j in 0..i { not @open[j].uses(run.van) }
+    }
+  }
+  // Bikes that were left on board stay there, and so does their van, until it's sent home.
+  claim every method except [send_home] { @keeps_loads(old self) }
 
 pub Ledger is Bytes
 
@@ -39,6 +51,24 @@ pub fn Ledger.is_engaged(self, id: Str) -> Bool { @open.any(each => each.stops_a
 
 pub fn Ledger.transfer_at(self, id: Str) -> read Transfer? {
   @open.first_where(each => each.stops_at(id))
+}
+
+pub fn Ledger.van(self, name: Str) -> VanState { @vans.get(name) else VanState {} }
+
+pub fn Ledger.transfer_of(self, van: Str) -> read Transfer? {
+  @open.first_where(each => each.uses(van))
+}
+
+pub fn Ledger.is_free(self, van: Str) -> Bool {
+  @van(van).is_on_duty and @van(van).on_board == 0 and @transfer_of(van) is none
+}
+
+pub spec fn Ledger.keeps_loads(self, had: Ledger) -> Bool {
+  every name: Text {
+    (before, after) = (had.van(name), @van(name))
+    before.on_board == 0
+      or (after.on_board == before.on_board and after.last_stop == before.last_stop)
+  }
 }
 
 pub fn Ledger.call_at(self, id: Str, now: Moment) -> VanCall? {
@@ -90,6 +120,7 @@ pub fn Ledger.may_disturb(self, id: Str, at: Moment) -> Bool {
 // Returns the new transfer's number.
 pub fn Ledger.accept(edit self, plan: Plan, counted_at: Moment, now: Moment) -> Size {
   require not @is_engaged(plan.source.id), not @is_engaged(plan.destination.id)
+  require if plan.van is some(van) { @is_free(van) }
   claim @open.size == old @open.size + 1 and @open[..old @open.size] == old @open
   claim @open.last() is some(added) and added.number == result and begins(added, plan, now)
 
@@ -117,7 +148,14 @@ pub fn Ledger.cancel(edit self, number: Size, now: Moment) {
   claim every each in old @open { each.number == number or @open.has(each) }
 
   at = @open.find_where(each => each.number == number) else return
-  @ended.push(Ended { transfer: @open.remove(at), outcome: :canceled, at: now })
+  job = @open.remove(at)
+  release_van(edit @vans, job)
+  @ended.push(Ended { transfer: job, outcome: :canceled, at: now })
+}
+
+fn release_van(edit vans: Map<Text, VanState>, job: Transfer) {
+  run = job.run else return
+  vans[run.van] = (vans.get(run.van) else VanState {}).after(job, run)
 }
 
 // Marks the transfer's next stop as done. Returns none if it's no longer under way.
@@ -178,6 +216,7 @@ pub fn Ledger.settle(edit self, now: Moment) {
 
   for each in @open {
     if ending(each, now) is some((outcome, at)) {
+      release_van(edit @vans, each)
       @ended.push(Ended { transfer: each, outcome, at })
     }
   }
@@ -189,4 +228,16 @@ pub fn Ledger.settle(edit self, now: Moment) {
 fn ending(job: Transfer, now: Moment) -> (Outcome, Moment)? {
   if job.is_confirmed() { return (:confirmed, now) }
   if now >= job.expires_at() { (:expired, job.expires_at()) } else { none }
+}
+
+// Takes the van off duty, or puts it back on.
+pub fn Ledger.switch_duty(edit self, van: Str) {
+  had = @van(van)
+  @vans[van] = VanState { ..had, is_on_duty: not had.is_on_duty }
+}
+
+// Takes the dispatcher's word that the van is empty and at its depot, unless it has a transfer.
+pub fn Ledger.send_home(edit self, van: Str) {
+  if @transfer_of(van) is not none { return }
+  @vans[van] = VanState { is_on_duty: @van(van).is_on_duty }
 }

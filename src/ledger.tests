@@ -1,12 +1,13 @@
+import ./place { Place }
 import ./samples { station_at }
 import ./station { Counts }
 
 const quiet = Rates { pickups: 0.0, returns: 0.0 }
 const noon = Moment.from_seconds(1_800_014_400)
 
-fn Ledger.send(edit self, from: Str, to: Str, now: Moment) -> Size {
+fn Ledger.send(edit self, from: Str, to: Str, now: Moment, van: Text? = none) -> Size {
   (source, destination) = (station_at(from, 0, 18, 2), station_at(to, 900, 0, 20))
-  @accept(Plan { source, destination, bikes: 9, pickup: 10, delivery: 20 }, now, now)
+  @accept(Plan { source, destination, bikes: 9, pickup: 10, delivery: 20, van }, now, now)
 }
 
 fn Ledger.outcomes(self) -> List<(Size, Outcome)> {
@@ -71,4 +72,56 @@ test "a pickup that the counts missed is marked after they've confirmed the deli
   book.observe("b", nine_bikes(noon + 20m), quiet)
   expect book.mark(number, noon + 21m) == :pickup("a")
   expect book.open[0].is_confirmed() and not book.open[0].delivery.is_marked
+}
+
+fn Ledger.describe(self, van: Str) -> Text {
+  state = @van(van)
+  "{state.last_stop?.name else "depot"} with {state.on_board}"
+}
+
+test "a van is busy from its transfer's acceptance, and then free at the destination" {
+  var book = Ledger.new()
+  number = book.send("a", "b", noon, "Blue")
+  _ = book.send("c", "d", noon)
+  expect not book.is_free("Blue") and book.is_free("Red")
+  expect book.transfer_of("Blue")?.number == number
+  for id in ["a", "b"] { book.observe(id, nine_bikes(noon + 20m), quiet) }
+  book.settle(noon + 20m)
+  expect book.is_free("Blue") and book.describe("Blue") == "b with 0"
+  expect book.van("Blue").last_stop?.pin.place() == Place.on_grid(900, 0)
+}
+
+test "a transfer that's cut short leaves its van at the last confirmed stop, or where it was" {
+  var book = Ledger.new()
+  earlier = book.send("x", "y", noon, "Blue")
+  for _ in 0..2 { _ = book.mark(earlier, noon) }
+  book.settle(noon)
+
+  number = book.send("a", "b", noon, "Blue")
+  (seen, expected) = each(("neither", "y with 0"), ("a", "a with 9"), ("b", "b with 0"))
+  book.observe(seen, nine_bikes(noon + 20m), quiet)
+  expect book.describe("Blue") == "y with 0"
+
+  // The last of these expires and is forgotten at once.
+  if each(true, false) { book.cancel(number, noon + 21m) } else { book.settle(noon + each(1h, 9h)) }
+  expect book.describe("Blue") == expected and book.is_free("Blue") == (seen != "a")
+}
+
+test "bikes stay on board until the van is sent home, which leaves its duty as it was" {
+  var book = Ledger.new()
+  number = book.send("a", "b", noon, "Blue")
+  _ = book.mark(number, noon)
+  book.switch_duty("Blue")
+  before = copy book
+  book.send_home("Blue")
+  expect book == before
+
+  book.cancel(number, noon)
+  book.settle(noon + 48h)
+  book.send_home("Red")
+  expect book.describe("Blue") == "a with 9"
+  book.send_home("Blue")
+  expect book.describe("Blue") == "depot with 0" and not book.is_free("Blue")
+  book.switch_duty("Blue")
+  expect book.is_free("Blue")
 }

@@ -125,6 +125,7 @@ pub fn Monitor.settle(edit self, now: Moment) {
 // Returns the transfer's number.
 pub fn Monitor.accept(edit self, plan: Plan, now: Moment) -> Size {
   proved require not @ledger.is_engaged(plan.source.id), not @ledger.is_engaged(plan.destination.id)
+  proved require if plan.van is some(van) { @ledger.is_free(van) }
 
   counted_at = @latest?.at else panic("a plan is made from a reading")
 

@@ -6,6 +6,9 @@ const earth_radius_meters = 6_371_000.0
 // the poles need no special care.
 pub type Place { x: F64, y: F64, z: F64 }
 
+// A place as the bits of its numbers, for saving. Unlike floats, these always equal themselves.
+pub data Pin { x: u64, y: u64, z: u64 }
+
 // A little more than the Earth is wide.
 pub const max_meters = 13_000_000
 
@@ -26,6 +29,12 @@ pub fn Place.from_degrees(latitude: F64, longitude: F64) -> Place? {
 // It's for made-up towns.
 pub fn Place.on_grid(east: Int, north: Int) -> Place {
   Place { x: earth_radius_meters, y: F64(east), z: F64(north) }
+}
+
+pub fn Place.pin(self) -> Pin { Pin { x: @x.bits(), y: @y.bits(), z: @z.bits() } }
+
+pub fn Pin.place(self) -> Place {
+  Place { x: F64.from_bits(@x), y: F64.from_bits(@y), z: F64.from_bits(@z) }
 }
 
 // The length of a straight line, which across a city is within a meter of one along the ground.

@@ -50,3 +50,17 @@ test "a stop that was saved before stops could be marked is still confirmed by t
   expect job.bikes == 3 and job.delivery.confirmed_at is none
   expect job.pickup.confirmed_at == eight_am + 1m and not job.pickup.is_marked
 }
+
+test "a transfer that was saved before there were fleets goes on with no van" {
+  hex = """
+    6f75746c6f6f6b0ac59bd453827b7af0f281fd7360837f1097170ba501a1053f07766bdd99dac290c31ebac8
+    499585640601870b045f21df30dd87eec299f604fba102ad427ae21e80b54495856406863b044b077d151327
+    4767dac20102000001121e8cca4995856406445175617901e044517561791eba0e0db98564060a870b045f21
+    df30dd87eec299f604fba102ad427ae21e80b54495856406863b044b077d1513274767dac2011400000100e0
+    4448696c6c00e04448696c6c1ebacd3cd985640660
+    """
+  var watch = load_bytes(codec.from_hex(hex.replace("\n", "")) else panic("it's hex"))
+  [job] = copy watch.ledger.open else panic("one transfer")
+  expect job.bikes == 10 and job.pickup.is_marked and job.run is none
+  expect watch.mark(job.number, job.accepted_at + 1m) == :delivery("Hill")
+}

@@ -1,6 +1,7 @@
 // A van transfer, and how the counts or the dispatcher confirm it.
 import ./demand { Rates }
 import ./forecast { Minute, VanCall, horizon_minutes }
+import ./place { Pin }
 import ./station { Count, Counts, Need, Station, net_used }
 
 // From when it's accepted.
@@ -22,6 +23,8 @@ pub data Plan {
   bikes: Count,
   pickup: Minute,
   delivery: Minute,
+  // The van's name, if there's a fleet.
+  van: Text? = none,
 }
 
 pub data Reading { at: Moment, counts: Counts }
@@ -43,7 +46,19 @@ pub data Stop {
 // The stop that the dispatcher has just marked, with its station's name.
 pub type Marked = pickup(Text) | delivery(Text)
 
-pub data Transfer { number: Size, bikes: Count, accepted_at: Moment, pickup: Stop, delivery: Stop }
+// The van that a transfer was given to, and where its stops are. The stations may have left the
+// feed by the time that it ends.
+pub data Run { van: Text, from: Pin, to: Pin }
+
+pub data Transfer {
+  number: Size,
+  bikes: Count,
+  accepted_at: Moment,
+  pickup: Stop,
+  delivery: Stop,
+  // It's none if there was no fleet when the transfer was accepted.
+  run: Run? = none,
+}
 
 // Whether this is the plan's transfer, as it stands when it's accepted.
 pub spec fn begins(job: Transfer, plan: Plan, now: Moment) -> Bool {
@@ -51,6 +66,10 @@ pub spec fn begins(job: Transfer, plan: Plan, now: Moment) -> Bool {
     and job.accepted_at == now
     and begins_stop(job.pickup, plan.source, now + 1m * plan.pickup)
     and begins_stop(job.delivery, plan.destination, now + 1m * plan.delivery)
+    and job.run?.van == plan.van
+    and if job.run is some(run) {
+      run.from == plan.source.place.pin() and run.to == plan.destination.place.pin()
+    }
 }
 
 spec fn begins_stop(stop: Stop, at: Station, due: Moment) -> Bool {
@@ -69,6 +88,11 @@ pub fn Transfer.new(number: Size, plan: Plan, counted_at: Moment, now: Moment) -
     accepted_at: now,
     pickup: Stop.new(plan.source, now + 1m * plan.pickup, counted_at),
     delivery: Stop.new(plan.destination, now + 1m * plan.delivery, counted_at),
+    run: plan.van.map(van => Run {
+      van,
+      from: plan.source.place.pin(),
+      to: plan.destination.place.pin(),
+    }),
   }
 }
 
@@ -84,6 +108,8 @@ fn Stop.new(at: Station, due: Moment, counted_at: Moment) -> Stop {
 pub fn Transfer.stops_at(self, id: Str) -> Bool {
   @pickup.station_id == id or @delivery.station_id == id
 }
+
+pub fn Transfer.uses(self, van: Str) -> Bool { @run is some(run) and run.van == van }
 
 pub fn Transfer.expires_at(self) -> Moment { @accepted_at + lifetime }
 
@@ -154,12 +180,13 @@ spec fn continues_stop(before: Stop, after: Stop) -> Bool {
     and (before.confirmed_at is none or after == before)
 }
 
-// Whether `after` is the same transfer, with the same load and expiry, whatever counts it has seen
-// since. They never confirm a load of under 5 bikes.
+// Whether `after` is the same transfer, with the same van, load and expiry, whatever counts it has
+// seen since. They never confirm a load of under 5 bikes.
 pub spec fn continues(before: Transfer, after: Transfer) -> Bool {
   after.number == before.number
     and after.bikes == before.bikes
     and after.accepted_at == before.accepted_at
+    and after.run == before.run
     and continues_stop(before.pickup, after.pickup)
     and continues_stop(before.delivery, after.delivery)
     and if before.bikes < 5 {
