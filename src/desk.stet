@@ -1,6 +1,6 @@
 // The dispatcher's desk: what is on the screen and selected, and what can be done about it.
 import zone { Zone }
-import ./fleet { VanSize }
+import ./fleet { Fleet }
 import ./ledger { Outcome, is_under_way, was_just_seen }
 import ./monitor { Monitor }
 import ./outlook { Advice, Outlook, max_count_age }
@@ -23,7 +23,7 @@ pub type Desk {
   pub readonly watch: Frozen<Monitor>,
   pub readonly ahead: Frozen<Outlook>,
   pub readonly local: Frozen<Zone>,
-  pub readonly van: VanSize,
+  pub readonly vans: Fleet,
   // When the outlook was worked out.
   pub readonly now: Moment,
   pub readonly tab: Tab = :stations,
@@ -44,7 +44,7 @@ pub type Desk {
   // Nor is the suggestion on the screen.
   claim if @advice is some(:send(plan)) {
     not @ahead.is_stale
-      and planner.is_sound(plan, @ahead.city, @ahead.counted_at, @watch.ledger, @van)
+      and planner.is_sound(plan, @ahead.city, @ahead.counted_at, @watch.ledger, @vans)
   }
   // It doesn't rely on counts that a van may have been in the middle of changing.
   claim if @advice is some(:send(plan)) and @watch.latest is some(counted) {
@@ -54,10 +54,10 @@ pub type Desk {
     }
   }
 
-pub fn Desk.new(take watch: Monitor, van: VanSize, take local: Zone, now: Moment) -> Desk {
+pub fn Desk.new(take watch: Monitor, take vans: Fleet, take local: Zone, now: Moment) -> Desk {
   watch.settle(now)
   ahead = Frozen.of(Outlook.of(watch, now, local))
-  var made = Desk { watch: Frozen.of(watch), ahead, local: Frozen.of(local), van, now }
+  var made = Desk { watch: Frozen.of(watch), ahead, local: Frozen.of(local), vans, now }
   made.select(0)
   made
 }
@@ -145,7 +145,7 @@ pub fn Desk.selected_shortage(self) -> Shortage? {
 fn Desk.advice_for_selection(self) -> Advice? {
   claim if result is some(:send(plan)) {
     not @ahead.is_stale
-      and planner.is_sound(plan, @ahead.city, @ahead.counted_at, @watch.ledger, @van)
+      and planner.is_sound(plan, @ahead.city, @ahead.counted_at, @watch.ledger, @vans)
   }
 
   claim if result is some(:send(plan)) {
@@ -160,12 +160,12 @@ fn Desk.advice_for_selection(self) -> Advice? {
     for member in @ahead.neighborhoods[@selected].members { targets.push_unique(member) }
   }
 
-  @ahead.advice(@watch.ledger, targets, at.need, @van)
+  @ahead.advice(@watch.ledger, targets, at.need, @vans)
 }
 
-// The van holds the load, and the counts have the working bikes and the free docks for it.
-spec fn can_be_done(plan: Plan, counted: Snapshot, van: VanSize) -> Bool {
-  1 <= plan.bikes <= van
+// The counts have the working bikes and the free docks for the load.
+spec fn can_be_done(plan: Plan, counted: Snapshot) -> Bool {
+  1 <= plan.bikes
     and any each in counted.stations {
       each.id == plan.source.id and plan.bikes <= each.counts.bikes
     }
@@ -189,7 +189,9 @@ pub fn Desk.accept(edit self, now: Moment) {
   }
 
   claim if old @advice is some(:send(plan)) {
-    old @watch.latest is some(counted) and can_be_done(plan, counted, @van)
+    old @watch.latest is some(counted)
+      and can_be_done(plan, counted)
+      and planner.suits_van(plan, @vans, old @watch.ledger)
   }
 
   // Nothing is accepted from counts that are over 10 minutes old at this very moment.

@@ -89,7 +89,8 @@ test "a stop can be marked though the counts are old or missing, but not once th
   var state = desk_at_eight()
   state.accept(eight_am)
   if each(false, true) {
-    state = Desk.new(Monitor.new(ledger: state.watch.ledger), 12, Zone.new_utc(), eight_am)
+    state =
+      Desk.new(Monitor.new(ledger: state.watch.ledger), :assumed(12), Zone.new_utc(), eight_am)
   }
 
   state.show_tab(:transfers)

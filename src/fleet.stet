@@ -10,6 +10,9 @@ pub type VanSize = Int where 1 <= it <= max_count
 
 pub data Van { name: Text, size: VanSize, depot: Place }
 
+// Without a file, any number of vans of one size is assumed.
+pub type Fleet = assumed(VanSize) | listed(List<Van>)
+
 pub table Fault | message: LogLine {
   fields        | "expected a name, a number of bikes, a latitude and a longitude"
   bad_name      | "a name has 1 to 12 characters"

@@ -13,7 +13,7 @@ import zone
 import extra/term_ui as ui
 import ./desk { Desk }
 import ./feed { Inbox, Source }
-import ./fleet { VanSize }
+import ./fleet { Fleet, VanSize }
 import ./storage { Autosave }
 import ./town { Town }
 import ./view
@@ -71,7 +71,7 @@ fn catch_up(edit state: Desk, now: Moment) {
   state.advance(now)
 }
 
-fn run_live(source: Source, data: Path, van: VanSize) -> ui.Ending {
+fn run_live(source: Source, data: Path, vans: Fleet) -> ui.Ending {
   local = zone.local(system.time_zone()) catch e {
     fail Failure { message: system.unquoted_line("{e}") }
   }
@@ -91,7 +91,7 @@ fn run_live(source: Source, data: Path, van: VanSize) -> ui.Ending {
     }
   }
 
-  var live = Live { autosave: Autosave.new(watch), desk: Desk.new(watch, van, local, Clock.now()) }
+  var live = Live { autosave: Autosave.new(watch), desk: Desk.new(watch, vans, local, Clock.now()) }
   ending = with Inbox = feed.Tray.new() {
     tasks.cancel_when(
       () => run_on_screen(edit live, (edit draft, edit provider) => with ui.View = edit provider {
@@ -111,11 +111,11 @@ fn run_live(source: Source, data: Path, van: VanSize) -> ui.Ending {
   ending
 }
 
-fn run_demo(van: VanSize) -> ui.Ending {
+fn run_demo(vans: Fleet) -> ui.Ending {
   var made_up = Town.new(1)
   watch = made_up.make_history()
   var demo = Demo {
-    desk: Desk.new(watch, van, zone.Zone.new_utc(), made_up.counted.at),
+    desk: Desk.new(watch, vans, zone.Zone.new_utc(), made_up.counted.at),
     town: made_up,
   }
 
@@ -143,11 +143,11 @@ fn source_of(options: Options) -> Source? {
 
 fn run(options: Options) -> ui.Ending {
   if options.demo and options.url is none and options.folder is none {
-    return run_demo(options.van)
+    return run_demo(:assumed(options.van))
   }
 
   if not options.demo and source_of(options) is some(source) {
-    return run_live(source, options.data?.path() else "data", options.van)
+    return run_live(source, options.data?.path() else "data", :assumed(options.van))
   }
 
   fail NoFeed {}

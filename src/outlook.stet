@@ -1,7 +1,7 @@
 // The coming hour, for the whole system.
 import zone { Zone }
 import ./demand { Demand, Rates }
-import ./fleet { VanSize }
+import ./fleet { Fleet }
 import ./forecast { Traffic, project }
 import ./hour { Hour }
 import ./ledger { Ledger }
@@ -85,15 +85,15 @@ pub fn Outlook.of(watch: Monitor, now: Moment, local: Zone) -> Outlook {
 
 // What to do about a shortage that a van could ease at any of `targets`, which are positions in
 // `city`. The earlier ones are preferred.
-pub fn Outlook.advice(self, book: Ledger, targets: [Size], need: Need, van: VanSize) -> Advice {
+pub fn Outlook.advice(self, book: Ledger, targets: [Size], need: Need, vans: Fleet) -> Advice {
   claim if @is_stale { result is not :send(_) }
-  claim if result is :send(plan) { planner.is_sound(plan, @city, @counted_at, book, van) }
+  claim if result is :send(plan) { planner.is_sound(plan, @city, @counted_at, book, vans) }
   claim if result is :send(plan) { not planner.partner_of(plan, need).is_silent(@counted_at) }
 
   // It only gives up if the planner has nothing for any of them.
   claim if result is :nothing_fits | :van_at_work {
     every target in targets {
-      planner.suggest(@city, @counted_at, book, target, need, van) is none
+      planner.suggest(@city, @counted_at, book, target, need, vans) is none
     }
   }
 
@@ -104,7 +104,7 @@ pub fn Outlook.advice(self, book: Ledger, targets: [Size], need: Need, van: VanS
 
   if @is_stale { return :counts_too_old }
   for target in targets {
-    if planner.suggest(@city, @counted_at, book, target, need, van) is some(plan) {
+    if planner.suggest(@city, @counted_at, book, target, need, vans) is some(plan) {
       return :send(plan)
     }
   }

@@ -15,7 +15,9 @@ fn draining_hill() -> Monitor {
 
 fn Monitor.at(self, now: Moment) -> Outlook { Outlook.of(self, now, Zone.new_utc()) }
 
-fn Monitor.advice_at(self, now: Moment) -> Advice { @at(now).advice(@ledger, [0], :bike, 12) }
+fn Monitor.advice_at(self, now: Moment) -> Advice {
+  @at(now).advice(@ledger, [0], :bike, :assumed(12))
+}
 
 // The bikes that Hill and Quay will have in an hour.
 fn Outlook.final_bikes(self) -> List<Size> { @city.map(each => each.forecast.available(:bike, 60)) }
@@ -90,11 +92,11 @@ test "a neighborhood gets one van, at the first of its stations that has room" {
   }
 
   var book = Ledger.new()
-  expect ahead.advice(book, [0], :bike, 20) is :nothing_fits
-  :send(plan) = ahead.advice(book, [0, 1], :bike, 20) else panic("a has room")
+  expect ahead.advice(book, [0], :bike, :assumed(20)) is :nothing_fits
+  :send(plan) = ahead.advice(book, [0, 1], :bike, :assumed(20)) else panic("a has room")
   expect plan.destination.name == "a"
   _ = book.accept(plan, eight_am, eight_am)
-  expect ahead.advice(book, [0, 1], :bike, 20) == :under_way(1)
+  expect ahead.advice(book, [0, 1], :bike, :assumed(20)) == :under_way(1)
 }
 
 test "a full neighborhood gets one van too, and a station that's held says by which transfer" {
@@ -108,8 +110,8 @@ test "a full neighborhood gets one van too, and a station that's held says by wh
   }
 
   var book = Ledger.new()
-  :send(plan) = ahead.advice(book, [0, 1], :dock, 20) else panic("c has room")
+  :send(plan) = ahead.advice(book, [0, 1], :dock, :assumed(20)) else panic("c has room")
   _ = book.accept(plan, eight_am, eight_am)
-  expect ahead.advice(book, [0, 1], :dock, 20) == :under_way(1)
-  expect ahead.advice(book, [2], :dock, 20) == :under_way(1)
+  expect ahead.advice(book, [0, 1], :dock, :assumed(20)) == :under_way(1)
+  expect ahead.advice(book, [2], :dock, :assumed(20)) == :under_way(1)
 }

@@ -1,13 +1,15 @@
 // Suggests a van transfer for a station that will be empty or full.
-import ./fleet { VanSize }
+import ./fleet { Fleet, VanSize }
 import ./forecast { Minute, horizon_minutes }
 import ./ledger { Ledger }
+import ./place { Place }
 import ./shortage { Projection }
 import ./station { Count, Need, Station }
 import ./transfer { Plan }
 
-// The van isn't tracked, so these stand in for where it is and how it drives.
-const minutes_to_source = 10
+// Vans aren't tracked, so these stand in for how they drive, and for where an assumed one is.
+const assumed_minutes_to_source = 10
+const minutes_to_set_out = 2
 const minutes_to_load = 5
 const meters_per_minute = 250
 
@@ -17,9 +19,32 @@ const latest_delivery = 45
 // The bikes that a source keeps, and the docks that a destination keeps free.
 const reserve = 2
 
-// The load fits the van, the source's working bikes and the destination's free working docks.
-spec fn fits(plan: Plan, van: VanSize) -> Bool {
-  1 <= plan.bikes <= van
+// A van that could be sent now. An assumed one has no name, and is nowhere in particular.
+data FreeVan { name: Text?, size: VanSize, place: Place? }
+
+// The plan names a free van of the fleet that holds its load, and collects when that van would.
+pub spec fn suits_van(plan: Plan, vans: Fleet, book: Ledger) -> Bool {
+  match vans {
+    :assumed(size) => plan.van is none and plan.bikes <= size and plan.pickup == 10
+    :listed(listed) => any van in listed {
+      start = if book.van(van.name).last_stop is some(stop) { stop.pin.place() } else { van.depot }
+      plan.van == van.name
+        and book.is_free(van.name)
+        and plan.bikes <= van.size
+        and plan.pickup == 2 + start.distance_to(plan.source.place).ceil_div(250)
+    }
+  }
+}
+
+// It delivers once it has loaded and driven on, and within 45 minutes.
+spec fn delivers_in_time(plan: Plan) -> Bool {
+  drive = plan.source.place.distance_to(plan.destination.place).ceil_div(250)
+  plan.delivery == plan.pickup + 5 + drive and plan.delivery <= 45
+}
+
+// The load fits the source's working bikes and the destination's free working docks.
+spec fn fits(plan: Plan) -> Bool {
+  1 <= plan.bikes
     and plan.source.counts.is_renting
     and plan.bikes <= plan.source.counts.bikes
     and plan.destination.counts.is_returning
@@ -31,15 +56,18 @@ spec fn can_spare(at: Projection, need: Need, from: Minute, bikes: Count) -> Boo
   every minute in from..=horizon_minutes { bikes + 2 <= at.forecast.available(need, minute) }
 }
 
-// The plan fits two different stations of the city, and no other van is due or at work at either.
+// The plan fits its van and two different stations of the city, and no other van is due or at work
+// at either.
 pub spec fn is_sound(
   plan: Plan,
   city: [Projection],
   counted_at: Moment,
   book: Ledger,
-  van: VanSize,
+  vans: Fleet,
 ) -> Bool {
-  fits(plan, van)
+  fits(plan)
+    and suits_van(plan, vans, book)
+    and delivers_in_time(plan)
     and plan.source.id != plan.destination.id
     and not book.is_engaged(plan.source.id)
     and not book.is_engaged(plan.destination.id)
@@ -73,9 +101,9 @@ pub fn suggest(
   book: Ledger,
   target: Size,
   need: Need,
-  van: VanSize,
+  vans: Fleet,
 ) -> Plan? {
-  claim if result is some(plan) { is_sound(plan, city, counted_at, book, van) }
+  claim if result is some(plan) { is_sound(plan, city, counted_at, book, vans) }
   claim if result is some(plan) { is_needed(plan, city[target], need) }
   claim if result is some(plan) { not partner_of(plan, need).is_silent(counted_at) }
 
@@ -86,28 +114,57 @@ pub fn suggest(
 
   needy = city[target]
   if is_taken(book, needy.station.id, counted_at) { return none }
-  var best: Plan? = none, best_merit = 0.0
-  for partner in city {
+  var partners = List<Size>()
+  for at, partner in city {
     if partner.station.id == needy.station.id or is_taken(book, partner.station.id, counted_at) {
       continue
     }
 
     // A silent station's counts may be frozen. The needy one is let off, since an empty or a full
     // station has little to report.
-    if partner.station.silence(counted_at) is not none { continue }
-    possible = match need {
-      :bike => plan_between(partner, needy, need, van)
-      :dock => plan_between(needy, partner, need, van)
-    }
+    if partner.station.silence(counted_at) is none { partners.push(at) }
+  }
 
-    plan = possible else continue
-    if merit(plan, partner, need) > best_merit {
-      best_merit = merit(plan, partner, need)
-      best = plan
+  // The vans come first, so that a tie goes to the earlier van, whatever its partner.
+  var best: Plan? = none, best_merit = 0.0
+  for van in free_vans(vans, book) {
+    for at in partners {
+      partner = city[at]
+      possible = match need {
+        :bike => plan_between(partner, needy, need, van)
+        :dock => plan_between(needy, partner, need, van)
+      }
+
+      plan = possible else continue
+      if merit(plan, partner, need) > best_merit {
+        best_merit = merit(plan, partner, need)
+        best = plan
+      }
     }
   }
 
   best
+}
+
+// In the file's order.
+fn free_vans(vans: Fleet, book: Ledger) -> List<FreeVan> {
+  match vans {
+    :assumed(size) => [FreeVan { name: none, size, place: none }]
+    :listed(listed) => listed.filter(van => book.is_free(van.name)).map(van => FreeVan {
+      name: van.name,
+      size: van.size,
+      place: book.van(van.name).last_stop?.pin.place() else van.depot,
+    })
+  }
+}
+
+fn FreeVan.minutes_to(self, source: Place) -> Size {
+  start = @place else return assumed_minutes_to_source
+  minutes_to_set_out + driving_minutes(start, source)
+}
+
+fn driving_minutes(from: Place, to: Place) -> Size {
+  from.distance_to(to).ceil_div(meters_per_minute)
 }
 
 fn is_taken(book: Ledger, id: Str, counted_at: Moment) -> Bool {
@@ -116,9 +173,13 @@ fn is_taken(book: Ledger, id: Str, counted_at: Moment) -> Bool {
 
 // The largest useful load between two stations. `need` is the destination's if it's for a bike, and
 // the source's if it's for a dock.
-fn plan_between(source: Projection, destination: Projection, need: Need, van: VanSize) -> Plan? {
+fn plan_between(source: Projection, destination: Projection, need: Need, van: FreeVan) -> Plan? {
   claim if result is some(plan) {
-    fits(plan, van)
+    fits(plan)
+      and plan.van == van.name
+      and plan.bikes <= van.size
+      and plan.pickup == van.minutes_to(source.station.place)
+      and delivers_in_time(plan)
       and identical(plan.source, source.station)
       and identical(plan.destination, destination.station)
       and can_spare(source, :bike, plan.pickup, plan.bikes)
@@ -126,26 +187,28 @@ fn plan_between(source: Projection, destination: Projection, need: Need, van: Va
       and is_needed(plan, if need is :bike { destination } else { source }, need)
   }
 
-  meters = source.station.place.distance_to(destination.station.place)
-  delivery = minutes_to_source + minutes_to_load + meters.ceil_div(meters_per_minute)
+  pickup = van.minutes_to(source.station.place)
+  drive = driving_minutes(source.station.place, destination.station.place)
+  delivery = pickup + minutes_to_load + drive
 
   // Bikes that are left at a station that isn't renting are lost to riders.
   if delivery > latest_delivery or not destination.station.counts.is_renting { return none }
   wanted = match need {
     :bike => shortfall(destination, :bike, delivery)
-    :dock => shortfall(source, :dock, minutes_to_source)
+    :dock => shortfall(source, :dock, pickup)
   }
 
-  supply = spare(source, :bike, minutes_to_source)
+  supply = spare(source, :bike, pickup)
   room = spare(destination, :dock, delivery)
-  bikes = min(min(wanted, van), min(supply, room))
+  bikes = min(min(wanted, van.size), min(supply, room))
   if bikes < 1 { return none }
   Plan {
     source: source.station,
     destination: destination.station,
     bikes,
-    pickup: minutes_to_source,
+    pickup,
     delivery,
+    van: van.name,
   }
 }
 
@@ -164,6 +227,6 @@ fn shortfall(at: Projection, need: Need, arrival: Minute) -> Int {
 // Bikes moved for each minute of the van's time. They count twice if the partner is heading for the
 // opposite trouble, since one trip then mends two stations.
 fn merit(plan: Plan, partner: Projection, need: Need) -> F64 {
-  mends_both = partner.forecast.runs_out(need.opposite(), minutes_to_source)
+  mends_both = partner.forecast.runs_out(need.opposite(), plan.pickup)
   F64(plan.bikes) / F64(plan.delivery) * if mends_both { 2.0 } else { 1.0 }
 }

@@ -1,15 +1,16 @@
 import ./demand { Rates }
+import ./fleet { Van }
 import ./forecast { Traffic, VanCall, project }
-import ./samples { Few, Sketch, city_of, gaining, projected, station_at }
+import ./samples { Few, Sketch, city_of, gaining, projected, station_at, van_at }
 
 // The suggestion for the first station.
 fn describe(
   city: [Projection],
   need: Need = :bike,
-  van: VanSize = 20,
+  vans: Fleet = :assumed(20),
   book: Ledger = Ledger.new(),
 ) -> Text {
-  plan = suggest(city, Moment.epoch(), book, 0, need, van) else return "none"
+  plan = suggest(city, Moment.epoch(), book, 0, need, vans) else return "none"
   "{plan.bikes} from {plan.source.name} to {plan.destination.name} by {plan.delivery}"
 }
 
@@ -20,7 +21,8 @@ test "the load covers the stranded riders and leaves the station half full" {
 }
 
 test "the van, the supply and the free docks each limit the load" {
-  expect describe([draining(), projected("b", 1000, 30, 5)], van: 6) == "6 from b to a by 19"
+  expect describe([draining(), projected("b", 1000, 30, 5)], vans: :assumed(6))
+    == "6 from b to a by 19"
   expect describe([draining(), projected("b", 1000, 9, 5)]) == "7 from b to a by 19"
   expect describe([projected("a", 0, 0, 7, gain: -9), projected("b", 1000, 30, 5)])
     == "5 from b to a by 19"
@@ -73,10 +75,10 @@ test "stations that are in a transfer aren't offered again" {
     projected("d", 3000, 9, 5),
   ]
   var book = Ledger.new()
-  plan = suggest(city, Moment.epoch(), book, 2, :bike, 20) else panic("b can supply c")
+  plan = suggest(city, Moment.epoch(), book, 2, :bike, :assumed(20)) else panic("b can supply c")
   _ = book.accept(plan, Moment.epoch(), Moment.epoch())
   expect describe(city, book: book) == "7 from d to a by 27"
-  expect suggest(city, Moment.epoch(), book, 2, :bike, 20) is none
+  expect suggest(city, Moment.epoch(), book, 2, :bike, :assumed(20)) is none
 }
 
 fn with_van(sketch: Sketch, site: station.Station, call: VanCall) -> forecast.Forecast {
@@ -96,9 +98,130 @@ test "carrying out a suggestion never empties its source or fills its destinatio
     Ledger.new(),
     if need is :bike { 1 } else { 0 },
     need,
-    van + 1,
+    :assumed(van + 1),
   ) else return
   source = with_van(from, plan.source, VanCall { minute: plan.pickup, bikes: -plan.bikes })
   destination = with_van(to, plan.destination, VanCall { minute: plan.delivery, bikes: plan.bikes })
   expect source.lowest(:bike, plan.pickup) > 0 and destination.lowest(:dock, plan.delivery) > 0
+}
+
+// The suggestion for the first station, with a fleet.
+fn offer(city: [Projection], vans: [Van], need: Need = :bike, book: Ledger = Ledger.new()) -> Text {
+  plan = suggest(city, Moment.epoch(), book, 0, need, :listed(vans)) else return "none"
+  van = plan.van else panic("there's a fleet")
+  "{van}: {plan.bikes} from {plan.source.name} in {plan.pickup}, by {plan.delivery}"
+}
+
+fn empty_hill() -> List<Projection> {
+  [projected("Hill", 0, 0, 20), projected("Quay", 1000, 18, 2)]
+}
+
+fn blue() -> Van { van_at("Blue", 3900, 20) }
+
+test "the van that moves the most bikes per minute is chosen" {
+  expect offer(empty_hill(), [blue(), van_at("Red", 1400, 6)]) == "Red: 6 from Quay in 4, by 13"
+  expect offer(empty_hill(), [blue(), van_at("Red", 1400, 5)]) == "Blue: 10 from Quay in 14, by 23"
+}
+
+test "a tie goes to the earlier van, even if its partner is later in the feed" {
+  expect offer(empty_hill(), [blue(), van_at("Red", 3900, 20)]) == "Blue: 10 from Quay in 14, by 23"
+  city = empty_hill() + [projected("Park", -1000, 18, 2)]
+  expect offer(city, [van_at("Red", -3900, 20), blue()]) == "Red: 10 from Park in 14, by 23"
+}
+
+test "the drive to the source counts toward the 45 minutes" {
+  expect offer(empty_hill(), [van_at("Blue", 9400, 20)]) == "Blue: 10 from Quay in 36, by 45"
+  expect offer(empty_hill(), [van_at("Blue", each(9501, 9600, 5_000_000), 20)]) == "none"
+}
+
+test "a van drives to a full station first" {
+  city = [projected("Hill", 0, 20, 0), projected("Quay", 1000, 2, 18)]
+  expect offer(city, [blue()], :dock) == "Blue: 10 from Hill in 18, by 27"
+}
+
+test "a shortage that passes needs a van that comes before then" {
+  city = [projected("Hill", 0, 20, 0, gain: -4), projected("Quay", 1000, 2, 18)]
+  expect describe(city, need: :dock) == "none" and offer(city, [blue()], :dock) == "none"
+  expect offer(city, [blue(), van_at("Red", 0, 6)], :dock) == "Red: 6 from Hill in 2, by 11"
+}
+
+// A van of a drawn fleet. If it has been sent, its source was 400 m east of its depot, and its
+// destination 800 m.
+type History = unused | off_duty | sent | loaded | delivered
+data Drawn { block: Few, size: Few, history: History }
+
+fn Drawn.depot(self) -> Int { 700 * @block - 2000 }
+
+fn Ledger.replay(edit self, name: Str, van: Drawn) {
+  if van.history is :off_duty { @switch_duty(name) }
+  if van.history is :unused | :off_duty { return }
+  source = station_at("{name}'s source", van.depot() + 400, 9, 9)
+  destination = station_at("{name}'s destination", van.depot() + 800, 9, 9)
+  plan = Plan { source, destination, bikes: 1, pickup: 4, delivery: 11, van: name }
+  number = @accept(plan, Moment.epoch(), Moment.epoch())
+  if van.history is :sent { return }
+  _ = @mark(number, Moment.epoch())
+  if van.history is :delivered { _ = @mark(number, Moment.epoch()) }
+  @cancel(number, Moment.epoch())
+}
+
+// What the forecast has at each minute, from this one on.
+fn onward(at: Projection, need: Need, from: Int) -> List<Int> {
+  List.filled_by(61 - from, later => at.forecast.available(need, from + later))
+}
+
+// The rules as NOTES.md gives them, tried on every van, partner and load.
+fn plain_offer(city: [Projection], vans: [Drawn], need: Need) -> Text {
+  var best = "none", best_score = 0, best_minutes = 1
+  for number, van in vans {
+    if van.history is :off_duty | :sent | :loaded { continue }
+    start = Place.on_grid(van.depot() + (if van.history is :delivered { 800 } else { 0 }), 0)
+    for partner in city[1..] {
+      (from, to) = if need is :bike { (partner, city[0]) } else { (city[0], partner) }
+      pickup = 2 + (start.distance_to(from.station.place) + 249) / 250
+      delivery = pickup + 5 + (from.station.place.distance_to(to.station.place) + 249) / 250
+      (giver, taker) = (from.station.counts, to.station.counts)
+      if delivery > 45 or not (giver.is_renting and taker.is_renting and taker.is_returning) {
+        continue
+      }
+
+      call = if need is :bike { delivery } else { pickup }
+      if not (city[0].station.counts.is_open_for(need) and onward(city[0], need, call).has(0)) {
+        continue
+      }
+
+      wanted = city[0].forecast.stranded(need) + (city[0].station.counts.usable_docks() + 1) / 2
+      margins =
+        onward(from, :bike, pickup) + onward(to, :dock, delivery) + [giver.bikes, taker.docks]
+      is_double = partner.station.counts.is_open_for(need.opposite())
+        and onward(partner, need.opposite(), pickup).has(0)
+      for bikes in 1..=van.size + 1 {
+        score = if is_double { 2 * bikes } else { bikes }
+        is_possible = bikes <= wanted and margins.all(left => left >= bikes + 2)
+        if is_possible and score * best_minutes > best_score * delivery {
+          best = "v{number}: {bikes} from {from.station.name} in {pickup}, by {delivery}"
+          (best_score, best_minutes) = (score, delivery)
+        }
+      }
+    }
+  }
+
+  best
+}
+
+test "the van and the partner are the ones that trying them all would choose" (
+  own: Sketch,
+  others: [Sketch; 5],
+  drawn: [Drawn; 5],
+) {
+  need = each(Need.all)
+  short = if need is :bike { Sketch { ..own, bikes: 0 } } else { Sketch { ..own, docks: 0 } }
+  city = city_of([each(own, short)] + others)
+  var book = Ledger.new(), vans = List<Van>()
+  for number, van in drawn {
+    vans.push(van_at("v{number}", van.depot(), van.size + 1))
+    book.replay("v{number}", van)
+  }
+
+  expect offer(city, vans, need, book) == plain_offer(city, drawn, need)
 }

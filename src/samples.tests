@@ -2,6 +2,7 @@
 import zone { Zone }
 import ./demand { Rates }
 import ./desk { Desk }
+import ./fleet { Van }
 import ./forecast { Traffic, project }
 import ./monitor { Monitor }
 import ./place { Place }
@@ -10,6 +11,10 @@ import ./station { Counts, Snapshot, Station }
 
 pub fn station_at(name: Str, east: Int, bikes: Int, docks: Int) -> Station {
   Station { id: name, name, place: Place.on_grid(east, 0), counts: Counts { bikes, docks } }
+}
+
+pub fn van_at(name: Str, east: Int, size: Int) -> Van {
+  Van { name, size, depot: Place.on_grid(east, 0) }
 }
 
 // `gain` is the bikes that riders bring in an hour, less the ones that they take.
@@ -58,7 +63,7 @@ pub fn hill_and_quay(at: Moment, hill: Int, quay: Int) -> Snapshot {
 
 // Nothing has been learned yet. Hill and Mill are empty, and Quay is full.
 pub fn desk_at_eight() -> Desk {
-  var made = Desk.new(Monitor.new(), 12, Zone.new_utc(), eight_am)
+  var made = Desk.new(Monitor.new(), :assumed(12), Zone.new_utc(), eight_am)
   made.observe(three_stations(eight_am, 0, 0, 20), eight_am)
   made
 }

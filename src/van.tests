@@ -130,7 +130,7 @@ test "a van is confirmed on a steady feed of any pace" (trip: Trip, wait: Wait) 
 // The loads that the desk suggests, reading by reading, for a full station that only Hill is within
 // a van's reach of.
 fn second_loads(trip: Trip) -> List<Int> {
-  var state = Desk.new(accepted(trip), 20, Zone.new_utc(), eight_am), loads = List<Int>()
+  var state = Desk.new(accepted(trip), :assumed(20), Zone.new_utc(), eight_am), loads = List<Int>()
   for at in 1..=119 {
     var counted = trip.snapshot(at, :both)
     counted.stations.push(station_at("Mill", -7000, 20, 0))

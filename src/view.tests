@@ -31,7 +31,7 @@ test "a digit or an arrow chooses the tab" {
 }
 
 test "an empty list only says that all is well if there are counts" {
-  var state = Desk.new(Monitor.new(), 12, Zone.new_utc(), eight_am)
+  var state = Desk.new(Monitor.new(), :assumed(12), Zone.new_utc(), eight_am)
   expect screen_after(edit state, "").contains("There are no counts yet.")
   state.observe(three_stations(eight_am, 5, 5, 5), eight_am)
   expect screen_after(edit state, "").contains("No station is expected to be empty or full.")
@@ -159,7 +159,7 @@ fn Desk.read(edit self, after: Duration, hill: Int, quay: Int) {
 
 // At eight, Hill is empty, Quay has this many bikes, and the suggestion is accepted.
 fn accepted_from(quay: Int) -> Desk {
-  var state = Desk.new(Monitor.new(), 20, Zone.new_utc(), eight_am)
+  var state = Desk.new(Monitor.new(), :assumed(20), Zone.new_utc(), eight_am)
   state.read(0m, 0, quay)
   state.accept(eight_am)
   state
