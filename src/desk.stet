@@ -8,6 +8,7 @@ import ./planner
 import ./shortage { Shortage }
 import ./station { Need, Snapshot }
 import ./transfer { Marked, Plan, Transfer, begins, marks_one_stop }
+import ./words
 
 pub table Tab   | title: Str {
   stations      | "Stations"
@@ -208,8 +209,8 @@ pub fn Desk.accept(edit self, now: Moment) {
 
   var number = 0
   @update(now, watch => number = watch.accept(plan, now))
-  load = plan.bikes.with_noun("bike", "bikes")
-  @notice = "Accepted #{number}: {load} from {plan.source.name} to {plan.destination.name}."
+  (van, load) = (words.for_van(plan.van), words.bikes(plan.bikes))
+  @notice = "Accepted #{number}{van}: {load} from {plan.source.name} to {plan.destination.name}."
 }
 
 // The open transfer that's selected, or that serves the selected row.

@@ -7,11 +7,12 @@ import ./lists
 import ./outlook { Advice }
 import ./shortage { Shortage }
 import ./station { Counts, Station }
-import ./transfer { Stop, Transfer }
+import ./transfer { Plan, Stop, Transfer }
 import ./words
 
 const muted = Style { dim: true }
 const caution = Style { color: :yellow, bold: true }
+const suggested = Style { color: :green, bold: true }
 const chart_rows = 2
 const bars: [Str; 9] = [" ", "▁", "▂", "▃", "▄", "▅", "▆", "▇", "█"]
 
@@ -20,13 +21,15 @@ pub fn show(state: Desk) {
     shortage_panel(state, at)
   } else if state.tab is :transfers
       and state.transfer_rows().get(state.selected) is some((job, outcome)) {
-    ui.panel("Transfer #{job.number}: {words.bikes(job.bikes)}", padding: (1, 0), () => {
+    ui.panel("Transfer {title(job)}: {words.bikes(job.bikes)}", padding: (1, 0), () => {
       stop_line(state, "Collect from", job.pickup)
       stop_line(state, "Deliver to", job.delivery)
       if outcome is none { ui.label(until_expiry(state, job), style: muted) }
     })
   }
 }
+
+fn title(job: Transfer) -> Text { "#{job.number}{words.for_van(job.run?.van)}" }
 
 fn stop_line(state: Desk, action: Str, stop: Stop) {
   progress = if stop.confirmed_at is some(seen) {
@@ -120,19 +123,15 @@ fn walk_line(state: Desk, at: Shortage) -> Text {
   "Riders would walk up to {words.distance(walk)} for a {at.need.noun}, to {name}."
 }
 
-// Both names have a line of their own, so that a long one can't hide the other.
 fn advice_lines(state: Desk, advice: Advice) {
-  ui.column(height: :fixed(2), () => match advice {
-    :send(plan) => {
-      suggested_stop(state, "Suggested: {words.bikes(plan.bikes)} from", plan.source)
-      arrival = state.clock(state.now + 1m * plan.delivery)
-      suggested_stop(state, "           by {arrival} to", plan.destination)
-    }
+  rows = if state.vans is :listed(_) { 3 } else { 2 }
+  ui.column(height: :fixed(rows), () => match advice {
+    :send(plan) => suggestion(state, plan)
     :under_way(number) => {
       job = state.watch.ledger.open.first_where(each => each.number == number)
         else panic("advice only names open transfers")
       ui.label(
-        "Under way: #{number}, {words.bikes(job.bikes)} from {job.pickup.name} to {job.delivery.name}",
+        "Under way: {title(job)}, {words.bikes(job.bikes)} from {job.pickup.name} to {job.delivery.name}",
         style: Style { color: :cyan },
       )
       ui.label(until_expiry(state, job), style: muted)
@@ -143,10 +142,25 @@ fn advice_lines(state: Desk, advice: Advice) {
   })
 }
 
+// Each name has a line of its own, so that a long one can't hide another.
+fn suggestion(state: Desk, plan: Plan) {
+  load = words.bikes(plan.bikes)
+  if plan.van is some(van) {
+    ui.label("Suggested: {van} takes {load}", style: suggested)
+    pickup = state.clock(state.now + 1m * plan.pickup)
+    suggested_stop(state, "           at {pickup} from", plan.source)
+  } else {
+    suggested_stop(state, "Suggested: {load} from", plan.source)
+  }
+
+  arrival = state.clock(state.now + 1m * plan.delivery)
+  suggested_stop(state, "           by {arrival} to", plan.destination)
+}
+
 // A long name is cut short, and the warning isn't.
 fn suggested_stop(state: Desk, lead: Str, site: Station) {
   ui.row(gap: 1, () => {
-    ui.label("{lead} {site.name}", style: Style { color: :green, bold: true }, width: :fill)
+    ui.label("{lead} {site.name}", style: suggested, width: :fill)
     if silence(state, site) is some(note) { ui.label("({note})", style: caution) }
   })
 }

@@ -24,12 +24,19 @@ data Options {
   folder: cli.File?,  // a folder that has those files, which something else keeps fresh
   demo: Bool,         // follow a made-up town instead, and save nothing
   data: cli.File?,    // where to keep what's learned, which is ./data by default
-  van: VanSize = 20,  // how many bikes the van holds
-}
+  van: VanSize?,      // how many bikes the van holds, which is 20 by default
+  fleet: cli.File?,   // the real vans, one on each line: name, bikes, latitude, longitude
+} where van is none or fleet is none, "--van can't be given with --fleet, which has the sizes"
 
 Options is cli.Cli {
-  url as "--url URL", folder as "--folder DIR", data as "--data DIR", van as "--van BIKES"
+  url as "--url URL",
+  folder as "--folder DIR",
+  data as "--data DIR",
+  van as "--van BIKES",
+  fleet as "--fleet FILE"
 }
+
+const default_van_size = 20
 
 // How long the program has to finish after a signal such as SIGTERM.
 const time_to_stop = 5s
@@ -141,13 +148,28 @@ fn source_of(options: Options) -> Source? {
   }
 }
 
+fn fleet_of(options: Options) -> Fleet {
+  file = options.fleet?.path() else return :assumed(options.van else default_van_size)
+  contents = io.read_text(file) catch e { fail Failure { message: "can't read the fleet: {e}" } }
+  listed = fleet.parse(contents) catch e {
+    fail match e {
+      :bad_line(number, fault) => Failure {
+        message: "{file.display()}, line {number}: {fault.message}",
+      }
+      :no_vans => Failure { message: "{file.display()} has no vans" }
+    }
+  }
+
+  :listed(listed)
+}
+
 fn run(options: Options) -> ui.Ending {
   if options.demo and options.url is none and options.folder is none {
-    return run_demo(:assumed(options.van))
+    return run_demo(fleet_of(options))
   }
 
   if not options.demo and source_of(options) is some(source) {
-    return run_live(source, options.data?.path() else "data", :assumed(options.van))
+    return run_live(source, options.data?.path() else "data", fleet_of(options))
   }
 
   fail NoFeed {}

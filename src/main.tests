@@ -358,3 +358,126 @@ test "a silent station's frozen count isn't learned as no pickups" with scenario
     expect_shown(app, "This hour: unknown pickups")
   })
 }
+
+// The latitude that's this many meters north of Hill.
+fn latitude(north: Int) -> F64 { 60.0 + F64(north) / 111_195.0 }
+
+fn van_line(name: Str, size: Int, north: Int) -> Text { "{name}, {size}, {latitude(north)}, 10\n" }
+
+fn blue() -> Text { van_line("Blue", 20, 3900) }
+
+fn red() -> Text { van_line("Red", 6, 1400) }
+
+// Each station has its name, how far north of Hill it is, and its bikes.
+type Street = [(Str, Int, Int)]
+
+const hill_and_quay: Street = [("Hill", 0, 0), ("Quay", 1000, 18)]
+
+fn publish_street(street: Street) {
+  places = street.map(
+    ((name, north, _)) => json.object()
+      .put("station_id", name)
+      .put("name", name)
+      .put("lat", latitude(north))
+      .put("lon", 10)
+      .finish()
+  )
+  write_file("feed/station_information.json", "\{\"data\": \{\"stations\": [{places.join(",")}]}}")
+  entries = street.map(((name, _, bikes)) => entry(name, bikes).finish())
+  write_file("feed/station_status.json", status_of(entries))
+}
+
+fn start_fleet(vans: Str, street: Street = hill_and_quay) -> HostProcess {
+  write_file("vans.txt", vans)
+  publish_street(street)
+  app = start("--folder feed --fleet vans.txt")
+  expect_shown(app, "counted")
+  app
+}
+
+fn clock_in(minutes: Int) -> Text {
+  zone.Zone.new_utc().format("%H:%M", Clock.now() + 1m * minutes)
+}
+
+// Each stop has its station, and the minutes until the van calls.
+fn expect_offer(app: HostProcess, load: Str, from: (Str, Int), to: (Str, Int)) {
+  expect_shown(app, "Suggested: {load} bikes")
+  expect screen(app).contains("at {clock_in(from.1)} from {from.0}")
+  expect screen(app).contains("by {clock_in(to.1)} to {to.0}")
+}
+
+test "the best van of a fleet is offered, with its own times" with scenarios {
+  on_machine(() => {
+    (vans, load, pickup, delivery) = each(
+      (blue() + red(), "Red takes 6", 4, 13),
+      (blue() + van_line("Red", 5, 1400), "Blue takes 10", 14, 23),
+      (blue() + van_line("Red", 20, 3900), "Blue takes 10", 14, 23),
+      (van_line("Blue", 20, 9400), "Blue takes 10", 36, 45),
+    )
+    expect_offer(start_fleet(vans), load, ("Quay", pickup), ("Hill", delivery))
+  })
+}
+
+test "a van that's too far away isn't offered" with scenarios {
+  on_machine(() => {
+    expect_shown(
+      start_fleet(van_line("Blue", 20, 9600)),
+      "No transfer would fit and arrive in time",
+    )
+  })
+}
+
+test "a van collects from a full station when it could get there" with scenarios {
+  on_machine(() => {
+    app = start_fleet(blue(), [("Hill", 0, 20), ("Quay", 1000, 2)])
+    expect_offer(app, "Blue takes 10", ("Hill", 18), ("Quay", 27))
+  })
+}
+
+test "a bad line in the fleet stops the program before the screen opens" with scenarios {
+  on_machine(() => {
+    line = each("Blue, 8, 45.5, -73.6", "Red, 0, 45.5, -73.6", "Red, 6, 91, -73.6", "Red, 6, 45.5")
+    write_file("vans.txt", "{blue()}\n{line}\n")
+    app = start("{each("--folder feed", "--demo")} --fleet vans.txt")
+    expect app.wait_for_exit(1s) == 1 and screen(app).contains(`"vans.txt", line 3: `)
+    expect not app.terminal_output().contains("\x1b")
+  })
+}
+
+test "so does a fleet that can't be read or has no van, and --van beside one" with scenarios {
+  on_machine(() => {
+    write_file("vans.txt", blue())
+    write_file("blank.txt", "\n \n")
+    (arguments, code, message) = each(
+      ("--fleet missing.txt", 1, "can't read the fleet"),
+      ("--fleet feed", 1, "can't read the fleet"),
+      ("--fleet blank.txt", 1, `"blank.txt" has no vans`),
+      ("--fleet vans.txt --van 20", 2, "--van can't be given with --fleet"),
+    )
+    ran = run_command("--folder feed {arguments}")
+    expect ran.exit_code == code and ran.stderr.contains(message)
+  })
+}
+
+test "--van sets the size of the assumed van" with scenarios {
+  on_machine(() => expect_shown(start("--folder feed --van 7"), "Suggested: 7 bikes from Quay"))
+}
+
+// README.md gives this one.
+const demo_fleet = """
+  Blue, 20, 0.0090, 0.0211
+  Red, 8, 0.0200, 0.0050
+  Green, 12, 0.0030, 0.0080
+  """
+
+test "the demo's town has a fleet, whose vans carry out what's accepted" with scenarios {
+  on_machine(() => {
+    write_file("vans.txt", demo_fleet)
+    app = start("--demo --fleet vans.txt")
+    expect_shown(app, " takes ")
+    app.type_text("a3")
+    expect_shown(app, "Transfer #1 for ")
+    _ = tasks.sleep(demo_minute * 45)
+    expect screen(app).count("the counts confirmed it") == 2
+  })
+}

@@ -1,9 +1,10 @@
 // A Session runs the view with no terminal.
 import zone { Zone }
+import ./fleet { Van }
 import ./monitor { Monitor }
 import ./station { Snapshot }
 import ./samples {
-  Sketch, city_of, desk_at_eight, eight_am, hill_and_quay, station_at, three_stations,
+  Sketch, city_of, desk_at_eight, eight_am, hill_and_quay, station_at, three_stations, van_at,
 }
 
 // Returns the text on the screen after these keys are typed, with each run of spaces made one.
@@ -258,4 +259,40 @@ test "a silent station with a long name fits 80 by 24, beside other warnings" {
   screen = screen_after(edit state, "")
   expect screen.count("silent for 23 hours 59 min") == 2
   expect screen.contains(each("the disk is full", "empty now 0 20", "╰", "a accept", "q quit"))
+}
+
+fn blue() -> Van { van_at("Blue", 3900, 20) }
+
+// At eight, Hill is empty and Quay has 18 bikes.
+fn with_fleet(vans: [Van]) -> Desk {
+  var state = Desk.new(Monitor.new(), :listed(vans), Zone.new_utc(), eight_am)
+  state.read(0m, 0, 18)
+  state
+}
+
+test "a suggestion names its van and both times, and so does the transfer once it's accepted" {
+  var state = with_fleet([blue(), van_at("Red", 1400, 5)])
+  expect screen_after(edit state, "")
+    .contains("Suggested: Blue takes 10 bikes │\n│ at 08:14 from Quay │\n│ by 08:23 to Hill")
+  screen = screen_after(edit state, "a")
+  expect screen.contains("Accepted #1 for Blue: 10 bikes from Quay to Hill.")
+  expect screen.contains("Under way: #1 for Blue, 10 bikes from Quay to Hill")
+  expect screen.contains("empty {"·".repeat(23)}{"█".repeat(38)}")
+  details = screen_after(edit state, "3")
+  expect details.contains("Transfer #1 for Blue: 10 bikes")
+  expect details.contains("Quay: due 08:14") and details.contains("Hill: due 08:23")
+}
+
+test "a van's suggestion fits 80 by 24, with long names and warnings" {
+  name = "車".repeat(12)
+  var state = with_fleet([van_at(name, 0, 20)]), counted = hill_and_quay(eight_am + 1m, 20, 2)
+  counted.stations[0].name = "Hill ".repeat(30)
+  counted.stations[0].reported_at = counted.at - 24h + 1m
+  state.observe(counted, counted.at)
+  state.feed_problem = "it's down ".repeat(12)
+  state.save_problem = "the disk is full"
+  screen = screen_after(edit state, "")
+  expect screen.count("silent for 23 hours 59 min") == 2
+  expect screen.contains(each("{name} takes 10", "at 08:03 from Hill", "by 08:12 to Quay"))
+  expect screen.contains(each("the disk is full", "full now 20 0", "╰", "a accept", "q quit"))
 }

@@ -19,6 +19,11 @@ pub fn hours_and_minutes(span: Duration) -> Text {
 
 pub fn bikes(count: Int) -> Text { count.with_noun("bike", "bikes") }
 
+// Follows a transfer's number.
+pub fn for_van(van: Text?) -> Text {
+  if van is some(name) { " for {name}" } else { "" }
+}
+
 expect distance(Walk { station: 0, meters: 999 }) == "999 m"
 expect distance(Walk { station: 0, meters: 1260 }) == "1.3 km"
 expect hours_and_minutes(61m) == "1 hour 1 min" and hours_and_minutes(3h + 59s) == "3 hours"
