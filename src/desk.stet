@@ -121,6 +121,18 @@ pub fn Desk.transfer_rows(self) -> List<(Transfer, Outcome?)> {
   rows
 }
 
+// The van of the fleet whose delivery is due first, and when.
+pub fn Desk.next_delivery(self) -> (Text, Moment)? {
+  var first: (Text, Moment)? = none
+  for van in @vans.named() {
+    stop = @watch.ledger.transfer_of(van.name)?.delivery else continue
+    if stop.confirmed_at is not none { continue }
+    if not (first is some((_, due)) and due <= stop.due) { first = (van.name, stop.due) }
+  }
+
+  first
+}
+
 // The local time of day.
 pub fn Desk.clock(self, at: Moment) -> Text { @local.value.format("%H:%M", at) }
 

@@ -13,6 +13,13 @@ pub data Van { name: Text, size: VanSize, depot: Place }
 // Without a file, any number of vans of one size is assumed.
 pub type Fleet = assumed(VanSize) | listed(List<Van>)
 
+pub fn Fleet.named(self) -> [Van] {
+  match self {
+    :assumed(_) => []
+    :listed(vans) => vans
+  }
+}
+
 pub table Fault | message: LogLine {
   fields        | "expected a name, a number of bikes, a latitude and a longitude"
   bad_name      | "a name has 1 to 12 characters"

@@ -26,7 +26,13 @@ pub data Outlook {
 }
 
 // `under_way` holds a transfer's number.
-pub type Advice = send(Plan) | under_way(Size) | van_at_work | nothing_fits | counts_too_old
+pub type Advice =
+  | send(Plan)
+  | under_way(Size)
+  | van_at_work
+  | no_free_van
+  | nothing_fits
+  | counts_too_old
 
 // What has been learned of a station's riders, for this hour of the local clock and the next.
 spec fn traffic_at(learned: Demand, id: Str, now: Moment, local: Zone) -> Traffic {
@@ -91,11 +97,16 @@ pub fn Outlook.advice(self, book: Ledger, targets: [Size], need: Need, vans: Fle
   claim if result is :send(plan) { not planner.partner_of(plan, need).is_silent(@counted_at) }
 
   // It only gives up if the planner has nothing for any of them.
-  claim if result is :nothing_fits | :van_at_work {
+  claim if result is :nothing_fits | :no_free_van | :van_at_work {
     every target in targets {
       planner.suggest(@city, @counted_at, book, target, need, vans) is none
     }
   }
+
+  // It blames the vans if none is free, and only then.
+  spec all_busy = vans is :listed(listed) and every van in listed { not book.is_free(van.name) }
+  claim if result is :no_free_van { all_busy }
+  claim if result is :nothing_fits { not all_busy }
 
   ids = targets.map(target => @city[target].station.id)
   if book.open.first_where(job => ids.any(id => job.will_ease(id, need))) is some(coming) {
@@ -113,5 +124,6 @@ pub fn Outlook.advice(self, book: Ledger, targets: [Size], need: Need, vans: Fle
     return :under_way(holder.number)
   }
 
-  if ids.any(id => book.is_settling(id, @counted_at)) { :van_at_work } else { :nothing_fits }
+  if ids.any(id => book.is_settling(id, @counted_at)) { return :van_at_work }
+  if planner.free_vans(vans, book).is_empty() { :no_free_van } else { :nothing_fits }
 }

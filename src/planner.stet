@@ -20,7 +20,7 @@ const latest_delivery = 45
 const reserve = 2
 
 // A van that could be sent now. An assumed one has no name, and is nowhere in particular.
-data FreeVan { name: Text?, size: VanSize, place: Place? }
+pub data FreeVan { name: Text?, size: VanSize, place: Place? }
 
 // The plan names a free van of the fleet that holds its load, and collects when that van would.
 pub spec fn suits_van(plan: Plan, vans: Fleet, book: Ledger) -> Bool {
@@ -147,7 +147,7 @@ pub fn suggest(
 }
 
 // In the file's order.
-fn free_vans(vans: Fleet, book: Ledger) -> List<FreeVan> {
+pub fn free_vans(vans: Fleet, book: Ledger) -> List<FreeVan> {
   match vans {
     :assumed(size) => [FreeVan { name: none, size, place: none }]
     :listed(listed) => listed.filter(van => book.is_free(van.name)).map(van => FreeVan {

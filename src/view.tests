@@ -296,3 +296,39 @@ test "a van's suggestion fits 80 by 24, with long names and warnings" {
   expect screen.contains(each("{name} takes 10", "at 08:03 from Hill", "by 08:12 to Quay"))
   expect screen.contains(each("the disk is full", "full now 20 0", "╰", "a accept", "q quit"))
 }
+
+// Three empty stations, each with a source of its own.
+fn three_pairs(at: Moment, hill: Int = 0) -> Snapshot {
+  var counted = hill_and_quay(at, hill, 18)
+  for (name, east, bikes) in [
+    ("Park", -1900, 0),
+    ("Mill", -2600, 18),
+    ("Lane", 6000, 0),
+    ("Yard", 6500, 18),
+  ] {
+    counted.stations.push(station_at(name, east, bikes, 20 - bikes))
+  }
+
+  counted
+}
+
+test "with no van free, it names the one whose delivery is due first, if any" {
+  var state = with_fleet([blue(), van_at("Red", -2600, 20)])
+  state.observe(three_pairs(eight_am + 1s), eight_am + 1s)
+  expect screen_after(edit state, "\x1b[Ba").contains("#1 for Red: 10 bikes from Mill to Park")
+  expect screen_after(edit state, "\x1b[Ha").contains("#2 for Blue: 10 bikes from Quay to Hill")
+  screen = screen_after(edit state, "\x1b[F")
+  expect screen.contains("No van is free. Red is due to deliver at 08:10.")
+  expect not screen.contains("No transfer would fit") and not screen.contains("a accept")
+
+  state.observe(three_pairs(eight_am + 11m), eight_am + 11m)
+  expect screen_after(edit state, "").contains("No van is free. Red was due to deliver at 08:10.")
+
+  // Red is left out of the next run.
+  state = Desk.new(state.watch.value, :listed([blue()]), Zone.new_utc(), eight_am + 11m)
+  expect screen_after(edit state, "\x1b[F").contains("free. Blue is due to deliver at 08:23.")
+
+  // Blue's delivery is confirmed, and only its pickup is still awaited.
+  state.observe(three_pairs(eight_am + 23m, 10), eight_am + 23m)
+  expect screen_after(edit state, "\x1b[F").contains("No van is free. │")
+}
