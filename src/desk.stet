@@ -14,10 +14,11 @@ pub table Tab   | title: Str {
   stations      | "Stations"
   neighborhoods | "Neighborhoods"
   transfers     | "Transfers"
+  vans          | "Vans"
 }
 
 // What a row is about, which stays the same while the rows are reordered.
-type RowKey = shortage(Text, Need) | transfer(Size)
+type RowKey = shortage(Text, Need) | transfer(Size) | van(Text)
 
 // The large parts are Frozen, since the whole state is copied for every key.
 pub type Desk {
@@ -106,6 +107,7 @@ fn Desk.row_keys(self) -> List<RowKey> {
     :stations => @ahead.shortages.map(each => @key_of(each))
     :neighborhoods => @ahead.neighborhoods.map(each => @key_of(each.center))
     :transfers => @transfer_rows().map(each => RowKey.transfer(each.0.number))
+    :vans => @vans.named().map(each => RowKey.van(each.name))
   }
 }
 
@@ -136,6 +138,11 @@ pub fn Desk.next_delivery(self) -> (Text, Moment)? {
 // The local time of day.
 pub fn Desk.clock(self, at: Moment) -> Text { @local.value.format("%H:%M", at) }
 
+// Only a fleet has a list of vans.
+pub fn Desk.tabs(self) -> List<Tab> {
+  Tab.all.filter(tab => tab is not :vans or @vans is :listed(_))
+}
+
 pub fn Desk.show_tab(edit self, tab: Tab) {
   @tab = tab
   @select(0)
@@ -151,7 +158,7 @@ pub fn Desk.selected_shortage(self) -> Shortage? {
   match @tab {
     :stations => try @ahead.shortages.get(@selected)
     :neighborhoods => (try @ahead.neighborhoods.get(@selected)).center
-    :transfers => none
+    :transfers | :vans => none
   }
 }
 
@@ -277,4 +284,29 @@ pub fn Desk.mark(edit self, now: Moment) {
     some(:delivery(name)) => "Marked as done: #{number}'s delivery to {name}."
     none => "Not marked: #{number} has expired."
   }
+}
+
+// The name of the van that's selected in the list of vans.
+pub fn Desk.selected_van(self) -> Text? {
+  if @tab is :vans { (try @vans.named().get(@selected)).name } else { none }
+}
+
+// Takes the selected van off duty, or puts it back on.
+pub fn Desk.switch_duty(edit self, now: Moment) {
+  van = @selected_van() else return
+  @update(now, watch => watch.switch_duty(van))
+  @notice = "{van} is {if @watch.ledger.van(van).is_on_duty { "on" } else { "off" }} duty."
+}
+
+// The selected van, unless it has an open transfer.
+pub fn Desk.van_to_send_home(self) -> Text? {
+  van = try @selected_van()
+  if @watch.ledger.transfer_of(van) is none { van } else { none }
+}
+
+// Takes the dispatcher's word that the selected van is empty and back at its depot.
+pub fn Desk.send_home(edit self, now: Moment) {
+  van = @van_to_send_home() else return
+  @update(now, watch => watch.send_home(van))
+  @notice = "{van} is empty and at its depot."
 }

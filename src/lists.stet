@@ -2,7 +2,8 @@
 import extra/term_ui as ui { TableColumn }
 import extra/tui { Style }
 import ./desk { Desk }
-import ./ledger { Outcome }
+import ./fleet { Van }
+import ./ledger { Ledger, Outcome }
 import ./shortage { Shortage }
 import ./transfer { Transfer }
 import ./words
@@ -31,6 +32,13 @@ const transfer_columns = [
   TableColumn { title: "From" },
   TableColumn { title: "To" },
   TableColumn { title: "Status", width: :fixed(18) },
+]
+
+const van_columns = [
+  TableColumn { title: "Van", width: :fit },
+  TableColumn { title: "Holds", width: :fit, align: :right },
+  TableColumn { title: "Where" },
+  TableColumn { title: "Status", width: :fixed(30) },
 ]
 
 data Row { cells: List<Text>, style: Style }
@@ -65,6 +73,11 @@ pub fn show(edit state: Desk) {
         transfer_row(state, transfers[at].0, transfers[at].1)
       })
 
+      if row != state.selected { state.select(row) }
+    }
+    :vans => {
+      vans = state.vans.named()
+      row = rows(state, van_columns, vans.size, at => van_row(state.watch.ledger, vans[at]))
       if row != state.selected { state.select(row) }
     }
   }
@@ -143,4 +156,21 @@ fn transfer_status(state: Desk, job: Transfer, outcome: Outcome?) -> (Text, Styl
       ("{stage} due {state.clock(due)}", Style {})
     }
   }
+}
+
+fn van_row(book: Ledger, van: Van) -> Row {
+  place = book.van(van.name).last_stop?.name else "its depot"
+  (status, style) = van_status(book, van.name)
+  Row { cells: [van.name, "{van.size}", place, status], style }
+}
+
+// A van that's off duty may also be on a transfer, or have bikes on board.
+fn van_status(book: Ledger, name: Str) -> (Text, Style) {
+  if book.is_free(name) { return ("free", Style { color: :green }) }
+  van = book.van(name)
+  var reasons = List<Text>()
+  if not van.is_on_duty { reasons.push("off duty") }
+  if book.transfer_of(name) is some(job) { reasons.push("on transfer #{job.number}") }
+  if van.on_board > 0 { reasons.push("{words.bikes(van.on_board)} on board") }
+  (reasons.join(", "), if van.on_board > 0 { Style { color: :yellow } } else { Style {} })
 }

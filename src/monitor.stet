@@ -136,3 +136,7 @@ pub fn Monitor.accept(edit self, plan: Plan, now: Moment) -> Size {
 pub fn Monitor.cancel(edit self, number: Size, now: Moment) { @ledger.cancel(number, now) }
 
 pub fn Monitor.mark(edit self, number: Size, now: Moment) -> Marked? { @ledger.mark(number, now) }
+
+pub fn Monitor.switch_duty(edit self, van: Str) { @ledger.switch_duty(van) }
+
+pub fn Monitor.send_home(edit self, van: Str) { @ledger.send_home(van) }

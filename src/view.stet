@@ -1,7 +1,7 @@
 // What the screen shows, and what each key does.
 import extra/term_ui as ui
 import extra/tui { Style }
-import ./desk { Desk, Tab }
+import ./desk { Desk }
 import ./detail
 import ./lists
 import ./street_map
@@ -50,8 +50,16 @@ fn keys(edit state: Desk, now: Moment) {
     state.mark(now)
   }
 
-  if ui.is_pressed(:right, help: "next list") { state.show_tab(Tab.all[(Int(state.tab) + 1) % 3]) }
-  if ui.is_pressed(:left) { state.show_tab(Tab.all[(Int(state.tab) + 2) % 3]) }
+  if state.selected_van() is not none and ui.is_pressed(:char('o'), help: "off or on duty") {
+    state.switch_duty(now)
+  }
+
+  if state.van_to_send_home() is not none and ui.is_pressed(:char('h'), help: "empty, at depot") {
+    state.send_home(now)
+  }
+
+  if ui.is_pressed(:right, help: "next list") { move_tab(edit state, 1) }
+  if ui.is_pressed(:left) { move_tab(edit state, -1) }
   if ui.is_pressed(:char('q'), help: "quit") { ui.quit() }
 
   // The selection follows its row, which on a screen that's left alone would scroll the worst
@@ -60,6 +68,11 @@ fn keys(edit state: Desk, now: Moment) {
     state.notice.clear()
     state.select(0)
   }
+}
+
+fn move_tab(edit state: Desk, step: Int) {
+  tabs = state.tabs()
+  state.show_tab(tabs[(Int(state.tab) + step).floor_mod(tabs.size)])
 }
 
 fn heading(state: Desk, now: Moment) {
@@ -89,11 +102,12 @@ fn warnings(state: Desk) {
 
 fn tab_bar(edit state: Desk) {
   ui.row(gap: 3, padding: (1, 0), () => {
-    for at, tab in Tab.all {
+    for at, tab in state.tabs() {
       count = match tab {
         :stations => state.ahead.shortages.size
         :neighborhoods => state.ahead.neighborhoods.size
         :transfers => state.watch.ledger.open.size
+        :vans => state.vans.named().count(van => state.watch.ledger.is_free(van.name))
       }
 
       style = if tab == state.tab {
@@ -103,7 +117,7 @@ fn tab_bar(edit state: Desk) {
       }
 
       ui.label("{at + 1} {tab.title} ({count})", style: style)
-      if ui.is_pressed(:char(Char("123"[at]))) { state.show_tab(tab) }
+      if ui.is_pressed(:char(Char("1234"[at]))) { state.show_tab(tab) }
     }
   })
 }

@@ -332,3 +332,44 @@ test "with no van free, it names the one whose delivery is due first, if any" {
   state.observe(three_pairs(eight_am + 23m, 10), eight_am + 23m)
   expect screen_after(edit state, "\x1b[F").contains("No van is free. │")
 }
+
+test "only a fleet has a fourth list, which a digit or an arrow chooses" {
+  keys = each("4", "\x1b[D", "\x1b[C\x1b[C\x1b[C")
+  var state = with_fleet([van_at("Red", 1400, 6), blue()]), plain = desk_at_eight()
+  screen = screen_after(edit state, keys)
+  expect screen.contains("4 Vans (2)")
+  expect screen.contains("Red 6 its depot free\nBlue 20 its depot free")
+  expect screen_after(edit state, "\x1b[C").contains("Hill empty now")
+  expect not screen_after(edit plain, keys).contains("Vans") and plain.tab != :vans
+}
+
+test "the list says all that keeps a van from being free, and h is offered if it would work" {
+  var state = with_fleet([blue()])
+  busy = screen_after(edit state, "a4")
+  expect busy.contains("Blue 20 its depot on transfer #1") and busy.contains("Vans (0)")
+  expect busy.contains("o off or on duty") and not busy.contains("h empty")
+  expect screen_after(edit state, "oh").contains("Blue 20 its depot off duty, on transfer #1")
+  loaded = screen_after(edit state, "3dx4")
+  expect loaded.contains("Blue 20 Quay off duty, 10 bikes on board") and loaded.contains("h empty")
+  expect screen_after(edit state, "o").contains("Blue 20 Quay 10 bikes on board")
+  expect screen_after(edit state, "h").contains("Blue 20 its depot free")
+}
+
+test "o and h act on the selected van with no counts at all, and on none from another list" {
+  vans: List<Van> = [blue(), van_at("Red", 1400, 6)]
+  var state = Desk.new(Monitor.new(), :listed(vans), Zone.new_utc(), eight_am)
+  expect screen_after(edit state, "{each("1", "2", "3")}oh").contains("Vans (2)")
+  screen = screen_after(edit state, "4\x1b[Bo")
+  expect screen.contains("Blue 20 its depot free\nRed 6 its depot off duty")
+  expect screen.contains("Vans (1)") and screen.contains("Red is off duty.")
+  expect screen_after(edit state, "h").contains("Red is empty and at its depot.")
+}
+
+test "fifty vans with the longest names fit 80 by 24" {
+  letters = each("W", "車").repeat(10)
+  var state = with_fleet(List.filled_by(50, at => van_at("{letters}{at + 10}", 0, 1_000_000)))
+  screen = screen_after(edit state, "a3dx4o")
+  expect screen.contains("{letters}10 1000000 Quay off duty, 10 bikes on board")
+  expect screen.contains("Vans (49)") and screen.contains("q quit")
+  expect screen_after(edit state, "\x1b[F").contains("{letters}59 1000000 its depot free")
+}
