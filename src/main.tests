@@ -481,3 +481,124 @@ test "the demo's town has a fleet, whose vans carry out what's accepted" with sc
     expect screen(app).count("the counts confirmed it") == 2
   })
 }
+
+// Stops the program by q, or by a kill a second later.
+fn stop(app: HostProcess, is_killed: Bool = false) {
+  if is_killed {
+    _ = tasks.sleep(1s)
+    app.signal(:kill)
+  } else {
+    app.type_text("q")
+  }
+
+  _ = app.wait_for_exit(1s)
+}
+
+fn press(app: HostProcess, keys: Str, shown: Str) {
+  app.type_text(keys)
+  expect_shown(app, shown)
+}
+
+test "a van's next transfer starts from its last delivery, even after a restart" with scenarios {
+  on_machine(() => {
+    street = hill_and_quay + [("Park", -1900, 0), ("Mill", -2600, 18)]
+    first = start_fleet(blue(), street)
+    press(first, "a", "Accepted #1 for Blue: 10 bikes from Quay to Hill.")
+    press(first, "\x1b[B", "No van is free. Blue is due to deliver at {clock_in(23)}.")
+    press(first, "3dd4", "Blue 20 Hill free")
+    first.type_text("1\x1b[B")
+    expect_offer(first, "Blue takes 10", ("Mill", 13), ("Park", 21))
+    stop(first, is_killed: each(false, true))
+
+    // It stays there even if Hill leaves the feed.
+    second = start_fleet(blue(), street[each(0, 1)..])
+    press(second, "4", "Blue 20 Hill free")
+    second.type_text("1\x1b[F")
+    expect_offer(second, "Blue takes 10", ("Mill", 13), ("Park", 21))
+  })
+}
+
+type Interruption = canceled | expired | expired_while_stopped
+
+test "bikes that are left on board hold their van until h is pressed" with scenarios {
+  on_machine(() => {
+    first = start_fleet(blue())
+    press(first, "ad", "Marked as done: #1's pickup at Quay.")
+    how = each(Interruption.all)
+    if how is :canceled { press(first, "x", "No van is free.") }
+    if how is :expired { _ = tasks.sleep(61m) }
+    if how is not :expired_while_stopped { press(first, "4", "Blue 20 Quay 10 bikes on board") }
+    stop(first, is_killed: true)
+    _ = tasks.sleep(3h)
+
+    second = start_fleet(blue())
+    expect_shown(second, "No van is free.")
+    press(second, "4", "Blue 20 Quay 10 bikes on board")
+    press(second, "h", "Blue 20 its depot free")
+    stop(second, is_killed: true)
+    expect_offer(start_fleet(blue()), "Blue takes 10", ("Quay", 14), ("Hill", 23))
+  })
+}
+
+test "a van that's canceled before its pickup is free at once, at its depot" with scenarios {
+  on_machine(() => {
+    app = start_fleet(blue())
+    press(app, "ax", "Canceled #1.")
+    press(app, "4", "Blue 20 its depot free")
+  })
+}
+
+test "a van that's off duty isn't offered, but its transfer goes on" with scenarios {
+  on_machine(() => {
+    first = start_fleet(blue() + red())
+    press(first, "4\x1b[Bo1", "Blue takes 10")
+    press(first, "a4oh", "Blue 20 its depot off duty, on transfer #1")
+    press(first, "3dd", "#1 10 Quay Hill confirmed")
+    stop(first, is_killed: each(false, true))
+
+    second = start_fleet(blue() + red())
+    press(second, "4", "Blue 20 Hill off duty Red 6 its depot off duty")
+    expect screen(second).contains("Vans (0)")
+  })
+}
+
+test "a van that's left out of a run keeps its transfer, and what that leaves on board"
+    with scenarios {
+  on_machine(() => {
+    first = start_fleet(blue())
+    press(first, "ad", "Marked as done")
+    stop(first)
+
+    second = if each(false, true) { start_fleet(red()) } else { start() }
+    expect_shown(second, "Under way: #1 for Blue")
+    press(second, "x", "Canceled #1.")
+    stop(second)
+
+    press(start_fleet(blue()), "4", "Blue 20 Quay 10 bikes on board")
+  })
+}
+
+test "a van is known by its name, and its size and depot come from the file" with scenarios {
+  on_machine(() => {
+    first = start_fleet(blue() + red())
+    press(first, "4\x1b[Bo", "Red is off duty.")
+    press(first, "\x1b[Ah", "Blue is empty and at its depot.")
+    stop(first)
+    second = start_fleet(red() + van_line("Blue", 7, 9400))
+    expect_offer(second, "Blue takes 7", ("Quay", 36), ("Hill", 45))
+  })
+}
+
+test "a transfer that was accepted without a fleet keeps no van busy" with scenarios {
+  on_machine(() => {
+    publish_street(hill_and_quay)
+    first = start()
+    expect_shown(first, "Suggested")
+    press(first, "ad", "Marked as done")
+    stop(first)
+
+    second = start_fleet(blue())
+    expect screen(second).contains("Under way: #1, 10") and screen(second).contains("Vans (1)")
+    press(second, "d4", "Blue 20 its depot free")
+  })
+}
