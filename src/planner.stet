@@ -114,22 +114,23 @@ pub fn suggest(
 
   needy = city[target]
   if is_taken(book, needy.station.id, counted_at) { return none }
-  var partners = List<Size>()
-  for at, partner in city {
-    if partner.station.id == needy.station.id or is_taken(book, partner.station.id, counted_at) {
-      continue
-    }
-
-    // A silent station's counts may be frozen. The needy one is let off, since an empty or a full
-    // station has little to report.
-    if partner.station.silence(counted_at) is none { partners.push(at) }
-  }
+  last_out = try last_minute_out(needy, need)
+  partners = prospects(city, counted_at, book, needy, need)
 
   // The vans come first, so that a tie goes to the earlier van, whatever its partner.
   var best: Plan? = none, best_merit = 0.0
   for van in free_vans(vans, book) {
-    for at in partners {
-      partner = city[at]
+    // A large fleet and city make too many pairs to read the forecasts for each. So pass over those
+    // that are too late, or that couldn't win even if they counted double.
+    if van.minutes_to(needy.station.place) > min(last_out, latest_delivery) { continue }
+    for each in partners {
+      pickup = van.minutes_to(each.source)
+      delivery = pickup + each.minutes_after_pickup
+      call = if need is :bike { delivery } else { pickup }
+      if delivery > latest_delivery or call > last_out { continue }
+      if F64(min(van.size, each.most_bikes)) / F64(delivery) * 2.0 <= best_merit { continue }
+
+      partner = city[each.at]
       possible = match need {
         :bike => plan_between(partner, needy, need, van)
         :dock => plan_between(needy, partner, need, van)
@@ -144,6 +145,47 @@ pub fn suggest(
   }
 
   best
+}
+
+// A silent station's counts may be frozen. The needy one is let off, since an empty or a full
+// station has little to report.
+fn may_partner(partner: Projection, needy: Projection, counted_at: Moment, book: Ledger) -> Bool {
+  partner.station.id != needy.station.id
+    and partner.station.silence(counted_at) is none
+    and not is_taken(book, partner.station.id, counted_at)
+}
+
+fn last_minute_out(at: Projection, need: Need) -> Minute? {
+  for minute in reverse 0..horizon_minutes + 1 {
+    if at.forecast.available(need, minute) == 0 { return minute }
+  }
+
+  none
+}
+
+// A possible partner, at this position in the city, and what's the same for every van.
+data Prospect { at: Size, source: Place, minutes_after_pickup: Size, most_bikes: Int }
+
+// The stations that might spare something. None can spare more than at the end of the hour.
+fn prospects(
+  city: [Projection],
+  counted_at: Moment,
+  book: Ledger,
+  needy: Projection,
+  need: Need,
+) -> List<Prospect> {
+  most_wanted = min(shortfall(needy, need, 0), spare(needy, need.opposite(), horizon_minutes))
+  var found = List<Prospect>()
+  for at, partner in city {
+    most_bikes = min(most_wanted, spare(partner, need, horizon_minutes))
+    if most_bikes < 1 or not may_partner(partner, needy, counted_at, book) { continue }
+    if need is :dock and not partner.station.counts.is_renting { continue }
+    source = if need is :bike { partner.station.place } else { needy.station.place }
+    drive = driving_minutes(partner.station.place, needy.station.place)
+    found.push(Prospect { at, source, minutes_after_pickup: minutes_to_load + drive, most_bikes })
+  }
+
+  found
 }
 
 // In the file's order.
