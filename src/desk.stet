@@ -55,8 +55,13 @@ pub type Desk {
         and not was_just_seen(over.transfer, plan.destination.id, counted.at)
     }
   }
+  // No reading, wait or key forgets the bikes on board a van, other than the key that sends it
+  // home.
+  claim every method except [send_home, update] { @watch.ledger.keeps_loads(old @watch.ledger) }
 
 pub fn Desk.new(take watch: Monitor, take vans: Fleet, take local: Zone, now: Moment) -> Desk {
+  claim result.watch.ledger.keeps_loads(old watch.ledger)
+
   watch.settle(now)
   ahead = Frozen.of(Outlook.of(watch, now, local))
   var made = Desk { watch: Frozen.of(watch), ahead, local: Frozen.of(local), vans, now }
@@ -306,6 +311,12 @@ pub fn Desk.van_to_send_home(self) -> Text? {
 
 // Takes the dispatcher's word that the selected van is empty and back at its depot.
 pub fn Desk.send_home(edit self, now: Moment) {
+  // No other van's bikes are forgotten.
+  claim every name: Text {
+    before = (old @watch.ledger).van(name).on_board
+    (old self).selected_van() == name or before == 0 or @watch.ledger.van(name).on_board == before
+  }
+
   van = @van_to_send_home() else return
   @update(now, watch => watch.send_home(van))
   @notice = "{van} is empty and at its depot."

@@ -3,7 +3,7 @@ import bytes { Bytes }
 import ./demand { Rates }
 import ./forecast { VanCall }
 import ./transfer { Marked, Plan, Reading, Transfer, begins, continues, marks_one_stop }
-import ./van_state { VanState }
+import ./van_state { VanState, is_left_by }
 
 // How long a transfer stays on the screen after it ends.
 const history_time = 2h
@@ -60,6 +60,9 @@ pub fn Ledger.transfer_of(self, van: Str) -> read Transfer? {
 }
 
 pub fn Ledger.is_free(self, van: Str) -> Bool {
+  spec is_busy = any job in @open { job.run is some(run) and run.van == van }
+  claim result == (@van(van).is_on_duty and @van(van).on_board == 0 and not is_busy)
+
   @van(van).is_on_duty and @van(van).on_board == 0 and @transfer_of(van) is none
 }
 
@@ -68,6 +71,15 @@ pub spec fn Ledger.keeps_loads(self, had: Ledger) -> Bool {
     (before, after) = (had.van(name), @van(name))
     before.on_board == 0
       or (after.on_board == before.on_board and after.last_stop == before.last_stop)
+  }
+}
+
+// Each van whose transfer is no longer open is as that transfer left it.
+spec fn Ledger.follows_vans(self, had: Ledger) -> Bool {
+  every job in had.open {
+    if job.run is some(run) and not @open.has(job) {
+      is_left_by(job, run, had.van(run.van), @van(run.van))
+    }
   }
 }
 
@@ -146,6 +158,7 @@ pub fn Ledger.cancel(edit self, number: Size, now: Moment) {
   // That transfer ends, and the others go on as they were.
   claim every each in @open { each.number != number and (old @open).has(each) }
   claim every each in old @open { each.number == number or @open.has(each) }
+  claim @follows_vans(old self)
 
   at = @open.find_where(each => each.number == number) else return
   job = @open.remove(at)
@@ -199,6 +212,7 @@ pub spec fn is_under_way(job: Transfer, now: Moment) -> Bool {
 
 // Ends the transfers that have been confirmed or have expired.
 pub fn Ledger.settle(edit self, now: Moment) {
+  claim @follows_vans(old self)
   claim every each in @open { is_under_way(each, now) and (old @open).has(each) }
   claim every each in old @open {
     if is_under_way(each, now) { @open.has(each) }
@@ -214,9 +228,9 @@ pub fn Ledger.settle(edit self, now: Moment) {
     if now - over.at < 2h { @ended.has(over) }
   }
 
+  release_vans(edit @vans, @open, now)
   for each in @open {
     if ending(each, now) is some((outcome, at)) {
-      release_van(edit @vans, each)
       @ended.push(Ended { transfer: each, outcome, at })
     }
   }
@@ -225,19 +239,77 @@ pub fn Ledger.settle(edit self, now: Moment) {
   @ended.retain(each => now - each.at < history_time)
 }
 
+spec fn state_in(vans: Map<Text, VanState>, name: Str) -> VanState {
+  vans.get(name) else VanState {}
+}
+
+// Releases the vans of the transfers that end now.
+fn release_vans(edit vans: Map<Text, VanState>, open: [Transfer], now: Moment) {
+  proved require every i in 0..open.size {
+    if open[i].run is some(run) {
+      every j in 0..i { not open[j].uses(run.van) }
+    }
+  }
+
+  claim has_released(open, old vans, vans, now)
+
+  for at, job in open {
+    invariant has_released(open[..at], old vans, vans, now)
+
+    if ending(job, now) is not none { release_van(edit vans, job) }
+  }
+}
+
+// The vans of the jobs that end are as those left them, and no other van has changed.
+spec fn has_released(
+  jobs: [Transfer],
+  had: Map<Text, VanState>,
+  has: Map<Text, VanState>,
+  now: Moment,
+) -> Bool {
+  released = every job in jobs {
+    if job.run is some(run) and not is_under_way(job, now) {
+      is_left_by(job, run, state_in(had, run.van), state_in(has, run.van))
+    }
+  }
+
+  released and every name: Text {
+    has.get(name) == had.get(name)
+      or any job in jobs { job.uses(name) and not is_under_way(job, now) }
+  }
+}
+
 fn ending(job: Transfer, now: Moment) -> (Outcome, Moment)? {
   if job.is_confirmed() { return (:confirmed, now) }
   if now >= job.expires_at() { (:expired, job.expires_at()) } else { none }
 }
 
+// The transfers and the other vans are as they were.
+spec fn Ledger.changes_only(self, van: Str, had: Ledger) -> Bool {
+  @open == had.open and every other: Text { other == van or @van(other) == had.van(other) }
+}
+
 // Takes the van off duty, or puts it back on.
 pub fn Ledger.switch_duty(edit self, van: Str) {
+  spec before = (old self).van(van)
+  claim @van(van) == VanState { ..before, is_on_duty: not before.is_on_duty }
+  claim @changes_only(van, old self)
+
   had = @van(van)
   @vans[van] = VanState { ..had, is_on_duty: not had.is_on_duty }
 }
 
 // Takes the dispatcher's word that the van is empty and at its depot, unless it has a transfer.
 pub fn Ledger.send_home(edit self, van: Str) {
+  spec before = (old self).van(van)
+  claim if any job in @open { job.uses(van) } {
+    @van(van) == before
+  } else {
+    @van(van) == VanState { last_stop: none, on_board: 0, is_on_duty: before.is_on_duty }
+  }
+
+  claim @changes_only(van, old self)
+
   if @transfer_of(van) is not none { return }
   @vans[van] = VanState { is_on_duty: @van(van).is_on_duty }
 }

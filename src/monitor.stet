@@ -15,6 +15,7 @@ pub type Monitor {
   pub readonly ledger: Ledger,
   pub readonly latest: Snapshot?,
 }
+  claim every method except [send_home] { @ledger.keeps_loads(old @ledger) }
 
 pub data FromTheFuture {}
 

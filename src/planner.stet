@@ -120,10 +120,20 @@ pub fn suggest(
   // The vans come first, so that a tie goes to the earlier van, whatever its partner.
   var best: Plan? = none, best_merit = 0.0
   for van in free_vans(vans, book) {
+    invariant if best is some(chosen) {
+      is_sound(chosen, city, counted_at, book, vans)
+        and not partner_of(chosen, need).is_silent(counted_at)
+    }
+
     // A large fleet and city make too many pairs to read the forecasts for each. So pass over those
     // that are too late, or that couldn't win even if they counted double.
     if van.minutes_to(needy.station.place) > min(last_out, latest_delivery) { continue }
     for each in partners {
+      invariant if best is some(chosen) {
+        is_sound(chosen, city, counted_at, book, vans)
+          and not partner_of(chosen, need).is_silent(counted_at)
+      }
+
       pickup = van.minutes_to(each.source)
       delivery = pickup + each.minutes_after_pickup
       call = if need is :bike { delivery } else { pickup }
@@ -137,6 +147,8 @@ pub fn suggest(
       }
 
       plan = possible else continue
+      prove suits_van(plan, vans, book)
+      prove is_sound(plan, city, counted_at, book, vans)
       if merit(plan, partner, need) > best_merit {
         best_merit = merit(plan, partner, need)
         best = plan
@@ -174,6 +186,10 @@ fn prospects(
   needy: Projection,
   need: Need,
 ) -> List<Prospect> {
+  claim every each in result {
+    each.at < city.size and may_partner(city[each.at], needy, counted_at, book)
+  }
+
   most_wanted = min(shortfall(needy, need, 0), spare(needy, need.opposite(), horizon_minutes))
   var found = List<Prospect>()
   for at, partner in city {
