@@ -1,4 +1,7 @@
-import ./samples { Few, desk_at_eight, eight_am, station_at, three_stations }
+import bytes
+import ./fleet { Van }
+import ./ledger { Ledger }
+import ./samples { Few, desk_at_eight, eight_am, station_at, three_stations, van_at }
 
 fn Desk.selected_key(self) -> RowKey? { try @row_keys().get(@selected) }
 
@@ -144,6 +147,102 @@ test "whatever happens, what's accepted fits the latest counts" (steps: List<Ste
           if each.id == job.delivery.station_id { expect job.bikes <= each.counts.docks }
         }
       }
+    }
+  }
+}
+
+// Three empty stations, each with a source, so that there's work for more vans than there are.
+fn busy_street(at: Moment) -> Snapshot {
+  stations = List.filled_by(6, number => {
+    bikes = 18 * (number % 2)
+    station_at("s{number}", 600 * number, bikes, 20 - bikes)
+  })
+
+  Snapshot { at, stations }
+}
+
+// Where the dispatcher would say that a van is, from the keys that they've pressed.
+data Expected {
+  place: Text = "depot",
+  on_board: Int = 0,
+  is_on_duty: Bool = true,
+  job: Transfer? = none,
+  marks: Int = 0,
+}
+
+fn Expected.is_free(self) -> Bool { @is_on_duty and @on_board == 0 and @job is none }
+
+fn Expected.end_job(edit self) {
+  job = @job.take() else return
+  if @marks == 1 { (@place, @on_board) = (job.pickup.name, job.bikes) }
+  if @marks == 2 { @place = job.delivery.name }
+  @marks = 0
+}
+
+type Action = accept | mark | cancel | duty | home | wait | restart
+
+test "whatever is pressed, only free vans are sent, and each is where it was left" (
+  steps: [(Action, Few); 40],
+) {
+  vans: List<Van> = [van_at("Blue", 0, 20), van_at("Red", 2000, 6)]
+  var state = Desk.new(Monitor.new(), :listed(vans), Zone.new_utc(), eight_am), now = eight_am
+  var expected = [Expected {}, Expected {}]
+  for (action, number) in steps {
+    now += if action is :wait { 11m * (number + 1) } else { 1m }
+    if action is :restart {
+      saved = bytes.try_decode<Ledger>(bytes.encode(state.watch.ledger)) else panic("it reads back")
+      state = Desk.new(Monitor.new(ledger: saved), :listed(vans), Zone.new_utc(), now)
+    }
+
+    state.observe(busy_street(now), now)
+    for edit van in expected {
+      if van.job is some(job) and now >= job.accepted_at + 1h { van.end_job() }
+    }
+
+    match action {
+      :accept => {
+        state.show_tab(:stations)
+        state.select(number % 3)
+        some(:send(plan)) = copy state.advice else continue
+        at = vans.find_where(van => van.name == plan.van) else panic("it names a van")
+        expect expected[at].is_free() and plan.bikes <= vans[at].size
+        state.accept(now)
+        expected[at].job = state.transfer_rows()[0].0
+      }
+      :mark | :cancel => {
+        edit van = expected[number % 2]
+        job = van.job else continue
+        state.show_tab(:transfers)
+        row = state.transfer_rows().find_where(each => each.0.number == job.number)
+        state.select(row else panic("it's listed"))
+        if action is :mark {
+          state.mark(now)
+          van.marks += 1
+        } else {
+          state.cancel(now)
+        }
+
+        if action is :cancel or van.marks == 2 { van.end_job() }
+      }
+      :duty | :home => {
+        edit van = expected[number % 2]
+        state.show_tab(:vans)
+        state.select(number % 2)
+        if action is :duty {
+          state.switch_duty(now)
+          van.is_on_duty = not van.is_on_duty
+        } else {
+          state.send_home(now)
+          if van.job is none { (van.place, van.on_board) = ("depot", 0) }
+        }
+      }
+      :wait | :restart => {}
+    }
+
+    for at, van in expected {
+      known = state.watch.ledger.van(vans[at].name)
+      expect (known.last_stop?.name else "depot") == van.place and known.on_board == van.on_board
+      expect state.watch.ledger.is_free(vans[at].name) == van.is_free()
     }
   }
 }

@@ -145,6 +145,38 @@ test "a shortage that passes needs a van that comes before then" {
   expect offer(city, [blue(), van_at("Red", 0, 6)], :dock) == "Red: 6 from Hill in 2, by 11"
 }
 
+// Riders take a bike a minute for a quarter of an hour, and then bring one a minute, or the
+// reverse.
+fn turning(site: station.Station, first_used: Need) -> Projection {
+  (taking, bringing) =
+    (Rates { pickups: 60.0, returns: 0.0 }, Rates { pickups: 0.0, returns: 60.0 })
+  (current, next) = if first_used is :bike { (taking, bringing) } else { (bringing, taking) }
+  forecast = project(site.counts, Traffic { current, next, next_from: 15 }, none)
+  Projection { station: site, forecast }
+}
+
+test "a source's bikes are those that it can spare from that van's own call" {
+  city = [projected("Hill", 0, 0, 20), turning(station_at("Quay", 1000, 16, 4), :bike)]
+  expect offer(city, [van_at("Red", 1000, 20)]) == "none"
+  expect offer(city, [van_at("Blue", 6750, 20)]) == "Blue: 9 from Quay in 25, by 34"
+}
+
+test "so are a destination's docks" {
+  city = [turning(station_at("Hill", 0, 4, 16), :dock), projected("Quay", 1000, 18, 2)]
+  expect offer(city, [van_at("Red", 1000, 20)]) == "none"
+  expect offer(city, [van_at("Blue", 4500, 20)]) == "Blue: 9 from Quay in 16, by 25"
+}
+
+test "a partner counts double if it's still full when that van would collect" {
+  city = [
+    projected("Hill", 0, 0, 20),
+    projected("near", 500, 30, 5),
+    projected("far", 2000, 30, 0, gain: -4),
+  ]
+  expect offer(city, [van_at("Blue", 2000, 20)]) == "Blue: 10 from far in 2, by 15"
+  expect offer(city, [van_at("Blue", 4000, 20)]) == "Blue: 10 from near in 16, by 23"
+}
+
 // A van of a drawn fleet. If it has been sent, its source was 400 m east of its depot, and its
 // destination 800 m.
 type History = unused | off_duty | sent | loaded | delivered
