@@ -64,6 +64,6 @@ The numbers are those of the rules in NOTES.md. The proofs are about calls that 
 9. **Free vans.** No van is in two open transfers, which is also checked on each acceptance and when the saved data is read. With a fleet, a suggestion names one of its vans that's on duty, has no open transfer and has no bikes on board. No two vans that are read from a file have the same name.
    *Only tested:* the rest of reading the file, and which van is named when none is free.
 10. **Bikes on board.** A transfer that's canceled, confirmed or expired leaves its van empty at the destination if the delivery was confirmed or marked, at the source with the whole load if only the pickup was, and otherwise as it was. Once a van has bikes on board, no reading, wait or action at the desk changes their number, other than sending that van home.
-    *Only tested:* that only h sends a van home, that an empty van stays where it was left, and that all this survives a restart.
+    *Only tested:* that only h sends a van home, that an empty van stays where it was left, that its place is the station's, and that all this survives a restart.
 
 How the two rates make a station's drift, the neighborhoods, the screen and its keys, the feed and saving are only tested. The learning is also tested against a plain model and the demo town's known demand, and the built program is run on 5,000 stations, with and without 50 vans. It hasn't been tried on a real system's feed, and HTTPS has only been tried by hand.
