@@ -1,12 +1,13 @@
 # Notes
 
 ## Open questions about the spec
-None.
+- **How high may + go?** The ticket gives no limit, and says that the dispatcher's number stays through new readings, but rule 3 outranks it. So + stops at the most that fits, and a number that stops fitting is cut. It may use up the two bikes and two docks that the program's own loads leave spare. Should it leave those too?
+- **Should a changed load hold the selection in place?** The ticket doesn't mention the return to the top after two minutes without a key, so that still happens. On any row but the first, a longer radio call therefore loses the number.
 
 ## Rules that must always hold
 1. Time that a station spends empty is never taken as evidence that nobody wanted a bike. The same goes for a full station and docks.
 2. Broken bikes and broken docks never count as available, now or in a forecast.
-3. A suggested transfer fits the van that it names, and the source's supply and the destination's free docks at the times when that van would call.
+3. A suggested transfer fits the van that it names, and the source's supply and the destination's free docks at the times when that van would call. That goes for a load that the dispatcher has changed, too.
 4. The same bikes or docks are never promised to two transfers.
 5. Each stop of an accepted transfer is in the forecast until the counts confirm it, the dispatcher marks it, or the transfer is canceled or expires, and not after. One press of d changes one stop at most.
 6. The longer a stranded rider's walk, the higher the station ranks, and nobody is sent to a station that will have run out too.
@@ -14,6 +15,8 @@ None.
 8. A silent station teaches nothing, and is never another station's partner.
 9. A van never has two open transfers, and only a free van is suggested: one that's on duty, has no open transfer and has no bikes on board.
 10. Bikes left on board are never forgotten until the dispatcher presses h.
+11. Accepting opens exactly the load that the screen shows.
+12. +, = and - change only the load: never the van, the stations, the times or a transfer that's already accepted.
 
 ## Other rules
 **The feed**
@@ -49,6 +52,12 @@ None.
 - d marks a stop of the transfer that x would cancel: the pickup if that isn't confirmed, and else the delivery. It works for any load, and while the feed is down or old, but not once the transfer has ended or its hour is up.
 - A marked stop is treated as one that the counts confirmed when the key was pressed, so it's final, and its station waits the same 5 minutes. The key changes no count.
 - A transfer expires an hour after it's accepted. Until then, a late van is expected at any moment. An ended transfer is listed for two hours.
+
+**Changing a load**
+- A load goes down to 1, and up to the least of the van's size, the source's working bikes and the destination's free docks, both as last counted and as forecast for the van's call. A press past either end changes no number, and + says that no more would fit.
+- The dispatcher's number stays through readings and minutes, even while it equals the program's own. It isn't saved, and is in no forecast until it's accepted.
+- While that number doesn't fit, the suggestion has the most that does, with a warning. The number comes back if it fits again. The keys count from the load that's shown.
+- The number is forgotten on accepting, when the selection moves to another row or list, and when the row has no suggestion, or one with another van, source or destination. A row that changes rank, or is selected again while it's selected, is the same row.
 
 **The fleet**
 - A name's characters are counted as a person sees them. Names are compared exactly, so Blue and blue are two vans. A van holds 1 to 1,000,000 bikes, as with `--van`.
