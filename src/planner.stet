@@ -288,3 +288,25 @@ fn merit(plan: Plan, partner: Projection, need: Need) -> F64 {
   mends_both = partner.forecast.runs_out(need.opposite(), plan.pickup)
   F64(plan.bikes) / F64(plan.delivery) * if mends_both { 2.0 } else { 1.0 }
 }
+
+// The most bikes that a suggested van could move between its stations at its times. Unlike the
+// planner's own loads, this leaves no reserve, and nothing for later riders.
+pub fn largest_load(plan: Plan, city: [Projection], vans: Fleet) -> VanSize {
+  supply = available_at(city, plan.source, :bike, plan.pickup)
+  room = available_at(city, plan.destination, :dock, plan.delivery)
+  min(van_size(plan, vans), min(supply, room))
+}
+
+// It has to be there now, and at the van's call.
+fn available_at(city: [Projection], site: Station, need: Need, call: Minute) -> Int {
+  at = city.first_where(each => each.station.id == site.id) else panic("a plan is made in its city")
+  min(site.counts.available(need), at.forecast.available(need, call))
+}
+
+fn van_size(plan: Plan, vans: Fleet) -> VanSize {
+  match vans {
+    :assumed(size) => size
+    :listed(listed) =>
+      listed.first_where(van => van.name == plan.van)?.size else panic("a plan names its van")
+  }
+}
