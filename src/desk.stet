@@ -1,6 +1,6 @@
 // The dispatcher's desk: what is on the screen and selected, and what can be done about it.
 import zone { Zone }
-import ./fleet { Fleet }
+import ./fleet { Fleet, VanSize }
 import ./ledger { Outcome, is_under_way, was_just_seen }
 import ./monitor { Monitor }
 import ./outlook { Advice, Outlook, max_count_age }
@@ -20,6 +20,12 @@ pub table Tab   | title: Str {
 // What a row is about, which stays the same while the rows are reordered.
 type RowKey = shortage(Text, Need) | transfer(Size) | van(Text)
 
+// What makes a suggestion the same one, while its load and its times change. The stations are ids.
+data SuggestionKey { tab: Tab, row: RowKey, van: Text?, source: Text, destination: Text }
+
+// The dispatcher's number of bikes for one suggestion.
+data Choice { key: SuggestionKey, bikes: VanSize }
+
 // The large parts are Frozen, since the whole state is copied for every key.
 pub type Desk {
   pub readonly watch: Frozen<Monitor>,
@@ -30,8 +36,9 @@ pub type Desk {
   pub readonly now: Moment,
   pub readonly tab: Tab = :stations,
   pub readonly selected: Size = 0,
-  // For the selected row, if that's a station or a neighborhood.
+  // For the selected row, if that's a station or a neighborhood. It has the program's own load.
   pub readonly advice: Advice? = none,
+  choice: Choice? = none,
   // What the last key did.
   pub notice: Text = "",
   pub key_presses: Size = 0,
@@ -156,6 +163,18 @@ pub fn Desk.show_tab(edit self, tab: Tab) {
 pub fn Desk.select(edit self, row: Size) {
   @selected = row
   @advice = @advice_for_selection()
+  if @choice is some(made) and @suggestion_key() != made.key { @choice = none }
+}
+
+fn Desk.suggestion_key(self) -> SuggestionKey? {
+  some(:send(plan)) = @advice else return none
+  SuggestionKey {
+    tab: @tab,
+    row: @key_of(try @selected_shortage()),
+    van: plan.van,
+    source: plan.source.id,
+    destination: plan.destination.id,
+  }
 }
 
 // The selected station's shortage, or the one at the center of the selected neighborhood.
@@ -188,6 +207,24 @@ fn Desk.advice_for_selection(self) -> Advice? {
   @ahead.advice(@watch.ledger, targets, at.need, @vans)
 }
 
+// The suggestion on the screen. It has the dispatcher's number of bikes, or as many of them as fit.
+pub fn Desk.offer(self) -> Plan? {
+  some(:send(plan)) = @advice else return none
+  made = @choice else return plan
+  Plan { ..plan, bikes: min(made.bikes, planner.largest_load(plan, @ahead.city, @vans)) }
+}
+
+// Adds this many bikes to the load on the screen, or takes them off if it's negative.
+pub fn Desk.change_load(edit self, step: Int) {
+  (some(shown), some(key)) = (@offer(), @suggestion_key()) else return
+  bikes = shown.bikes + step
+  if bikes > planner.largest_load(shown, @ahead.city, @vans) {
+    @notice = "No more bikes would fit the van and both stations."
+  } else if bikes >= 1 {
+    @choice = Choice { key, bikes }
+  }
+}
+
 // The counts have the working bikes and the free docks for the load.
 spec fn can_be_done(plan: Plan, counted: Snapshot) -> Bool {
   1 <= plan.bikes
@@ -207,13 +244,13 @@ pub fn Desk.accept(edit self, now: Moment) {
   }
 
   // The last condition only leaves out the last moment that a clock can hold.
-  claim if old @advice is some(:send(plan))
+  claim if (old self).offer() is some(plan)
       and now - old @ahead.counted_at <= 10m
       and now < now + 1h {
     any job in @watch.ledger.open { begins(job, plan, now) }
   }
 
-  claim if old @advice is some(:send(plan)) {
+  claim if (old self).offer() is some(plan) {
     old @watch.latest is some(counted)
       and can_be_done(plan, counted)
       and planner.suits_van(plan, @vans, old @watch.ledger)
@@ -224,7 +261,8 @@ pub fn Desk.accept(edit self, now: Moment) {
     every job in @watch.ledger.open { (old @watch.ledger.open).has(job) }
   }
 
-  some(:send(plan)) = copy @advice else return
+  plan = @offer() else return
+  @choice = none
   if now - @ahead.counted_at > max_count_age {
     @update(now, _ => {})
     @notice = "Not accepted: the counts have grown too old."

@@ -149,8 +149,10 @@ fn next_delivery(state: Desk) -> Text? {
 }
 
 // Each name has a line of its own, so that a long one can't hide another.
-fn suggestion(state: Desk, plan: Plan) {
-  load = words.bikes(plan.bikes)
+fn suggestion(state: Desk, own: Plan) {
+  plan = state.offer() else panic("advice to send a van is on offer")
+  var load = words.bikes(plan.bikes)
+  if plan.bikes != own.bikes { load.add(" (was {own.bikes})") }
   if plan.van is some(van) {
     ui.label("Suggested: {van} takes {load}", style: suggested)
     pickup = state.clock(state.now + 1m * plan.pickup)

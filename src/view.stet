@@ -38,8 +38,11 @@ fn keys(edit state: Desk, now: Moment) {
     false
   })
 
-  if state.advice is some(:send(_)) and ui.is_pressed(:char('a'), help: "accept") {
-    state.accept(now)
+  if state.advice is some(:send(_)) {
+    if ui.is_pressed(:char('a'), help: "accept") { state.accept(now) }
+    if ui.is_pressed(:char('+'), help: "or = more bikes") { state.change_load(1) }
+    if ui.is_pressed(:char('=')) { state.change_load(1) }
+    if ui.is_pressed(:char('-'), help: "fewer") { state.change_load(-1) }
   }
 
   if state.cancelable() is not none and ui.is_pressed(:char('x'), help: "cancel the transfer") {

@@ -158,10 +158,15 @@ fn Desk.read(edit self, after: Duration, hill: Int, quay: Int) {
   @observe(hill_and_quay(eight_am + after, hill, quay), eight_am + after)
 }
 
-// At eight, Hill is empty, Quay has this many bikes, and the suggestion is accepted.
-fn accepted_from(quay: Int) -> Desk {
+// At eight, Hill is empty and Quay has this many bikes.
+fn offered_from(quay: Int) -> Desk {
   var state = Desk.new(Monitor.new(), :assumed(20), Zone.new_utc(), eight_am)
   state.read(0m, 0, quay)
+  state
+}
+
+fn accepted_from(quay: Int) -> Desk {
+  var state = offered_from(quay)
   state.accept(eight_am)
   state
 }
@@ -372,4 +377,64 @@ test "fifty vans with the longest names fit 80 by 24" {
   expect screen.contains("{letters}10 1000000 Quay off duty, 10 bikes on board")
   expect screen.contains("Vans (49)") and screen.contains("q quit")
   expect screen_after(edit state, "\x1b[F").contains("{letters}59 1000000 its depot free")
+}
+
+// Whether the station at this position is forecast to have `before` bikes, and `after` from a
+// minute.
+fn Desk.steps_at(self, station: Size, minute: Int, before: Int, after: Int) -> Bool {
+  @ahead.city[station].forecast.bikes[..]
+    == List.filled_by(61, at => Size(if at < minute { before } else { after }))[..]
+}
+
+test "+ and = add to the load, which is in no forecast until it's accepted" {
+  var state = offered_from(18)
+  expect screen_after(edit state, "{each("1", "2")}++=")
+    .contains("Suggested: 13 bikes (was 10) from Quay │\n│ by 08:19 to Hill")
+  expect state.steps_at(0, 19, 0, 0) and state.steps_at(1, 10, 18, 18)
+  screen = screen_after(edit state, "a")
+  expect screen.contains("Accepted #1: 13 bikes from Quay to Hill.")
+  expect screen.contains("Under way: #1, 13 bikes from Quay to Hill")
+  expect state.steps_at(0, 19, 0, 13) and state.steps_at(1, 10, 18, 5)
+}
+
+test "- stops at one bike, and the program's own load is given only if it differs" {
+  var state = offered_from(18)
+  expect screen_after(edit state, "-".repeat(12)).contains("Suggested: 1 bike (was 10) from Quay")
+  expect screen_after(edit state, "+".repeat(9)).contains("Suggested: 10 bikes from Quay")
+}
+
+test "+ stops at the most that fits, says so, and doesn't store up the other presses" {
+  var state = offered_from(18)
+  expect not screen_after(edit state, "+".repeat(8)).contains("No more")
+  screen = screen_after(edit state, "+++")
+  expect screen.contains("18 bikes (was 10)") and screen.contains("No more bikes would fit")
+  state.read(30s, 0, 19)
+  expect screen_after(edit state, "").contains("18 bikes (was 10)")
+  expect screen_after(edit state, "-").contains("17 bikes (was 10)")
+}
+
+test "an accepted load can't be changed, and it's the one that the counts have to confirm" {
+  var state = offered_from(18)
+  _ = screen_after(edit state, "++a")
+  before = screen_after(edit state, each("1", "3"))
+  expect screen_after(edit state, each("+", "=", "-")) == before and not before.contains("fewer")
+  quay = each(10, 11)
+  state.read(2m, 0, quay)
+  [job] = state.watch.ledger.open else panic("one was accepted")
+  expect job.bikes == 12 and (job.pickup.confirmed_at is not none) == (quay == 10)
+}
+
+test "a load that's lowered to under five has to be marked by hand" {
+  var state = offered_from(18)
+  expect screen_after(edit state, "------a").contains("must be marked by hand")
+  state.read(2m, 4, 14)
+  expect screen_after(edit state, "3").count("not confirmed") == 2
+}
+
+test "a changed load keeps its van and its times, though another van would now do better" {
+  var state = with_fleet([blue(), van_at("Red", 1400, 6)])
+  stops = "│\n│ at 08:04 from Quay │\n│ by 08:13 to Hill"
+  expect screen_after(edit state, each("", "+")).contains("Red takes 6 bikes {stops}")
+  expect screen_after(edit state, "-").contains("Red takes 5 bikes (was 6) {stops}")
+  expect screen_after(edit state, "adx4").contains("Red 6 Quay 5 bikes on board")
 }
