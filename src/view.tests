@@ -438,3 +438,110 @@ test "a changed load keeps its van and its times, though another van would now d
   expect screen_after(edit state, "-").contains("Red takes 5 bikes (was 6) {stops}")
   expect screen_after(edit state, "adx4").contains("Red 6 Quay 5 bikes on board")
 }
+
+test "my number stays through readings and minutes, even while it's the program's own" {
+  var state = offered_from(18), larger = hill_and_quay(eight_am + 30s, 0, 17)
+  larger.stations[0].counts.docks = 24
+  _ = screen_after(edit state, "{each("1", "2")}++")
+  state.observe(larger, larger.at)
+  expect screen_after(edit state, "").contains("Suggested: 12 bikes from Quay")
+  state.read(1m, 0, 17)
+  expect screen_after(edit state, "").contains("Suggested: 12 bikes (was 10) from Quay")
+  state.advance(eight_am + 5m)
+  expect screen_after(edit state, "").contains("12 bikes (was 10) from Quay │\n│ by 08:24 to Hill")
+}
+
+// Hill is empty, and Mill is a second source, further off than Quay.
+fn with_mill(after: Duration, quay: Int = 18) -> Snapshot {
+  var counted = hill_and_quay(eight_am + after, 0, quay)
+  counted.stations.push(station_at("Mill", -2600, 18, 2))
+  counted
+}
+
+test "my number is forgotten when the selection moves to another row" {
+  var state = offered_from(18), counted = with_mill(1s)
+  counted.stations.push(station_at("Park", -1900, 0, 20))
+  state.observe(counted, counted.at)
+  expect screen_after(edit state, "++\x1b[B").contains("Suggested: 10 bikes from Mill")
+  expect screen_after(edit state, "\x1b[A").contains("Suggested: 10 bikes from Quay")
+}
+
+test "another row or list forgets my number, even if it has the same suggestion" {
+  var state = offered_from(20)
+  (away, back) = each(("\x1b[B", "\x1b[A"), ("2", "1"))
+  expect screen_after(edit state, "++{away}").contains("Suggested: 10 bikes from Quay")
+  expect screen_after(edit state, back).contains("Suggested: 10 bikes from Quay")
+}
+
+test "my number doesn't pass to the row that takes its row's place" {
+  var state = offered_from(20)
+  expect screen_after(edit state, "\x1b[B++").contains("12 bikes (was 10) from Quay")
+  state.read(30s, 0, 19)
+  expect screen_after(edit state, "").contains("Suggested: 10 bikes from Quay")
+}
+
+test "my number follows its row down the ranking" {
+  var state = offered_from(18), counted = hill_and_quay(eight_am + 30s, 0, 18)
+  counted.stations.insert(0, station_at("Lane", 6000, 0, 20))
+  _ = screen_after(edit state, "++")
+  state.observe(counted, counted.at)
+  expect state.selected == 1 and screen_after(edit state, "").contains("12 bikes (was 10)")
+}
+
+test "a key that doesn't move the selection leaves my number" {
+  var state = offered_from(18)
+  keys = each("1", "\x1b[A", "\x1b[B", "\x1b[H", "xdoh4")
+  expect screen_after(edit state, "++{keys}").contains("12 bikes (was 10)")
+}
+
+test "two idle minutes forget my number only if they move the selection" {
+  var state = offered_from(20), session = ui.Session.new((80, 24))
+  (keys, load) = each(("++", 12), ("\x1b[B++", 10))
+  session.send_keys(keys)
+  for (wait, bikes) in [(0s, 12), (121s, load)] {
+    session.advance(wait)
+    _ = session.render((edit provider) => with ui.View = edit provider {
+      show(edit state, eight_am)
+    })
+
+    expect state.offer()?.bikes == bikes
+  }
+}
+
+test "another source forgets my number for good" {
+  var state = offered_from(18)
+  state.observe(with_mill(1s), eight_am + 1s)
+  expect screen_after(edit state, "--").contains("Suggested: 8 bikes (was 10) from Quay")
+  state.observe(with_mill(31s, quay: 2), eight_am + 31s)
+  expect screen_after(edit state, "").contains("Suggested: 10 bikes from Mill")
+  state.observe(with_mill(1m), eight_am + 1m)
+  expect screen_after(edit state, "").contains("Suggested: 10 bikes from Quay")
+}
+
+test "another destination forgets my number" {
+  var state = offered_from(18)
+  state.observe(three_stations(eight_am + 1s, 20, 2, 2), eight_am + 1s)
+  expect screen_after(edit state, "--").contains("(was 10) from Hill │\n│ by 08:19 to Quay")
+  state.observe(three_stations(eight_am + 31s, 20, 2, 18), eight_am + 31s)
+  expect screen_after(edit state, "").contains("10 bikes from Hill │\n│ by 08:20 to Mill")
+}
+
+test "another van forgets my number" {
+  var state = with_fleet([blue(), van_at("Red", 1400, 5)])
+  expect screen_after(edit state, "------").contains("Blue takes 4 bikes (was 10)")
+  state.read(30s, 0, 7)
+  expect screen_after(edit state, "").contains("Red takes 5 bikes │")
+}
+
+test "my number doesn't come back after a time with no suggestion, or after accepting" {
+  var state = offered_from(18)
+  _ = screen_after(edit state, "++")
+  match each("no supply", "old counts", "accepted") {
+    "no supply" => state.read(30s, 0, 2)
+    "old counts" => state.advance(eight_am + 11m)
+    else => _ = screen_after(edit state, "ax")
+  }
+
+  state.read(12m, 0, 18)
+  expect screen_after(edit state, "").contains("Suggested: 10 bikes from Quay")
+}
