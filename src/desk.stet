@@ -214,6 +214,12 @@ pub fn Desk.offer(self) -> Plan? {
   Plan { ..plan, bikes: min(made.bikes, planner.largest_load(plan, @ahead.city, @vans)) }
 }
 
+// The warning for while the dispatcher's number doesn't fit, which the driver may have been told.
+pub fn Desk.load_problem(self) -> Text? {
+  (wanted, shown) = (try @choice?.bikes, try @offer()?.bikes)
+  if shown < wanted { "Only {shown} of the {wanted} that you chose would fit now." } else { none }
+}
+
 // Adds this many bikes to the load on the screen, or takes them off if it's negative.
 pub fn Desk.change_load(edit self, step: Int) {
   (some(shown), some(key)) = (@offer(), @suggestion_key()) else return

@@ -26,7 +26,12 @@ pub fn show(edit state: Desk, now: Moment) {
     }
   }))
 
-  ui.label(state.notice, style: Style { bold: true })
+  if state.load_problem() is some(problem) {
+    ui.label(problem, style: warning)
+  } else {
+    ui.label(state.notice, style: Style { bold: true })
+  }
+
   keys(edit state, now)
   ui.key_help()
 }

@@ -1,6 +1,6 @@
 // A Session runs the view with no terminal.
 import zone { Zone }
-import ./fleet { Van }
+import ./fleet { Fleet, Van }
 import ./monitor { Monitor }
 import ./station { Snapshot }
 import ./samples {
@@ -544,4 +544,52 @@ test "my number doesn't come back after a time with no suggestion, or after acce
 
   state.read(12m, 0, 18)
   expect screen_after(edit state, "").contains("Suggested: 10 bikes from Quay")
+}
+
+test "a number that stops fitting is cut, with a warning, and the keys act on what's shown" {
+  var state = offered_from(18), counted = hill_and_quay(eight_am + 30s, 0, 18)
+  if each(false, true) {
+    counted.stations[0].counts.docks = 13
+    counted.stations[0].counts.broken_docks = 7
+  } else {
+    counted.stations[1].counts.bikes = 13
+    counted.stations[1].counts.broken_bikes = 5
+  }
+
+  _ = screen_after(edit state, "++++++")
+  state.observe(counted, counted.at)
+  screen = screen_after(edit state, "")
+  expect screen.contains("Suggested: 13 bikes (was ")
+  expect screen.contains("Only 13 of the 16 that you chose would fit now.")
+  (keys, load) = each(("a", 13), ("+a", 13), ("-a", 12))
+  expect screen_after(edit state, keys).contains("Accepted #1: {load} bikes")
+  expect state.watch.ledger.open[0].bikes == load
+}
+
+test "a number that was cut comes back when it fits, unless another has been chosen" {
+  var state = offered_from(18)
+  _ = screen_after(edit state, "++++++")
+  state.read(30s, 0, 13)
+  (keys, load) = each(("", 16), ("+", 16), ("-", 12))
+  _ = screen_after(edit state, keys)
+  state.read(1m, 0, 18)
+  screen = screen_after(edit state, "")
+  expect screen.contains("{load} bikes (was 10)") and not screen.contains("Only")
+}
+
+test "a cut load fits 80 by 24, with long names and other warnings" {
+  vans = each(Fleet.assumed(20), Fleet.listed([van_at("車".repeat(12), 0, 20)]))
+  var state = Desk.new(Monitor.new(), vans, Zone.new_utc(), eight_am)
+  state.read(0m, 20, 2)
+  _ = screen_after(edit state, "++++++")
+  var counted = hill_and_quay(eight_am + 1m, 20, 7)
+  counted.stations[0].name = "Hill ".repeat(30)
+  counted.stations[0].reported_at = counted.at - 24h + 1m
+  state.observe(counted, counted.at)
+  state.feed_problem = "it's down ".repeat(12)
+  state.save_problem = "the disk is full"
+  screen = screen_after(edit state, "")
+  expect screen.count("silent for 23 hours 59 min") == 2
+  expect screen.contains(each("13 bikes (was 10)", "from Hill", "to Quay", "Only 13 of the 16"))
+  expect screen.contains(each("the disk is full", "full now 20 0", "╰", "- fewer", "q quit"))
 }
