@@ -4,7 +4,7 @@ import ./fleet { Fleet, Van }
 import ./monitor { Monitor }
 import ./station { Snapshot }
 import ./samples {
-  Sketch, city_of, desk_at_eight, eight_am, hill_and_quay, station_at, three_stations, van_at,
+  Few, Sketch, city_of, desk_at_eight, eight_am, hill_and_quay, station_at, three_stations, van_at,
 }
 
 // Returns the text on the screen after these keys are typed, with each run of spaces made one.
@@ -592,4 +592,47 @@ test "a cut load fits 80 by 24, with long names and other warnings" {
   expect screen.count("silent for 23 hours 59 min") == 2
   expect screen.contains(each("13 bikes (was 10)", "from Hill", "to Quay", "Only 13 of the 16"))
   expect screen.contains(each("the disk is full", "full now 20 0", "╰", "- fewer", "q quit"))
+}
+
+// The load that the screen suggests, read from its text.
+fn load_in(screen: Str) -> Int? {
+  rest = try screen.cut_text("Suggested: ").1
+  rest.trim_prefix("Blue takes ").cut(' ').0.to_int()
+}
+
+type Move = more | fewer | reading | wait | accept
+
+test "whatever is pressed or read, the load on the screen fits, and is the one that's accepted" (
+  moves: [(Move, Few, Few); 20],
+  has_fleet: Bool,
+) {
+  vans: Fleet = if has_fleet { :listed([van_at("Blue", 0, 12)]) } else { :assumed(12) }
+  var state = Desk.new(Monitor.new(), vans, Zone.new_utc(), eight_am)
+  var counted = hill_and_quay(eight_am, 0, 18)
+  state.observe(counted, counted.at)
+  for (move, number, broken) in moves {
+    match move {
+      :more => _ = screen_after(edit state, "+".repeat(number))
+      :fewer => _ = screen_after(edit state, "-".repeat(number))
+      :reading => {
+        counted = hill_and_quay(state.now + 30s, 0, 18 - number)
+        counted.stations[0].counts.docks -= broken
+        counted.stations[0].counts.broken_docks = broken
+        state.observe(counted, counted.at)
+      }
+      :wait => state.advance(state.now + 20s * number)
+      :accept => {}
+    }
+
+    shown = load_in(screen_after(edit state, ""))
+    expect (shown is none) == (state.advice is not some(:send(_)))
+    load = shown else continue
+    expect 1 <= load <= 12
+    expect load <= counted.stations[0].counts.docks and load <= counted.stations[1].counts.bikes
+    if move is :accept {
+      _ = screen_after(edit state, "a")
+      expect state.watch.ledger.open.map(job => job.bikes) == [load]
+      state.cancel(state.now)
+    }
+  }
 }

@@ -34,6 +34,8 @@ def timed(program, label, keys, expected):
 with start("busy", lambda at: [(0, 20), (20, 0), (9, 11)][at % 3]) as program:
     program.press("", "Suggested")
     timed(program, "20 suggestions", "\x1b[B" * 20 + "4", "Holds")
+    timed(program, "40 changes of load", "1" + "+" * 20 + "-" * 20, "1 bike (was")
+    program.press("4", "Holds")
     timed(program, "off duty", "o", "off duty")
     timed(program, "sent home", "h", "empty and")
     program.press("o1" + "a\x1b[B" * 60, "No van is free")

@@ -21,7 +21,9 @@ for name, bikes_at in [("mixed", lambda at: [0, 20, 9][at % 3]), ("empty", lambd
     with Program("--folder", name, "--data", f"{name}-data") as program:
         program.press("", "Suggested")
         shown = time.monotonic()
-        program.press("2a", "Accepted")
+        program.press("2", "Around")
+        program.press("+", "(was")
+        program.press("a", "Accepted")
         print(f"{name}: shown in {shown - start:.2f} s, accepted in {time.monotonic() - shown:.2f} s")
         program.press("3d", "Marked")
         program.quit()
