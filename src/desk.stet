@@ -76,7 +76,14 @@ pub fn Desk.new(take watch: Monitor, take vans: Fleet, take local: Zone, now: Mo
   made
 }
 
+// The dispatcher's number, which was `had`, has stayed if its suggestion has, and is otherwise
+// gone.
+spec fn Desk.follows_choice(self, had: Choice?) -> Bool {
+  if had is some(made) and @suggestion_key() == made.key { @choice == had } else { @choice is none }
+}
+
 pub fn Desk.observe(edit self, snapshot: Snapshot, now: Moment) {
+  claim @follows_choice(old @choice)
   claim @watch.ledger.carries_on(old @watch.ledger, now)
 
   local = @local
@@ -90,6 +97,7 @@ pub fn Desk.observe(edit self, snapshot: Snapshot, now: Moment) {
 
 // Moves the outlook on at each new minute, whether or not the feed has anything new.
 pub fn Desk.advance(edit self, now: Moment) {
+  claim identical(self, old self) or @follows_choice(old @choice)
   claim @watch.ledger.carries_on(old @watch.ledger, now)
 
   if now.round_down(1m) != @now.round_down(1m) {
@@ -156,11 +164,15 @@ pub fn Desk.tabs(self) -> List<Tab> {
 }
 
 pub fn Desk.show_tab(edit self, tab: Tab) {
+  claim @follows_choice(old @choice)
+
   @tab = tab
   @select(0)
 }
 
 pub fn Desk.select(edit self, row: Size) {
+  claim @follows_choice(old @choice)
+
   @selected = row
   @advice = @advice_for_selection()
   if @choice is some(made) and @suggestion_key() != made.key { @choice = none }
@@ -209,6 +221,24 @@ fn Desk.advice_for_selection(self) -> Advice? {
 
 // The suggestion on the screen. It has the dispatcher's number of bikes, or as many of them as fit.
 pub fn Desk.offer(self) -> Plan? {
+  claim (result is not none) == (@advice is some(:send(_)))
+
+  // Only its load can differ from the program's own, and only by the dispatcher's choice.
+  claim if result is some(shown) and @advice is some(:send(own)) {
+    identical(shown, Plan { ..own, bikes: shown.bikes })
+      and shown.bikes
+        == if @choice is some(made) {
+          min(made.bikes, planner.largest_load(own, @ahead.city, @vans))
+        } else {
+          own.bikes
+        }
+  }
+
+  // No driver is sent for bikes that won't be there, or with more than the van or the docks take.
+  claim if result is some(shown) {
+    1 <= shown.bikes and planner.could_move(shown, shown.bikes, @ahead.city, @vans)
+  }
+
   some(:send(plan)) = @advice else return none
   made = @choice else return plan
   Plan { ..plan, bikes: min(made.bikes, planner.largest_load(plan, @ahead.city, @vans)) }
@@ -222,9 +252,19 @@ pub fn Desk.load_problem(self) -> Text? {
 
 // Adds this many bikes to the load on the screen, or takes them off if it's negative.
 pub fn Desk.change_load(edit self, step: Int) {
-  (some(shown), some(key)) = (@offer(), @suggestion_key()) else return
+  // It changes no transfer or forecast, and nothing of the suggestion but its load.
+  claim identical(self, Desk { ..old self, choice: @choice, notice: @notice })
+  claim if old @advice is not some(:send(_)) { identical(self, old self) }
+  claim if (old self).offer() is some(before) and @advice is some(:send(own)) {
+    asked = before.bikes + step
+    is_possible = 1 <= asked <= planner.largest_load(own, @ahead.city, @vans)
+    @offer() is some(after) and after.bikes == if is_possible { asked } else { before.bikes }
+  }
+
+  some(:send(own)) = @advice else return
+  (some(shown), some(key)) = (@offer(), @suggestion_key()) else panic("advice is for a row")
   bikes = shown.bikes + step
-  if bikes > planner.largest_load(shown, @ahead.city, @vans) {
+  if bikes > planner.largest_load(own, @ahead.city, @vans) {
     @notice = "No more bikes would fit the van and both stations."
   } else if bikes >= 1 {
     @choice = Choice { key, bikes }
@@ -244,7 +284,7 @@ spec fn can_be_done(plan: Plan, counted: Snapshot) -> Bool {
 
 // Accepts the transfer that's on the screen.
 pub fn Desk.accept(edit self, now: Moment) {
-  claim if old @advice is not some(:send(_)) { identical(self, old self) }
+  claim if old @advice is not some(:send(_)) { identical(self, old self) } else { @choice is none }
   claim every job in old @watch.ledger.open {
     if is_under_way(job, now) { @watch.ledger.open.has(job) }
   }
@@ -256,10 +296,17 @@ pub fn Desk.accept(edit self, now: Moment) {
     any job in @watch.ledger.open { begins(job, plan, now) }
   }
 
-  claim if (old self).offer() is some(plan) {
+  claim if old @advice is some(:send(plan)) {
     old @watch.latest is some(counted)
       and can_be_done(plan, counted)
       and planner.suits_van(plan, @vans, old @watch.ledger)
+  }
+
+  // The load still fits if the dispatcher has changed it.
+  claim if (old self).offer() is some(plan) {
+    old @watch.latest is some(counted)
+      and can_be_done(plan, counted)
+      and planner.could_move(plan, plan.bikes, old @ahead.city, @vans)
   }
 
   // Nothing is accepted from counts that are over 10 minutes old at this very moment.
