@@ -18,7 +18,9 @@ A new system has only its current counts to go on. Trends appear within minutes,
 |-|-|
 | 1, 2, 3, 4, Left, Right | Shows the stations, the neighborhoods, the transfers or, with a fleet, the vans |
 | Up, Down, Page Up, Page Down, Home, End | Selects a row, which is explained below the list |
-| a | Accepts the suggested transfer |
+| + or = | Adds a bike to the suggested load, if it would fit |
+| - | Takes a bike off the suggested load, down to 1 |
+| a | Accepts the suggested transfer, with the load that's shown |
 | x | Cancels the selected row's transfer |
 | d | Marks that transfer's pickup as done, or its delivery if the pickup is done already |
 | o | Takes the selected van off duty, or puts it back on. Its open transfer goes on |
@@ -27,6 +29,11 @@ A new system has only its current counts to go on. Trends appear within minutes,
 | q | Quits |
 
 *Walk* is the longest walk in the hour, to the nearest station that will then have a bike or a dock. *Stranded* is the riders who are expected to be turned away. A row is red if nothing is left within 400 m, and yellow if that will happen. The screen fits 80 by 24, and has a map from 120 columns. NOTES.md has the finer rules.
+
+## Changing a load
+If you know more than the forecast does, change the load before you accept it. The suggestion then says, for example, "13 bikes (was 10)". The program's own loads leave two bikes and two docks to spare. Yours may use those, but can't be more than the van holds, the source has or the destination can take. If your number stops fitting, the load is cut to the most that does, with a warning, until it fits again.
+
+Your number stays through new readings and minutes. It's forgotten when you accept, when the selection moves to another row or list, or when the row has no suggestion, or one with another van or station. After two minutes without a key the selection goes back to the top, which forgets a number on any other row.
 
 ## A fleet
 Without `--fleet`, there's always a van 10 minutes from the source. `--fleet FILE` lists the real ones, in place of `--van`. Each line has a name of 1 to 12 characters, how many bikes the van holds, and its depot's latitude and longitude. This is a fleet for the demo's town:
@@ -50,7 +57,7 @@ The numbers are those of the rules in NOTES.md. The proofs are about calls that 
    *Only tested:* that every usable pair of readings is learned from, once and under the right hour; how much is borrowed; and that running out between two readings lowers no rate.
 2. **Broken bikes and docks.** At every minute, a forecast's bikes and free docks together are no more than the working bikes and free docks that were counted, and exactly that many if the station is renting and taking returns. Given the same rates and van, the broken counts change no forecast.
    *Only tested:* reading the working and broken counts from the feed.
-3. **A transfer fits.** The suggestion that the desk holds is between two different stations, and fits the van that it names, the source's working bikes and the destination's free working docks, by the latest counts. By the feed's date, which isn't each station's own, those were at most 10 minutes old when the outlook was worked out. The forecast has two more of each to spare from the van's call to the end of the hour. Its times are that van's, from its depot or its last stop, and it delivers within 45 minutes. Accepting it opens a transfer with that van, those stations and that load, or none if the counts are over 10 minutes old by then. The planner only suggests a van for a station that's open, and is forecast to be empty, or full, when the van calls or later.
+3. **A transfer fits.** The suggestion that the desk holds is between two different stations, and fits the van that it names, the source's working bikes and the destination's free working docks, by the latest counts. By the feed's date, which isn't each station's own, those were at most 10 minutes old when the outlook was worked out. Whether or not you've changed the load, the forecast has those bikes and docks when the van calls. With the program's own load, it has two more of each to spare from then to the end of the hour. Its times are that van's, from its depot or its last stop, and it delivers within 45 minutes. Accepting it opens a transfer with that van, those stations and that load, or none if the counts are over 10 minutes old by then. The planner only suggests a van for a station that's open, and is forecast to be empty, or full, when the van calls or later.
    *Only tested:* that a transfer is found when one would help, and which van and partner are chosen, which is compared with trying them all.
 4. **Nothing is promised twice.** No station is in two open transfers, and none that's in one is suggested for another. The first is also checked at run time, on each acceptance and when the saved data is read. Nor is a station of an ended transfer suggested from counts taken within 5 minutes of the van's being confirmed there.
    *Only tested:* that this is long enough for a second load to fit beside the first, for vans that unload steadily in up to 10 minutes.
@@ -65,5 +72,9 @@ The numbers are those of the rules in NOTES.md. The proofs are about calls that 
    *Only tested:* the rest of reading the file, and which van is named when none is free.
 10. **Bikes on board.** A transfer that's canceled, confirmed or expired leaves its van empty at the destination if the delivery was confirmed or marked, at the source with the whole load if only the pickup was, and otherwise as it was. Once a van has bikes on board, no reading, wait or action at the desk changes their number, other than sending that van home.
     *Only tested:* that only h sends a van home, that an empty van stays where it was left, that its place is the station's, and that all this survives a restart.
+11. **The load that's accepted.** The desk offers the program's own load, or else your number, cut to the most that fits. Accepting opens that load, and forgets your number. Readings, minutes and moves of the selection keep the number while the suggestion counts as the same one, and forget it otherwise.
+    *Only tested:* that the screen prints the load on offer, which suggestions count as the same, and that no two stations have one id, which "the most" relies on.
+12. **Changing a load.** A change moves the load by exactly its step, or not at all if that would take it under 1 or over the most that fits. It changes no van, station, time, forecast or accepted transfer, and with no suggestion it changes nothing.
+    *Only tested:* that +, = and - make those changes.
 
 How the two rates make a station's drift, the neighborhoods, the screen and its keys, the feed and saving are only tested. The learning is also tested against a plain model and the demo town's known demand, and the built program is run on 5,000 stations, with and without 50 vans. It hasn't been tried on a real system's feed, and HTTPS has only been tried by hand.
