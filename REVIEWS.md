@@ -1,0 +1,39 @@
+# Reviews
+
+## 2027-01-08, at b745ecc
+I read the code, and ran the built program on a terminal, with feeds that changed under it. Longer waits were tried in a `Session`.
+
+**What I tried.** Loads that were raised, lowered, cut and restored; keys pressed twice; 1,001 transfers; a restart with bikes on board; and the 10-minute and one-hour edges. A feed that was missing, cut short, faulty, replaced or relinked, and one of 5,000 stations over HTTP. Saved data that was cut short, moved, linked or used by two copies, and a closed terminal. Wide names, control characters, time zones, and 14,000 random keys with resizes in the demo. I saw no panic, no saved data lost without a warning, and no load that didn't fit.
+
+Unless a case says otherwise, it has no saved data and no fleet, and each station has 20 docks. Hill is empty, and Quay is 1 km north of it with 18 bikes.
+
+### Bugs, worst first
+1. **Pressing d twice marks another van's pickup, and pressing x twice cancels another van's transfer.**
+   - *Input:* Park is 1.9 km south of Hill and empty, and Mill is 3.4 km south of Hill with 18 bikes. Press a on Park's row (#1). Press Down for Hill, + eight times, and a (#2, with 18 bikes). Press Home, which selects Quay, "empty in 10 min", with "Under way: #2". Press d twice, for its two stops.
+   - *Right:* #1 is untouched, since the dispatcher never selected it. README.md says that d marks the pickup and then the delivery, and the test "marking once too often doesn't reach the next transfer" asks for this in the Transfers list.
+   - *Seen:* the first d marks #2's pickup, Quay's row goes, and Park becomes selected. The second says "Marked as done: #1's pickup at Mill.", and #2's delivery is still awaited. A mark is final, so #1's pickup is out of Mill's forecast before its van has called. With x twice in place of d, both transfers are canceled.
+2. **The selection jumps to another neighborhood, though the selected one is still listed.**
+   - *Input:* Hill and Dale, 200 m north of it, are empty, and Quay is 1.5 km north of Hill. Kiosk, 500 m south of Hill, is empty and not renting. Park, 5 km south, is empty, and Mill, 6 km south, has 18 bikes. Press 2, which selects the neighborhood of Hill and Dale, and + three times. In the next reading, Kiosk is renting and has 1 bike.
+   - *Right:* that neighborhood stays selected. It has the same two stations, both still cut off, and NOTES.md says that the selection follows its row as the ranking changes.
+   - *Seen:* it's now second, under Dale's name, and Park is selected. Without a key or a warning, "13 bikes (was 10) from Quay" has become 10 bikes from Mill to Park.
+3. **"No more bikes would fit" is shown when more would, and not always when none would.**
+   - *Input:* press + five times, for 15. A reading has 12 bikes at Quay, which cuts the load to 12. Press +. The next reading has 18 again.
+   - *Right:* by NOTES.md, the refused + says that no more would fit. After the last reading nothing should say so, since 18 fit.
+   - *Seen:* the + changes nothing on the screen. After the reading, the load is back at 15, and "No more bikes would fit the van and both stations." appears. Another + gives 16. The message also stays if + stops at Quay's 12 bikes, and a reading then brings it to 18.
+4. **From the 1,000th transfer on, the Stations list doesn't say which transfer serves a station.**
+   - *Input:* press a and x 1,000 times, and then a. The numbers are saved and never start again, so 50 transfers a day get there in three weeks.
+   - *Right:* Hill's Van column has "#1001", as its details do.
+   - *Seen:* "#10…".
+
+### Gaps, for the owner to decide
+README.md or NOTES.md allows each of these. I tried them, and each could hurt a user.
+- **A long radio call changes what a accepts.** With Park on the second row, I chose 13 bikes from Mill, waited two minutes and pressed a. That accepted 10 bikes from Quay to Hill. The ticket's reason for keeping the number is just such a call. Should a changed load hold the selection?
+- **A loaded van can be called free.** Blue was late for 10 bikes at Quay, which still had 18, when riders brought 7 to Hill. That confirmed the delivery. When Blue did collect, the transfer ended, with its delivery dated before its pickup, and Blue was "free" at Hill. Should a pickup that the counts show later undo such a delivery?
+- **Up to a third of a load can be forgotten on board.** Blue collected 18 bikes. Eight of Hill's docks then broke, so it was full after 12. The transfer was confirmed, and Blue was "free", though 6 bikes had nowhere to go.
+- **A station that closes can pass for the van.** Quay went from 18 bikes and 2 free docks to not renting, with 0 bikes and still 2 free docks. That confirmed the pickup, though no dock had been freed. Only 0 bikes and 0 docks count as a shutdown.
+- **+ can make a worse shortage than it mends, with no warning.** In bug 1, taking all 18 bikes puts Quay at the top of the list with a walk of 4.4 km, and raises Hill's from 1 km to 3.4 km. That only shows after accepting.
+- **A silent station can hide a neighborhood.** A station 100 m from Hill last reported 5 bikes 23 hours ago. Hill's walk is then 100 m, no neighborhood is listed, and nothing on the screen says that the neighbor is silent.
+- **A late van is forecast to deliver sooner than it could.** After 40 minutes with every bike still at Quay, Hill's forecast has the load in 1 minute, though loading and driving take 9.
+- **A van that wasn't accepted here is learned as riders.** In a quiet half hour, one took 10 of a station's 18 bikes. The station was then "empty in 23 min", with 12 riders stranded, and was offered 10 bikes back.
+
+I also noticed that a feed's files are refused, with "access is denied", if they're links that lead out of `--folder`. And on a terminal of 60 by 12 the suggestion is hidden, though a is still offered.
