@@ -51,30 +51,36 @@ Only a *free* van is suggested: one that's on duty, has no open transfer and has
 - **A slow feed overstates the pickups of a mostly empty station.**
 
 ## What's proved
-The numbers are those of the rules in NOTES.md. The proofs are about calls that return, and don't rule out a crash.
+The numbers are those of the rules in NOTES.md. The proofs cover what the program works out, and don't rule out a crash. For every rule, these parts are only tested:
+- reading the feed, the options and the fleet's file, and saving and restarting
+- what the screen prints, and which key does what
+- which row stays selected as the list changes, and that the suggestion, or the transfer that d and x act on, belongs to that row
+- the distance between two places, and how a station's rates of pickups and returns move its forecast
 
-1. **Time spent empty.** If either of two readings in a row has no bike to rent at a station, the time between them isn't counted as watched for pickups, and no pickup is forgotten. If the first has none, learning from the pair changes no rate of pickups, even one that another station or hour borrows. The same goes for docks and returns. An hour that has been watched for 30 minutes has its own trips over that time as its rate, and the forecast uses the learned rates.
+1. **Time spent empty.** If a station has no bike to rent in either of two readings in a row, the time between them isn't counted as time watched for pickups, and the pickups already counted are kept. If it has none in the first, what happens there between them changes no rate of pickups, even one that another station or hour borrows. The same goes for docks and returns. Once an hour of the day has been watched for 30 minutes, its rate is its own trips divided by the time watched. The forecast is given the learned rates.
    *Only tested:* that every usable pair of readings is learned from, once and under the right hour; how much is borrowed; and that running out between two readings lowers no rate.
 2. **Broken bikes and docks.** At every minute, a forecast's bikes and free docks together are no more than the working bikes and free docks that were counted, and exactly that many if the station is renting and taking returns. Given the same rates and van, the broken counts change no forecast.
-   *Only tested:* reading the working and broken counts from the feed.
-3. **A transfer fits.** The suggestion that the desk holds is between two different stations, and fits the van that it names, the source's working bikes and the destination's free working docks, by the latest counts. By the feed's date, which isn't each station's own, those were at most 10 minutes old when the outlook was worked out. Whether or not you've changed the load, the forecast has those bikes and docks when the van calls. With the program's own load, it has two more of each to spare from then to the end of the hour. Its times are that van's, from its depot or its last stop, and it delivers within 45 minutes. Accepting it opens a transfer with that van, those stations and that load, or none if the counts are over 10 minutes old by then. The planner only suggests a van for a station that's open, and is forecast to be empty, or full, when the van calls or later.
-   *Only tested:* that a transfer is found when one would help, and which van and partner are chosen, which is compared with trying them all.
-4. **Nothing is promised twice.** No station is in two open transfers, and none that's in one is suggested for another. The first is also checked at run time, on each acceptance and when the saved data is read. Nor is a station of an ended transfer suggested from counts taken within 5 minutes of the van's being confirmed there.
-   *Only tested:* that this is long enough for a second load to fit beside the first, for vans that unload steadily in up to 10 minutes.
-5. **An accepted transfer.** Each end is in its station's forecast until that end is confirmed or marked, or the transfer is canceled or an hour old, and not after that. It's there with its whole load, as far as the station has the bikes or the docks. No reading changes a load or an expiry, or undoes a confirmation or a mark. A reading of one station can only confirm that station's end, and only once its count has moved the van's way by two thirds of the load. Marking changes exactly one stop of the transfer that would be canceled: the pickup if that isn't confirmed, and else the delivery. It marks nothing in a transfer that has ended or is an hour old. Accepting, canceling or marking a transfer leaves the others that are under way as they were.
-   *Only tested:* which readings are compared, telling a van from riders, and that a van of 5 or more which does its job is confirmed. That's tried on drawn vans and feeds, with gaps, missing stations and restarts, and separately among light, steady riders. Heavier traffic can hide a van, or pass for one.
-6. **The ranking.** Every open station that's forecast to run out is listed, with the longest walk first. Its walk is the longest that a rider stranded there in the hour would take, to the nearest station that's forecast to have a bike, or a dock, at the minute when they set out.
-   *Only tested:* the distance between two places, the order of ties, and the count of stranded riders.
-7. **Small loads.** No reading confirms either stop of a load of under 5 bikes.
-8. **Silent stations.** A pair of readings changes nothing that's been seen of a station's riders if, in either, its last report is over 60 minutes before that reading's date. A station that's silent in the latest reading is never suggested as the source for one that lacks bikes, or the destination for one that lacks docks.
-   *Only tested:* reading the time of report from the feed, and that a silent station still gets a van for its own shortage.
-9. **Free vans.** No van is in two open transfers, which is also checked on each acceptance and when the saved data is read. With a fleet, a suggestion names one of its vans that's on duty, has no open transfer and has no bikes on board. No two vans that are read from a file have the same name.
-   *Only tested:* the rest of reading the file, and which van is named when none is free.
-10. **Bikes on board.** A transfer that's canceled, confirmed or expired leaves its van empty at the destination if the delivery was confirmed or marked, at the source with the whole load if only the pickup was, and otherwise as it was. Once a van has bikes on board, no reading, wait or action at the desk changes their number, other than sending that van home.
-    *Only tested:* that only h sends a van home, that an empty van stays where it was left, that its place is the station's, and that all this survives a restart.
-11. **The load that's accepted.** The desk offers the program's own load, or else your number, cut to the most that fits. Accepting opens that load, and forgets your number. Readings, minutes and moves of the selection keep the number while the suggestion counts as the same one, and forget it otherwise.
-    *Only tested:* that the screen prints the load on offer, which suggestions count as the same, and that no two stations have one id, which "the most" relies on.
-12. **Changing a load.** A change moves the load by exactly its step, or not at all if that would take it under 1 or over the most that fits. It changes no van, station, time, forecast or accepted transfer, and with no suggestion it changes nothing.
-    *Only tested:* that +, = and - make those changes.
+3. **A transfer fits.** A suggested load, changed or not, fits its van, the source's working bikes and the destination's free working docks, both as last counted and as forecast for the van's call. The program's own load also leaves two bikes and two docks to spare in the forecast, from the call to the end of the hour.
 
-How the two rates make a station's drift, the neighborhoods, the screen and its keys, the feed and saving are only tested. The learning is also tested against a plain model and the demo town's known demand, and the built program is run on 5,000 stations, with and without 50 vans. It hasn't been tried on a real system's feed, and HTTPS has only been tried by hand.
+   The two stations are different. The times are that van's, from its depot or its last stop, and it delivers within 45 minutes. The station that it's sent to help is open, and is forecast to be empty, or full, when the van calls or later. Accepting opens a transfer with that van, those stations and that load. Nothing is suggested or accepted from counts that are then over 10 minutes old by the feed's date, though a station's own report may be older.
+   *Only tested:* that a transfer is found when one would help, and that the best van and partner are chosen.
+4. **Nothing is promised twice.** No station is in two open transfers, which is also checked on each acceptance and when the saved data is read. A station that's in one isn't suggested for another. Once both stops are done, neither station is suggested from counts taken less than 5 minutes after the van was confirmed there.
+   *Only tested:* that a confirmed stop waits those 5 minutes if its transfer is canceled or expires, and that the wait is long enough for a second load to fit beside the first, for vans that unload steadily in up to 10 minutes.
+5. **An accepted transfer.** Each stop is in its station's forecast until it's confirmed or marked, or the transfer is canceled or an hour old, and not after that. It's there with its whole load, as far as the station has the bikes or the docks. No reading changes a load or an expiry, or undoes a confirmation or a mark. A station's counts can only confirm its own stop, and only once they've moved the van's way by two thirds of the load.
+
+   Marking a transfer changes exactly one stop: the pickup if that isn't confirmed, and else the delivery. It marks nothing in a transfer that has ended or is an hour old. Accepting, canceling or marking one transfer leaves the others that are under way as they were.
+   *Only tested:* which readings are compared, telling a van from light, steady riders, and that a van of 5 bikes or more which does its job is confirmed. Heavier traffic can hide a van, or pass for one.
+6. **The ranking.** Every open station that's forecast to run out is listed, with the longest walk first. Its walk is the longest that a rider stranded there in the hour would take, to the nearest station that's forecast to have a bike, or a dock, at the minute when they set out.
+   *Only tested:* the order of ties, the count of stranded riders, and the neighborhoods.
+7. **Small loads.** No reading confirms either stop of a load of under 5 bikes.
+8. **Silent stations.** A station is silent in a reading if its last report is over 60 minutes before that reading's date. Nothing is learned about it from two readings if it's silent in either. While it's silent, it's never suggested as the source for a station that lacks bikes, or the destination for one that lacks docks.
+   *Only tested:* that it still gets a van for its own shortage.
+9. **Free vans.** No van is in two open transfers, which is also checked on each acceptance and when the saved data is read. With a fleet, a suggestion names one of its vans that's on duty, has no open transfer and is listed with no bikes on board. No two vans that are read from a file have the same name.
+   *Only tested:* which van is named when none is free.
+10. **Bikes on board.** However a transfer ends, its van is listed as empty at the destination if the delivery was confirmed or marked, at the source with the whole load if only the pickup was, and otherwise as it was. Once a van is listed with bikes on board, only sending it home changes their number. A van that's listed as empty may still hold bikes, since two thirds of a load confirm a delivery, and so can riders.
+    *Only tested:* that an empty van stays where it was left, and that its saved position is the station's.
+11. **The load that's accepted.** The suggested load is the program's own, or else your number, cut to the most that fits. Accepting opens that load, and forgets your number.
+    *Only tested:* which readings and moves of the selection keep your number, and which forget it. "The most that fits", here and in rule 12, also relies on no two stations having the same id.
+12. **Changing a load.** Adding a bike, or taking one off, moves the load by exactly one, or not at all if that would take it under 1 or over the most that fits. It changes no van, station, time, forecast or accepted transfer, and with no suggestion it changes nothing.
+
+The learning is also tested against a plain model and the demo town's known demand, and the built program is run on 5,000 stations, with and without 50 vans. It hasn't been tried on a real system's feed, and HTTPS has only been tried by hand.
