@@ -37,3 +37,37 @@ README.md or NOTES.md allows each of these. I tried them, and each could hurt a 
 - **A van that wasn't accepted here is learned as riders.** In a quiet half hour, one took 10 of a station's 18 bikes. The station was then "empty in 23 min", with 12 riders stranded, and was offered 10 bikes back.
 
 I also noticed that a feed's files are refused, with "access is denied", if they're links that lead out of `--folder`. And on a terminal of 60 by 12 the suggestion is hidden, though a is still offered.
+
+## 2027-01-08, a second review, at 2b785ee
+The code is the same as above, so those four bugs are still open. I read it, and ran the built program on a terminal, looking where that review didn't. For an hour of learning, I gave it readings that were dated 5 minutes apart.
+
+**What I tried.** Learning at a mostly empty or full station, across the hour and in a new system's first minute. Neighborhoods that overlap, and marks made from their list. Broken bikes, a source that runs out, and a silent station that comes back during a transfer. A repeated id, a station at 0, 0, the date line and a count of 1,000,000. HTTP with gzip, a byte-order mark, a key in the address, redirects, bad JSON and a bad certificate. A feed's folder that appears late, a data folder that's inside it, around it or deleted while in use, and four warnings at once on 80 by 24. I saw no panic, and no saved data lost without a warning.
+
+Unless a case says otherwise, it has no saved data and no fleet, and each station has 20 docks. Distances are north of Hill.
+
+### Bugs, worst first
+1. **A station whose bikes all go at once is forecast to fill up by itself, which hides its neighborhood.**
+   - *Input:* a reading every 5 minutes, from 08:00 to 09:00. Hill has 0, 3, 0, 3 bikes and so on, ending at 0, so 18 are returned and all 18 are taken. Dale, at 200 m, goes from 16 bikes down to 4, one at each reading. Quay, at 2 km, stays at 18, and Mill, at 3 km, at 10. Look at 09:00.
+   - *Right:* Hill has at least as many pickups as returns, and stays empty. So its walk is 2 km, and the neighborhood has "no bike in 18 min". NOTES.md says that the trips count when a station runs out between two readings, and that a new hour borrows from the station's hour before. README.md says that a slow feed overstates such a station's pickups.
+   - *Seen:* Hill has "10.0 pickups, 18.0 returns", and its chart rises all hour. Both walks are 200 m, Dale's riders are sent to Hill, Hill is offered no van, and "No neighborhood is expected to run out." The same happens to a full station, with bikes and docks swapped.
+   - *To compare:* give Hill 3 bikes at 08:50, so that it has fewer riders and spends less time empty. It then has 35.7 pickups and a walk of 2 km, is offered 16 bikes, and its neighborhood is listed.
+2. **Two stations with the same id become one, with the name and place of one and the counts of the other.** It takes a faulty feed, but the van is then sent with a load that doesn't fit.
+   - *Input:* both files list Hill (id 7, empty), then Quay (also id 7, at 1 km, with 18 bikes and 2 free docks), then Mill (at 2 km, with 18 bikes).
+   - *Right:* one of the two is kept whole, or both are left out, as NOTES.md says of faulty entries. Quay isn't offered more than its 2 free docks take.
+   - *Seen:* the heading says "1 left out", but the list has Quay as "empty now", with 20 free docks. It's offered "10 bikes from Mill", and a accepts that.
+3. **Two stations that are cut off 100 m apart are put in different neighborhoods.**
+   - *Input:* Hill, Dale at 350 m, Glen at 450 m and Fell at 800 m are all empty. Quay, at 400 m and 1.5 km to the east, has 18 bikes. Press 2.
+   - *Right:* Dale and Glen are in one neighborhood. NOTES.md says, "Stations that are cut off within 400 m of each other are one neighborhood". If a long chain of stations is meant to be split, it's that sentence that's wrong.
+   - *Seen:* two neighborhoods of two stations each, around Hill and around Fell.
+
+### Gaps, for the owner to decide
+README.md or NOTES.md allows each of these. I tried them, and each could hurt a user.
+- **Marking a stop gets its neighborhood a second van at once.** Hill and Dale, at 200 m, were empty, with 18 bikes each at Quay and Mill. In the Neighborhoods list I pressed a, d and d. Above "Marked as done: #1's delivery to Hill", it offered 10 more bikes to Dale, while Hill's own row said that a van had just called. A full neighborhood does so after the first d, with #1 still open, and d and x then do nothing on its row. Should the five-minute wait cover the neighborhood?
+- **After two idle minutes, h empties another van.** Blue, on the first row, had 10 bikes on board. I selected Red, waited two minutes and pressed h. Blue became "free" at its depot, and there's no undo. So the first review's return to the top can lose saved data, too.
+- **A silent station that comes back can pass for the van.** Hill was full, and silent for 5 hours. I accepted a pickup of 10 by Blue, 20 minutes away. Half a minute later Hill reported 12 bikes, and five hours' change confirmed the pickup. When I canceled the needless trip, Blue was at Hill with "10 bikes on board".
+- **Nothing warns that an accepted load no longer fits.** Before the pickup, all 18 of Quay's bikes were reported broken. Quay was listed as empty, but Hill's forecast still had its 10 bikes from minute 19, and the transfer looked as before.
+- **A van that also takes away broken bikes isn't confirmed.** In one reading, Hill went from 0 working bikes and 4 broken to 10 working and none broken. The delivery of 10 stayed unconfirmed, and Blue stayed busy.
+- **In a new system's first minute, three riders can empty the city.** Of 31 stations, 30 stayed at 10 bikes, and Hill went from 18 to 15 in 30 seconds. All 31 were then listed as running out, with "nowhere" to walk to.
+- **A station that reopens is learned as riders.** In that city, Hill went from 15 bikes to not renting with 0, and back to 15, with 5 free docks throughout. It then had 105.5 returns an hour, and was "full in 3 min".
+
+I also noticed that a redirect out of `--url`'s path is refused, even on the same server, with advice that's meant for a programmer ("call web.send_listed"). An empty station that the feed places at 0, 0 tops the list, with a walk of "6420.1…". And one with no working bike and no free dock is listed as both empty and full, though NOTES.md takes it as shut down.
