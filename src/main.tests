@@ -623,3 +623,35 @@ test "the demo's help line has the load's keys and its own, in 80 columns" with 
     press(app, " ", "a accept + or = more bikes - fewer right next list q quit space resume")
   })
 }
+
+// Hill and Park are empty, unless it says otherwise, and each has a source of its own.
+fn two_pairs(hill: Int = 0, mill: Int = 18, mill_north: Int = -2600) -> List<(Str, Int, Int)> {
+  [("Hill", 0, hill), ("Quay", 1000, 18), ("Park", -1900, 0), ("Mill", mill_north, mill)]
+}
+
+fn start_on(street: Street) -> HostProcess {
+  publish_street(street)
+  app = start()
+  expect_shown(app, "counted")
+  app
+}
+
+test "my number holds the selection through a radio call" with scenarios {
+  on_machine(() => {
+    app = start_on(two_pairs())
+    press(app, "\x1b[B+++", "13 bikes (was 10) from Mill")
+    _ = tasks.sleep(3m)
+    expect screen(app).contains("13 bikes (was 10) from Mill")
+    press(app, "a", "Accepted #1: 13 bikes from Mill to Park.")
+  })
+}
+
+test "after a radio call, h acts on the van that I selected" with scenarios {
+  on_machine(() => {
+    app = start_fleet(blue() + van_line("Red", 5, 1400))
+    press(app, "adx4\x1b[B", "Blue 20 Quay 10 bikes on board")
+    _ = tasks.sleep(3m)
+    press(app, "h", "Red is empty and at its depot.")
+    expect screen(app).contains("Blue 20 Quay 10 bikes on board")
+  })
+}
