@@ -1,0 +1,91 @@
+// Follows the selection through drawn keys, readings and radio calls, on one running screen.
+import zone { Zone }
+import extra/term_ui as ui
+import ./desk { Desk, Tab }
+import ./fleet { Fleet }
+import ./monitor { Monitor }
+import ./samples { Few, eight_am, station_at, van_at }
+import ./station { Need, Snapshot }
+import ./view
+
+table Stock | bikes: Int {
+  empty     | 0
+  plenty    | 18
+  full      | 20
+}
+
+const street: [(Str, Int); 4] = [("Hill", 0), ("Quay", 1000), ("Park", -1900), ("Mill", -2600)]
+
+type Screen { state: Desk, session: ui.Session, now: Moment = eight_am }
+
+fn Screen.new() -> Screen {
+  vans = Fleet.listed([van_at("Blue", 0, 20), van_at("Red", -2000, 20)])
+  var made = Screen {
+    state: Desk.new(Monitor.new(), vans, Zone.new_utc(), eight_am),
+    session: ui.Session.new((80, 24)),
+  }
+
+  made.read([:empty, :plenty, :empty, :plenty])
+  made
+}
+
+// Returns the text on the screen afterward.
+fn Screen.press(edit self, keys: Str) -> Text {
+  @session.send_keys(keys)
+  frame = @session.render((edit provider) => with ui.View = edit provider {
+    view.show(edit @state, @now)
+  })
+
+  frame.text()
+}
+
+// Readings are dated too far apart to be learned from, so the rows follow from the counts alone.
+fn Screen.read(edit self, stocks: [Stock; 4]) {
+  @now += 11m
+  stations = List.filled_by(4, at => {
+    station_at(street[at].0, street[at].1, stocks[at].bikes, 20 - stocks[at].bikes)
+  })
+
+  @state.observe(Snapshot { at: @now, stations }, @now)
+  _ = @press("")
+}
+
+fn Screen.take_call(edit self) {
+  @now += 3m
+  @state.advance(@now)
+  @session.advance(3m)
+  _ = @press("")
+}
+
+// The selected row's name, and what it lacks if it's a station or a neighborhood.
+fn Screen.row(self) -> (Text, Need?)? {
+  if @state.selected_shortage() is some(at) {
+    return (@state.ahead.city[at.station].station.name, at.need)
+  }
+
+  if @state.selected_van() is some(van) { return (van, none) }
+  if @state.tab is not :transfers { return none }
+  ("#{(try @state.transfer_rows().get(@state.selected)).0.number}", none)
+}
+
+test "a radio call only goes back to the top from a shortage whose load I haven't chosen" (
+  stocks: [Stock; 4],
+  tab: Tab,
+  rows_down: Few,
+  load_keys: [Bool?; 2],
+) {
+  var screen = Screen.new()
+  _ = screen.press("axaxax")
+  screen.read(stocks)
+  changes = load_keys.filter_map(key => if try key { "+" } else { "-" }).join("")
+  _ = screen.press("{Int(tab) + 1}{"\x1b[B".repeat(rows_down)}{changes}")
+  (row, load) = (screen.row(), screen.state.offer()?.bikes)
+  for _ in 0..3 {
+    screen.take_call()
+    if tab is :transfers | :vans or (load is not none and not changes.is_empty()) {
+      expect screen.row() == row and screen.state.offer()?.bikes == load
+    } else {
+      expect screen.state.selected == 0
+    }
+  }
+}
