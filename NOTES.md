@@ -2,7 +2,6 @@
 
 ## Open questions about the spec
 - **How high may + go?** The ticket gives no limit, and says that the dispatcher's number stays through new readings, but rule 3 outranks it. So + stops at the most that fits, and a number that stops fitting is cut. It may use up the two bikes and two docks that the program's own loads leave spare. Should it leave those too?
-- **Should a changed load hold the selection in place?** The ticket doesn't mention the return to the top after two minutes without a key, so that still happens. On any row but the first, a longer radio call therefore loses the number.
 
 ## Rules that must always hold
 1. Time that a station spends empty is never taken as evidence that nobody wanted a bike. The same goes for a full station and docks.
@@ -69,7 +68,7 @@
 - A transfer that was accepted without a fleet has no van, and keeps none busy.
 
 **The screen and the saved data**
-- The selection follows its row as the ranking changes, and goes back to the top after two minutes without a key.
+- The selection follows its row as the ranking changes, and goes back to the top after each two minutes without a key. It never goes back while the dispatcher's number for a load is kept, or in the Transfers or Vans list.
 - A silent station's details, and any suggestion that stops there, say how long it had been silent at the latest reading's date, in whole minutes.
 - The chart shows the working bikes that a station holds, even if it's closed. The map marks a station as closed if it isn't offering what the selected row lacks.
 - In the demo, the van keeps to its times, and stops when its transfer ends. So one that's canceled or marked as delivered with bikes on board takes them out of the town.

@@ -33,7 +33,7 @@ A new system has only its current counts to go on. Trends appear within minutes,
 ## Changing a load
 If you know more than the forecast does, change the load before you accept it. The suggestion then says, for example, "13 bikes (was 10)". The program's own loads leave two bikes and two docks to spare. Yours may use those, but can't be more than the van holds, the source has or the destination can take. If your number stops fitting, the load is cut to the most that does, with a warning, until it fits again.
 
-Your number stays through new readings and minutes. It's forgotten when you accept, when the selection moves to another row or list, or when the row has no suggestion, or one with another van or station. After two minutes without a key the selection goes back to the top, which forgets a number on any other row.
+Your number stays through new readings and minutes. It's forgotten when you accept, when the selection moves to another row or list, or when the row has no suggestion, or one with another van or station. While it's kept, the selection doesn't go back to the top.
 
 ## A fleet
 Without `--fleet`, there's always a van 10 minutes from the source. `--fleet FILE` lists the real ones, in place of `--van`. Each line has a name of 1 to 12 characters, how many bikes the van holds, and its depot's latitude and longitude. This is a fleet for the demo's town:

@@ -178,6 +178,18 @@ pub fn Desk.select(edit self, row: Size) {
   if @choice is some(made) and @suggestion_key() != made.key { @choice = none }
 }
 
+// The selection follows its row, which on a screen that's left alone would scroll the worst
+// shortages out of sight. But the dispatcher may be on the radio about a load, a transfer or a van.
+pub fn Desk.go_idle(edit self) {
+  claim if old @choice is not none or old @tab is :transfers | :vans {
+    identical(self, old self)
+  } else {
+    @selected == 0
+  }
+
+  if @choice is none and @tab is :stations | :neighborhoods { @select(0) }
+}
+
 fn Desk.suggestion_key(self) -> SuggestionKey? {
   some(:send(plan)) = @advice else return none
   SuggestionKey {

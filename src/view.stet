@@ -70,11 +70,9 @@ fn keys(edit state: Desk, now: Moment) {
   if ui.is_pressed(:left) { move_tab(edit state, -1) }
   if ui.is_pressed(:char('q'), help: "quit") { ui.quit() }
 
-  // The selection follows its row, which on a screen that's left alone would scroll the worst
-  // shortages out of sight.
   if ui.every("idle after {state.key_presses}", idle_time) {
     state.notice.clear()
-    state.select(0)
+    state.go_idle()
   }
 }
 

@@ -494,17 +494,16 @@ test "a key that doesn't move the selection leaves my number" {
   expect screen_after(edit state, "++{keys}").contains("12 bikes (was 10)")
 }
 
-test "two idle minutes forget my number only if they move the selection" {
+test "two idle minutes keep my number, on any row" {
   var state = offered_from(20), session = ui.Session.new((80, 24))
-  (keys, load) = each(("++", 12), ("\x1b[B++", 10))
-  session.send_keys(keys)
-  for (wait, bikes) in [(0s, 12), (121s, load)] {
+  session.send_keys(each("++", "\x1b[B++"))
+  for wait in [0s, 121s] {
     session.advance(wait)
     _ = session.render((edit provider) => with ui.View = edit provider {
       show(edit state, eight_am)
     })
 
-    expect state.offer()?.bikes == bikes
+    expect state.offer()?.bikes == 12
   }
 }
 
