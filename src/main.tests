@@ -655,3 +655,52 @@ test "after a radio call, h acts on the van that I selected" with scenarios {
     expect screen(app).contains("Blue 20 Quay 10 bikes on board")
   })
 }
+
+test "after the return to the top, the first a only says where the selection is" with scenarios {
+  on_machine(() => {
+    app = start_on(two_pairs())
+    was_on_park = each(true, false)
+    if was_on_park { press(app, "\x1b[B", "10 bikes from Mill") }
+    _ = tasks.sleep(each(3m, 5m))
+    expect screen(app).contains("10 bikes from Quay")
+    if was_on_park { press(app, "a", "The selection has moved to Hill.") }
+    expect screen(app).contains("Transfers (0)")
+    press(app, "a", "Accepted #1: 10 bikes from Quay to Hill.")
+  })
+}
+
+test "once a reading takes my row away, a accepts nothing until I've pressed a key" with scenarios {
+  on_machine(() => {
+    app = start_on(two_pairs())
+    _ = tasks.sleep(20s)
+    publish_street(two_pairs(hill: 1))
+    expect_shown(app, "10 bikes from Mill")
+    (key, shown) = each(("a", "The selection has moved to Park."), ("\x1b[H", "from Mill"))
+    press(app, key, shown)
+    expect screen(app).contains("Transfers (0)")
+    press(app, "a", "Accepted #1: 10 bikes from Mill to Park.")
+  })
+}
+
+test "a row that only changes rank takes the first a" with scenarios {
+  on_machine(() => {
+    app = start_on(two_pairs())
+    _ = tasks.sleep(20s)
+    publish_street(two_pairs(mill: 0))
+    expect_shown(app, "Mill empty now 0 20 0 2.9 km Park empty now 0 20 0 1.0 km Hill empty now")
+    press(app, "a", "Accepted #1: 10 bikes from Quay to Hill.")
+  })
+}
+
+test "a second d or x doesn't reach another van's transfer" with scenarios {
+  on_machine(() => {
+    app = start_on(two_pairs(mill_north: -3400))
+    press(app, "a", "Accepted #1: 10 bikes from Mill to Park.")
+    press(app, "\x1b[B++++++++a", "Accepted #2: 18 bikes from Quay to Hill.")
+    press(app, "\x1b[H", "╭ Quay")
+    (keys, second) = each(("dd", "delivery due"), ("xx", "canceled"))
+    press(app, keys, "The selection has moved to Park.")
+    press(app, "3", "#2 18 Quay Hill {second}")
+    expect screen(app).contains("#1 10 Mill Park pickup due")
+  })
+}
