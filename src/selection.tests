@@ -89,3 +89,72 @@ test "a radio call only goes back to the top from a shortage whose load I haven'
     }
   }
 }
+
+table Key       | bytes: Str {
+  accept        | "a"
+  mark          | "d"
+  cancel        | "x"
+  plus          | "+"
+  equals        | "="
+  minus         | "-"
+  duty          | "o"
+  depot         | "h"
+  up            | "\x1b[A"
+  down          | "\x1b[B"
+  page_up       | "\x1b[5~"
+  page_down     | "\x1b[6~"
+  home          | "\x1b[H"
+  end           | "\x1b[F"
+  left          | "\x1b[D"
+  right         | "\x1b[C"
+  stations      | "1"
+  neighborhoods | "2"
+  transfers     | "3"
+  vans          | "4"
+}
+
+type Event = press(Key) | reading([Stock; 4]) | call
+
+test "once the selection leaves a row by itself, the next press only says so, and no other is lost" (
+  events: [(Event, Key); 20],
+) {
+  var screen = Screen.new(), has_moved = false
+  _ = screen.press("a\x1b[Bax")
+  for event in events.flat_map(((first, key)) => [first, Event.press(key)]) {
+    (before, row) = (copy screen.state, screen.row())
+    match event {
+      :reading(stocks) => screen.read(stocks)
+      :call => screen.take_call()
+      :press(key) => {
+        shown = screen.press(key.bytes)
+        is_action = key is :accept | :mark | :cancel | :plus | :equals | :minus
+        expect shown.contains("The selection has moved") == (has_moved and is_action)
+        if has_moved { expect screen.state.watch.ledger == before.watch.ledger }
+        if has_moved and is_action {
+          expect shown.contains(if row is some((name, _)) { "moved to {name}." } else { "moved." })
+          expect screen.state.offer()?.bikes == before.offer()?.bikes
+        } else {
+          expect works_as_usual(key, before, screen.state)
+        }
+
+        if key is :duty | :depot { continue }
+        has_moved = false
+        if not is_action { continue }
+      }
+    }
+
+    if row is not none and screen.row() != row { has_moved = true }
+  }
+}
+
+fn works_as_usual(key: Key, before: Desk, after: Desk) -> Bool {
+  has_changed = after.watch.ledger != before.watch.ledger
+  match (key, before.offer()?.bikes) {
+    (:accept, load) => has_changed == (load is not none)
+    (:mark | :cancel, _) => has_changed == (before.cancelable() is not none)
+    (:minus, some(load)) => after.offer()?.bikes == max(load - 1, 1)
+    (:plus | :equals, some(load)) =>
+      after.offer()?.bikes == load + 1 or after.notice.starts_with("No more bikes")
+    else => true
+  }
+}
