@@ -16,6 +16,7 @@
 10. Bikes left on board are never forgotten until the dispatcher presses h.
 11. Accepting opens exactly the load that the screen shows.
 12. +, = and - change only the load: never the van, the stations, the times or a transfer that's already accepted.
+13. After the selection leaves a row without the dispatcher moving it, no single press changes a transfer, a van or a load.
 
 ## Other rules
 **The feed**
@@ -69,6 +70,7 @@
 
 **The screen and the saved data**
 - The selection follows its row as the ranking changes, and goes back to the top after each two minutes without a key. It never goes back while the dispatcher's number for a load is kept, or in the Transfers or Vans list.
+- The press that says that the selection has moved is due however long ago it moved, even if the list is empty or the row has come back. A row that appears in an empty list is no such move.
 - A silent station's details, and any suggestion that stops there, say how long it had been silent at the latest reading's date, in whole minutes.
 - The chart shows the working bikes that a station holds, even if it's closed. The map marks a station as closed if it isn't offering what the selected row lacks.
 - In the demo, the van keeps to its times, and stops when its transfer ends. So one that's canceled or marked as delivered with bikes on board takes them out of the town.

@@ -30,6 +30,11 @@ A new system has only its current counts to go on. Trends appear within minutes,
 
 *Walk* is the longest walk in the hour, to the nearest station that will then have a bike or a dock. *Stranded* is the riders who are expected to be turned away. A row is red if nothing is left within 400 m, and yellow if that will happen. The screen fits 80 by 24, and has a map from 120 columns. NOTES.md has the finer rules.
 
+## The selection
+The selection follows its row as the ranking changes. After two minutes without a key it goes back to the top, but never while your number for a load is kept, or in the Transfers or Vans list.
+
+If it leaves a row without your moving it, because the row has gone or by that return to the top, your next press of a, d, x, +, = or - changes nothing. It only says that the selection has moved, and names the selected row. After that press, or any key that selects a row or a list, the keys work as usual. A row that only changes rank hasn't gone, but a neighborhood that takes another station's name counts as gone.
+
 ## Changing a load
 If you know more than the forecast does, change the load before you accept it. The suggestion then says, for example, "13 bikes (was 10)". The program's own loads leave two bikes and two docks to spare. Yours may use those, but can't be more than the van holds, the source has or the destination can take. If your number stops fitting, the load is cut to the most that does, with a warning, until it fits again.
 
@@ -51,10 +56,10 @@ Only a *free* van is suggested: one that's on duty, has no open transfer and has
 - **A slow feed overstates the pickups of a mostly empty station.**
 
 ## What's proved
-The numbers are those of the rules in NOTES.md. The proofs cover what the program works out, and don't rule out a crash. For every rule, these parts are only tested:
+The numbers are those of the rules in NOTES.md. What they say of accepting, canceling, marking and changing a load leaves out the press that only says that the selection has moved, which is rule 13. The proofs cover what the program works out, and don't rule out a crash. For every rule, these parts are only tested:
 - reading the feed, the options and the fleet's file, and saving and restarting
 - what the screen prints, and which key does what
-- which row stays selected as the list changes, and that the suggestion, or the transfer that d and x act on, belongs to that row
+- that the selection follows its row as the list changes, and that the suggestion, or the transfer that d and x act on, belongs to that row
 - the distance between two places, and how a station's rates of pickups and returns move its forecast
 
 1. **Time spent empty.** If a station has no bike to rent in either of two readings in a row, the time between them isn't counted as time watched for pickups, and the pickups already counted are kept. If it has none in the first, what happens there between them changes no rate of pickups, even one that another station or hour borrows. The same goes for docks and returns. Once an hour of the day has been watched for 30 minutes, its rate is its own trips divided by the time watched. The forecast is given the learned rates.
@@ -82,5 +87,7 @@ The numbers are those of the rules in NOTES.md. The proofs cover what the progra
 11. **The load that's accepted.** The suggested load is the program's own, or else your number, cut to the most that fits. Accepting opens that load, and forgets your number.
     *Only tested:* which readings and moves of the selection keep your number, and which forget it. "The most that fits", here and in rule 12, also relies on no two stations having the same id.
 12. **Changing a load.** Adding a bike, or taking one off, moves the load by exactly one, or not at all if that would take it under 1 or over the most that fits. It changes no van, station, time, forecast or accepted transfer, and with no suggestion it changes nothing.
+13. **A selection that has moved.** If a reading, a new minute, the return to the top, or accepting, canceling or marking takes the selection off its row, that's noted, and no later reading or wait forgets it. The next attempt to accept, cancel, mark or change a load then changes no transfer, van or load. It never happens in the Vans list. The return to the top does nothing while your number is kept, or in the Transfers or Vans list.
+    *Only tested:* what the message says, which keys let you carry on, and that no other press is held back.
 
 The learning is also tested against a plain model and the demo town's known demand, and the built program is run on 5,000 stations, with and without 50 vans. It hasn't been tried on a real system's feed, and HTTPS has only been tried by hand.

@@ -36,6 +36,8 @@ pub type Desk {
   pub readonly now: Moment,
   pub readonly tab: Tab = :stations,
   pub readonly selected: Size = 0,
+  // The selection has left a row by itself, and the dispatcher may not know that yet.
+  has_strayed: Bool = false,
   // For the selected row, if that's a station or a neighborhood. It has the program's own load.
   pub readonly advice: Advice? = none,
   choice: Choice? = none,
@@ -65,6 +67,13 @@ pub type Desk {
   // No reading, wait or key forgets the bikes on board a van, other than the key that sends it
   // home.
   claim every method except [send_home, update] { @watch.ledger.keeps_loads(old @watch.ledger) }
+  // Once the selection has strayed, no one key changes a transfer or a van, or chooses a load.
+  claim every method except [observe, advance, update] {
+    if old @has_strayed {
+      identical(@watch, old @watch) and (@choice is none or @choice == old @choice)
+    }
+  }
+  claim if @has_strayed { @tab is not :vans }
 
 pub fn Desk.new(take watch: Monitor, take vans: Fleet, take local: Zone, now: Moment) -> Desk {
   claim result.watch.ledger.keeps_loads(old watch.ledger)
@@ -82,7 +91,14 @@ spec fn Desk.follows_choice(self, had: Choice?) -> Bool {
   if had is some(made) and @suggestion_key() == made.key { @choice == had } else { @choice is none }
 }
 
+// The selection is marked as having strayed if it already was, or if it has left its row.
+spec fn Desk.follows_row(self, had: Desk) -> Bool {
+  has_left = had.selected_key() is some(key) and @selected_key() != key
+  if had.has_strayed or has_left { @has_strayed }
+}
+
 pub fn Desk.observe(edit self, snapshot: Snapshot, now: Moment) {
+  claim @follows_row(old self)
   claim @follows_choice(old @choice)
   claim @watch.ledger.carries_on(old @watch.ledger, now)
 
@@ -97,6 +113,7 @@ pub fn Desk.observe(edit self, snapshot: Snapshot, now: Moment) {
 
 // Moves the outlook on at each new minute, whether or not the feed has anything new.
 pub fn Desk.advance(edit self, now: Moment) {
+  claim @follows_row(old self)
   claim identical(self, old self) or @follows_choice(old @choice)
   claim @watch.ledger.carries_on(old @watch.ledger, now)
 
@@ -108,7 +125,7 @@ pub fn Desk.advance(edit self, now: Moment) {
 // Every change to the monitor comes through here, so that the outlook and the advice are never left
 // behind, and the selection stays on its row.
 inline fn Desk.update(edit self, now: Moment, change: nonblocking fn(edit Monitor)) {
-  followed = @row_keys().get(@selected)
+  followed = @selected_key()
   @watch.edit_value(watch => {
     change(edit watch)
     watch.settle(now)
@@ -119,8 +136,19 @@ inline fn Desk.update(edit self, now: Moment, change: nonblocking fn(edit Monito
   @advice = none
   keys = @row_keys()
   moved_to = if followed is some(key) { keys.find(key) } else { none }
-  @select(moved_to else min(@selected, max(keys.size - 1, 0)))
+  @shift_selection(followed, moved_to else min(@selected, max(keys.size - 1, 0)))
 }
+
+// Moves the selection when the dispatcher hasn't asked for that. It was on the row `from`.
+fn Desk.shift_selection(edit self, from: RowKey?, to: Size) {
+  // A van's row never goes, so o and h can't reach another van.
+  proved require if @tab is :vans and from is not none { @row_keys().get(to) == from }
+
+  @put_selection(to)
+  if from is not none and @selected_key() != from { @has_strayed = true }
+}
+
+fn Desk.selected_key(self) -> RowKey? { try @row_keys().get(@selected) }
 
 fn Desk.row_keys(self) -> List<RowKey> {
   match @tab {
@@ -166,11 +194,22 @@ pub fn Desk.tabs(self) -> List<Tab> {
 pub fn Desk.show_tab(edit self, tab: Tab) {
   claim @follows_choice(old @choice)
 
+  @confirm_selection()
   @tab = tab
-  @select(0)
+  @put_selection(0)
 }
 
 pub fn Desk.select(edit self, row: Size) {
+  claim @follows_choice(old @choice)
+
+  @confirm_selection()
+  @put_selection(row)
+}
+
+// Takes it that the dispatcher knows which row is selected.
+pub fn Desk.confirm_selection(edit self) { @has_strayed = false }
+
+fn Desk.put_selection(edit self, row: Size) {
   claim @follows_choice(old @choice)
 
   @selected = row
@@ -181,13 +220,33 @@ pub fn Desk.select(edit self, row: Size) {
 // The selection follows its row, which on a screen that's left alone would scroll the worst
 // shortages out of sight. But the dispatcher may be on the radio about a load, a transfer or a van.
 pub fn Desk.go_idle(edit self) {
+  claim @follows_row(old self)
   claim if old @choice is not none or old @tab is :transfers | :vans {
     identical(self, old self)
   } else {
     @selected == 0
   }
 
-  if @choice is none and @tab is :stations | :neighborhoods { @select(0) }
+  if @choice is none and @tab is :stations | :neighborhoods { @shift_selection(@selected_key(), 0) }
+}
+
+// Answers a key that may have been meant for the row that the selection has left.
+fn Desk.report_stray(edit self) {
+  claim @only_reports(old self)
+
+  @confirm_selection()
+  @notice = if @selected_shortage() is some(at) {
+    "The selection has moved to {@ahead.city[at.station].station.name}."
+  } else if @selected_key() is some(:transfer(number)) {
+    "The selection has moved to #{number}."
+  } else {
+    "The selection has moved. No row is selected."
+  }
+}
+
+// Nothing has changed but the notice, and the next key will work as usual.
+spec fn Desk.only_reports(self, had: Desk) -> Bool {
+  identical(self, Desk { ..had, has_strayed: false, notice: @notice })
 }
 
 fn Desk.suggestion_key(self) -> SuggestionKey? {
@@ -265,14 +324,22 @@ pub fn Desk.load_problem(self) -> Text? {
 // Adds this many bikes to the load on the screen, or takes them off if it's negative.
 pub fn Desk.change_load(edit self, step: Int) {
   // It changes no transfer or forecast, and nothing of the suggestion but its load.
-  claim identical(self, Desk { ..old self, choice: @choice, notice: @notice })
-  claim if old @advice is not some(:send(_)) { identical(self, old self) }
-  claim if (old self).offer() is some(before) and @advice is some(:send(own)) {
+  claim identical(self, Desk { ..old self, choice: @choice, notice: @notice, has_strayed: false })
+  claim if old @has_strayed {
+    @only_reports(old self)
+  } else if old @advice is not some(:send(_)) {
+    identical(self, old self)
+  }
+
+  claim if not old @has_strayed
+      and (old self).offer() is some(before)
+      and @advice is some(:send(own)) {
     asked = before.bikes + step
     is_possible = 1 <= asked <= planner.largest_load(own, @ahead.city, @vans)
     @offer() is some(after) and after.bikes == if is_possible { asked } else { before.bikes }
   }
 
+  if @has_strayed { return @report_stray() }
   some(:send(own)) = @advice else return
   (some(shown), some(key)) = (@offer(), @suggestion_key()) else panic("advice is for a row")
   bikes = shown.bikes + step
@@ -296,13 +363,18 @@ spec fn can_be_done(plan: Plan, counted: Snapshot) -> Bool {
 
 // Accepts the transfer that's on the screen.
 pub fn Desk.accept(edit self, now: Moment) {
-  claim if old @advice is not some(:send(_)) { identical(self, old self) } else { @choice is none }
+  claim if old @has_strayed { @only_reports(old self) } else { @follows_row(old self) }
+  claim if not old @has_strayed {
+    if old @advice is not some(:send(_)) { identical(self, old self) } else { @choice is none }
+  }
+
   claim every job in old @watch.ledger.open {
     if is_under_way(job, now) { @watch.ledger.open.has(job) }
   }
 
   // The last condition only leaves out the last moment that a clock can hold.
   claim if (old self).offer() is some(plan)
+      and not old @has_strayed
       and now - old @ahead.counted_at <= 10m
       and now < now + 1h {
     any job in @watch.ledger.open { begins(job, plan, now) }
@@ -326,6 +398,7 @@ pub fn Desk.accept(edit self, now: Moment) {
     every job in @watch.ledger.open { (old @watch.ledger.open).has(job) }
   }
 
+  if @has_strayed { return @report_stray() }
   plan = @offer() else return
   @choice = none
   if now - @ahead.counted_at > max_count_age {
@@ -349,14 +422,20 @@ pub fn Desk.cancelable(self) -> Size? {
 }
 
 pub fn Desk.cancel(edit self, now: Moment) {
+  claim if old @has_strayed { @only_reports(old self) } else { @follows_row(old self) }
+
   // It ends the transfer that the screen offers to cancel, and no other that's still under way.
-  claim every job in @watch.ledger.open { (old self).cancelable() != job.number }
+  claim if not old @has_strayed {
+    every job in @watch.ledger.open { (old self).cancelable() != job.number }
+  }
+
   claim every job in old @watch.ledger.open {
     if (old self).cancelable() != job.number and is_under_way(job, now) {
       @watch.ledger.open.has(job)
     }
   }
 
+  if @has_strayed { return @report_stray() }
   number = @cancelable() else return
   @update(now, watch => watch.cancel(number, now))
   @notice = "Canceled #{number}."
@@ -364,9 +443,10 @@ pub fn Desk.cancel(edit self, now: Moment) {
 
 // Marks one stop as done, in the transfer that the screen offers to cancel.
 pub fn Desk.mark(edit self, now: Moment) {
+  claim if old @has_strayed { @only_reports(old self) } else { @follows_row(old self) }
   spec had = old @watch.ledger
-  spec chosen = (old self).cancelable()
-  claim if chosen is none { identical(self, old self) }
+  spec chosen = if old @has_strayed { none } else { (old self).cancelable() }
+  claim if not old @has_strayed and chosen is none { identical(self, old self) }
 
   // That transfer gains one mark, and ends only if both stops are then done. The others go on.
   claim every job in had.open {
@@ -384,6 +464,7 @@ pub fn Desk.mark(edit self, now: Moment) {
     if is_under_way(job, now) and chosen != job.number { @watch.ledger.open.has(job) }
   }
 
+  if @has_strayed { return @report_stray() }
   number = @cancelable() else return
   var marked: Marked? = none
   @update(now, watch => marked = watch.mark(number, now))

@@ -3,8 +3,6 @@ import ./fleet { Van }
 import ./ledger { Ledger }
 import ./samples { Few, desk_at_eight, eight_am, station_at, three_stations, van_at }
 
-fn Desk.selected_key(self) -> RowKey? { try @row_keys().get(@selected) }
-
 test "the selection stays on its station as the ranking changes" {
   var state = desk_at_eight()
   state.select(1)

@@ -37,26 +37,27 @@ pub fn show(edit state: Desk, now: Moment) {
 }
 
 fn keys(edit state: Desk, now: Moment) {
-  ui.intercept_keys(_ => {
+  ui.intercept_keys(event => {
     state.notice.clear()
     state.key_presses += 1
+
+    // The list doesn't report a key that selects the row that's selected already.
+    if event is :key(:up | :down | :page_up | :page_down | :home | :end, :plain) {
+      state.confirm_selection()
+    }
+
     false
   })
 
-  if state.advice is some(:send(_)) {
-    if ui.is_pressed(:char('a'), help: "accept") { state.accept(now) }
-    if ui.is_pressed(:char('+'), help: "or = more bikes") { state.change_load(1) }
-    if ui.is_pressed(:char('=')) { state.change_load(1) }
-    if ui.is_pressed(:char('-'), help: "fewer") { state.change_load(-1) }
-  }
-
-  if state.cancelable() is not none and ui.is_pressed(:char('x'), help: "cancel the transfer") {
-    state.cancel(now)
-  }
-
-  if state.cancelable() is not none and ui.is_pressed(:char('d'), help: "mark a stop done") {
-    state.mark(now)
-  }
+  // These are heard even when they aren't offered, in case they were meant for a row that has gone.
+  has_offer = state.advice is some(:send(_))
+  if is_pressed('a', "accept", has_offer) { state.accept(now) }
+  if is_pressed('+', "or = more bikes", has_offer) { state.change_load(1) }
+  if ui.is_pressed(:char('=')) { state.change_load(1) }
+  if is_pressed('-', "fewer", has_offer) { state.change_load(-1) }
+  has_transfer = state.cancelable() is not none
+  if is_pressed('x', "cancel the transfer", has_transfer) { state.cancel(now) }
+  if is_pressed('d', "mark a stop done", has_transfer) { state.mark(now) }
 
   if state.selected_van() is not none and ui.is_pressed(:char('o'), help: "off or on duty") {
     state.switch_duty(now)
@@ -74,6 +75,10 @@ fn keys(edit state: Desk, now: Moment) {
     state.notice.clear()
     state.go_idle()
   }
+}
+
+fn is_pressed(key: Char, help: Str, is_offered: Bool) -> Bool {
+  ui.is_pressed(:char(key), help: if is_offered { help } else { "" })
 }
 
 fn move_tab(edit state: Desk, step: Int) {
