@@ -2,7 +2,7 @@
 import zone { Zone }
 import ./fleet { Fleet, Van }
 import ./monitor { Monitor }
-import ./station { Snapshot }
+import ./station { Need, Snapshot }
 import ./samples {
   Few, Sketch, city_of, desk_at_eight, eight_am, hill_and_quay, station_at, three_stations, van_at,
 }
@@ -634,4 +634,42 @@ test "whatever is pressed or read, the load on the screen fits, and is the one t
       state.cancel(state.now)
     }
   }
+}
+
+// Each station has its name, how far it is from Hill, and how many of its 20 docks meet this need.
+fn street_of(at: Moment, need: Need, street: [(Str, Int, Int)]) -> Snapshot {
+  stations = street.map(((name, east, count)) => {
+    bikes = if need is :bike { count } else { 20 - count }
+    station_at(name, east, bikes, 20 - bikes)
+  })
+
+  Snapshot { at, stations }
+}
+
+test "a station whose bikes, or docks, are all snapped up isn't forecast to recover by itself" {
+  need = each(Need.all)
+  var state = Desk.new(Monitor.new(), :assumed(20), Zone.new_utc(), eight_am)
+  for step in 0..=12 {
+    now = eight_am + 5m * step
+    street = [
+      ("Hill", 0, 3 * (step % 2)),
+      ("Dale", 200, 16 - step),
+      ("Quay", 2000, 18),
+      ("Mill", 3000, 10),
+    ]
+    state.observe(street_of(now, need, street), now)
+  }
+
+  rates = state.ahead.rates[0]
+  expect rates.of(need.opposite()) == 18.0 and rates.of(need) is some(rate) and rate >= 18.0
+  for minute in 0..=60 {
+    expect state.ahead.city[0].forecast.available(need, minute) == 0
+  }
+
+  screen = screen_after(edit state, "\x1b[H")
+  expect screen.contains("2.0 km Hill {need.when_out} now") and screen.contains("1.8 km Dale")
+  expect state.offer() is some(plan)
+    and (plan.source.name, plan.destination.name)
+      == if need is :bike { ("Quay", "Hill") } else { ("Hill", "Quay") }
+  expect screen_after(edit state, "2").contains("no {need.noun} in 18 min 2")
 }
