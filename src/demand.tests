@@ -1,9 +1,9 @@
 const eight = Hour { of_day: 8 }
 
-// Records a 20-dock station whose bikes are counted every ten minutes.
-fn Demand.watch(edit self, id: Str, bikes: [Int], at: Hour = eight) {
+// Records a 20-dock station whose bikes are counted every ten minutes, unless it says otherwise.
+fn Demand.watch(edit self, id: Str, bikes: [Int], at: Hour = eight, seconds: GapSeconds = 600) {
   readings = bikes.map(count => Counts { bikes: count, docks: 20 - count })
-  for i in 1..readings.size { @record(id, at, readings[i - 1], readings[i], 600) }
+  for i in 1..readings.size { @record(id, at, readings[i - 1], readings[i], seconds) }
 }
 
 fn Demand.rates_at(self, id: Str, at: Hour = eight) -> Rates { @rates(@city_profile(), id, at) }
@@ -115,7 +115,30 @@ test "running empty between two readings lowers no station's pickups in any hour
   }
 }
 
-fn Demand.add(edit self, reading: Reading) {
+fn Demand.add(edit self, reading: Reading, seconds: GapSeconds = 600) {
   at = if reading.is_earlier { eight.previous() } else { eight }
-  @watch(if reading.at_b { "b" } else { "a" }, [reading.before, reading.after], at)
+  @watch(if reading.at_b { "b" } else { "a" }, [reading.before, reading.after], at, seconds)
+}
+
+test "the same trips in less time, or in none, lower no station's rate in any hour" (
+  history: List<Reading>,
+  need: Need,
+) {
+  (longer, shorter) = each((600, 30), (30, 1), (1, 0))
+  var slow = Demand.new(), quick = Demand.new()
+  for reading in history {
+    slow.add(reading, longer)
+    quick.add(reading, shorter)
+  }
+
+  // A quiet station gives one of the hours time to lend.
+  at = Hour { of_day: each(7..=8) }
+  slow.watch("quiet", [5, 5, 5], at)
+  quick.watch("quiet", [5, 5, 5], at)
+  for id in ["a", "b", "new"] {
+    for of_day in 7..=9 {
+      least = slow.rates_at(id, Hour { of_day }).of(need) else continue
+      if quick.rates_at(id, Hour { of_day }).of(need) is some(rate) { expect rate >= least }
+    }
+  }
 }

@@ -1,4 +1,4 @@
-import ./samples { eight_am, hill_and_quay, projected }
+import ./samples { Few, eight_am, hill_and_quay, projected, three_stations }
 
 const half_past = eight_am + 30m
 
@@ -114,4 +114,22 @@ test "a full neighborhood gets one van too, and a station that's held says by wh
   _ = book.accept(plan, eight_am, eight_am)
   expect ahead.advice(book, [0, 1], :dock, :assumed(20)) == :under_way(1)
   expect ahead.advice(book, [2], :dock, :assumed(20)) == :under_way(1)
+}
+
+// `stocks` has what Hill offers at each reading in the hour, which is often nothing.
+test "a station that has lost all that an hour brought it is forecast to stay out" (
+  stocks: [Few?; 11],
+  quay: [Few; 13],
+  need: Need,
+) {
+  is_snapped_up = each(false, true)
+  var watch = Monitor.new()
+  for step in 0..=12 {
+    is_out = step == 0 or step == 12 or (is_snapped_up and step % 2 == 0)
+    stock = if is_out { 0 } else { stocks[step - 1] else 0 }
+    (now, hill) = (eight_am + 5m * step, if need is :bike { stock } else { 20 - stock })
+    watch.observe(three_stations(now, hill, 10, quay[step]), now, Zone.new_utc())
+  }
+
+  expect watch.at(eight_am + 1h).city[0].forecast.available(need, 60) == 0
 }
