@@ -33,7 +33,7 @@
 - When a station runs out between two readings, the trips count and the time doesn't. That errs toward more demand, most of all on a feed that seldom updates.
 - Nothing is learned across a gap of over 10 minutes, or at a transfer's station until 5 minutes after the van is confirmed there, even if the transfer ends meanwhile. If it ends unconfirmed, learning starts again from the next reading. A van that wasn't accepted here is taken for riders.
 - Nothing is learned about a station from two readings if it's silent in either.
-- An hour with under 30 minutes of evidence borrows from the station's hour before, and then from the whole city. With under 10 minutes even so, the rate is unknown and the station is projected level.
+- An hour with under 30 minutes of evidence borrows from the station's hour before, and then from the whole city. If one of those has less time than is wanted, or none, all its trips count. With under 10 minutes even so, the rate is unknown and the station is projected level.
 
 **The outlook**
 - It's worked out again at each reading and each minute, and takes the latest counts for the present ones.

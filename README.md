@@ -53,7 +53,7 @@ Only a *free* van is suggested: one that's on duty, has no open transfer and has
 - **Vans aren't tracked,** so the program knows only their last confirmed stops. A van that has driven elsewhere gets the wrong times, and one whose pickup was neither confirmed nor marked is taken to be empty.
 - **Riders can hide a van of 5 bikes or more, or pass for one.** If the counts miss a stop, or the driver moves only part of the load, press d. The counts never confirm a load of under 5, so both its stops must be marked by hand.
 - **A station that loses its connection is trusted for an hour,** since the feed can't tell it from a quiet one. After that it's *silent*: nothing is learned from it, and a van is only suggested there for its own shortage, with a warning. It's still forecast and walked to, until it's left out after a day.
-- **A slow feed overstates the pickups of a mostly empty station.**
+- **A slow feed overstates the pickups of a mostly empty station,** in that hour and the next. The same goes for a mostly full one's returns.
 
 ## What's proved
 The numbers are those of the rules in NOTES.md. What they say of accepting, canceling, marking and changing a load leaves out the press that only says that the selection has moved, which is rule 13. The proofs cover what the program works out, and don't rule out a crash. For every rule, these parts are only tested:
@@ -63,7 +63,7 @@ The numbers are those of the rules in NOTES.md. What they say of accepting, canc
 - the distance between two places, and how a station's rates of pickups and returns move its forecast
 
 1. **Time spent empty.** If a station has no bike to rent in either of two readings in a row, the time between them isn't counted as time watched for pickups, and the pickups already counted are kept. If it has none in the first, what happens there between them changes no rate of pickups, even one that another station or hour borrows. The same goes for docks and returns. Once an hour of the day has been watched for 30 minutes, its rate is its own trips divided by the time watched. The forecast is given the learned rates.
-   *Only tested:* that every usable pair of readings is learned from, once and under the right hour; how much is borrowed; and that running out between two readings lowers no rate.
+   *Only tested:* that every usable pair of readings is learned from, once and under the right hour; how much is borrowed, and that trips count toward the next hour however little time was watched; and that running out between two readings lowers no rate.
 2. **Broken bikes and docks.** At every minute, a forecast's bikes and free docks together are no more than the working bikes and free docks that were counted, and exactly that many if the station is renting and taking returns. Given the same rates and van, the broken counts change no forecast.
 3. **A transfer fits.** A suggested load, changed or not, fits its van, the source's working bikes and the destination's free working docks, both as last counted and as forecast for the van's call. The program's own load also leaves two bikes and two docks to spare in the forecast, from the call to the end of the hour.
 

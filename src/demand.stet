@@ -183,7 +183,14 @@ fn trips_per_hour(own: Tally, lenders: [Tally; 3]) -> F64? {
     invariant 0.0 <= trips <= F64(asked + 1) * 1e20 and 0.0 <= seconds <= 1e20
 
     if seconds >= enough_seconds { break }
-    if lender.watched_seconds == 0 { continue }
+
+    // Bikes that were always gone by the next reading leave trips with no time, and those count
+    // too.
+    if lender.watched_seconds == 0 {
+      trips += lender.trips()
+      continue
+    }
+
     borrowed = min(F64(lender.watched_seconds), enough_seconds - seconds)
     trips += lender.trips() * borrowed / F64(lender.watched_seconds)
     seconds += borrowed
