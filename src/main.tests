@@ -704,3 +704,22 @@ test "a second d or x doesn't reach another van's transfer" with scenarios {
     expect screen(app).contains("#1 10 Mill Park pickup due")
   })
 }
+
+test "marking a stop doesn't get its neighborhood a second van" with scenarios {
+  on_machine(() => {
+    (near, far, last_stop) = each((0, 18, "Hill"), (20, 2, "Quay"))
+    street = [("Hill", 0, near), ("Dale", 200, near), ("Quay", 1000, far), ("Mill", -1500, far)]
+    app = start_on(street)
+    press(app, "2ad", "Marked as done: #1's pickup")
+    expect screen(app).contains("Under way: #1")
+    press(app, "d", "Marked as done: #1's delivery to {last_stop}.")
+    expect screen(app).contains("A van has just called")
+    press(app, "a3", "#1 10 ")
+    expect screen(app).contains("Transfers (0)")
+
+    app.type_text("2")
+    _ = tasks.sleep(6m)
+    publish_street(street)
+    expect_shown(app, "Suggested: 10 bikes")
+  })
+}
