@@ -281,6 +281,10 @@ fn Desk.advice_for_selection(self) -> Advice? {
       and not planner.partner_of(plan, own.need).is_silent(counted.at)
   }
 
+  claim if @tab is :neighborhoods and @ahead.neighborhoods.get(@selected) is some(area) {
+    result is some(given) and @ahead.value.keeps_to_one_van(area, @watch.ledger, given)
+  }
+
   at = try @selected_shortage()
   var targets: List<Size> = [at.station]
   if @tab is :neighborhoods {

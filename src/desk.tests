@@ -244,3 +244,58 @@ test "whatever is pressed, only free vans are sent, and each is where it was lef
     }
   }
 }
+
+// Three stations side by side that lack this need, and three far ones that have it to spare.
+fn cut_off_street(at: Moment, need: Need) -> Snapshot {
+  stations = List.filled_by(6, number => {
+    (east, spare) = if number < 3 { (100 * number, 0) } else { (500 * number, 18) }
+    bikes = if need is :bike { spare } else { 20 - spare }
+    station_at("s{number}", east, bikes, 20 - bikes)
+  })
+
+  Snapshot { at, stations }
+}
+
+type Order = accept | mark | cancel | wait
+
+test "a neighborhood is offered a van just when none is at work there, and its stations still are" (
+  steps: [(Order, Few); 30],
+  need: Need,
+) {
+  var state = Desk.new(Monitor.new(), :assumed(20), Zone.new_utc(), eight_am), now = eight_am
+  for (order, number) in steps {
+    now += if order is :wait { 1m * number * number } else { 1m }
+    state.observe(cut_off_street(now, need), now)
+    state.show_tab(if number % 2 == 0 { :neighborhoods } else { :stations })
+    if state.tab is :stations { state.select(number % 3) }
+    match order {
+      :accept => state.accept(now)
+      :mark => state.mark(now)
+      :cancel => state.cancel(now)
+      :wait => {}
+    }
+
+    // Every transfer has one stop in the neighborhood.
+    var busy = Set<Text>()
+    for (job, outcome) in state.transfer_rows() {
+      stop = if need is :bike { job.delivery } else { job.pickup }
+      if outcome is none or (stop.confirmed_at is some(seen) and now - seen < 5m) {
+        _ = busy.add(stop.name)
+      }
+    }
+
+    state.show_tab(:neighborhoods)
+    if state.watch.ledger.open.first() is some(oldest) {
+      expect state.advice == :under_way(oldest.number) and state.cancelable() == oldest.number
+    } else {
+      expect if busy.is_empty() { state.offer() is not none } else { state.advice == :van_at_work }
+    }
+
+    state.show_tab(:stations)
+    for row in 0..3 {
+      state.select(row)
+      some(:shortage(id, _)) = state.selected_key() else panic("all three are listed")
+      expect (state.offer() is none) == busy.has(id)
+    }
+  }
+}

@@ -10,7 +10,7 @@ import ./neighborhood { Neighborhood }
 import ./planner
 import ./shortage { Projection, Shortage }
 import ./station { Need, Snapshot }
-import ./transfer { Plan }
+import ./transfer { Plan, Stop, Transfer }
 
 // Older counts than this can't say what a van would find.
 pub const max_count_age = 10m
@@ -126,4 +126,31 @@ pub fn Outlook.advice(self, book: Ledger, targets: [Size], need: Need, vans: Fle
 
   if ids.any(id => book.is_settling(id, @counted_at)) { return :van_at_work }
   if planner.free_vans(vans, book).is_empty() { :no_free_van } else { :nothing_fits }
+}
+
+// The transfer's stop that brings the neighborhood what it lacks, if it has one.
+spec fn Outlook.relief(self, area: Neighborhood, job: Transfer) -> Stop? {
+  stop = if area.center.need is :bike { job.delivery } else { job.pickup }
+  is_inside = any member in area.members { @city.get(member)?.station.id == stop.station_id }
+  if is_inside { stop } else { none }
+}
+
+// A neighborhood shows the open transfer that eases it, and waits for 5 minutes after that stop.
+pub spec fn Outlook.keeps_to_one_van(
+  self,
+  area: Neighborhood,
+  book: Ledger,
+  given: Advice,
+) -> Bool {
+  if any job in book.open { @relief(area, job) is not none } {
+    return any job in book.open {
+      @relief(area, job) is not none and given == :under_way(job.number)
+    }
+  }
+
+  every over in book.ended {
+    if @relief(area, over.transfer)?.confirmed_at is some(seen) and @counted_at < seen + 5m {
+      if @is_stale { given is :counts_too_old } else { given is :van_at_work }
+    }
+  }
 }
