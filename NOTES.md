@@ -17,6 +17,7 @@
 11. Accepting opens exactly the load that the screen shows.
 12. +, = and - change only the load: never the van, the stations, the times or a transfer that's already accepted.
 13. After the selection leaves a row without the dispatcher moving it, no single press changes a transfer, a van or a load.
+14. A neighborhood is offered no second van while its transfer is open, or during the wait after its stop.
 
 ## Other rules
 **The feed**
@@ -45,7 +46,8 @@
 **Transfers**
 - Without a fleet, any number of vans is assumed, and each reaches the source in 10 minutes. A van of a fleet takes 2 minutes to set out, and drives straight there. Either loads in 5 minutes and drives at 15 km/h, with each drive rounded up to whole minutes. A transfer is only suggested if it would arrive within 45 minutes, and while it's still needed.
 - The load aims to cover the stranded riders and leave the station half full. The van and partner that move the most bikes per minute until delivery win, counting double if the partner has the opposite shortage at that van's pickup or later. A tie goes to the van that's earlier in the file, and then to the partner that's earlier in the feed.
-- A neighborhood isn't offered a second transfer while one is on its way. A station isn't offered again until 5 minutes after a van is confirmed there.
+- A station isn't offered again until 5 minutes after a van is confirmed there.
+- A neighborhood's transfer is one that delivers to any of its stations if it lacks bikes, or collects from any if it lacks docks. Its row shows the oldest that's open, and then waits as that stop's station does. In the Stations list, its other stations are still offered vans of their own.
 - A load of under 5 bikes is still suggested. While it's under way, its details say that its stops must be marked by hand. A confirmation that an earlier build saved still stands.
 - With 5 bikes or more, each end is confirmed by itself, when its count moves by two thirds of the load within about 10 minutes, beyond what riders would plausibly do. That's measured from the last reading before those minutes to the first one after, however slow the feed is. Until it's confirmed the whole load stays in the forecast, so a half-loaded van is briefly counted twice. Where the rates are unknown, no riders are allowed for.
 - A van doesn't deliver before it collects. Bikes that reach the destination before the pickup is due can only count as the delivery once the pickup is confirmed or marked. They're put down to riders if the source was read then, or later, with its pickup still awaited. One reading can confirm both ends.

@@ -89,5 +89,7 @@ The numbers are those of the rules in NOTES.md. What they say of accepting, canc
 12. **Changing a load.** Adding a bike, or taking one off, moves the load by exactly one, or not at all if that would take it under 1 or over the most that fits. It changes no van, station, time, forecast or accepted transfer, and with no suggestion it changes nothing.
 13. **A selection that has moved.** If a reading, a new minute, the return to the top, or accepting, canceling or marking takes the selection off its row, that's noted, and no later reading or wait forgets it. The next attempt to accept, cancel, mark or change a load then changes no transfer, van or load. It never happens in the Vans list. The return to the top does nothing while your number is kept, or in the Transfers or Vans list.
     *Only tested:* what the message says, which keys let you carry on, and that no other press is held back.
+14. **One van for a neighborhood.** While a transfer that brings what a neighborhood lacks to any of its stations is open, the neighborhood's row has such a transfer, and no suggestion. However that ends, the row has no suggestion from counts taken less than 5 minutes after that stop was confirmed or marked.
+    *Only tested:* which stations make up a neighborhood, that it's offered a van again afterward, and that the Stations list still offers its other stations one.
 
 The learning is also tested against a plain model and the demo town's known demand, and the built program is run on 5,000 stations, with and without 50 vans. It hasn't been tried on a real system's feed, and HTTPS has only been tried by hand.

@@ -286,12 +286,11 @@ fn Desk.advice_for_selection(self) -> Advice? {
   }
 
   at = try @selected_shortage()
-  var targets: List<Size> = [at.station]
   if @tab is :neighborhoods {
-    for member in @ahead.neighborhoods[@selected].members { targets.push_unique(member) }
+    return @ahead.neighborhood_advice(@watch.ledger, @ahead.neighborhoods[@selected], @vans)
   }
 
-  @ahead.advice(@watch.ledger, targets, at.need, @vans)
+  @ahead.advice(@watch.ledger, [at.station], at.need, @vans)
 }
 
 // The suggestion on the screen. It has the dispatcher's number of bikes, or as many of them as fit.

@@ -245,10 +245,10 @@ test "whatever is pressed, only free vans are sent, and each is where it was lef
   }
 }
 
-// Three stations side by side that lack this need, and three far ones that have it to spare.
+// Three stations side by side that lack this need, and more far partners than vans can tie up.
 fn cut_off_street(at: Moment, need: Need) -> Snapshot {
-  stations = List.filled_by(6, number => {
-    (east, spare) = if number < 3 { (100 * number, 0) } else { (500 * number, 18) }
+  stations = List.filled_by(12, number => {
+    (east, spare) = if number < 3 { (100 * number, 0) } else { (1000 + 100 * number, 18) }
     bikes = if need is :bike { spare } else { 20 - spare }
     station_at("s{number}", east, bikes, 20 - bikes)
   })

@@ -154,3 +154,24 @@ pub spec fn Outlook.keeps_to_one_van(
     }
   }
 }
+
+// A van at any one of a neighborhood's stations serves them all.
+pub fn Outlook.neighborhood_advice(self, book: Ledger, area: Neighborhood, vans: Fleet) -> Advice {
+  claim @keeps_to_one_van(area, book, result)
+
+  need = area.center.need
+  ids = area.members.map(member => @city[member].station.id)
+  if book.open.first_where(job => ids.has(job.stop_easing(need).station_id)) is some(serving) {
+    return :under_way(serving.number)
+  }
+
+  for over in book.ended {
+    if ids.any(id => over.transfer.stop_easing(need).is_settling(id, @counted_at)) {
+      return if @is_stale { :counts_too_old } else { :van_at_work }
+    }
+  }
+
+  var targets: List<Size> = [area.center.station]
+  for member in area.members { targets.push_unique(member) }
+  @advice(book, targets, need, vans)
+}

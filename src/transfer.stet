@@ -141,12 +141,17 @@ pub fn Transfer.call_at(self, id: Str, now: Moment) -> VanCall? {
   none
 }
 
+// The stop that gives its station more of this.
+pub fn Transfer.stop_easing(self, need: Need) -> read Stop {
+  match need {
+    :bike => @delivery
+    :dock => @pickup
+  }
+}
+
 // Whether the van has yet to bring this station what it needs.
 pub fn Transfer.will_ease(self, id: Str, need: Need) -> Bool {
-  match need {
-    :bike => @delivery.is_awaited_at(id)
-    :dock => @pickup.is_awaited_at(id)
-  }
+  @stop_easing(need).is_awaited_at(id)
 }
 
 fn Stop.is_awaited_at(self, id: Str) -> Bool { @station_id == id and @confirmed_at is none }
@@ -167,7 +172,7 @@ pub fn Transfer.may_still_be_at(self, id: Str, at: Moment) -> Bool {
   @pickup.is_settling(id, at) or @delivery.is_settling(id, at)
 }
 
-fn Stop.is_settling(self, id: Str, at: Moment) -> Bool {
+pub fn Stop.is_settling(self, id: Str, at: Moment) -> Bool {
   @station_id == id and @confirmed_at is some(seen) and at < seen + settling_time
 }
 
