@@ -1,7 +1,7 @@
 # Notes
 
 ## Open questions about the spec
-- **How high may + go?** The ticket gives no limit, and says that the dispatcher's number stays through new readings, but rule 3 outranks it. So + stops at the most that fits, and a number that stops fitting is cut. It may use up the two bikes and two docks that the program's own loads leave spare. Should it leave those too?
+- **Should a press be held back when a row stays, but its transfer changes?** Two vans can be sent to one neighborhood from the Stations list. Its row shows the older transfer, and the other once that ends, so x twice there cancels both. The ticket only holds back a press when the selection leaves a row.
 
 ## Rules that must always hold
 1. Time that a station spends empty is never taken as evidence that nobody wanted a bike. The same goes for a full station and docks.
@@ -41,7 +41,7 @@
 - Forecasts are averages, so a busy station whose pickups and returns balance isn't flagged, though it may run out by chance.
 - The ranking is by one rider's walk, so a remote, quiet station outranks a busy one with a shorter walk. The number of riders breaks ties.
 - Walks are straight lines. Having nowhere to go ranks above any walk.
-- A neighborhood is a station and all the others within 400 m. Stations that are cut off within 400 m of each other are one neighborhood, which takes the name and the walk of the first to be cut off.
+- A neighborhood is a station and all the others within 400 m. It's formed around the first station to be cut off, whose name and walk it takes, and then around the next that's in none yet. So a long chain of cut-off stations is several neighborhoods, which may overlap.
 
 **Transfers**
 - Without a fleet, any number of vans is assumed, and each reaches the source in 10 minutes. A van of a fleet takes 2 minutes to set out, and drives straight there. Either loads in 5 minutes and drives at 15 km/h, with each drive rounded up to whole minutes. A transfer is only suggested if it would arrive within 45 minutes, and while it's still needed.
@@ -56,7 +56,7 @@
 - A transfer expires an hour after it's accepted. Until then, a late van is expected at any moment. An ended transfer is listed for two hours.
 
 **Changing a load**
-- A load goes down to 1, and up to the least of the van's size, the source's working bikes and the destination's free docks, both as last counted and as forecast for the van's call. A press past either end changes no number, and + says that no more would fit.
+- A load goes down to 1, and up to the least of the van's size, the source's working bikes and the destination's free docks, both as last counted and as forecast for the van's call. So it may use the two spare bikes and docks. A press past either end changes no number, and + says that no more would fit.
 - The dispatcher's number stays through readings and minutes, even while it equals the program's own. It isn't saved, and is in no forecast until it's accepted.
 - While that number doesn't fit, the suggestion has the most that does, with a warning. The number comes back if it fits again. The keys count from the load that's shown.
 - The number is forgotten on accepting, when the selection moves to another row or list, and when the row has no suggestion, or one with another van, source or destination. A row that changes rank, or is selected again while it's selected, is the same row.

@@ -7,8 +7,8 @@ import ./station { Need }
 // positions in the list of projections, and include the center.
 pub data Neighborhood { center: Shortage, from: Minute, members: List<Size> }
 
-// Returns the neighborhoods in the order of their centers in `shortages`. Stations that are cut off
-// side by side make one neighborhood, around the first of them to be cut off.
+// Returns the neighborhoods in the order of their centers in `shortages`. Each is around the first
+// station to be cut off that's in none yet, so a long chain of them makes several.
 pub fn find(city: [Projection], shortages: [Shortage]) -> List<Neighborhood> {
   var cut_off = List<(Minute, Size)>()
   for rank, each in shortages {
