@@ -723,3 +723,43 @@ test "marking a stop doesn't get its neighborhood a second van" with scenarios {
     expect_shown(app, "Suggested: 10 bikes")
   })
 }
+
+// Gives the station that was published under this name another id, in one of the feed's files.
+fn change_id(file: Str, name: Str, id: Str) {
+  contents = read_file("feed/station_{file}.json") else panic("it has been published")
+  changed = contents.replace("\"station_id\":\"{name}\"", "\"station_id\":\"{id}\"")
+  expect changed != contents
+  write_file("feed/station_{file}.json", changed)
+}
+
+test "two stations with one id are both left out" with scenarios {
+  on_machine(() => {
+    publish_street(hill_and_quay + [("Mill", 2000, 18)])
+    for file in ["information", "status"] {
+      for (name, id) in [("Hill", "7"), ("Quay", "7"), ("Mill", "8")] { change_id(file, name, id) }
+    }
+
+    app = start()
+    expect_shown(app, "1 station (2 left out)")
+    expect screen(app).contains("No station is expected to be empty or full.")
+  })
+}
+
+test "an entry that's repeated unchanged is one station" with scenarios {
+  on_machine(() => {
+    app = start_on(hill_and_quay + [("Mill", 2000, 18), ("Hill", 0, 0)])
+    expect screen(app).contains("3 stations, counted") and screen(app).count("Hill empty now") == 1
+    expect screen(app).contains("Suggested: 10 bikes from Quay")
+  })
+}
+
+test "a new list in which every id is shared isn't passed over for the old one" with scenarios {
+  on_machine(() => {
+    app = start_on(hill_and_quay)
+    change_id("information", "Quay", "Hill")
+    _ = tasks.sleep(11m)
+    write_file("feed/station_status.json", status_of([entry("Hill", 20).finish()]))
+    _ = tasks.sleep(1m)
+    expect screen(app).contains("Hill empty now") and screen(app).contains("Can't use the feed")
+  })
+}
