@@ -96,3 +96,51 @@ test "any station's working and broken counts are read as they were published" (
     """
   expect status_with([fields]).stations.map(found => found.counts) == [counts]
 }
+
+type UpToTwo = Int where 0 <= it <= 2
+type Flaw = sound | no_place | no_count | not_installed
+
+// A real station, and how the feed gives it. One file always lists it, and the other may not.
+data Published { id: UpToTwo, flaw: Flaw, repeats: UpToTwo, other_entries: UpToTwo }
+
+test "a station is shown once with its own counts, or not at all if another has its id" (
+  drawn: [Published?; 4],
+  has_every_site: Bool,
+  is_reversed: Bool,
+) {
+  city = drawn.filter_map(each => each)
+  var sites = List<Text>(), counts = List<Text>(), expected = List<(Text, Int)>(), left_out = 0
+  for number, real in city {
+    site = json.object()
+      .put("station_id", real.id)
+      .put("name", "s{number}")
+      .put("lat", if real.flaw is :no_place { 600 } else { 60 })
+      .put("lon", 10)
+      .finish()
+    bikes = if real.flaw is :no_count { -1 - number } else { number }
+    flags = if real.flaw is :not_installed { `"is_installed": false` } else { open }
+    (always, maybe) = (real.repeats + 1, real.other_entries)
+    sites.grow_by(if has_every_site { always } else { maybe }, site)
+    counts.grow_by(
+      if has_every_site { maybe } else { always },
+      "\{{entry("{real.id}", "{bikes}", flags)}}",
+    )
+
+    is_counted = (maybe > 0 or not has_every_site) and real.flaw is not :not_installed
+    if city.count(other => other.id == real.id) > 1 {
+      left_out += 1
+    } else if maybe > 0 and real.flaw is :sound {
+      expected.push(("s{number}", number))
+    } else if is_counted {
+      left_out += 1
+    }
+  }
+
+  if is_reversed { sites.reverse() }
+  status = parse_status(
+    "\{\"last_updated\": 5, \"data\": \{\"stations\": [{counts.join(",")}]}}",
+    parse_sites("\{\"data\": \{\"stations\": [{sites.join(",")}]}}"),
+  )
+  expect status.stations.map(found => (found.name, Int(found.counts.bikes))) == expected
+  expect status.left_out == left_out
+}
