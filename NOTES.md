@@ -18,12 +18,14 @@
 12. +, = and - change only the load: never the van, the stations, the times or a transfer that's already accepted.
 13. After the selection leaves a row without the dispatcher moving it, no single press changes a transfer, a van or a load.
 14. A neighborhood is offered no second van while its transfer is open, or during the wait after its stop.
+15. A station is never shown with another station's counts.
 
 ## Other rules
 **The feed**
 - The counts come from GBFS. It's read every 30 seconds, and its list of stations every 10 minutes. If it fails, or has no station that can be used, the last counts stay, with a warning.
 - Counts over 10 minutes old are still shown, with a warning, but no transfer is suggested or accepted from them. Counts dated over 5 minutes ahead of the clock are refused, or dropped if the clock is set back that far.
-- A station is left out, and counted in the heading, if its entry is faulty, it has no dock count or it hasn't reported for a day. One that isn't installed is ignored.
+- A station is left out, and counted in the heading, if its entry is faulty, it has no dock count or it hasn't reported for a day. One that isn't installed is ignored, unless it shares its id.
+- Entries for one id differ if any field does, even one that isn't read, and even if an entry is faulty. The heading counts as many stations for that id as the file with more differing entries has.
 - A station is silent in a reading if its own last report is over 60 minutes before that reading's date. One that gives no usable time isn't. A silent station is still forecast, ranked and walked to, can get a van for its own shortage, and keeps its open transfer.
 - A station that isn't renting offers no bikes, and isn't listed as empty, since no van could help. The same goes for one that isn't taking returns. No van is sent to a station that isn't renting, even if it's full.
 - A reading with no working bike and no free dock is taken as a shutdown. It teaches nothing about that station, and confirms no van there.

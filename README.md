@@ -53,6 +53,7 @@ Only a *free* van is suggested: one that's on duty, has no open transfer and has
 - **Vans aren't tracked,** so the program knows only their last confirmed stops. A van that has driven elsewhere gets the wrong times, and one whose pickup was neither confirmed nor marked is taken to be empty.
 - **Riders can hide a van of 5 bikes or more, or pass for one.** If the counts miss a stop, or the driver moves only part of the load, press d. The counts never confirm a load of under 5, so both its stops must be marked by hand.
 - **A station that loses its connection is trusted for an hour,** since the feed can't tell it from a quiet one. After that it's *silent*: nothing is learned from it, and a van is only suggested there for its own shortage, with a warning. It's still forecast and walked to, until it's left out after a day.
+- **Stations are known only by their ids.** If the feed's stations or its counts have differing entries for one id, every station with that id is left out, and counted in the heading. An entry that's only repeated unchanged is still one station. The list of stations is read every 10 minutes, so if the feed hands an id from one station to another, the old name and place stay until then.
 - **A slow feed overstates the pickups of a mostly empty station,** in that hour and the next. The same goes for a mostly full one's returns.
 
 ## What's proved
@@ -91,5 +92,6 @@ The numbers are those of the rules in NOTES.md. What they say of accepting, canc
     *Only tested:* what the message says, which keys let you carry on, and that no other press is held back.
 14. **One van for a neighborhood.** While a transfer that brings what a neighborhood lacks to any of its stations is open, the neighborhood's row has such a transfer, and no suggestion. However that ends, the row has no suggestion from counts taken less than 5 minutes after that stop was confirmed or marked.
     *Only tested:* which stations make up a neighborhood, that it's offered a van again afterward, and that the Stations list still offers its other stations one.
+15. **A station's own counts.** This is only tested, like the rest of reading the feed.
 
 The learning is also tested against a plain model and the demo town's known demand, and the built program is run on 5,000 stations, with and without 50 vans. It hasn't been tried on a real system's feed, and HTTPS has only been tried by hand.

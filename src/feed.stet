@@ -3,7 +3,7 @@ import client
 import io
 import tasks
 import web
-import ./gbfs { Site }
+import ./gbfs { Directory }
 import ./station { Snapshot }
 
 const poll_interval = 30s
@@ -30,7 +30,7 @@ fn Tray.put(edit self, take update: Update) { @waiting = update }
 fn Tray.collect(edit self) -> Update? { @waiting.take() }
 
 type Problem { message: Text }
-type Sites { by_id: Map<Text, Site> = Map(), fetched_at: MonotonicTime? = none }
+type Sites { directory: Directory = Directory.new(), fetched_at: MonotonicTime? = none }
 
 // Puts an update in the Inbox at once, and then after each interval, until it's canceled.
 pub fn follow(source: Source) {
@@ -49,14 +49,14 @@ fn poll(source: Source, edit sites: Sites) -> Snapshot {
   now = Clock.monotonic()
   if not (sites.fetched_at is some(then) and now - then < sites_lifetime) {
     // The old list will do until a new one comes, and counts shouldn't wait for that.
-    sites = Sites { by_id: fetch_sites(source), fetched_at: now } catch e {
+    sites = Sites { directory: fetch_sites(source), fetched_at: now } catch e {
       if sites.fetched_at is none { fail e }
       sites
     }
   }
 
   contents = fetch(source, gbfs.status_file)
-  counted = gbfs.parse_status(contents, sites.by_id) catch e {
+  counted = gbfs.parse_status(contents, sites.directory) catch e {
     fail problem(gbfs.status_file, "{e}")
   }
 
@@ -64,7 +64,7 @@ fn poll(source: Source, edit sites: Sites) -> Snapshot {
   counted
 }
 
-fn fetch_sites(source: Source) -> Map<Text, Site> {
+fn fetch_sites(source: Source) -> Directory {
   contents = fetch(source, gbfs.sites_file)
   sites = gbfs.parse_sites(contents) catch e { fail problem(gbfs.sites_file, "{e}") }
   if sites.is_empty() { fail problem(gbfs.sites_file, no_stations) }

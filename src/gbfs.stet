@@ -13,27 +13,42 @@ const max_silence = 24h
 // The part of a station that seldom changes.
 pub data Site { name: Text, place: Place }
 
-// Reads station_information.json, and returns the sites by id. An entry that can't be used is
-// skipped here, and counted when its status is read.
-pub fn parse_sites(contents: [u8]) -> Map<Text, Site> {
+// Both are by id. `shared_ids` says how many stations have each id that isn't one station's own.
+pub type Directory { sites: Map<Text, Site>, shared_ids: Map<Text, Size> }
+
+pub fn Directory.new() -> Directory { Directory { sites: Map(), shared_ids: Map() } }
+
+// A list whose ids are all shared isn't empty, since an older one would mix those stations up.
+pub fn Directory.is_empty(self) -> Bool { @sites.is_empty() and @shared_ids.is_empty() }
+
+// Reads station_information.json. An entry that can't be used is counted when its status is read.
+pub fn parse_sites(contents: [u8]) -> Directory {
   document = json.parse(contents)
+  entries = document.at("data").at("stations")
   var sites = Map<Text, Site>()
-  for entry in document.at("data").at("stations").items() {
+  for entry in entries.items() {
     if id_of(entry) is some(id) and site_of(entry) is some(site) { sites[id] = site }
   }
 
-  sites
+  Directory { sites, shared_ids: shared_ids_of(entries) }
 }
 
 // Reads station_status.json. One bad entry doesn't cost the dispatcher the rest of the city.
-pub fn parse_status(contents: [u8], sites: Map<Text, Site>) -> Snapshot {
+pub fn parse_status(contents: [u8], directory: Directory) -> Snapshot {
   document = json.parse(contents)
   updated = document.at("last_updated")
   at = moment_of(updated) else fail updated.error("must be a time")
-  var stations = List<Station>(), seen = Set<Text>(), left_out = 0
-  for entry in document.at("data").at("stations").items() {
+  entries = document.at("data").at("stations")
+
+  // If either file gives an id to several stations, there's no telling whose counts are whose.
+  var shared_ids = shared_ids_of(entries)
+  for id, count in directory.shared_ids { shared_ids[id] = max(count, shared_ids.get(id) else 0) }
+
+  var stations = List<Station>(), seen = Set<Text>(), left_out = shared_ids.values().sum()
+  for entry in entries.items() {
+    if id_of(entry) is some(id) and (shared_ids.has(id) or not seen.add(id)) { continue }
     if flag_of(entry.at("is_installed")) == false { continue }
-    if station_of(entry, sites, at) is some(found) and seen.add(found.id) {
+    if station_of(entry, directory.sites, at) is some(found) {
       stations.push(found)
     } else {
       left_out += 1
@@ -41,6 +56,29 @@ pub fn parse_status(contents: [u8], sites: Map<Text, Site>) -> Snapshot {
   }
 
   Snapshot { at, stations, left_out }
+}
+
+// The ids that have differing entries, usable or not, and how many each has.
+fn shared_ids_of(entries: Node) -> Map<Text, Size> {
+  var times_listed = Map<Text, Int>()
+  for entry in entries.items() {
+    if id_of(entry) is some(id) { times_listed.increment(id) }
+  }
+
+  var versions = Map<Text, Set<Text>>()
+  for entry in entries.items() {
+    id = id_of(entry) else continue
+    if times_listed.get(id) == 1 { continue }
+    var written = ""
+    entry.write_sorted_json(edit written)
+    _ = versions.get_or_insert(id, Set()).add(written)
+  }
+
+  Map.of_pairs(versions.filter_map((id, found) => if found.size > 1 {
+    (id, found.size)
+  } else {
+    none
+  }))
 }
 
 fn site_of(entry: Node) -> Site? {

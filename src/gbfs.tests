@@ -48,13 +48,23 @@ test "an entry that can't be used is counted, and the rest are kept" {
     entry("a", bikes: "null"),
     entry("a", rest: open + `, "num_bikes_disabled": -2`),
     entry("a", rest: open + `, "last_reported": 1799900000`),
-    entry("7", bikes: "9"),
     entry("nowhere"),
     entry("unlisted"),
   )
   status = status_with([entry("7"), bad])
   expect status.left_out == 1
   expect status.stations.map(found => (found.id, found.counts.bikes)) == [("7", 3)]
+}
+
+test "entries for one id differ by any field, and not by the order of their fields" {
+  (second, left_out) = each(
+    (entry("7", bikes: "9"), 2),
+    (entry("7", rest: open + `, "legacy_id": 3`), 2),
+    (entry("7", rest: `"is_returning": true, "is_renting": true,"is_installed":true`), 0),
+  )
+  status = status_with([entry("7"), entry("a"), second])
+  expect status.left_out == left_out
+  expect status.stations.map(found => found.id).join(" ") == if left_out == 0 { "7 a" } else { "a" }
 }
 
 test "a station is kept until it has been silent for a day" {
@@ -82,7 +92,7 @@ test "a station that isn't installed is no fault" {
 
 test "a document that isn't a feed is refused" {
   expect parse_sites("<html>") fails json.Error { .. }
-  expect parse_status(`{"last_updated": 5}`, Map()) fails json.Error { .. }
+  expect parse_status(`{"last_updated": 5}`, Directory.new()) fails json.Error { .. }
   expect status_with([], updated: `"noon"`) fails json.Error { path: "last_updated", .. }
 }
 

@@ -34,7 +34,7 @@ pub data Counts {
 pub data Station { id: Text, name: Text, place: Place, counts: Counts, reported_at: Moment? = none }
 
 // The whole system at one moment. No two of its stations have the same id. `left_out` counts the
-// installed stations whose entries couldn't be used.
+// stations that shared one, and the other installed ones whose entries couldn't be used.
 pub data Snapshot { at: Moment, stations: List<Station>, left_out: Size = 0 }
 
 pub spec fn Station.is_silent(self, counted_at: Moment) -> Bool {
