@@ -158,3 +158,25 @@ fn works_as_usual(key: Key, before: Desk, after: Desk) -> Bool {
     else => true
   }
 }
+
+test "the message names no row in an empty list, and is still due when the row comes back" {
+  var screen = Screen.new()
+  screen.read([:plenty; 4])
+  is_told = each(false, true)
+  if is_told {
+    expect screen.press("d").contains("The selection has moved. No row is selected.")
+  }
+
+  screen.read([:empty, :plenty, :plenty, :plenty])
+  expect screen.press("a").contains(if is_told { "Accepted #1" } else { "has moved to Hill." })
+}
+
+test "when an old transfer's row goes, x doesn't reach the open one" {
+  var screen = Screen.new()
+  _ = screen.press("ax")
+  for _ in 0..10 { screen.read([:empty, :plenty, :empty, :plenty]) }
+  expect screen.press("a3\x1b[B").contains("Transfer #1")
+  screen.read([:empty, :plenty, :empty, :plenty])
+  expect screen.press("x").contains("The selection has moved to #2.")
+  expect screen.press("x").contains("Canceled #2.")
+}

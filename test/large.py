@@ -27,3 +27,10 @@ for name, bikes_at in [("mixed", lambda at: [0, 20, 9][at % 3]), ("empty", lambd
         print(f"{name}: shown in {shown - start:.2f} s, accepted in {time.monotonic() - shown:.2f} s")
         program.press("3d", "Marked")
         program.quit()
+
+# A station's name is its id, so all but two of these share one.
+stations = city(lambda at: 0)
+publish("one-id", stations[:2] + [("Same", *rest) for _, *rest in stations[2:]])
+with Program("--folder", "one-id", "--data", "one-id-data") as program:
+    program.press("", "(4998")
+    program.quit()
