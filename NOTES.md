@@ -1,8 +1,5 @@
 # Notes
 
-## Open questions about the spec
-- **Should a press be held back when a row stays, but its transfer changes?** Two vans can be sent to one neighborhood from the Stations list. Its row shows the older transfer, and the other once that ends, so x twice there cancels both. The ticket only holds back a press when the selection leaves a row.
-
 ## Rules that must always hold
 1. Time that a station spends empty is never taken as evidence that nobody wanted a bike. The same goes for a full station and docks.
 2. Broken bikes and broken docks never count as available, now or in a forecast.

@@ -35,6 +35,8 @@ The selection follows its row as the ranking changes. After two minutes without 
 
 If it leaves a row without your moving it, because the row has gone or by that return to the top, your next press of a, d, x, +, = or - changes nothing. It only says that the selection has moved, and names the selected row. After that press, or any key that selects a row or a list, the keys work as usual. A row that only changes rank hasn't gone, but a neighborhood that takes another station's name counts as gone.
 
+A press isn't held back when the row stays, since the row shows the transfer that the key acts on. A neighborhood with two vans shows them in turn, so x twice cancels both.
+
 ## Changing a load
 If you know more than the forecast does, change the load before you accept it. The suggestion then says, for example, "13 bikes (was 10)". The program's own loads leave two bikes and two docks to spare. Yours may use those, but can't be more than the van holds, the source has or the destination can take. If your number stops fitting, the load is cut to the most that does, with a warning, until it fits again.
 
