@@ -52,11 +52,14 @@ Without `--fleet`, there's always a van 10 minutes from the source. `--fleet FIL
 Only a *free* van is suggested: one that's on duty, has no open transfer and has no bikes on board. It takes 2 minutes to set out, and drives straight to the source at 15 km/h. Afterward it waits at the destination. If its transfer is canceled or expires with only the pickup done, it's at the source with the load on board, until you press h. The Vans tab counts the free ones.
 
 ## Limits
-- **Vans aren't tracked,** so the program knows only their last confirmed stops. A van that has driven elsewhere gets the wrong times, and one whose pickup was neither confirmed nor marked is taken to be empty.
-- **Riders can hide a van of 5 bikes or more, or pass for one.** If the counts miss a stop, or the driver moves only part of the load, press d. The counts never confirm a load of under 5, so both its stops must be marked by hand.
-- **A station that loses its connection is trusted for an hour,** since the feed can't tell it from a quiet one. After that it's *silent*: nothing is learned from it, and a van is only suggested there for its own shortage, with a warning. It's still forecast and walked to, until it's left out after a day.
+- **Vans aren't tracked,** so the program knows only their last confirmed stops. A van that has driven elsewhere gets the wrong times, and one whose pickup was neither confirmed nor marked is taken to be empty. So a "free" van may still hold part or all of its load.
+- **An accepted load isn't checked again,** and a late van is forecast to come at once.
+- **Riders can hide a van of 5 bikes or more, or pass for one.** A station that closes, or comes back from silence, can pass for a van too. If the counts miss a stop, or the driver moves only part of the load, press d. A van that also takes broken bikes away may need d. The counts never confirm a load of under 5, so both its stops must be marked by hand.
+- **A station that loses its connection is trusted for an hour,** since the feed can't tell it from a quiet one. After that it's *silent*: nothing is learned from it, and a van is only suggested there for its own shortage, with a warning. It's still forecast and walked to, until it's left out after a day. So a silent neighbor can hide a neighborhood.
 - **Stations are known only by their ids.** If the feed's stations or its counts have differing entries for one id, every station with that id is left out, and counted in the heading. An entry that's only repeated unchanged is still one station. The list of stations is read every 10 minutes, so if the feed hands an id from one station to another, the old name and place stay until then.
-- **A slow feed overstates the pickups of a mostly empty station,** in that hour and the next. The same goes for a mostly full one's returns.
+- **A slow feed overstates the pickups of a mostly empty station,** in that hour and the next. The same goes for a mostly full one's returns. An hour whose bikes are always gone by the next reading can get a higher rate each day.
+- **A van that wasn't accepted here, or a station that reopens, can be learned as riders.** A new system's first minutes can give false alarms.
+- **From #1000 on, the Van column cuts the number short.** "No more bikes would fit" can stay after it has stopped being true.
 
 ## What's proved
 The numbers are those of the rules in NOTES.md. What they say of accepting, canceling, marking and changing a load leaves out the press that only says that the selection has moved, which is rule 13. The proofs cover what the program works out, and don't rule out a crash. For every rule, these parts are only tested:
