@@ -1,20 +1,23 @@
 import bytes
 import ./fleet { Van }
 import ./ledger { Ledger }
-import ./samples { Few, desk_at_eight, eight_am, station_at, three_stations, van_at }
+import ./testing/samples {
+  Few, Spot, eight_am, feed_desk, short_of, snapshot_of, station_at, three_shortages,
+  three_stations, van_at,
+}
 
 test "the selection stays on its station as the ranking changes" {
-  var state = desk_at_eight()
+  var state = three_shortages()
   state.select(1)
   expect state.selected_key() == :shortage("Mill", :bike)
-  state.observe(three_stations(eight_am + 20m, 5, 0, 20), eight_am + 20m)
+  feed_desk(edit state, eight_am + 20m, three_stations(5, 0, 20))
   expect state.selected == 0 and state.selected_key() == :shortage("Mill", :bike)
-  state.observe(three_stations(eight_am + 40m, 5, 5, 5), eight_am + 40m)
+  feed_desk(edit state, eight_am + 40m, three_stations(5, 5, 5))
   expect state.selected_key() is none and state.advice is none
 }
 
 test "a suggestion is accepted once, and can be canceled" {
-  var state = desk_at_eight()
+  var state = three_shortages()
   state.show_tab(:neighborhoods)
   state.accept(eight_am)
   state.accept(eight_am)
@@ -25,7 +28,7 @@ test "a suggestion is accepted once, and can be canceled" {
 }
 
 test "a transfer that has ended can't be canceled" {
-  var state = desk_at_eight()
+  var state = three_shortages()
   state.accept(eight_am)
   state.show_tab(:transfers)
   expect state.cancelable() == 1
@@ -34,7 +37,7 @@ test "a transfer that has ended can't be canceled" {
 }
 
 test "a neighborhood's van goes next door if its center has no room" {
-  var state = desk_at_eight(), counted = three_stations(eight_am + 20m, 0, 5, 18)
+  var state = three_shortages(), counted = snapshot_of(eight_am + 20m, three_stations(0, 5, 18))
   counted.stations[0].counts.docks = 2
   counted.stations.push(station_at("Lane", 100, 0, 20))
   state.observe(counted, counted.at)
@@ -44,7 +47,7 @@ test "a neighborhood's van goes next door if its center has no room" {
 }
 
 test "a full neighborhood's van doesn't clear docks that take no returns" {
-  var state = desk_at_eight(), shut = station_at("Shut", 100, 15, 5)
+  var state = three_shortages(), shut = station_at("Shut", 100, 15, 5)
   shut.counts.is_returning = false
   stations: List<station.Station> = [
     station_at("Tiny", 0, 2, 0),
@@ -58,36 +61,36 @@ test "a full neighborhood's van doesn't clear docks that take no returns" {
 }
 
 test "with no feed, the counts grow old and the transfer expires" {
-  var state = desk_at_eight()
+  var state = three_shortages()
   state.accept(eight_am)
   state.advance(eight_am + 1h)
   expect state.transfer_rows().map(row => row.1) == [:expired] and state.advice == :counts_too_old
 }
 
 test "counts from the future are reported, until true ones come" {
-  var state = desk_at_eight()
-  state.observe(three_stations(eight_am + 1h, 5, 5, 5), eight_am)
+  var state = three_shortages()
+  state.observe(snapshot_of(eight_am + 1h, three_stations(5, 5, 5)), eight_am)
   expect state.feed_problem is some(problem) and problem.contains("clock")
-  state.observe(three_stations(eight_am + 1m, 5, 5, 5), eight_am + 1m)
+  feed_desk(edit state, eight_am + 1m, three_stations(5, 5, 5))
   expect state.feed_problem is none
 }
 
 test "old counts don't pass for new ones when the clock is set back" {
-  var state = desk_at_eight()
+  var state = three_shortages()
   state.advance(eight_am - 1h)
   state.advance(eight_am - each(30m, 0s))
   expect state.advice is not some(:send(_))
 }
 
 test "a suggestion can't be accepted once its counts are too old, though it's still shown" {
-  var state = desk_at_eight()
+  var state = three_shortages()
   age = each(10m, 10m + 1s, 3h)
   state.accept(eight_am + age)
   expect state.watch.ledger.open.size == if age == 10m { 1 } else { 0 }
 }
 
 test "a stop can be marked though the counts are old or missing, but not once the hour is up" {
-  var state = desk_at_eight()
+  var state = three_shortages()
   state.accept(eight_am)
   if each(false, true) {
     state =
@@ -107,7 +110,7 @@ test "a stop can be marked though the counts are old or missing, but not once th
 }
 
 test "marking once too often doesn't reach the next transfer" {
-  var state = desk_at_eight(), counted = three_stations(eight_am + 1m, 0, 0, 20)
+  var state = three_shortages(), counted = snapshot_of(eight_am + 1m, three_stations(0, 0, 20))
   counted.stations.push(station_at("Lane", 2000, 15, 5))
   state.accept(eight_am)
   state.observe(counted, counted.at)
@@ -123,12 +126,12 @@ test "marking once too often doesn't reach the next transfer" {
 type Step = counts(Few, Few, Few) | wait(Few) | tab(Tab) | select(Few) | accept | cancel | mark
 
 test "whatever happens, what's accepted fits the latest counts" (steps: List<Step>) {
-  var state = desk_at_eight(), now = eight_am
+  var state = three_shortages(), now = eight_am
   for step in steps.first_items(30) {
     now += 1m
     state.advance(now)
     match step {
-      :counts(hill, mill, quay) => state.observe(three_stations(now, hill, mill, 20 - quay), now)
+      :counts(hill, mill, quay) => feed_desk(edit state, now, three_stations(hill, mill, 20 - quay))
       :wait(minutes) => now += 1m * minutes
       :tab(tab) => state.show_tab(tab)
       :select(row) => state.select(row % 3)
@@ -150,14 +153,14 @@ test "whatever happens, what's accepted fits the latest counts" (steps: List<Ste
 }
 
 // Three empty stations, each with a source, so that there's work for more vans than there are.
-fn busy_street(at: Moment) -> Snapshot {
-  stations = List.filled_by(6, number => {
-    bikes = 18 * (number % 2)
-    station_at("s{number}", 600 * number, bikes, 20 - bikes)
-  })
-
-  Snapshot { at, stations }
-}
+const busy_street: [Spot] = [
+  ("a", 0, 0),
+  ("b", 600, 18),
+  ("c", 1200, 0),
+  ("d", 1800, 18),
+  ("e", 2400, 0),
+  ("f", 3000, 18),
+]
 
 // Where the dispatcher would say that a van is, from the keys that they've pressed.
 data Expected {
@@ -192,7 +195,7 @@ test "whatever is pressed, only free vans are sent, and each is where it was lef
       state = Desk.new(Monitor.new(ledger: saved), :listed(vans), Zone.new_utc(), now)
     }
 
-    state.observe(busy_street(now), now)
+    feed_desk(edit state, now, busy_street)
     for edit van in expected {
       if van.job is some(job) and now >= job.accepted_at + 1h { van.end_job() }
     }
@@ -245,16 +248,21 @@ test "whatever is pressed, only free vans are sent, and each is where it was lef
   }
 }
 
-// Three stations side by side that lack this need, and more far partners than vans can tie up.
-fn cut_off_street(at: Moment, need: Need) -> Snapshot {
-  stations = List.filled_by(12, number => {
-    (east, spare) = if number < 3 { (100 * number, 0) } else { (1000 + 100 * number, 18) }
-    bikes = if need is :bike { spare } else { 20 - spare }
-    station_at("s{number}", east, bikes, 20 - bikes)
-  })
-
-  Snapshot { at, stations }
-}
+// Three empty stations side by side, and more far partners than vans can tie up.
+const cut_off_street: [Spot] = [
+  ("a", 0, 0),
+  ("b", 100, 0),
+  ("c", 200, 0),
+  ("d", 1300, 18),
+  ("e", 1400, 18),
+  ("f", 1500, 18),
+  ("g", 1600, 18),
+  ("h", 1700, 18),
+  ("i", 1800, 18),
+  ("j", 1900, 18),
+  ("k", 2000, 18),
+  ("l", 2100, 18),
+]
 
 type Order = accept | mark | cancel | wait
 
@@ -265,7 +273,7 @@ test "a neighborhood is offered a van just when none is at work there, and its s
   var state = Desk.new(Monitor.new(), :assumed(20), Zone.new_utc(), eight_am), now = eight_am
   for (order, number) in steps {
     now += if order is :wait { 1m * number * number } else { 1m }
-    state.observe(cut_off_street(now, need), now)
+    feed_desk(edit state, now, short_of(need, cut_off_street))
     state.show_tab(if number % 2 == 0 { :neighborhoods } else { :stations })
     if state.tab is :stations { state.select(number % 3) }
     match order {

@@ -1,6 +1,6 @@
 import ./place { Place }
-import ./samples { station_at }
 import ./station { Counts }
+import ./testing/samples { station_at }
 
 const quiet = Rates { pickups: 0.0, returns: 0.0 }
 const noon = Moment.from_seconds(1_800_014_400)

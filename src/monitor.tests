@@ -1,9 +1,6 @@
-import ./samples { Few, Service, eight_am, hill_and_quay, station_at }
 import ./station { Station }
-
-fn Monitor.read(edit self, minute: Int, hill: Int, quay: Int) {
-  now = eight_am + 1m * minute
-  @observe(hill_and_quay(now, hill, quay), now, Zone.new_utc())
+import ./testing/samples {
+  Few, Service, eight_am, feed_monitor, hill_and_quay, snapshot_of, station_at,
 }
 
 // The trips that have been seen from eight to nine, and the minutes that were watched.
@@ -14,45 +11,53 @@ fn Monitor.seen(self, id: Str, need: Need) -> (F64, Int) {
 
 test "each reading is compared with the one before" {
   var watch = Monitor.new()
-  for (minute, hill, quay) in [(0, 9, 3), (5, 7, 4), (10, 6, 4)] { watch.read(minute, hill, quay) }
+  for (minute, hill, quay) in [(0, 9, 3), (5, 7, 4), (10, 6, 4)] {
+    feed_monitor(edit watch, eight_am + 1m * minute, hill_and_quay(hill, quay))
+  }
+
   expect watch.seen("Hill", :bike) == (3.0, 10) and watch.seen("Quay", :dock) == (1.0, 10)
 }
 
 test "a reading that's repeated or out of order is ignored" {
   var watch = Monitor.new()
-  for (minute, hill) in [(0, 9), (5, 7), (5, 2), (3, 8)] { watch.read(minute, hill, 3) }
+  for (minute, hill) in [(0, 9), (5, 7), (5, 2), (3, 8)] {
+    feed_monitor(edit watch, eight_am + 1m * minute, hill_and_quay(hill, 3))
+  }
+
   expect watch.seen("Hill", :bike) == (2.0, 5)
-  expect watch.latest == hill_and_quay(eight_am + 5m, 7, 3)
+  expect watch.latest == snapshot_of(eight_am + 5m, hill_and_quay(7, 3))
 }
 
 test "nothing is learned across an outage, or while a station is missing" {
   var watch = Monitor.new()
-  watch.read(0, 9, 3)
-  watch.read(11, 2, 3)
-  watch.observe(Snapshot { at: eight_am + 12m, stations: [] }, eight_am + 12m, Zone.new_utc())
-  watch.read(13, 1, 3)
+  feed_monitor(edit watch, eight_am, hill_and_quay(9, 3))
+  feed_monitor(edit watch, eight_am + 11m, hill_and_quay(2, 3))
+  feed_monitor(edit watch, eight_am + 12m, [])
+  feed_monitor(edit watch, eight_am + 13m, hill_and_quay(1, 3))
   expect watch.seen("Hill", :bike) == (0.0, 0)
 }
 
 test "neither a feed from the future nor a clock that's set back blocks later readings" {
   var watch = Monitor.new()
   expect watch.observe(
-    hill_and_quay(eight_am + 6m, 1, 1),
+    snapshot_of(eight_am + 6m, hill_and_quay(1, 1)),
     eight_am,
     Zone.new_utc(),
   ) fails FromTheFuture {}
-  watch.read(120, 9, 3)
-  watch.read(0, 5, 5)
-  expect watch.latest == hill_and_quay(eight_am, 5, 5) and watch.seen("Hill", :bike) == (0.0, 0)
+  feed_monitor(edit watch, eight_am + 120m, hill_and_quay(9, 3))
+  feed_monitor(edit watch, eight_am, hill_and_quay(5, 5))
+  expect watch.latest == snapshot_of(eight_am, hill_and_quay(5, 5))
+    and watch.seen("Hill", :bike) == (0.0, 0)
 }
 
 test "the van's bikes confirm its transfer, and aren't learned as riders" {
   var watch = Monitor.new()
-  watch.read(0, 1, 18)
-  [destination, source] = hill_and_quay(eight_am, 1, 18).stations else panic("two stations")
+  feed_monitor(edit watch, eight_am, hill_and_quay(1, 18))
+  [destination, source] =
+    snapshot_of(eight_am, hill_and_quay(1, 18)).stations else panic("two stations")
   _ = watch.accept(Plan { source, destination, bikes: 9, pickup: 10, delivery: 19 }, eight_am)
   for (minute, hill, quay) in [(9, 1, 12), (10, 1, 9), (19, 8, 9), (20, 10, 9)] {
-    watch.read(minute, hill, quay)
+    feed_monitor(edit watch, eight_am + 1m * minute, hill_and_quay(hill, quay))
   }
 
   expect watch.ledger.open.is_empty() and watch.ledger.ended[0].outcome is :confirmed
@@ -62,39 +67,38 @@ test "the van's bikes confirm its transfer, and aren't learned as riders" {
 // Ten bikes are to go from Quay, which has 18, to Hill, which has none.
 fn with_transfer(learned: Demand = Demand.new()) -> Monitor {
   var watch = Monitor.new(learned)
-  watch.read(0, 0, 18)
-  [destination, source] = hill_and_quay(eight_am, 0, 18).stations else panic("two stations")
+  feed_monitor(edit watch, eight_am, hill_and_quay(0, 18))
+  [destination, source] =
+    snapshot_of(eight_am, hill_and_quay(0, 18)).stations else panic("two stations")
   _ = watch.accept(Plan { source, destination, bikes: 10, pickup: 10, delivery: 19 }, eight_am)
   watch
 }
 
 test "one reading confirms both ends of an early van, whichever station is listed first" {
-  var watch = with_transfer(), snapshot = hill_and_quay(eight_am + 5m, 10, 8)
-  if each(false, true) { snapshot.stations.reverse() }
-  watch.observe(snapshot, snapshot.at, Zone.new_utc())
+  var watch = with_transfer(), street = hill_and_quay(10, 8)
+  if each(false, true) { street.reverse() }
+  feed_monitor(edit watch, eight_am + 5m, street)
   expect watch.ledger.open.is_empty() and watch.ledger.ended[0].outcome is :confirmed
 }
 
 test "an early delivery is confirmed once its source is back in the feed" {
   var watch = with_transfer()
   for minute in 5..30 {
-    var snapshot = hill_and_quay(eight_am + 1m * minute, 10, 8)
-    snapshot.stations.truncate(1)
-    watch.observe(snapshot, snapshot.at, Zone.new_utc())
+    feed_monitor(edit watch, eight_am + 1m * minute, [("Hill", 0, 10)])
   }
 
-  watch.read(30, 4, 8)
+  feed_monitor(edit watch, eight_am + 30m, hill_and_quay(4, 8))
   expect watch.ledger.open.is_empty() and watch.ledger.ended[0].outcome is :confirmed
 }
 
 test "bikes that came while the load was still at its source aren't the delivery" {
   var watch = with_transfer()
   for (minute, hill, quay) in [(2, 8, 18), (4, 8, 8), (6, 8, 8), (11, 8, 8)] {
-    watch.read(minute, hill, quay)
+    feed_monitor(edit watch, eight_am + 1m * minute, hill_and_quay(hill, quay))
   }
 
   expect watch.ledger.call_at("Hill", eight_am + 11m)?.bikes == 10
-  watch.read(12, 18, 8)
+  feed_monitor(edit watch, eight_am + 12m, hill_and_quay(18, 8))
   expect watch.ledger.open.is_empty()
 }
 
@@ -173,38 +177,38 @@ test "a van is judged against its own station's riders" {
 
   // Quay loses a bike a minute, and is refilled during outages. Hill has no riders.
   for day in 1..=3 {
-    start = -24 * 60 * (4 - day)
-    watch.read(start, 5, 18)
-    watch.read(start + 10, 5, 8)
+    start = eight_am - 24h * (4 - day)
+    feed_monitor(edit watch, start, hill_and_quay(5, 18))
+    feed_monitor(edit watch, start + 10m, hill_and_quay(5, 8))
   }
 
   watch = with_transfer(watch.demand)
-  watch.read(8, 0, 10)
+  feed_monitor(edit watch, eight_am + 8m, hill_and_quay(0, 10))
   expect watch.ledger.open[0].pickup.confirmed_at is none
-  watch.read(18, 7, 0)
+  feed_monitor(edit watch, eight_am + 18m, hill_and_quay(7, 0))
   expect watch.ledger.open[0].delivery.confirmed_at is not none
 }
 
 test "the rest of a load isn't learned as riders if its transfer is canceled or expires meanwhile" {
   var watch = with_transfer()
-  start = each(5, 58)
-  watch.read(start, 0, 18)
-  watch.read(start + 1, 0, 11)
-  if start == 5 { watch.cancel(1, eight_am + 6m) } else { watch.settle(eight_am + 1h) }
-  watch.read(start + 2, 0, 8)
+  start = eight_am + each(5m, 58m)
+  feed_monitor(edit watch, start, hill_and_quay(0, 18))
+  feed_monitor(edit watch, start + 1m, hill_and_quay(0, 11))
+  if start == eight_am + 5m { watch.cancel(1, eight_am + 6m) } else { watch.settle(eight_am + 1h) }
+  feed_monitor(edit watch, start + 2m, hill_and_quay(0, 8))
   expect watch.ledger.open.is_empty() and watch.seen("Quay", :bike) == (0.0, 0)
 }
 
 test "a van isn't learned as riders if its transfer ends before the reading that shows it" {
   var watch = with_transfer()
-  watch.read(55, 0, 18)
+  feed_monitor(edit watch, eight_am + 55m, hill_and_quay(0, 18))
   if each(true, false) { watch.cancel(1, eight_am + 59m) } else { watch.settle(eight_am + 1h) }
-  watch.observe(hill_and_quay(eight_am + 58m, 0, 8), eight_am + 61m, Zone.new_utc())
+  watch.observe(snapshot_of(eight_am + 58m, hill_and_quay(0, 8)), eight_am + 61m, Zone.new_utc())
   expect watch.seen("Quay", :bike) == (0.0, 0)
 }
 
 test "a source that shuts down, and reports no bikes and no docks, hasn't been collected from" {
-  var watch = with_transfer(), snapshot = hill_and_quay(eight_am + 1m, 0, 18)
+  var watch = with_transfer(), snapshot = snapshot_of(eight_am + 1m, hill_and_quay(0, 18))
   snapshot.stations[1].counts = Counts {
     bikes: 0,
     docks: 0,
@@ -213,7 +217,7 @@ test "a source that shuts down, and reports no bikes and no docks, hasn't been c
   }
 
   watch.observe(snapshot, snapshot.at, Zone.new_utc())
-  watch.read(2, 0, 18)
+  feed_monitor(edit watch, eight_am + 2m, hill_and_quay(0, 18))
   expect watch.ledger.call_at("Quay", eight_am + 2m)?.bikes == -10
 }
 
@@ -266,10 +270,10 @@ test "while no bike moves, no trip is learned and no van is seen, but the real v
 }
 
 test "a transfer goes on while its stations are silent, and is confirmed once they report" {
-  var watch = with_transfer(), snapshot = hill_and_quay(eight_am + 15m, 0, 18)
+  var watch = with_transfer(), snapshot = snapshot_of(eight_am + 15m, hill_and_quay(0, 18))
   for edit each in snapshot.stations { each.reported_at = eight_am - 50m }
   watch.observe(snapshot, snapshot.at, Zone.new_utc())
   expect ["Quay", "Hill"].map(id => watch.ledger.call_at(id, snapshot.at)?.bikes) == [-10, 10]
-  watch.read(20, 10, 8)
+  feed_monitor(edit watch, eight_am + 20m, hill_and_quay(10, 8))
   expect watch.ledger.ended.map(each => each.outcome) == [:confirmed]
 }

@@ -1,4 +1,4 @@
-import ./samples { Sketch, city_of, projected }
+import ./testing/samples { Sketch, city_of, projected }
 
 fn describe(city: [Projection]) -> List<Text> {
   find(city, shortage.ranked(city)).map(each => {

@@ -1,15 +1,14 @@
-import ./samples { Few, eight_am, hill_and_quay, projected, three_stations }
+import ./testing/samples { Few, eight_am, feed_monitor, hill_and_quay, projected, three_stations }
 
 const half_past = eight_am + 30m
-
-fn Monitor.read(edit self, now: Moment, hill: Int, quay: Int) {
-  @observe(hill_and_quay(now, hill, quay), now, Zone.new_utc())
-}
 
 // Hill has been losing six bikes an hour, and has two left.
 fn draining_hill() -> Monitor {
   var watch = Monitor.new()
-  for step in 0..=3 { watch.read(eight_am + 10m * step, 5 - step, 18) }
+  for step in 0..=3 {
+    feed_monitor(edit watch, eight_am + 10m * step, hill_and_quay(5 - step, 18))
+  }
+
   watch
 }
 
@@ -40,9 +39,15 @@ test "a trend carries on into an hour that hasn't been watched" {
 
 test "yesterday's rush is expected before it begins" {
   var watch = Monitor.new()
-  for step in 0..=6 { watch.read(eight_am - 25h + 10m * step, 19, 10) }
-  for step in 1..=3 { watch.read(eight_am - 24h + 10m * step, 19 - 4 * step, 10) }
-  watch.read(eight_am - 15m, 19, 10)
+  for step in 0..=6 {
+    feed_monitor(edit watch, eight_am - 25h + 10m * step, hill_and_quay(19, 10))
+  }
+
+  for step in 1..=3 {
+    feed_monitor(edit watch, eight_am - 24h + 10m * step, hill_and_quay(19 - 4 * step, 10))
+  }
+
+  feed_monitor(edit watch, eight_am - 15m, hill_and_quay(19, 10))
   expect watch.at(eight_am - 15m).city[0].forecast.available(:bike, 15) == 19
   expect watch.at(eight_am - 15m).final_bikes() == [1, 10]
 }
@@ -51,18 +56,18 @@ test "an accepted transfer is in the forecast, and isn't counted twice once it's
   var watch = with_transfer()
   expect watch.at(half_past).final_bikes() == [8, 6]
   expect watch.advice_at(half_past) == :under_way(1)
-  watch.read(half_past + 10m, 1, 6)
+  feed_monitor(edit watch, half_past + 10m, hill_and_quay(1, 6))
   expect watch.at(half_past + 10m).final_bikes() == [7, 6]
-  watch.read(half_past + 20m, 12, 6)
+  feed_monitor(edit watch, half_past + 20m, hill_and_quay(12, 6))
   expect watch.ledger.open.is_empty() and watch.at(half_past + 20m).final_bikes() == [6, 6]
 }
 
 test "a marked stop is forecast from its own counts, however many bikes the van moved" {
   var watch = Monitor.new()
-  watch.read(eight_am, 0, 18)
+  feed_monitor(edit watch, eight_am, hill_and_quay(0, 18))
   :send(plan) = watch.advice_at(eight_am) else panic("Quay has bikes to spare")
   (number, now) = (watch.accept(plan, eight_am), eight_am + 1m)
-  watch.read(now, 6, 12)
+  feed_monitor(edit watch, now, hill_and_quay(6, 12))
   for expected in [[16, 2], [16, 12], [6, 12]] {
     expect watch.at(now).final_bikes() == expected
     _ = watch.mark(number, now)
@@ -71,7 +76,7 @@ test "a marked stop is forecast from its own counts, however many bikes the van 
 
 test "a transfer that never happens leaves the forecast when it expires" {
   var watch = with_transfer()
-  watch.read(half_past + 59m, 0, 18)
+  feed_monitor(edit watch, half_past + 59m, hill_and_quay(0, 18))
   expect watch.at(half_past + 59m).final_bikes() == [6, 6]
   expect watch.at(half_past + 1h).final_bikes() == [0, 18]
 }
@@ -128,7 +133,7 @@ test "a station that has lost all that an hour brought it is forecast to stay ou
     is_out = step == 0 or step == 12 or (is_snapped_up and step % 2 == 0)
     stock = if is_out { 0 } else { stocks[step - 1] else 0 }
     (now, hill) = (eight_am + 5m * step, if need is :bike { stock } else { 20 - stock })
-    watch.observe(three_stations(now, hill, 10, quay[step]), now, Zone.new_utc())
+    feed_monitor(edit watch, now, three_stations(hill, 10, quay[step]))
   }
 
   expect watch.at(eight_am + 1h).city[0].forecast.available(need, 60) == 0

@@ -1,7 +1,7 @@
 import ./demand { Rates }
 import ./fleet { Van }
 import ./forecast { Traffic, VanCall, project }
-import ./samples { Few, Sketch, city_of, gaining, projected, station_at, van_at }
+import ./testing/samples { Few, Sketch, city_of, gaining, projected, station_at, van_at }
 
 // The suggestion for the first station.
 fn describe(

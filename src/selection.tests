@@ -4,17 +4,15 @@ import extra/term_ui as ui
 import ./desk { Desk, Tab }
 import ./fleet { Fleet }
 import ./monitor { Monitor }
-import ./samples { Few, eight_am, station_at, van_at }
 import ./station { Need, Snapshot }
 import ./view
+import ./testing/samples { Few, eight_am, feed_desk, two_pairs, van_at }
 
 table Stock | bikes: Int {
   empty     | 0
   plenty    | 18
   full      | 20
 }
-
-const street: [(Str, Int); 4] = [("Hill", 0), ("Quay", 1000), ("Park", -1900), ("Mill", -2600)]
 
 type Screen { state: Desk, session: ui.Session, now: Moment = eight_am }
 
@@ -42,11 +40,8 @@ fn Screen.press(edit self, keys: Str) -> Text {
 // Readings are dated too far apart to be learned from, so the rows follow from the counts alone.
 fn Screen.read(edit self, stocks: [Stock; 4]) {
   @now += 11m
-  stations = List.filled_by(4, at => {
-    station_at(street[at].0, street[at].1, stocks[at].bikes, 20 - stocks[at].bikes)
-  })
-
-  @state.observe(Snapshot { at: @now, stations }, @now)
+  [hill, quay, park, mill] = stocks
+  feed_desk(edit @state, @now, two_pairs(hill.bikes, quay.bikes, park.bikes, mill.bikes))
   _ = @press("")
 }
 

@@ -1,4 +1,4 @@
-import ./samples { Sketch, city_of, gaining, projected, station_at }
+import ./testing/samples { Sketch, city_of, gaining, projected, station_at }
 
 fn describe(city: [Projection]) -> List<Text> {
   ranked(city).map(each => {

@@ -1,6 +1,6 @@
 import codec
 import system { FakeDisk }
-import ./samples { desk_at_eight, eight_am }
+import ./testing/samples { eight_am, three_shortages }
 
 with Fs, Disk, FileInfo, FileControl = FakeDisk.new()
 
@@ -10,7 +10,7 @@ fn load_bytes(contents: [u8]) -> Monitor {
 }
 
 test "a saved file reads back, but not with any bit flipped or its end cut off" {
-  var state = desk_at_eight()
+  var state = three_shortages()
   state.accept(eight_am)
   save(".", state.watch.value)
   whole = io.read(file_in("."))

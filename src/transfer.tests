@@ -1,5 +1,5 @@
 import random
-import ./samples { station_at }
+import ./testing/samples { station_at }
 
 const quiet = Rates { pickups: 0.0, returns: 0.0 }
 const rush = Rates { pickups: 100.0, returns: 0.0 }

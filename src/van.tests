@@ -7,9 +7,11 @@ import ./desk { Desk }
 import ./ledger { Ledger }
 import ./monitor { Monitor }
 import ./outlook { Outlook }
-import ./samples { eight_am, hill_and_quay, station_at }
 import ./station { Counts, Snapshot }
 import ./transfer { Plan, Reading }
+import ./testing/samples {
+  Spot, eight_am, feed_desk, feed_monitor, hill_and_quay, snapshot_of, station_at,
+}
 
 // In half minutes, which is how often the feed is read.
 type Ticks = Int where 0 <= it <= 119
@@ -33,24 +35,21 @@ fn Trip.delivered(self, at: Ticks) -> Int {
 type Listing = both | quay_first | only_hill | only_quay
 data Poll { wait: Wait, listing: Listing, is_after_restart: Bool }
 
-fn Trip.snapshot(self, at: Ticks, listing: Listing) -> Snapshot {
-  var counted = hill_and_quay(eight_am + tick * at, @delivered(at), 18 - @collected(at))
+fn Trip.street(self, at: Ticks, listing: Listing) -> List<Spot> {
+  both = hill_and_quay(@delivered(at), 18 - @collected(at))
   match listing {
-    :both => {}
-    :quay_first => counted.stations.reverse()
-    :only_hill => counted.stations.retain(each => each.id == "Hill")
-    :only_quay => counted.stations.retain(each => each.id == "Quay")
+    :both => both
+    :quay_first => both.reversed()
+    :only_hill => [both[0]]
+    :only_quay => [both[1]]
   }
-
-  counted
 }
-
-fn Monitor.read(edit self, counted: Snapshot) { @observe(counted, counted.at, Zone.new_utc()) }
 
 fn accepted(trip: Trip) -> Monitor {
   var watch = Monitor.new()
-  watch.read(trip.snapshot(0, :both))
-  [destination, source] = trip.snapshot(0, :both).stations else panic("two stations")
+  feed_monitor(edit watch, eight_am, trip.street(0, :both))
+  [destination, source] =
+    snapshot_of(eight_am, trip.street(0, :both)).stations else panic("two stations")
   plan = Plan { source, destination, bikes: trip.load, pickup: 10, delivery: 19 }
   _ = watch.accept(plan, eight_am)
   watch
@@ -77,7 +76,7 @@ fn follow(trip: Trip, polls: [Poll]) {
     at += 1 + poll.wait
     if at >= 119 { break }
     if poll.is_after_restart { watch = watch.restarted() }
-    watch.read(trip.snapshot(at, poll.listing))
+    feed_monitor(edit watch, eight_am + tick * at, trip.street(at, poll.listing))
 
     // The counts say nothing of a small load, so both its ends are awaited.
     if trip.load < 5 {
@@ -104,7 +103,7 @@ fn follow(trip: Trip, polls: [Poll]) {
     }
   }
 
-  watch.read(trip.snapshot(119, :both))
+  feed_monitor(edit watch, eight_am + tick * 119, trip.street(119, :both))
   if trip.load < 5 {
     now = eight_am + tick * 119
     expect watch.mark(1, now) == :pickup("Quay")
@@ -132,9 +131,7 @@ test "a van is confirmed on a steady feed of any pace" (trip: Trip, wait: Wait) 
 fn second_loads(trip: Trip) -> List<Int> {
   var state = Desk.new(accepted(trip), :assumed(20), Zone.new_utc(), eight_am), loads = List<Int>()
   for at in 1..=119 {
-    var counted = trip.snapshot(at, :both)
-    counted.stations.push(station_at("Mill", -7000, 20, 0))
-    state.observe(counted, counted.at)
+    feed_desk(edit state, eight_am + tick * at, trip.street(at, :both) + [("Mill", -7000, 20)])
     state.select(0)
     if state.advice is some(:send(plan)) { loads.push(plan.bikes) }
   }

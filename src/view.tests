@@ -3,8 +3,9 @@ import zone { Zone }
 import ./fleet { Fleet, Van }
 import ./monitor { Monitor }
 import ./station { Need, Snapshot }
-import ./samples {
-  Few, Sketch, city_of, desk_at_eight, eight_am, hill_and_quay, station_at, three_stations, van_at,
+import ./testing/samples {
+  Few, Sketch, Spot, city_of, desk_at_eight, eight_am, feed_desk, hill_and_quay, short_of,
+  snapshot_of, station_at, three_shortages, three_stations, two_pairs, van_at,
 }
 
 // Returns the text on the screen after these keys are typed, with each run of spaces made one.
@@ -17,7 +18,7 @@ fn screen_after(edit state: Desk, keys: Str, size: (Int, Int) = (80, 24)) -> Tex
 }
 
 test "stations are listed with the longest walk first" {
-  var state = desk_at_eight()
+  var state = three_shortages()
   screen = screen_after(edit state, "")
   expect screen.starts_with("Bike Dock Outlook Fri 08:00 3 stations, counted 08:00")
   expect screen.contains(
@@ -26,7 +27,7 @@ test "stations are listed with the longest walk first" {
 }
 
 test "a digit or an arrow chooses the tab" {
-  var state = desk_at_eight()
+  var state = three_shortages()
   screen = screen_after(edit state, each("2", "\x1b[C", "\x1b[D\x1b[D"))
   expect screen.contains("1.0 km Hill no bike now 1 0") and not screen.contains("Mill empty")
 }
@@ -34,30 +35,30 @@ test "a digit or an arrow chooses the tab" {
 test "an empty list only says that all is well if there are counts" {
   var state = Desk.new(Monitor.new(), :assumed(12), Zone.new_utc(), eight_am)
   expect screen_after(edit state, "").contains("There are no counts yet.")
-  state.observe(three_stations(eight_am, 5, 5, 5), eight_am)
+  feed_desk(edit state, eight_am, three_stations(5, 5, 5))
   expect screen_after(edit state, "").contains("No station is expected to be empty or full.")
 }
 
 test "old counts are pointed out" {
-  var state = desk_at_eight()
+  var state = three_shortages()
   state.advance(eight_am + 25m)
   expect screen_after(edit state, "").contains("The counts are 25 minutes old")
 }
 
 test "a transfer shows what it's waiting for" {
-  var state = desk_at_eight()
+  var state = three_shortages()
   state.accept(eight_am)
   expect screen_after(edit state, "3").contains("#1 10 Quay Hill pickup due 08:10")
   state.advance(eight_am + 11m)
   expect screen_after(edit state, "").contains("pickup is late")
-  state.observe(three_stations(eight_am + 12m, 0, 0, 10), eight_am + 12m)
+  feed_desk(edit state, eight_am + 12m, three_stations(0, 0, 10))
   expect screen_after(edit state, "").contains("delivery due 08:19")
-  state.observe(three_stations(eight_am + 20m, 10, 0, 10), eight_am + 20m)
+  feed_desk(edit state, eight_am + 20m, three_stations(10, 0, 10))
   expect screen_after(edit state, "").contains("#1 10 Quay Hill confirmed")
 }
 
 test "the selected station is explained" {
-  var state = desk_at_eight(), snapshot = three_stations(eight_am + 1m, 0, 0, 20)
+  var state = three_shortages(), snapshot = snapshot_of(eight_am + 1m, three_stations(0, 0, 20))
   snapshot.stations[0].counts.broken_bikes = 1
   snapshot.stations[0].counts.broken_docks = 3
   state.observe(snapshot, eight_am + 1m)
@@ -69,7 +70,7 @@ test "the selected station is explained" {
 }
 
 test "a accepts the selected row's suggestion, which shows in the chart, and x cancels it" {
-  var state = desk_at_eight()
+  var state = three_shortages()
   screen = screen_after(edit state, "\x1b[Ba")
   expect screen.contains("Accepted #1: 10 bikes from Quay to Mill.")
   expect screen.contains("Under way: #1") and screen.contains("expires at 09:00")
@@ -79,7 +80,7 @@ test "a accepts the selected row's suggestion, which shows in the chart, and x c
 }
 
 test "a screen that's left alone goes back to the worst shortage" {
-  var state = desk_at_eight(), session = ui.Session.new((80, 24))
+  var state = three_shortages(), session = ui.Session.new((80, 24))
   for (keys, wait, row) in [
     ("\x1b[B", 0s, 1),
     ("", 90s, 1),
@@ -98,7 +99,7 @@ test "a screen that's left alone goes back to the worst shortage" {
 }
 
 test "no keys upset it, at any size" (choices: List<u8>, columns: u8, rows: u8) {
-  var state = desk_at_eight(), session = ui.Session.new((columns, rows % 50))
+  var state = three_shortages(), session = ui.Session.new((columns, rows % 50))
   for choice in choices.first_items(20) {
     _ = session.render((edit provider) => with ui.View = edit provider {
       show(edit state, eight_am)
@@ -113,7 +114,7 @@ test "no keys upset it, at any size" (choices: List<u8>, columns: u8, rows: u8) 
 }
 
 test "a wide screen has a map of the selected station's surroundings" {
-  var state = desk_at_eight()
+  var state = three_shortages()
   expect not screen_after(edit state, "").contains("Map")
 
   // From west to east: Hill, the van's stop at Quay, and Mill.
@@ -121,7 +122,7 @@ test "a wide screen has a map of the selected station's surroundings" {
 }
 
 test "a full station that isn't renting is drawn full, and a closed neighbor isn't" {
-  var state = desk_at_eight(), counted = three_stations(eight_am + 20m, 20, 5, 3)
+  var state = three_shortages(), counted = snapshot_of(eight_am + 20m, three_stations(20, 5, 3))
   counted.stations[0].counts.is_renting = false
   counted.stations[1].counts.is_returning = false
   state.observe(counted, counted.at)
@@ -131,7 +132,7 @@ test "a full station that isn't renting is drawn full, and a closed neighbor isn
 }
 
 test "the chart and the map agree with the row, whatever state its station is in" (sketch: Sketch) {
-  var site = city_of([sketch])[0].station, state = desk_at_eight()
+  var site = city_of([sketch])[0].station, state = three_shortages()
   if each(false, true) { site.counts.bikes = 0 } else { site.counts.docks = 0 }
   state.observe(Snapshot { at: eight_am + 20m, stations: [site] }, eight_am + 20m)
   state.select(each(0, 1))
@@ -142,31 +143,20 @@ test "the chart and the map agree with the row, whatever state its station is in
 }
 
 test "a station that a van has just called at says why it isn't offered another yet" {
-  var state = desk_at_eight()
+  var state = three_shortages()
   state.accept(eight_am)
   for (minute, hill) in [(20, 10), (24, 0)] {
     now = eight_am + 1m * minute
-    state.observe(three_stations(now, hill, 10, 10), now)
+    feed_desk(edit state, now, three_stations(hill, 10, 10))
   }
 
   expect screen_after(edit state, "").contains("A van has just called")
-  state.observe(three_stations(eight_am + 25m, 0, 10, 10), eight_am + 25m)
+  feed_desk(edit state, eight_am + 25m, three_stations(0, 10, 10))
   expect screen_after(edit state, "").contains("Suggested: 8 bikes from Quay")
 }
 
-fn Desk.read(edit self, after: Duration, hill: Int, quay: Int) {
-  @observe(hill_and_quay(eight_am + after, hill, quay), eight_am + after)
-}
-
-// At eight, Hill is empty and Quay has this many bikes.
-fn offered_from(quay: Int) -> Desk {
-  var state = Desk.new(Monitor.new(), :assumed(20), Zone.new_utc(), eight_am)
-  state.read(0m, 0, quay)
-  state
-}
-
 fn accepted_from(quay: Int) -> Desk {
-  var state = offered_from(quay)
+  var state = desk_at_eight(hill_and_quay(0, quay))
   state.accept(eight_am)
   state
 }
@@ -184,7 +174,7 @@ test "d is offered wherever x is, and says which stop it marked" {
 test "the counts confirm a delivery after a marked pickup, though the source's entry lags" {
   var state = accepted_from(18)
   _ = screen_after(edit state, "3d")
-  state.read(1m, 10, 18)
+  feed_desk(edit state, eight_am + 1m, hill_and_quay(10, 18))
   screen = screen_after(edit state, "")
   expect screen.contains("#1 10 Quay Hill confirmed")
   expect screen.contains("Collect from Quay: marked by hand at 08:00.")
@@ -197,17 +187,17 @@ test "a marked delivery changes no count, and its station waits five minutes for
   state.advance(eight_am + 2m)
   screen = screen_after(edit state, "d1")
   expect screen.contains("Hill empty now 0 20") and screen.contains("empty {"·".repeat(61)}")
-  state.observe(hill_and_quay(eight_am + 7m - 1s, 0, 18), eight_am + 7m)
+  state.observe(snapshot_of(eight_am + 7m - 1s, hill_and_quay(0, 18)), eight_am + 7m)
   expect state.advice == :van_at_work
-  state.read(7m, 0, 18)
+  feed_desk(edit state, eight_am + 7m, hill_and_quay(0, 18))
   expect screen_after(edit state, "").contains("Suggested: 10 bikes from Quay")
 }
 
 test "two riders at each end don't pass for a van of three, and nor do three" {
   var state = accepted_from(5)
   moved = each(2, 3)
-  state.read(1m, 0, 5 - moved)
-  state.read(2m, moved, 5 - moved)
+  feed_desk(edit state, eight_am + 1m, hill_and_quay(0, 5 - moved))
+  feed_desk(edit state, eight_am + 2m, hill_and_quay(moved, 5 - moved))
   screen = screen_after(edit state, "3")
   expect screen.contains("#1 3 Quay Hill pickup due") and screen.count("not confirmed") == 2
   expect screen.contains("stops must be marked by hand")
@@ -222,8 +212,8 @@ test "only a small load that's under way says that its stops must be marked" {
 
 test "the counts confirm a van of five" {
   var state = accepted_from(7)
-  state.read(1m, 0, 3)
-  state.read(2m, 4, 3)
+  feed_desk(edit state, eight_am + 1m, hill_and_quay(0, 3))
+  feed_desk(edit state, eight_am + 2m, hill_and_quay(4, 3))
   screen = screen_after(edit state, "3")
   expect screen.contains("#1 5 Quay Hill confirmed") and screen.count("the counts confirmed") == 2
 }
@@ -233,7 +223,7 @@ test "a silent station gets a van for its own shortage, with a warning" {
     (0, 18, "Hill empty now", "10 bikes from Quay │\n│ by 08:20 to Hill"),
     (20, 2, "Hill full now", "10 bikes from Hill"),
   )
-  var state = desk_at_eight(), counted = hill_and_quay(eight_am + 1m, hill, quay)
+  var state = three_shortages(), counted = snapshot_of(eight_am + 1m, hill_and_quay(hill, quay))
   age = each(60m, 3h)
   counted.stations[0].reported_at = counted.at - age
   state.observe(counted, counted.at)
@@ -245,7 +235,7 @@ test "a silent station gets a van for its own shortage, with a warning" {
 }
 
 test "a neighborhood's suggestion warns of a silent station that isn't its center" {
-  var state = desk_at_eight(), counted = hill_and_quay(eight_am + 20m, 0, 18)
+  var state = three_shortages(), counted = snapshot_of(eight_am + 20m, hill_and_quay(0, 18))
   counted.stations[0].counts.docks = 2
   counted.stations.push(station_at("Lane", 100, 0, 20))
   counted.stations[2].reported_at = counted.at - 90m
@@ -255,7 +245,7 @@ test "a neighborhood's suggestion warns of a silent station that isn't its cente
 }
 
 test "a silent station with a long name fits 80 by 24, beside other warnings" {
-  var state = desk_at_eight(), counted = hill_and_quay(eight_am + 1m, 0, 18)
+  var state = three_shortages(), counted = snapshot_of(eight_am + 1m, hill_and_quay(0, 18))
   counted.stations[0].name = "Hill ".repeat(30)
   counted.stations[0].reported_at = counted.at - 24h + 1m
   state.observe(counted, counted.at)
@@ -268,15 +258,8 @@ test "a silent station with a long name fits 80 by 24, beside other warnings" {
 
 fn blue() -> Van { van_at("Blue", 3900, 20) }
 
-// At eight, Hill is empty and Quay has 18 bikes.
-fn with_fleet(vans: [Van]) -> Desk {
-  var state = Desk.new(Monitor.new(), :listed(vans), Zone.new_utc(), eight_am)
-  state.read(0m, 0, 18)
-  state
-}
-
 test "a suggestion names its van and both times, and so does the transfer once it's accepted" {
-  var state = with_fleet([blue(), van_at("Red", 1400, 5)])
+  var state = desk_at_eight(hill_and_quay(), :listed([blue(), van_at("Red", 1400, 5)]))
   expect screen_after(edit state, "")
     .contains("Suggested: Blue takes 10 bikes │\n│ at 08:14 from Quay │\n│ by 08:23 to Hill")
   screen = screen_after(edit state, "a")
@@ -290,7 +273,8 @@ test "a suggestion names its van and both times, and so does the transfer once i
 
 test "a van's suggestion fits 80 by 24, with long names and warnings" {
   name = "車".repeat(12)
-  var state = with_fleet([van_at(name, 0, 20)]), counted = hill_and_quay(eight_am + 1m, 20, 2)
+  var state = desk_at_eight(hill_and_quay(), :listed([van_at(name, 0, 20)]))
+  var counted = snapshot_of(eight_am + 1m, hill_and_quay(20, 2))
   counted.stations[0].name = "Hill ".repeat(30)
   counted.stations[0].reported_at = counted.at - 24h + 1m
   state.observe(counted, counted.at)
@@ -302,31 +286,17 @@ test "a van's suggestion fits 80 by 24, with long names and warnings" {
   expect screen.contains(each("the disk is full", "full now 20 0", "╰", "a accept", "q quit"))
 }
 
-// Three empty stations, each with a source of its own.
-fn three_pairs(at: Moment, hill: Int = 0) -> Snapshot {
-  var counted = hill_and_quay(at, hill, 18)
-  for (name, east, bikes) in [
-    ("Park", -1900, 0),
-    ("Mill", -2600, 18),
-    ("Lane", 6000, 0),
-    ("Yard", 6500, 18),
-  ] {
-    counted.stations.push(station_at(name, east, bikes, 20 - bikes))
-  }
-
-  counted
-}
-
 test "with no van free, it names the one whose delivery is due first, if any" {
-  var state = with_fleet([blue(), van_at("Red", -2600, 20)])
-  state.observe(three_pairs(eight_am + 1s), eight_am + 1s)
+  var state = desk_at_eight(hill_and_quay(), :listed([blue(), van_at("Red", -2600, 20)]))
+  third_pair: List<Spot> = [("Lane", 6000, 0), ("Yard", 6500, 18)]
+  feed_desk(edit state, eight_am + 1s, two_pairs() + third_pair)
   expect screen_after(edit state, "\x1b[Ba").contains("#1 for Red: 10 bikes from Mill to Park")
   expect screen_after(edit state, "\x1b[Ha").contains("#2 for Blue: 10 bikes from Quay to Hill")
   screen = screen_after(edit state, "\x1b[F")
   expect screen.contains("No van is free. Red is due to deliver at 08:10.")
   expect not screen.contains("No transfer would fit") and not screen.contains("a accept")
 
-  state.observe(three_pairs(eight_am + 11m), eight_am + 11m)
+  feed_desk(edit state, eight_am + 11m, two_pairs() + third_pair)
   expect screen_after(edit state, "").contains("No van is free. Red was due to deliver at 08:10.")
 
   // Red is left out of the next run.
@@ -334,13 +304,14 @@ test "with no van free, it names the one whose delivery is due first, if any" {
   expect screen_after(edit state, "\x1b[F").contains("free. Blue is due to deliver at 08:23.")
 
   // Blue's delivery is confirmed, and only its pickup is still awaited.
-  state.observe(three_pairs(eight_am + 23m, 10), eight_am + 23m)
+  feed_desk(edit state, eight_am + 23m, two_pairs(hill: 10) + third_pair)
   expect screen_after(edit state, "\x1b[F").contains("No van is free. │")
 }
 
 test "only a fleet has a fourth list, which a digit or an arrow chooses" {
   keys = each("4", "\x1b[D", "\x1b[C\x1b[C\x1b[C")
-  var state = with_fleet([van_at("Red", 1400, 6), blue()]), plain = desk_at_eight()
+  var state = desk_at_eight(hill_and_quay(), :listed([van_at("Red", 1400, 6), blue()]))
+  var plain = three_shortages()
   screen = screen_after(edit state, keys)
   expect screen.contains("4 Vans (2)")
   expect screen.contains("Red 6 its depot free\nBlue 20 its depot free")
@@ -349,7 +320,7 @@ test "only a fleet has a fourth list, which a digit or an arrow chooses" {
 }
 
 test "the list says all that keeps a van from being free, and h is offered if it would work" {
-  var state = with_fleet([blue()])
+  var state = desk_at_eight(hill_and_quay(), :listed([blue()]))
   busy = screen_after(edit state, "a4")
   expect busy.contains("Blue 20 its depot on transfer #1") and busy.contains("Vans (0)")
   expect busy.contains("o off or on duty") and not busy.contains("h empty")
@@ -372,7 +343,10 @@ test "o and h act on the selected van with no counts at all, and on none from an
 
 test "fifty vans with the longest names fit 80 by 24" {
   letters = each("W", "車").repeat(10)
-  var state = with_fleet(List.filled_by(50, at => van_at("{letters}{at + 10}", 0, 1_000_000)))
+  var state = desk_at_eight(
+    hill_and_quay(),
+    :listed(List.filled_by(50, at => van_at("{letters}{at + 10}", 0, 1_000_000))),
+  )
   screen = screen_after(edit state, "a3dx4o")
   expect screen.contains("{letters}10 1000000 Quay off duty, 10 bikes on board")
   expect screen.contains("Vans (49)") and screen.contains("q quit")
@@ -387,7 +361,7 @@ fn Desk.steps_at(self, station: Size, minute: Int, before: Int, after: Int) -> B
 }
 
 test "+ and = add to the load, which is in no forecast until it's accepted" {
-  var state = offered_from(18)
+  var state = desk_at_eight(hill_and_quay())
   expect screen_after(edit state, "{each("1", "2")}++=")
     .contains("Suggested: 13 bikes (was 10) from Quay │\n│ by 08:19 to Hill")
   expect state.steps_at(0, 19, 0, 0) and state.steps_at(1, 10, 18, 18)
@@ -398,41 +372,41 @@ test "+ and = add to the load, which is in no forecast until it's accepted" {
 }
 
 test "- stops at one bike, and the program's own load is given only if it differs" {
-  var state = offered_from(18)
+  var state = desk_at_eight(hill_and_quay())
   expect screen_after(edit state, "-".repeat(12)).contains("Suggested: 1 bike (was 10) from Quay")
   expect screen_after(edit state, "+".repeat(9)).contains("Suggested: 10 bikes from Quay")
 }
 
 test "+ stops at the most that fits, says so, and doesn't store up the other presses" {
-  var state = offered_from(18)
+  var state = desk_at_eight(hill_and_quay())
   expect not screen_after(edit state, "+".repeat(8)).contains("No more")
   screen = screen_after(edit state, "+++")
   expect screen.contains("18 bikes (was 10)") and screen.contains("No more bikes would fit")
-  state.read(30s, 0, 19)
+  feed_desk(edit state, eight_am + 30s, hill_and_quay(0, 19))
   expect screen_after(edit state, "").contains("18 bikes (was 10)")
   expect screen_after(edit state, "-").contains("17 bikes (was 10)")
 }
 
 test "an accepted load can't be changed, and it's the one that the counts have to confirm" {
-  var state = offered_from(18)
+  var state = desk_at_eight(hill_and_quay())
   _ = screen_after(edit state, "++a")
   before = screen_after(edit state, each("1", "3"))
   expect screen_after(edit state, each("+", "=", "-")) == before and not before.contains("fewer")
   quay = each(10, 11)
-  state.read(2m, 0, quay)
+  feed_desk(edit state, eight_am + 2m, hill_and_quay(0, quay))
   [job] = state.watch.ledger.open else panic("one was accepted")
   expect job.bikes == 12 and (job.pickup.confirmed_at is not none) == (quay == 10)
 }
 
 test "a load that's lowered to under five has to be marked by hand" {
-  var state = offered_from(18)
+  var state = desk_at_eight(hill_and_quay())
   expect screen_after(edit state, "------a").contains("must be marked by hand")
-  state.read(2m, 4, 14)
+  feed_desk(edit state, eight_am + 2m, hill_and_quay(4, 14))
   expect screen_after(edit state, "3").count("not confirmed") == 2
 }
 
 test "a changed load keeps its van and its times, though another van would now do better" {
-  var state = with_fleet([blue(), van_at("Red", 1400, 6)])
+  var state = desk_at_eight(hill_and_quay(), :listed([blue(), van_at("Red", 1400, 6)]))
   stops = "│\n│ at 08:04 from Quay │\n│ by 08:13 to Hill"
   expect screen_after(edit state, each("", "+")).contains("Red takes 6 bikes {stops}")
   expect screen_after(edit state, "-").contains("Red takes 5 bikes (was 6) {stops}")
@@ -440,48 +414,42 @@ test "a changed load keeps its van and its times, though another van would now d
 }
 
 test "my number stays through readings and minutes, even while it's the program's own" {
-  var state = offered_from(18), larger = hill_and_quay(eight_am + 30s, 0, 17)
+  var state = desk_at_eight(hill_and_quay())
+  var larger = snapshot_of(eight_am + 30s, hill_and_quay(0, 17))
   larger.stations[0].counts.docks = 24
   _ = screen_after(edit state, "{each("1", "2")}++")
   state.observe(larger, larger.at)
   expect screen_after(edit state, "").contains("Suggested: 12 bikes from Quay")
-  state.read(1m, 0, 17)
+  feed_desk(edit state, eight_am + 1m, hill_and_quay(0, 17))
   expect screen_after(edit state, "").contains("Suggested: 12 bikes (was 10) from Quay")
   state.advance(eight_am + 5m)
   expect screen_after(edit state, "").contains("12 bikes (was 10) from Quay │\n│ by 08:24 to Hill")
 }
 
-// Hill is empty, and Mill is a second source, further off than Quay.
-fn with_mill(after: Duration, quay: Int = 18) -> Snapshot {
-  var counted = hill_and_quay(eight_am + after, 0, quay)
-  counted.stations.push(station_at("Mill", -2600, 18, 2))
-  counted
-}
-
 test "my number is forgotten when the selection moves to another row" {
-  var state = offered_from(18), counted = with_mill(1s)
-  counted.stations.push(station_at("Park", -1900, 0, 20))
-  state.observe(counted, counted.at)
+  var state = desk_at_eight(hill_and_quay())
+  feed_desk(edit state, eight_am + 1s, two_pairs())
   expect screen_after(edit state, "++\x1b[B").contains("Suggested: 10 bikes from Mill")
   expect screen_after(edit state, "\x1b[A").contains("Suggested: 10 bikes from Quay")
 }
 
 test "another row or list forgets my number, even if it has the same suggestion" {
-  var state = offered_from(20)
+  var state = desk_at_eight(hill_and_quay(0, 20))
   (away, back) = each(("\x1b[B", "\x1b[A"), ("2", "1"))
   expect screen_after(edit state, "++{away}").contains("Suggested: 10 bikes from Quay")
   expect screen_after(edit state, back).contains("Suggested: 10 bikes from Quay")
 }
 
 test "my number doesn't pass to the row that takes its row's place" {
-  var state = offered_from(20)
+  var state = desk_at_eight(hill_and_quay(0, 20))
   expect screen_after(edit state, "\x1b[B++").contains("12 bikes (was 10) from Quay")
-  state.read(30s, 0, 19)
+  feed_desk(edit state, eight_am + 30s, hill_and_quay(0, 19))
   expect screen_after(edit state, "").contains("Suggested: 10 bikes from Quay")
 }
 
 test "my number follows its row down the ranking" {
-  var state = offered_from(18), counted = hill_and_quay(eight_am + 30s, 0, 18)
+  var state = desk_at_eight(hill_and_quay())
+  var counted = snapshot_of(eight_am + 30s, hill_and_quay(0, 18))
   counted.stations.insert(0, station_at("Lane", 6000, 0, 20))
   _ = screen_after(edit state, "++")
   state.observe(counted, counted.at)
@@ -489,13 +457,13 @@ test "my number follows its row down the ranking" {
 }
 
 test "a key that doesn't move the selection leaves my number" {
-  var state = offered_from(18)
+  var state = desk_at_eight(hill_and_quay())
   keys = each("1", "\x1b[A", "\x1b[B", "\x1b[H", "xdoh4")
   expect screen_after(edit state, "++{keys}").contains("12 bikes (was 10)")
 }
 
 test "two idle minutes keep my number, on any row" {
-  var state = offered_from(20), session = ui.Session.new((80, 24))
+  var state = desk_at_eight(hill_and_quay(0, 20)), session = ui.Session.new((80, 24))
   session.send_keys(each("++", "\x1b[B++"))
   for wait in [0s, 121s] {
     session.advance(wait)
@@ -508,45 +476,47 @@ test "two idle minutes keep my number, on any row" {
 }
 
 test "another source forgets my number for good" {
-  var state = offered_from(18)
-  state.observe(with_mill(1s), eight_am + 1s)
+  var state = desk_at_eight(hill_and_quay())
+  mill: Spot = ("Mill", -2600, 18)
+  feed_desk(edit state, eight_am + 1s, hill_and_quay() + [mill])
   expect screen_after(edit state, "--").contains("Suggested: 8 bikes (was 10) from Quay")
-  state.observe(with_mill(31s, quay: 2), eight_am + 31s)
+  feed_desk(edit state, eight_am + 31s, hill_and_quay(0, 2) + [mill])
   expect screen_after(edit state, "").contains("Suggested: 10 bikes from Mill")
-  state.observe(with_mill(1m), eight_am + 1m)
+  feed_desk(edit state, eight_am + 1m, hill_and_quay() + [mill])
   expect screen_after(edit state, "").contains("Suggested: 10 bikes from Quay")
 }
 
 test "another destination forgets my number" {
-  var state = offered_from(18)
-  state.observe(three_stations(eight_am + 1s, 20, 2, 2), eight_am + 1s)
+  var state = desk_at_eight(hill_and_quay())
+  feed_desk(edit state, eight_am + 1s, three_stations(20, 2, 2))
   expect screen_after(edit state, "--").contains("(was 10) from Hill │\n│ by 08:19 to Quay")
-  state.observe(three_stations(eight_am + 31s, 20, 2, 18), eight_am + 31s)
+  feed_desk(edit state, eight_am + 31s, three_stations(20, 2, 18))
   expect screen_after(edit state, "").contains("10 bikes from Hill │\n│ by 08:20 to Mill")
 }
 
 test "another van forgets my number" {
-  var state = with_fleet([blue(), van_at("Red", 1400, 5)])
+  var state = desk_at_eight(hill_and_quay(), :listed([blue(), van_at("Red", 1400, 5)]))
   expect screen_after(edit state, "------").contains("Blue takes 4 bikes (was 10)")
-  state.read(30s, 0, 7)
+  feed_desk(edit state, eight_am + 30s, hill_and_quay(0, 7))
   expect screen_after(edit state, "").contains("Red takes 5 bikes │")
 }
 
 test "my number doesn't come back after a time with no suggestion, or after accepting" {
-  var state = offered_from(18)
+  var state = desk_at_eight(hill_and_quay())
   _ = screen_after(edit state, "++")
   match each("no supply", "old counts", "accepted") {
-    "no supply" => state.read(30s, 0, 2)
+    "no supply" => feed_desk(edit state, eight_am + 30s, hill_and_quay(0, 2))
     "old counts" => state.advance(eight_am + 11m)
     else => _ = screen_after(edit state, "ax")
   }
 
-  state.read(12m, 0, 18)
+  feed_desk(edit state, eight_am + 12m, hill_and_quay(0, 18))
   expect screen_after(edit state, "").contains("Suggested: 10 bikes from Quay")
 }
 
 test "a number that stops fitting is cut, with a warning, and the keys act on what's shown" {
-  var state = offered_from(18), counted = hill_and_quay(eight_am + 30s, 0, 18)
+  var state = desk_at_eight(hill_and_quay())
+  var counted = snapshot_of(eight_am + 30s, hill_and_quay(0, 18))
   if each(false, true) {
     counted.stations[0].counts.docks = 13
     counted.stations[0].counts.broken_docks = 7
@@ -566,22 +536,21 @@ test "a number that stops fitting is cut, with a warning, and the keys act on wh
 }
 
 test "a number that was cut comes back when it fits, unless another has been chosen" {
-  var state = offered_from(18)
+  var state = desk_at_eight(hill_and_quay())
   _ = screen_after(edit state, "++++++")
-  state.read(30s, 0, 13)
+  feed_desk(edit state, eight_am + 30s, hill_and_quay(0, 13))
   (keys, load) = each(("", 16), ("+", 16), ("-", 12))
   _ = screen_after(edit state, keys)
-  state.read(1m, 0, 18)
+  feed_desk(edit state, eight_am + 1m, hill_and_quay(0, 18))
   screen = screen_after(edit state, "")
   expect screen.contains("{load} bikes (was 10)") and not screen.contains("Only")
 }
 
 test "a cut load fits 80 by 24, with long names and other warnings" {
   vans = each(Fleet.assumed(20), Fleet.listed([van_at("車".repeat(12), 0, 20)]))
-  var state = Desk.new(Monitor.new(), vans, Zone.new_utc(), eight_am)
-  state.read(0m, 20, 2)
+  var state = desk_at_eight(hill_and_quay(20, 2), vans)
   _ = screen_after(edit state, "++++++")
-  var counted = hill_and_quay(eight_am + 1m, 20, 7)
+  var counted = snapshot_of(eight_am + 1m, hill_and_quay(20, 7))
   counted.stations[0].name = "Hill ".repeat(30)
   counted.stations[0].reported_at = counted.at - 24h + 1m
   state.observe(counted, counted.at)
@@ -607,14 +576,14 @@ test "whatever is pressed or read, the load on the screen fits, and is the one t
 ) {
   vans: Fleet = if has_fleet { :listed([van_at("Blue", 0, 12)]) } else { :assumed(12) }
   var state = Desk.new(Monitor.new(), vans, Zone.new_utc(), eight_am)
-  var counted = hill_and_quay(eight_am, 0, 18)
+  var counted = snapshot_of(eight_am, hill_and_quay(0, 18))
   state.observe(counted, counted.at)
   for (move, number, broken) in moves {
     match move {
       :more => _ = screen_after(edit state, "+".repeat(number))
       :fewer => _ = screen_after(edit state, "-".repeat(number))
       :reading => {
-        counted = hill_and_quay(state.now + 30s, 0, 18 - number)
+        counted = snapshot_of(state.now + 30s, hill_and_quay(0, 18 - number))
         counted.stations[0].counts.docks -= broken
         counted.stations[0].counts.broken_docks = broken
         state.observe(counted, counted.at)
@@ -636,16 +605,6 @@ test "whatever is pressed or read, the load on the screen fits, and is the one t
   }
 }
 
-// Each station has its name, how far it is from Hill, and how many of its 20 docks meet this need.
-fn street_of(at: Moment, need: Need, street: [(Str, Int, Int)]) -> Snapshot {
-  stations = street.map(((name, east, count)) => {
-    bikes = if need is :bike { count } else { 20 - count }
-    station_at(name, east, bikes, 20 - bikes)
-  })
-
-  Snapshot { at, stations }
-}
-
 test "a station whose bikes, or docks, are all snapped up isn't forecast to recover by itself" {
   need = each(Need.all)
   var state = Desk.new(Monitor.new(), :assumed(20), Zone.new_utc(), eight_am)
@@ -657,7 +616,7 @@ test "a station whose bikes, or docks, are all snapped up isn't forecast to reco
       ("Quay", 2000, 18),
       ("Mill", 3000, 10),
     ]
-    state.observe(street_of(now, need, street), now)
+    feed_desk(edit state, now, short_of(need, street))
   }
 
   rates = state.ahead.rates[0]
