@@ -4,6 +4,7 @@ import extra/tui
 import server/scenarios {
   HostProcess, main_host, read_file, read_file_bytes, run_command, start_command, write_file,
 }
+import ./testing/keys { down, end, home, up }
 
 const sites = `
   {"data": {"stations": [
@@ -504,16 +505,16 @@ test "a van's next transfer starts from its last delivery, even after a restart"
     street = hill_and_quay + [("Park", -1900, 0), ("Mill", -2600, 18)]
     first = start_fleet(blue(), street)
     press(first, "a", "Accepted #1 for Blue: 10 bikes from Quay to Hill.")
-    press(first, "\x1b[B", "No van is free. Blue is due to deliver at {clock_in(23)}.")
+    press(first, down, "No van is free. Blue is due to deliver at {clock_in(23)}.")
     press(first, "3dd4", "Blue 20 Hill free")
-    first.type_text("1\x1b[B")
+    first.type_text("1{down}")
     expect_offer(first, "Blue takes 10", ("Mill", 13), ("Park", 21))
     stop(first, is_killed: each(false, true))
 
     // It stays there even if Hill leaves the feed.
     second = start_fleet(blue(), street[each(0, 1)..])
     press(second, "4", "Blue 20 Hill free")
-    second.type_text("1\x1b[F")
+    second.type_text("1{end}")
     expect_offer(second, "Blue takes 10", ("Mill", 13), ("Park", 21))
   })
 }
@@ -551,7 +552,7 @@ test "a van that's canceled before its pickup is free at once, at its depot" wit
 test "a van that's off duty isn't offered, but its transfer goes on" with scenarios {
   on_machine(() => {
     first = start_fleet(blue() + red())
-    press(first, "4\x1b[Bo1", "Blue takes 10")
+    press(first, "4{down}o1", "Blue takes 10")
     press(first, "a4oh", "Blue 20 its depot off duty, on transfer #1")
     press(first, "3dd", "#1 10 Quay Hill confirmed")
     stop(first, is_killed: each(false, true))
@@ -581,8 +582,8 @@ test "a van that's left out of a run keeps its transfer, and what that leaves on
 test "a van is known by its name, and its size and depot come from the file" with scenarios {
   on_machine(() => {
     first = start_fleet(blue() + red())
-    press(first, "4\x1b[Bo", "Red is off duty.")
-    press(first, "\x1b[Ah", "Blue is empty and at its depot.")
+    press(first, "4{down}o", "Red is off duty.")
+    press(first, "{up}h", "Blue is empty and at its depot.")
     stop(first)
     second = start_fleet(red() + van_line("Blue", 7, 9400))
     expect_offer(second, "Blue takes 7", ("Quay", 36), ("Hill", 45))
@@ -639,7 +640,7 @@ fn start_on(street: Street) -> HostProcess {
 test "my number holds the selection through a radio call" with scenarios {
   on_machine(() => {
     app = start_on(two_pairs())
-    press(app, "\x1b[B+++", "13 bikes (was 10) from Mill")
+    press(app, "{down}+++", "13 bikes (was 10) from Mill")
     _ = tasks.sleep(3m)
     expect screen(app).contains("13 bikes (was 10) from Mill")
     press(app, "a", "Accepted #1: 13 bikes from Mill to Park.")
@@ -649,7 +650,7 @@ test "my number holds the selection through a radio call" with scenarios {
 test "after a radio call, h acts on the van that I selected" with scenarios {
   on_machine(() => {
     app = start_fleet(blue() + van_line("Red", 5, 1400))
-    press(app, "adx4\x1b[B", "Blue 20 Quay 10 bikes on board")
+    press(app, "adx4{down}", "Blue 20 Quay 10 bikes on board")
     _ = tasks.sleep(3m)
     press(app, "h", "Red is empty and at its depot.")
     expect screen(app).contains("Blue 20 Quay 10 bikes on board")
@@ -660,7 +661,7 @@ test "after the return to the top, the first a only says where the selection is"
   on_machine(() => {
     app = start_on(two_pairs())
     was_on_park = each(true, false)
-    if was_on_park { press(app, "\x1b[B", "10 bikes from Mill") }
+    if was_on_park { press(app, down, "10 bikes from Mill") }
     _ = tasks.sleep(each(3m, 5m))
     expect screen(app).contains("10 bikes from Quay")
     if was_on_park { press(app, "a", "The selection has moved to Hill.") }
@@ -675,7 +676,7 @@ test "once a reading takes my row away, a accepts nothing until I've pressed a k
     _ = tasks.sleep(20s)
     publish_street(two_pairs(hill: 1))
     expect_shown(app, "10 bikes from Mill")
-    (key, shown) = each(("a", "The selection has moved to Park."), ("\x1b[H", "from Mill"))
+    (key, shown) = each(("a", "The selection has moved to Park."), (home, "from Mill"))
     press(app, key, shown)
     expect screen(app).contains("Transfers (0)")
     press(app, "a", "Accepted #1: 10 bikes from Mill to Park.")
@@ -696,8 +697,8 @@ test "a second d or x doesn't reach another van's transfer" with scenarios {
   on_machine(() => {
     app = start_on(two_pairs(mill_north: -3400))
     press(app, "a", "Accepted #1: 10 bikes from Mill to Park.")
-    press(app, "\x1b[B++++++++a", "Accepted #2: 18 bikes from Quay to Hill.")
-    press(app, "\x1b[H", "╭ Quay")
+    press(app, "{down}++++++++a", "Accepted #2: 18 bikes from Quay to Hill.")
+    press(app, home, "╭ Quay")
     (keys, second) = each(("dd", "delivery due"), ("xx", "canceled"))
     press(app, keys, "The selection has moved to Park.")
     press(app, "3", "#2 18 Quay Hill {second}")

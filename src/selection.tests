@@ -1,12 +1,9 @@
 // Follows the selection through drawn keys, readings and radio calls, on one running screen.
-import zone { Zone }
-import extra/term_ui as ui
 import ./desk { Desk, Tab }
-import ./fleet { Fleet }
-import ./monitor { Monitor }
-import ./station { Need, Snapshot }
-import ./view
-import ./testing/samples { Few, eight_am, feed_desk, two_pairs, van_at }
+import ./station { Need }
+import ./testing/keys { down, end, home, left, page_down, page_up, right, up }
+import ./testing/samples { Few, two_pairs, van_at }
+import ./testing/screens { Screen, screen_at_eight }
 
 table Stock | bikes: Int {
   empty     | 0
@@ -14,42 +11,16 @@ table Stock | bikes: Int {
   full      | 20
 }
 
-type Screen { state: Desk, session: ui.Session, now: Moment = eight_am }
+const radio_call = 3m
 
-fn Screen.new() -> Screen {
-  vans = Fleet.listed([van_at("Blue", 0, 20), van_at("Red", -2000, 20)])
-  var made = Screen {
-    state: Desk.new(Monitor.new(), vans, Zone.new_utc(), eight_am),
-    session: ui.Session.new((80, 24)),
-  }
-
-  made.read([:empty, :plenty, :empty, :plenty])
-  made
-}
-
-// Returns the text on the screen afterward.
-fn Screen.press(edit self, keys: Str) -> Text {
-  @session.send_keys(keys)
-  frame = @session.render((edit provider) => with ui.View = edit provider {
-    view.show(edit @state, @now)
-  })
-
-  frame.text()
+fn two_vans() -> Screen {
+  screen_at_eight(two_pairs(), :listed([van_at("Blue", 0, 20), van_at("Red", -2000, 20)]))
 }
 
 // Readings are dated too far apart to be learned from, so the rows follow from the counts alone.
-fn Screen.read(edit self, stocks: [Stock; 4]) {
-  @now += 11m
+fn Screen.restock(edit self, stocks: [Stock; 4]) {
   [hill, quay, park, mill] = stocks
-  feed_desk(edit @state, @now, two_pairs(hill.bikes, quay.bikes, park.bikes, mill.bikes))
-  _ = @press("")
-}
-
-fn Screen.take_call(edit self) {
-  @now += 3m
-  @state.advance(@now)
-  @session.advance(3m)
-  _ = @press("")
+  @read(@state.now + 11m, two_pairs(hill.bikes, quay.bikes, park.bikes, mill.bikes))
 }
 
 // The selected row's name, and what it lacks if it's a station or a neighborhood.
@@ -69,14 +40,14 @@ test "a radio call only goes back to the top from a shortage whose load I haven'
   rows_down: Few,
   load_keys: [Bool?; 2],
 ) {
-  var screen = Screen.new()
+  var screen = two_vans()
   _ = screen.press("axaxax")
-  screen.read(stocks)
+  screen.restock(stocks)
   changes = load_keys.filter_map(key => if try key { "+" } else { "-" }).join("")
-  _ = screen.press("{Int(tab) + 1}{"\x1b[B".repeat(rows_down)}{changes}")
+  _ = screen.press("{Int(tab) + 1}{down.repeat(rows_down)}{changes}")
   (row, load) = (screen.row(), screen.state.offer()?.bikes)
   for _ in 0..3 {
-    screen.take_call()
+    screen.wait(radio_call)
     if tab is :transfers | :vans or (load is not none and not changes.is_empty()) {
       expect screen.row() == row and screen.state.offer()?.bikes == load
     } else {
@@ -94,14 +65,14 @@ table Key       | bytes: Str {
   minus         | "-"
   duty          | "o"
   depot         | "h"
-  up            | "\x1b[A"
-  down          | "\x1b[B"
-  page_up       | "\x1b[5~"
-  page_down     | "\x1b[6~"
-  home          | "\x1b[H"
-  end           | "\x1b[F"
-  left          | "\x1b[D"
-  right         | "\x1b[C"
+  up            | up
+  down          | down
+  page_up       | page_up
+  page_down     | page_down
+  home          | home
+  end           | end
+  left          | left
+  right         | right
   stations      | "1"
   neighborhoods | "2"
   transfers     | "3"
@@ -113,13 +84,13 @@ type Event = press(Key) | reading([Stock; 4]) | call
 test "once the selection leaves a row by itself, the next press only says so, and no other is lost" (
   events: [(Event, Key); 20],
 ) {
-  var screen = Screen.new(), has_moved = false
-  _ = screen.press("a\x1b[Bax")
+  var screen = two_vans(), has_moved = false
+  _ = screen.press("a{down}ax")
   for event in events.flat_map(((first, key)) => [first, Event.press(key)]) {
     (before, row) = (copy screen.state, screen.row())
     match event {
-      :reading(stocks) => screen.read(stocks)
-      :call => screen.take_call()
+      :reading(stocks) => screen.restock(stocks)
+      :call => screen.wait(radio_call)
       :press(key) => {
         shown = screen.press(key.bytes)
         is_action = key is :accept | :mark | :cancel | :plus | :equals | :minus
@@ -155,23 +126,23 @@ fn works_as_usual(key: Key, before: Desk, after: Desk) -> Bool {
 }
 
 test "the message names no row in an empty list, and is still due when the row comes back" {
-  var screen = Screen.new()
-  screen.read([:plenty; 4])
+  var screen = two_vans()
+  screen.restock([:plenty; 4])
   is_told = each(false, true)
   if is_told {
     expect screen.press("d").contains("The selection has moved. No row is selected.")
   }
 
-  screen.read([:empty, :plenty, :plenty, :plenty])
+  screen.restock([:empty, :plenty, :plenty, :plenty])
   expect screen.press("a").contains(if is_told { "Accepted #1" } else { "has moved to Hill." })
 }
 
 test "when an old transfer's row goes, x doesn't reach the open one" {
-  var screen = Screen.new()
+  var screen = two_vans()
   _ = screen.press("ax")
-  for _ in 0..10 { screen.read([:empty, :plenty, :empty, :plenty]) }
-  expect screen.press("a3\x1b[B").contains("Transfer #1")
-  screen.read([:empty, :plenty, :empty, :plenty])
+  for _ in 0..10 { screen.restock([:empty, :plenty, :empty, :plenty]) }
+  expect screen.press("a3{down}").contains("Transfer #1")
+  screen.restock([:empty, :plenty, :empty, :plenty])
   expect screen.press("x").contains("The selection has moved to #2.")
   expect screen.press("x").contains("Canceled #2.")
 }
