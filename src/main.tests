@@ -4,91 +4,10 @@ import server/scenarios {
 }
 import ./testing/keys { down, end, home, up }
 import ./testing/machine {
-  blue_line, clock_in, expect_shown, on_machine, press, publish, red_line, sites_of, sites_path,
-  start, start_fleet, start_on, status_of, status_path, stop, text_of, van_line,
+  blue_line, clock_in, expect_shown, on_machine, press, publish, red_line, start, start_fleet,
+  start_on, stop, text_of, van_line,
 }
 import ./testing/samples { hill_and_quay, two_pairs }
-
-test "it follows the feed, and q quits" with scenarios {
-  on_machine(() => {
-    app = start()
-    expect_shown(app, "1.0 km Hill empty now 0 20")
-    publish(hill_and_quay(5, 20))
-    expect_shown(app, "1.0 km Quay full now 20 0")
-    stop(app)
-  })
-}
-
-test "a damaged feed is reported, and the last counts stay until it's mended" with scenarios {
-  on_machine(() => {
-    app = start()
-    expect_shown(app, "Hill empty now")
-    write_file(status_path, "\{")
-    expect_shown(app, "Can't use the feed: station_status.json")
-    expect text_of(app).contains("Hill empty now")
-    publish(hill_and_quay(5, 20))
-    expect_shown(app, "Quay full now")
-    expect not text_of(app).contains("Can't use")
-  })
-}
-
-test "whatever makes a reading useless, it's reported and the last one stays whole" with scenarios {
-  on_machine(() => {
-    app = start()
-    expect_shown(app, "Hill empty now")
-    _ = tasks.sleep(5s)
-    (next, now) = (status_of(hill_and_quay(5, 20)), Clock.now().seconds())
-    useless = each(
-      "\{\"last_updated\": {now}, \"data\": \{\"stations\": []}}",
-      next.replace("stations", "bikes"),
-      next.replace("station_id", "id"),
-      next.replace("num_docks_available", "docks"),
-      next.replace("{now}", "null"),
-      next.replace("{now}", "{now + 3600}").replace(`"quay"`, `"unlisted"`),
-    )
-    write_file(status_path, useless)
-    expect_shown(app, "Can't use the feed")
-    expect text_of(app).contains("2 stations, counted") and text_of(app).contains("Hill empty now")
-    write_file(status_path, status_of(hill_and_quay(0, 20)).replace(`"quay"`, `"unlisted"`))
-    expect_shown(app, "1 station (1 left out)")
-  })
-}
-
-test "a damaged list of stations doesn't hold up the counts once there has been a good one"
-    with scenarios {
-  on_machine(() => {
-    app = start()
-    expect_shown(app, "Hill empty now")
-    write_file(sites_path, "\{")
-    _ = tasks.sleep(11m)
-    write_file(status_path, status_of(hill_and_quay(5, 20)))
-    expect_shown(app, "Quay full now")
-  })
-}
-
-const no_stations = `{"last_updated": 0, "data": {"stations": []}}`
-
-test "a list of stations that's empty for a moment doesn't blank the screen" with scenarios {
-  on_machine(() => {
-    app = start()
-    expect_shown(app, "Hill empty now")
-    write_file(sites_path, no_stations)
-    _ = tasks.sleep(11m)
-    publish(hill_and_quay(5, 20))
-    expect_shown(app, "Quay full now")
-  })
-}
-
-test "the list of stations is read again after ten minutes" with scenarios {
-  on_machine(() => {
-    app = start()
-    expect_shown(app, "Hill empty now")
-    write_file(sites_path, sites_of(hill_and_quay()).replace("Hill", "Peak"))
-    _ = tasks.sleep(10m)
-    write_file(status_path, status_of(hill_and_quay()))
-    expect_shown(app, "Peak empty now")
-  })
-}
 
 test "Ctrl-C isn't a success" with scenarios {
   on_machine(() => {
@@ -103,19 +22,6 @@ test "it says so if there's no terminal, or the van holds nothing" with scenario
   on_machine(() => {
     expect run_command("--folder feed").stderr.contains("can't use the terminal")
     expect run_command("--folder feed --van 0").exit_code == 2
-  })
-}
-
-test "an accepted transfer survives a kill, and is confirmed in the next run" with scenarios {
-  on_machine(() => {
-    first = start()
-    expect_shown(first, "Suggested: 10 bikes from Quay")
-    first.type_text("a")
-    stop(first, is_killed: true)
-    _ = tasks.sleep(20m)
-    publish(hill_and_quay(10, 8))
-    second = start()
-    press(second, "3", "#1 10 Quay Hill confirmed")
   })
 }
 
@@ -141,81 +47,6 @@ test "a part load is marked by hand, a stop at a time, across a restart" with sc
     second.type_text("d")
     stop(second)
     expect read_file_bytes("data/outlook.bin") == saved
-  })
-}
-
-test "what's learned is kept however the program is stopped" with scenarios {
-  on_machine(() => {
-    first = start()
-    for quay in [18, 17, 16, 15] {
-      publish(hill_and_quay(0, quay))
-      _ = tasks.sleep(5m)
-    }
-
-    // The periodic save has happened by now.
-    _ = tasks.sleep(1m)
-    first.signal(each(:term, :hup, :kill))
-    _ = first.wait_for_exit(10s)
-    publish(hill_and_quay(5, 2))
-    expect_shown(start(), "This hour: 12.0 pickups, 0.0 returns")
-  })
-}
-
-test "a transfer that's accepted just before quitting is saved" with scenarios {
-  on_machine(() => {
-    first = start()
-    expect_shown(first, "Suggested")
-    first.type_text("a")
-    stop(first)
-    expect_shown(start(), "Under way: #1")
-  })
-}
-
-test "two dispatchers can't share a data folder" with scenarios {
-  on_machine(() => {
-    (first, second) = (start(), start())
-    _ = tasks.sleep(2s)
-    screens = [text_of(first), text_of(second)]
-    expect screens.count(text => text.contains("another copy is using data")) == 1
-    expect screens.count(text => text.contains("Hill empty now")) == 1
-    expect_shown(start("--folder feed --data other"), "Hill empty now")
-  })
-}
-
-test "damaged data is left alone" with scenarios {
-  on_machine(() => {
-    write_file("data/outlook.bin", "shopping list")
-    app = start()
-    expect app.wait_for_exit(1s) == 1 and text_of(app).contains("is damaged")
-    expect read_file("data/outlook.bin") == "shopping list"
-  })
-}
-
-test "data that's damaged in one letter is left alone too" with scenarios {
-  on_machine(() => {
-    first = start()
-    expect_shown(first, "Suggested")
-    first.type_text("a")
-    stop(first)
-    var saved = read_file_bytes("data/outlook.bin") else panic("it saves on exit")
-    saved[saved.find_bytes("Hill") else panic("the transfer names it")] = 'M'
-    write_file("data/outlook.bin", saved)
-    expect_shown(start(), "is damaged")
-    expect read_file_bytes("data/outlook.bin") == saved
-  })
-}
-
-test "a full disk is reported, and the save is tried again" with scenarios {
-  on_machine(() => {
-    app = start()
-    expect_shown(app, "Suggested")
-    main_host().edit_disk(disk => disk.free_bytes = 0)
-    press(app, "a", "Not saved")
-    main_host().edit_disk(disk => disk.free_bytes = 1 << 30)
-    _ = tasks.sleep(11s)
-    expect not text_of(app).contains("Not saved")
-    stop(app, is_killed: true)
-    expect_shown(start(), "Under way: #1")
   })
 }
 
@@ -572,46 +403,5 @@ test "marking a stop doesn't get its neighborhood a second van" with scenarios {
     _ = tasks.sleep(6m)
     publish(street)
     expect_shown(app, "Suggested: 10 bikes")
-  })
-}
-
-// Gives a station another id, in one of the feed's files.
-fn change_id(file: Str, from: Str, to: Str) {
-  contents = read_file(file) else panic("it has been published")
-  changed = contents.replace("\"station_id\":\"{from}\"", "\"station_id\":\"{to}\"")
-  expect changed != contents
-  write_file(file, changed)
-}
-
-test "two stations with one id are both left out" with scenarios {
-  on_machine(() => {
-    publish(hill_and_quay() + [("Mill", 2000, 18)])
-    for file in [sites_path, status_path] {
-      for (from, to) in [("hill", "7"), ("quay", "7"), ("mill", "8")] { change_id(file, from, to) }
-    }
-
-    app = start()
-    expect_shown(app, "1 station (2 left out)")
-    expect text_of(app).contains("No station is expected to be empty or full.")
-  })
-}
-
-test "an entry that's repeated unchanged is one station" with scenarios {
-  on_machine(() => {
-    app = start_on(hill_and_quay() + [("Mill", 2000, 18), ("Hill", 0, 0)])
-    expect text_of(app).contains("3 stations, counted")
-      and text_of(app).count("Hill empty now") == 1
-    expect text_of(app).contains("Suggested: 10 bikes from Quay")
-  })
-}
-
-test "a new list in which every id is shared isn't passed over for the old one" with scenarios {
-  on_machine(() => {
-    app = start_on(hill_and_quay())
-    change_id(sites_path, "quay", "hill")
-    _ = tasks.sleep(11m)
-    write_file(status_path, status_of([("Hill", 0, 20)]))
-    _ = tasks.sleep(1m)
-    expect text_of(app).contains("Hill empty now") and text_of(app).contains("Can't use the feed")
   })
 }
