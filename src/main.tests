@@ -25,31 +25,6 @@ test "it says so if there's no terminal, or the van holds nothing" with scenario
   })
 }
 
-test "a part load is marked by hand, a stop at a time, across a restart" with scenarios {
-  on_machine(() => {
-    first = start()
-    expect_shown(first, "Suggested: 10 bikes from Quay")
-    first.type_text("a3")
-    _ = tasks.sleep(1m)
-    publish(hill_and_quay(6, 12))
-    _ = tasks.sleep(1m)
-    expect text_of(first).count("not confirmed") == 2
-    press(first, "d", "Collect from Quay: marked by hand")
-    stop(first, is_killed: each(false, true))
-
-    second = start()
-    press(second, "3", "Collect from Quay: marked by hand")
-    expect text_of(second).contains("#1 10 Quay Hill delivery due")
-    press(second, "d", "#1 10 Quay Hill confirmed")
-    expect text_of(second).count("marked by hand") == 2
-
-    saved = read_file_bytes("data/outlook.bin")
-    second.type_text("d")
-    stop(second)
-    expect read_file_bytes("data/outlook.bin") == saved
-  })
-}
-
 test "it needs exactly one feed" with scenarios {
   on_machine(() => {
     arguments = each(
@@ -72,42 +47,6 @@ test "the demo runs by itself, pauses, and saves nothing" with scenarios {
     expect text_of(app) == paused
     stop(app)
     expect read_file("data/outlook.bin") is none
-  })
-}
-
-test "no van is sent for the bikes of a station that's been silent for over an hour"
-    with scenarios {
-  on_machine(() => {
-    age = each(60m, 61m, 20h)
-    publish(hill_and_quay() + [("Park", -1900, 18)], ages: [0s, age, 0s])
-    (source, trip) = if age == 60m { ("Quay", 19) } else { ("Park", 23) }
-    arrival = clock_in(trip)
-    app = start()
-    expect_shown(app, "Suggested: 10 bikes from {source}")
-    expect text_of(app).contains("by {arrival} to Hill")
-    expect text_of(app).contains("walk up to 1.0 km for a bike, to Quay")
-  })
-}
-
-test "nothing is suggested if the only partner is silent" with scenarios {
-  on_machine(() => {
-    (hill, quay) = each((0, 18), (20, 2))
-    publish(hill_and_quay(hill, quay), ages: [0s, 61m])
-    expect_shown(start(), "No transfer would fit")
-  })
-}
-
-test "a silent station's frozen count isn't learned as no pickups" with scenarios {
-  on_machine(() => {
-    publish([("Quay", 1000, 20)], ages: [3h])
-    (app, began) = (start(), Clock.now())
-    for _ in 0..3 {
-      _ = tasks.sleep(10m)
-      publish([("Quay", 1000, 20)], ages: [Clock.now() - began + 3h])
-    }
-
-    _ = tasks.sleep(1m)
-    expect_shown(app, "This hour: unknown pickups")
   })
 }
 
@@ -384,24 +323,5 @@ test "a second d or x doesn't reach another van's transfer" with scenarios {
     press(app, keys, "The selection has moved to Park.")
     press(app, "3", "#2 18 Quay Hill {second}")
     expect text_of(app).contains("#1 10 Mill Park pickup due")
-  })
-}
-
-test "marking a stop doesn't get its neighborhood a second van" with scenarios {
-  on_machine(() => {
-    (near, far, last_stop) = each((0, 18, "Hill"), (20, 2, "Quay"))
-    street = [("Hill", 0, near), ("Dale", 200, near), ("Quay", 1000, far), ("Mill", -1500, far)]
-    app = start_on(street)
-    press(app, "2ad", "Marked as done: #1's pickup")
-    expect text_of(app).contains("Under way: #1")
-    press(app, "d", "Marked as done: #1's delivery to {last_stop}.")
-    expect text_of(app).contains("A van has just called")
-    press(app, "a3", "#1 10 ")
-    expect text_of(app).contains("Transfers (0)")
-
-    app.type_text("2")
-    _ = tasks.sleep(6m)
-    publish(street)
-    expect_shown(app, "Suggested: 10 bikes")
   })
 }

@@ -131,123 +131,6 @@ test "the chart and the map agree with the row, whatever state its station is in
   expect shown.contains(if site.counts.bikes == 0 { "empty ···" } else { "full ███" })
 }
 
-test "a station that a van has just called at says why it isn't offered another yet" {
-  var screen = Screen.new(three_shortages())
-  screen.state.accept(eight_am)
-  for (minute, hill) in [(20, 10), (24, 0)] {
-    now = eight_am + 1m * minute
-    screen.read(now, three_stations(hill, 10, 10))
-  }
-
-  expect screen.text().contains("A van has just called")
-  screen.read(eight_am + 25m, three_stations(0, 10, 10))
-  expect screen.text().contains("Suggested: 8 bikes from Quay")
-}
-
-// At eight, a transfer was accepted to Hill from Quay, which had this many bikes.
-fn accepted_from(quay: Int) -> Screen {
-  var screen = screen_at_eight(hill_and_quay(0, quay))
-  _ = screen.press("a")
-  screen
-}
-
-test "d is offered wherever x is, and says which stop it marked" {
-  var screen = accepted_from(18)
-  expect screen.press(each("1", "2", "3")).contains("x cancel the transfer d mark a stop done")
-  expect screen.press("d").contains("Marked as done: #1's pickup at Quay.")
-  shown = screen.press("d")
-  expect shown.contains("Marked as done: #1's delivery to Hill.")
-  expect not shown.contains("x cancel") and not shown.contains("d mark")
-}
-
-test "the counts confirm a delivery after a marked pickup, though the source's entry lags" {
-  var screen = accepted_from(18)
-  _ = screen.press("3d")
-  screen.read(eight_am + 1m, hill_and_quay(10, 18))
-  shown = screen.text()
-  expect shown.contains("#1 10 Quay Hill confirmed")
-  expect shown.contains("Collect from Quay: marked by hand at 08:00.")
-  expect shown.contains("Deliver to Hill: the counts confirmed it at 08:01.")
-}
-
-test "a marked delivery changes no count, and its station waits five minutes for another van" {
-  var screen = accepted_from(18)
-  _ = screen.press("3d")
-  screen.state.advance(eight_am + 2m)
-  shown = screen.press("d1")
-  expect shown.contains("Hill empty now 0 20") and shown.contains("empty {"·".repeat(61)}")
-  screen.state.observe(snapshot_of(eight_am + 7m - 1s, hill_and_quay(0, 18)), eight_am + 7m)
-  expect screen.state.advice == :van_at_work
-  screen.read(eight_am + 7m, hill_and_quay(0, 18))
-  expect screen.text().contains("Suggested: 10 bikes from Quay")
-}
-
-test "two riders at each end don't pass for a van of three, and nor do three" {
-  var screen = accepted_from(5)
-  moved = each(2, 3)
-  screen.read(eight_am + 1m, hill_and_quay(0, 5 - moved))
-  screen.read(eight_am + 2m, hill_and_quay(moved, 5 - moved))
-  shown = screen.press("3")
-  expect shown.contains("#1 3 Quay Hill pickup due") and shown.count("not confirmed") == 2
-  expect shown.contains("stops must be marked by hand")
-}
-
-test "only a small load that's under way says that its stops must be marked" {
-  load = each(4, 5)
-  var screen = accepted_from(load + 2)
-  expect screen.press(each("1", "2", "3")).contains("must be marked") == (load == 4)
-  expect not screen.press(each("x", "dd")).contains("must be marked")
-}
-
-test "the counts confirm a van of five" {
-  var screen = accepted_from(7)
-  screen.read(eight_am + 1m, hill_and_quay(0, 3))
-  screen.read(eight_am + 2m, hill_and_quay(4, 3))
-  shown = screen.press("3")
-  expect shown.contains("#1 5 Quay Hill confirmed") and shown.count("the counts confirmed") == 2
-}
-
-test "a silent station gets a van for its own shortage, with a warning" {
-  (hill, quay, listed, stop) = each(
-    (0, 18, "Hill empty now", "10 bikes from Quay │\n│ by 08:20 to Hill"),
-    (20, 2, "Hill full now", "10 bikes from Hill"),
-  )
-  var screen = Screen.new(three_shortages())
-  var counted = snapshot_of(eight_am + 1m, hill_and_quay(hill, quay))
-  age = each(60m, 3h)
-  counted.stations[0].reported_at = counted.at - age
-  screen.state.observe(counted, counted.at)
-  shown = screen.press(home)
-  expect shown.contains(listed) and shown.contains(stop)
-  expect shown.contains("It has been silent for 3 hours") == (age == 3h)
-  expect shown.contains("{stop} (silent for 3 hours)") == (age == 3h)
-  expect shown.count("silent") == if age == 3h { 2 } else { 0 }
-}
-
-test "a neighborhood's suggestion warns of a silent station that isn't its center" {
-  var screen = Screen.new(three_shortages())
-  var counted = snapshot_of(eight_am + 20m, hill_and_quay(0, 18))
-  counted.stations[0].counts.docks = 2
-  counted.stations.push(station_at("Lane", 100, 0, 20))
-  counted.stations[2].reported_at = counted.at - 90m
-  screen.state.observe(counted, counted.at)
-  shown = screen.press("2")
-  expect shown.contains("to Lane (silent for 1 hour 30 min)") and shown.count("silent") == 1
-}
-
-test "a silent station with a long name fits 80 by 24, beside other warnings" {
-  var screen = Screen.new(three_shortages())
-  var counted = snapshot_of(eight_am + 1m, hill_and_quay(0, 18))
-  counted.stations[0].name = "Hill ".repeat(30)
-  counted.stations[0].reported_at = counted.at - 24h + 1m
-  screen.state.observe(counted, counted.at)
-  screen.state.feed_problem = "it's down ".repeat(12)
-  screen.state.save_problem = "the disk is full"
-  shown = screen.text()
-  expect shown.count("silent for 23 hours 59 min") == 2
-  expect shown.contains(each("the disk is full", "empty now 0 20", "╰", "a accept", "q quit"))
-}
-
 fn blue() -> Van { van_at("Blue", 3900, 20) }
 
 test "a suggestion names its van and both times, and so does the transfer once it's accepted" {

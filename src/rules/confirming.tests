@@ -1,15 +1,15 @@
-// Drawn vans do their job while a drawn feed watches. The tests know where the bikes really are,
-// and look only at what the dispatcher is told.
+// Confirming a stop from the counts. Drawn vans do their job while a drawn feed watches. The tests
+// know where the bikes really are, and look only at what the dispatcher is told.
 import bytes
 import zone { Zone }
-import ./demand { Rates }
-import ./desk { Desk }
-import ./ledger { Ledger }
-import ./monitor { Monitor }
-import ./outlook { Outlook }
-import ./station { Counts, Snapshot }
-import ./transfer { Plan, Reading }
-import ./testing/samples {
+import ../demand { Rates }
+import ../desk { Desk }
+import ../ledger { Ledger }
+import ../monitor { Monitor }
+import ../outlook { Outlook }
+import ../station { Counts, Snapshot }
+import ../transfer { Plan, Reading }
+import ../testing/samples {
   Spot, eight_am, feed_desk, feed_monitor, hill_and_quay, snapshot_of, station_at,
 }
 
