@@ -1,7 +1,7 @@
 import ./demand { Rates }
 import ./fleet { Van }
 import ./forecast { Traffic, VanCall, project }
-import ./testing/samples { Few, Sketch, city_of, gaining, projected, station_at, van_at }
+import ./testing/samples { Few, Sketch, blue, city_of, gaining, projected, station_at, van_at }
 
 // The suggestion for the first station.
 fn describe(
@@ -115,8 +115,6 @@ fn offer(city: [Projection], vans: [Van], need: Need = :bike, book: Ledger = Led
 fn empty_hill() -> List<Projection> {
   [projected("Hill", 0, 0, 20), projected("Quay", 1000, 18, 2)]
 }
-
-fn blue() -> Van { van_at("Blue", 3900, 20) }
 
 test "the van that moves the most bikes per minute is chosen" {
   expect offer(empty_hill(), [blue(), van_at("Red", 1400, 6)]) == "Red: 6 from Quay in 4, by 13"

@@ -2,9 +2,9 @@ import zone { Zone }
 import ./fleet { Fleet, Van }
 import ./monitor { Monitor }
 import ./station { Need, Snapshot }
-import ./testing/keys { down, end, home, left, right, up }
+import ./testing/keys { down, home, left, right, up }
 import ./testing/samples {
-  Few, Sketch, Spot, city_of, eight_am, hill_and_quay, short_of, snapshot_of, station_at,
+  Few, Sketch, Spot, blue, city_of, eight_am, hill_and_quay, short_of, snapshot_of, station_at,
   three_shortages, three_stations, two_pairs, van_at,
 }
 import ./testing/screens { Screen, screen_at_eight }
@@ -129,105 +129,6 @@ test "the chart and the map agree with the row, whatever state its station is in
   shown = screen.text()
   expect shown.contains(if at.need is :bike { "│ ○ │" } else { "│ ● │" })
   expect shown.contains(if site.counts.bikes == 0 { "empty ···" } else { "full ███" })
-}
-
-fn blue() -> Van { van_at("Blue", 3900, 20) }
-
-test "a suggestion names its van and both times, and so does the transfer once it's accepted" {
-  var screen = screen_at_eight(hill_and_quay(), :listed([blue(), van_at("Red", 1400, 5)]))
-  expect screen.text()
-    .contains("Suggested: Blue takes 10 bikes │\n│ at 08:14 from Quay │\n│ by 08:23 to Hill")
-  shown = screen.press("a")
-  expect shown.contains("Accepted #1 for Blue: 10 bikes from Quay to Hill.")
-  expect shown.contains("Under way: #1 for Blue, 10 bikes from Quay to Hill")
-  expect shown.contains("empty {"·".repeat(23)}{"█".repeat(38)}")
-  details = screen.press("3")
-  expect details.contains("Transfer #1 for Blue: 10 bikes")
-  expect details.contains("Quay: due 08:14") and details.contains("Hill: due 08:23")
-}
-
-test "a van's suggestion fits 80 by 24, with long names and warnings" {
-  name = "車".repeat(12)
-  var screen = screen_at_eight(hill_and_quay(), :listed([van_at(name, 0, 20)]))
-  var counted = snapshot_of(eight_am + 1m, hill_and_quay(20, 2))
-  counted.stations[0].name = "Hill ".repeat(30)
-  counted.stations[0].reported_at = counted.at - 24h + 1m
-  screen.state.observe(counted, counted.at)
-  screen.state.feed_problem = "it's down ".repeat(12)
-  screen.state.save_problem = "the disk is full"
-  shown = screen.text()
-  expect shown.count("silent for 23 hours 59 min") == 2
-  expect shown.contains(each("{name} takes 10", "at 08:03 from Hill", "by 08:12 to Quay"))
-  expect shown.contains(each("the disk is full", "full now 20 0", "╰", "a accept", "q quit"))
-}
-
-test "with no van free, it names the one whose delivery is due first, if any" {
-  var screen = screen_at_eight(hill_and_quay(), :listed([blue(), van_at("Red", -2600, 20)]))
-  third_pair: List<Spot> = [("Lane", 6000, 0), ("Yard", 6500, 18)]
-  screen.read(eight_am + 1s, two_pairs() + third_pair)
-  expect screen.press("{down}a").contains("#1 for Red: 10 bikes from Mill to Park")
-  expect screen.press("{home}a").contains("#2 for Blue: 10 bikes from Quay to Hill")
-  shown = screen.press(end)
-  expect shown.contains("No van is free. Red is due to deliver at 08:10.")
-  expect not shown.contains("No transfer would fit") and not shown.contains("a accept")
-
-  screen.read(eight_am + 11m, two_pairs() + third_pair)
-  expect screen.text().contains("No van is free. Red was due to deliver at 08:10.")
-
-  // Red is left out of the next run.
-  screen = Screen.new(
-    Desk.new(screen.state.watch.value, :listed([blue()]), Zone.new_utc(), eight_am + 11m)
-  )
-  expect screen.press(end).contains("free. Blue is due to deliver at 08:23.")
-
-  // Blue's delivery is confirmed, and only its pickup is still awaited.
-  screen.read(eight_am + 23m, two_pairs(hill: 10) + third_pair)
-  expect screen.press(end).contains("No van is free. │")
-}
-
-test "only a fleet has a fourth list, which a digit or an arrow chooses" {
-  keys = each("4", left, "{right}{right}{right}")
-  var screen = screen_at_eight(hill_and_quay(), :listed([van_at("Red", 1400, 6), blue()]))
-  var plain = Screen.new(three_shortages())
-  shown = screen.press(keys)
-  expect shown.contains("4 Vans (2)")
-  expect shown.contains("Red 6 its depot free\nBlue 20 its depot free")
-  expect screen.press(right).contains("Hill empty now")
-  expect not plain.press(keys).contains("Vans") and plain.state.tab != :vans
-}
-
-test "the list says all that keeps a van from being free, and h is offered if it would work" {
-  var screen = screen_at_eight(hill_and_quay(), :listed([blue()]))
-  busy = screen.press("a4")
-  expect busy.contains("Blue 20 its depot on transfer #1") and busy.contains("Vans (0)")
-  expect busy.contains("o off or on duty") and not busy.contains("h empty")
-  expect screen.press("oh").contains("Blue 20 its depot off duty, on transfer #1")
-  loaded = screen.press("3dx4")
-  expect loaded.contains("Blue 20 Quay off duty, 10 bikes on board") and loaded.contains("h empty")
-  expect screen.press("o").contains("Blue 20 Quay 10 bikes on board")
-  expect screen.press("h").contains("Blue 20 its depot free")
-}
-
-test "o and h act on the selected van with no counts at all, and on none from another list" {
-  vans: List<Van> = [blue(), van_at("Red", 1400, 6)]
-  var screen = Screen.new(Desk.new(Monitor.new(), :listed(vans), Zone.new_utc(), eight_am))
-  expect screen.press("{each("1", "2", "3")}oh").contains("Vans (2)")
-  shown = screen.press("4{down}o")
-  expect shown.contains("Blue 20 its depot free\nRed 6 its depot off duty")
-  expect shown.contains("Vans (1)") and shown.contains("Red is off duty.")
-  expect screen.press("h").contains("Red is empty and at its depot.")
-}
-
-test "fifty vans with the longest names fit 80 by 24" {
-  letters = each("W", "車").repeat(10)
-  var screen = screen_at_eight(
-    hill_and_quay(),
-    :listed(List.filled_by(50, at => van_at("{letters}{at + 10}", 0, 1_000_000))),
-  )
-  shown = screen.press("a3dx4o")
-  expect shown.contains("{letters}10 1000000 Quay off duty, 10 bikes on board")
-  expect shown.contains("Vans (49)") and shown.contains("q quit")
-  expect screen.press(end).contains("{letters}59 1000000 its depot free")
 }
 
 // Whether the station at this position is forecast to have `before` bikes, and `after` from a

@@ -17,6 +17,8 @@ pub fn van_at(name: Str, east: Int, size: Int) -> Van {
   Van { name, size, depot: Place.on_grid(east, 0) }
 }
 
+pub fn blue() -> Van { van_at("Blue", 3900, 20) }
+
 // `gain` is the bikes that riders bring in an hour, less the ones that they take.
 pub fn gaining(site: Station, gain: Int) -> Projection {
   rates = Rates { pickups: F64(max(-gain, 0)), returns: F64(max(gain, 0)) }
