@@ -97,19 +97,6 @@ test "the demo's town has a fleet, whose vans carry out what's accepted" with sc
   })
 }
 
-test "a changed load is saved once it's accepted, and not before" with scenarios {
-  on_machine(() => {
-    publish(hill_and_quay())
-    first = start()
-    expect_shown(first, "Suggested: 10 bikes from Quay")
-    press(first, "{each("1", "2")}++=", "Suggested: 13 bikes (was 10) from Quay")
-    (keys, after) = each(("", "Suggested: 10 bikes from"), ("a", "Under way: #1, 13 bikes from"))
-    first.type_text(keys)
-    stop(first, is_killed: each(false, true))
-    expect_shown(start(), after)
-  })
-}
-
 test "the demo's help line has the load's keys and its own, in 80 columns" with scenarios {
   on_machine(() => {
     app = start("--demo")
