@@ -1,3 +1,4 @@
+// What the lists, the details and the map show.
 import zone { Zone }
 import ./monitor { Monitor }
 import ./station { Need, Snapshot }
@@ -68,19 +69,6 @@ test "a accepts the selected row's suggestion, which shows in the chart, and x c
   expect shown.contains("empty {"·".repeat(16)}{"█".repeat(45)}")
   expect screen.press(each("x", "3x")).contains("Canceled #1.")
   expect screen.state.watch.ledger.open.is_empty()
-}
-
-test "a screen that's left alone goes back to the worst shortage" {
-  var screen = Screen.new(three_shortages())
-  for row in [1, 2] {
-    _ = screen.press(down)
-    expect screen.state.selected == row
-    screen.wait(90s)
-    expect screen.state.selected == row
-  }
-
-  screen.wait(31s)
-  expect screen.state.selected == 0
 }
 
 test "no keys upset it, at any size" (choices: List<u8>, columns: u8, rows: u8) {

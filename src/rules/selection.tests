@@ -1,9 +1,96 @@
-// Follows the selection through drawn keys, readings and radio calls, on one running screen.
-import ./desk { Desk, Tab }
-import ./station { Need }
-import ./testing/keys { down, end, home, left, page_down, page_up, right, up }
-import ./testing/samples { Few, two_pairs, van_at }
-import ./testing/screens { Screen, screen_at_eight }
+// The return to the top, and the press that's held back once the selection has left its row.
+import tasks
+import server/scenarios
+import ../desk { Desk, Tab }
+import ../station { Need }
+import ../testing/keys { down, end, home, left, page_down, page_up, right, up }
+import ../testing/machine {
+  blue_line, expect_shown, on_machine, press, publish, start_fleet, start_on, text_of, van_line,
+}
+import ../testing/samples { Few, hill_and_quay, three_shortages, two_pairs, van_at }
+import ../testing/screens { Screen, screen_at_eight }
+
+test "a screen that's left alone goes back to the worst shortage" {
+  var screen = Screen.new(three_shortages())
+  for row in [1, 2] {
+    _ = screen.press(down)
+    expect screen.state.selected == row
+    screen.wait(90s)
+    expect screen.state.selected == row
+  }
+
+  screen.wait(31s)
+  expect screen.state.selected == 0
+}
+
+test "my number holds the selection through a radio call" with scenarios {
+  on_machine(() => {
+    app = start_on(two_pairs())
+    press(app, "{down}+++", "13 bikes (was 10) from Mill")
+    _ = tasks.sleep(3m)
+    expect text_of(app).contains("13 bikes (was 10) from Mill")
+    press(app, "a", "Accepted #1: 13 bikes from Mill to Park.")
+  })
+}
+
+test "after a radio call, h acts on the van that I selected" with scenarios {
+  on_machine(() => {
+    app = start_fleet(blue_line + van_line("Red", 5, 1400))
+    press(app, "adx4{down}", "Blue 20 Quay 10 bikes on board")
+    _ = tasks.sleep(3m)
+    press(app, "h", "Red is empty and at its depot.")
+    expect text_of(app).contains("Blue 20 Quay 10 bikes on board")
+  })
+}
+
+test "after the return to the top, the first a only says where the selection is" with scenarios {
+  on_machine(() => {
+    app = start_on(two_pairs())
+    was_on_park = each(true, false)
+    if was_on_park { press(app, down, "10 bikes from Mill") }
+    _ = tasks.sleep(each(3m, 5m))
+    expect text_of(app).contains("10 bikes from Quay")
+    if was_on_park { press(app, "a", "The selection has moved to Hill.") }
+    expect text_of(app).contains("Transfers (0)")
+    press(app, "a", "Accepted #1: 10 bikes from Quay to Hill.")
+  })
+}
+
+test "once a reading takes my row away, a accepts nothing until I've pressed a key" with scenarios {
+  on_machine(() => {
+    app = start_on(two_pairs())
+    _ = tasks.sleep(20s)
+    publish(two_pairs(hill: 1))
+    expect_shown(app, "10 bikes from Mill")
+    (key, shown) = each(("a", "The selection has moved to Park."), (home, "from Mill"))
+    press(app, key, shown)
+    expect text_of(app).contains("Transfers (0)")
+    press(app, "a", "Accepted #1: 10 bikes from Mill to Park.")
+  })
+}
+
+test "a row that only changes rank takes the first a" with scenarios {
+  on_machine(() => {
+    app = start_on(two_pairs())
+    _ = tasks.sleep(20s)
+    publish(two_pairs(mill: 0))
+    expect_shown(app, "Mill empty now 0 20 0 2.9 km Park empty now 0 20 0 1.0 km Hill empty now")
+    press(app, "a", "Accepted #1: 10 bikes from Quay to Hill.")
+  })
+}
+
+test "a second d or x doesn't reach another van's transfer" with scenarios {
+  on_machine(() => {
+    app = start_on(hill_and_quay() + [("Park", -1900, 0), ("Mill", -3400, 18)])
+    press(app, "a", "Accepted #1: 10 bikes from Mill to Park.")
+    press(app, "{down}++++++++a", "Accepted #2: 18 bikes from Quay to Hill.")
+    press(app, home, "╭ Quay")
+    (keys, second) = each(("dd", "delivery due"), ("xx", "canceled"))
+    press(app, keys, "The selection has moved to Park.")
+    press(app, "3", "#2 18 Quay Hill {second}")
+    expect text_of(app).contains("#1 10 Mill Park pickup due")
+  })
+}
 
 table Stock | bikes: Int {
   empty     | 0
