@@ -2,7 +2,7 @@ import bytes
 import ./fleet { Van }
 import ./ledger { Ledger }
 import ./testing/samples {
-  Few, Spot, eight_am, feed_desk, short_of, snapshot_of, station_at, three_shortages,
+  Few, Spot, eight_am, empty_desk, feed_desk, short_of, snapshot_of, station_at, three_shortages,
   three_stations, van_at,
 }
 
@@ -186,7 +186,7 @@ test "whatever is pressed, only free vans are sent, and each is where it was lef
   steps: [(Action, Few); 40],
 ) {
   vans: List<Van> = [van_at("Blue", 0, 20), van_at("Red", 2000, 6)]
-  var state = Desk.new(Monitor.new(), :listed(vans), Zone.new_utc(), eight_am), now = eight_am
+  var state = empty_desk(:listed(vans)), now = eight_am
   var expected = [Expected {}, Expected {}]
   for (action, number) in steps {
     now += if action is :wait { 11m * (number + 1) } else { 1m }
@@ -270,7 +270,7 @@ test "a neighborhood is offered a van just when none is at work there, and its s
   steps: [(Order, Few); 30],
   need: Need,
 ) {
-  var state = Desk.new(Monitor.new(), :assumed(20), Zone.new_utc(), eight_am), now = eight_am
+  var state = empty_desk(), now = eight_am
   for (order, number) in steps {
     now += if order is :wait { 1m * number * number } else { 1m }
     feed_desk(edit state, now, short_of(need, cut_off_street))

@@ -1,7 +1,5 @@
 // The options, the exit codes and the demo.
-import server/scenarios {
-  HostProcess, main_host, read_file, read_file_bytes, run_command, write_file,
-}
+import server/scenarios { read_file, run_command, write_file }
 import ./testing/machine { blue_line, expect_shown, on_machine, press, start, stop, text_of }
 
 test "Ctrl-C isn't a success" with scenarios {

@@ -1,12 +1,12 @@
 // What the lists, the details and the map show.
-import zone { Zone }
-import ./monitor { Monitor }
+import ./place { Place }
 import ./station { Need, Snapshot }
 import ./testing/keys { down, home, left, right }
 import ./testing/samples {
-  Sketch, city_of, eight_am, short_of, snapshot_of, three_shortages, three_stations,
+  Sketch, city_of, eight_am, empty_desk, hill_and_quay, short_of, snapshot_of, three_shortages,
+  three_stations,
 }
-import ./testing/screens { Screen }
+import ./testing/screens { Screen, screen_at_eight }
 
 test "stations are listed with the longest walk first" {
   var screen = Screen.new(three_shortages())
@@ -17,6 +17,50 @@ test "stations are listed with the longest walk first" {
   )
 }
 
+test "a row is red if its riders would walk over 400 m" {
+  var screen = screen_at_eight(hill_and_quay() + [("Glen", 599, 0), ("Dale", 1400, 0)])
+  expect screen.text().contains(
+    "1.0 km Hill empty now 0 20 0\n401 m Glen empty now 0 20 0\n400 m Dale empty now 0 20 0"
+  )
+  expect ["Hill", "Glen", "Dale"].map(name => screen.color_of(name)) == [:red, :red, :usual]
+}
+
+test "a row is yellow if it will be cut off, and with no bike anywhere its walk is to nowhere" {
+  var screen = screen_at_eight(hill_and_quay())
+  shown = screen.press("++++++++a")
+  expect shown.contains("nowhere Hill empty now 0 20 0 #1\nnowhere Quay empty in 10 min")
+  expect shown.contains("╭ Hill")
+    and shown.contains("For a time, no station at all will have a bike.")
+  expect screen.color_of("Hill") == :red and screen.color_of("Quay") == :yellow
+}
+
+test "a station that's closed one way says so, and is neither walked to nor sent a van for that" {
+  var screen = Screen.new(empty_desk())
+  var counted = snapshot_of(eight_am, hill_and_quay(0, 20) + [("Mill", 3000, 10)])
+  counted.stations[0].counts.is_returning = false
+  counted.stations[1].counts.is_renting = false
+  screen.state.observe(counted, counted.at)
+  (keys, details) = each(
+    ("", "Now: 0 bikes, 20 free docks, not taking returns"),
+    (down, "Now: 20 bikes, 0 free docks, not renting"),
+  )
+  shown = screen.press(keys)
+  expect shown.contains("3.0 km Hill empty now") and shown.contains("2.0 km Quay full now")
+  expect shown.contains(details)
+  expect shown.contains("No transfer would fit and arrive in time to help.")
+}
+
+test "a long chain of cut-off stations is listed as two neighborhoods" {
+  var screen = Screen.new(empty_desk())
+  street = hill_and_quay() + [("Dale", 350, 0), ("Glen", 450, 0), ("Fell", 800, 0)]
+  var counted = snapshot_of(eight_am, street)
+  counted.stations[1].place = Place.on_grid(400, 1500)
+  screen.state.observe(counted, counted.at)
+  shown = screen.press("2")
+  expect shown.contains("Neighborhoods (2)")
+  expect shown.contains("1.6 km Hill no bike now 2 0\n1.6 km Fell no bike now 2 0")
+}
+
 test "a digit or an arrow chooses the tab" {
   var screen = Screen.new(three_shortages())
   shown = screen.press(each("2", right, "{left}{left}"))
@@ -24,7 +68,7 @@ test "a digit or an arrow chooses the tab" {
 }
 
 test "an empty list only says that all is well if there are counts" {
-  var screen = Screen.new(Desk.new(Monitor.new(), :assumed(12), Zone.new_utc(), eight_am))
+  var screen = Screen.new(empty_desk(:assumed(12)))
   expect screen.text().contains("There are no counts yet.")
   screen.read(eight_am, three_stations(5, 5, 5))
   expect screen.text().contains("No station is expected to be empty or full.")
@@ -34,6 +78,16 @@ test "old counts are pointed out" {
   var screen = Screen.new(three_shortages())
   screen.state.advance(eight_am + 25m)
   expect screen.text().contains("The counts are 25 minutes old")
+}
+
+test "old counts offer nothing to change or accept, in either list" {
+  var screen = screen_at_eight(hill_and_quay())
+  screen.wait(15m)
+  shown = screen.press(each("1", "2"))
+  expect shown.contains("╭ Hill")
+    and shown.contains("The counts are too old to suggest a transfer.")
+  expect not shown.contains("a accept")
+  expect screen.press("+a").contains("Transfers (0)")
 }
 
 test "a transfer shows what it's waiting for" {
@@ -119,7 +173,7 @@ test "the chart and the map agree with the row, whatever state its station is in
 
 test "a station whose bikes, or docks, are all snapped up isn't forecast to recover by itself" {
   need = each(Need.all)
-  var screen = Screen.new(Desk.new(Monitor.new(), :assumed(20), Zone.new_utc(), eight_am))
+  var screen = Screen.new(empty_desk())
   for step in 0..=12 {
     now = eight_am + 5m * step
     street = [

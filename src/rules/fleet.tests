@@ -11,7 +11,7 @@ import ../testing/machine {
   text_of, van_line,
 }
 import ../testing/samples {
-  Spot, blue, eight_am, hill_and_quay, snapshot_of, three_shortages, two_pairs, van_at,
+  Spot, blue, eight_am, empty_desk, hill_and_quay, snapshot_of, three_shortages, two_pairs, van_at,
 }
 import ../testing/screens { Screen, screen_at_eight }
 
@@ -231,12 +231,21 @@ test "the list says all that keeps a van from being free, and h is offered if it
 
 test "o and h act on the selected van with no counts at all, and on none from another list" {
   vans: List<Van> = [blue(), van_at("Red", 1400, 6)]
-  var screen = Screen.new(Desk.new(Monitor.new(), :listed(vans), Zone.new_utc(), eight_am))
+  var screen = Screen.new(empty_desk(:listed(vans)))
   expect screen.press("{each("1", "2", "3")}oh").contains("Vans (2)")
   shown = screen.press("4{down}o")
   expect shown.contains("Blue 20 its depot free\nRed 6 its depot off duty")
   expect shown.contains("Vans (1)") and shown.contains("Red is off duty.")
   expect screen.press("h").contains("Red is empty and at its depot.")
+}
+
+test "vans whose names differ only in case are two vans" with scenarios {
+  on_machine(() => {
+    app = start_fleet(van_line("Blue", 20, 1000) + van_line("blue", 20, 1000))
+    expect_shown(app, "Blue takes 10 bikes")
+    press(app, "4o", "Blue 20 its depot off duty blue 20 its depot free")
+    press(app, "1", "blue takes 10 bikes")
+  })
 }
 
 test "fifty vans with the longest names fit 80 by 24" {

@@ -7,8 +7,8 @@ import ../monitor { Monitor }
 import ../testing/keys { down, home, up }
 import ../testing/machine { expect_shown, on_machine, press, publish, start, stop }
 import ../testing/samples {
-  Few, Spot, blue, eight_am, hill_and_quay, snapshot_of, station_at, three_stations, two_pairs,
-  van_at,
+  Few, Spot, blue, eight_am, empty_desk, hill_and_quay, snapshot_of, station_at, three_stations,
+  two_pairs, van_at,
 }
 import ../testing/screens { Screen, screen_at_eight }
 
@@ -242,7 +242,7 @@ test "whatever is pressed or read, the load on the screen fits, and is the one t
   has_fleet: Bool,
 ) {
   vans: Fleet = if has_fleet { :listed([van_at("Blue", 0, 12)]) } else { :assumed(12) }
-  var screen = Screen.new(Desk.new(Monitor.new(), vans, Zone.new_utc(), eight_am))
+  var screen = Screen.new(empty_desk(vans))
   var counted = snapshot_of(eight_am, hill_and_quay(0, 18))
   screen.state.observe(counted, counted.at)
   for (move, number, broken) in moves {

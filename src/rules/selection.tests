@@ -233,3 +233,15 @@ test "when an old transfer's row goes, x doesn't reach the open one" {
   expect screen.press("x").contains("The selection has moved to #2.")
   expect screen.press("x").contains("Canceled #2.")
 }
+
+test "a neighborhood with two vans shows them in turn, so x twice cancels both" {
+  var screen = screen_at_eight(hill_and_quay() + [("Dale", 200, 0), ("Mill", -1500, 18)])
+  first = screen.press("a{down}a2")
+  expect first.contains("Neighborhoods (1)")
+  expect first.contains("Under way: #1, 10 bikes from Quay to Hill")
+  second = screen.press("x")
+  expect second.contains("Canceled #1.")
+  expect second.contains("Under way: #2, 10 bikes from Mill to Dale")
+  third = screen.press("x")
+  expect third.contains("Canceled #2.") and third.contains("Suggested: 10 bikes from Quay")
+}

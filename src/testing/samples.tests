@@ -90,9 +90,13 @@ pub fn feed_desk(edit state: Desk, now: Moment, street: [Spot]) {
   state.observe(snapshot_of(now, street), now)
 }
 
-// Nothing has been learned yet.
+// It's eight, and nothing has been read or learned yet.
+pub fn empty_desk(vans: Fleet = :assumed(20)) -> Desk {
+  Desk.new(Monitor.new(), vans, Zone.new_utc(), eight_am)
+}
+
 pub fn desk_at_eight(street: [Spot], vans: Fleet = :assumed(20)) -> Desk {
-  var made = Desk.new(Monitor.new(), vans, Zone.new_utc(), eight_am)
+  var made = empty_desk(vans)
   feed_desk(edit made, eight_am, street)
   made
 }

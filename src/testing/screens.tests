@@ -1,6 +1,6 @@
 // Runs the view on a desk, with no terminal, feed or saved data.
 import extra/term_ui as ui
-import extra/tui { Frame }
+import extra/tui { Color, Frame }
 import ../desk { Desk }
 import ../fleet { Fleet }
 import ../view
@@ -24,6 +24,15 @@ fn Screen.render(edit self) -> Frame {
 // The text on the screen, with each run of spaces made one.
 pub fn Screen.text(edit self) -> Text {
   @render().text().lines().map(line => line.words().list().join(" ")).join("\n")
+}
+
+// The color of the text, where it first appears on the screen.
+pub fn Screen.color_of(edit self, text: Str) -> Color? {
+  for line in @render().runs() {
+    if line.first_where(run => run.text.contains(text)) is some(run) { return run.style.color }
+  }
+
+  none
 }
 
 // Returns the text on the screen afterward.
