@@ -7,8 +7,9 @@ import ./station { Count, Counts, Snapshot, Station }
 pub const sites_file = "station_information.json"
 pub const status_file = "station_status.json"
 
-// Some stations only report when a bike comes or goes, so a quiet night isn't a fault.
-const max_silence = 24h
+// From a station's last report. Some only report when a bike comes or goes, so a quiet night isn't
+// a fault.
+const left_out_after = 24h
 
 // The part of a station that seldom changes.
 pub data Site { name: Text, place: Place }
@@ -90,7 +91,7 @@ fn site_of(entry: Node) -> Site? {
 
 fn station_of(entry: Node, sites: Map<Text, Site>, at: Moment) -> Station? {
   reported_at = moment_of(entry.at("last_reported"))
-  if reported_at is some(last) and at - last > max_silence { return none }
+  if reported_at is some(last) and at - last > left_out_after { return none }
   id = try id_of(entry)
   site = try sites.get(id)
   Station { id, name: site.name, place: site.place, counts: try counts_of(entry), reported_at }

@@ -113,7 +113,7 @@ pub fn suggest(
   }
 
   needy = city[target]
-  if is_taken(book, needy.station.id, counted_at) { return none }
+  if is_held(book, needy.station.id, counted_at) { return none }
   last_out = try last_minute_out(needy, need)
   partners = prospects(city, counted_at, book, needy, need)
 
@@ -164,7 +164,7 @@ pub fn suggest(
 fn may_partner(partner: Projection, needy: Projection, counted_at: Moment, book: Ledger) -> Bool {
   partner.station.id != needy.station.id
     and partner.station.silence(counted_at) is none
-    and not is_taken(book, partner.station.id, counted_at)
+    and not is_held(book, partner.station.id, counted_at)
 }
 
 fn last_minute_out(at: Projection, need: Need) -> Minute? {
@@ -225,7 +225,8 @@ fn driving_minutes(from: Place, to: Place) -> Size {
   from.distance_to(to).ceil_div(meters_per_minute)
 }
 
-fn is_taken(book: Ledger, id: Str, counted_at: Moment) -> Bool {
+// An open transfer holds both its stations, and so does the wait after a van's call.
+fn is_held(book: Ledger, id: Str, counted_at: Moment) -> Bool {
   book.is_engaged(id) or book.is_settling(id, counted_at)
 }
 

@@ -32,7 +32,8 @@ spec fn serves(at: Projection, need: Need, minute: Minute) -> Bool {
   at.forecast.available(need, minute) > 0
 }
 
-spec fn runs_out(at: Projection, need: Need) -> Bool {
+// At some minute it has nothing for a rider, whether it has run out or is closed.
+spec fn fails_to_serve(at: Projection, need: Need) -> Bool {
   any minute: Minute { not serves(at, need, minute) }
 }
 
@@ -51,7 +52,7 @@ spec fn is_within(
 
 // At some minute a rider is stranded here, and this walk is to the nearest station that serves
 // them.
-spec fn is_taken(walk: Walk, city: [Projection], here: Projection, need: Need) -> Bool {
+spec fn is_walked(walk: Walk, city: [Projection], here: Projection, need: Need) -> Bool {
   there = city.get(walk.station) else return false
   walk.meters == here.station.place.distance_to(there.station.place) and any minute: Minute {
     not serves(here, need, minute)
@@ -68,7 +69,7 @@ spec fn is_accurate(found: Shortage, city: [Projection]) -> Bool {
   if serves(here, need, found.from) { return false }
   if any minute in 0..found.from { not serves(here, need, minute) } { return false }
   if found.walk is some(walk) {
-    is_taken(walk, city, here, need) and every minute: Minute {
+    is_walked(walk, city, here, need) and every minute: Minute {
       serves(here, need, minute) or is_within(city, here, need, minute, walk.meters)
     }
   } else {
@@ -81,7 +82,7 @@ spec fn is_accurate(found: Shortage, city: [Projection]) -> Bool {
 // Every open station that will run out is listed.
 spec fn misses_none(shortages: [Shortage], city: [Projection], need: Need) -> Bool {
   every at, each in city {
-    if each.station.counts.is_open_for(need) and runs_out(each, need) {
+    if each.station.counts.is_open_for(need) and fails_to_serve(each, need) {
       any found in shortages { found.station == at and found.need == need }
     }
   }
@@ -128,7 +129,7 @@ fn Shortage.walk_length(self) -> Int {
 // Works outward from the station, until every minute that it's out is covered by another.
 fn shortage_at(city: [Projection], supplies: [Supply], at: Size, need: Need) -> Shortage? {
   proved require are_supplies_of(city, need, supplies)
-  claim (result is not none) == runs_out(city[at], need)
+  claim (result is not none) == fails_to_serve(city[at], need)
   claim if result is some(found) {
     found.station == at and found.need == need and is_accurate(found, city)
   }
@@ -138,7 +139,7 @@ fn shortage_at(city: [Projection], supplies: [Supply], at: Size, need: Need) -> 
   var walk: Walk? = none, cut_off_from: Minute? = none
   while uncovered.first() is some(minute) {
     invariant if walk is some(last) {
-      is_taken(last, city, city[at], need)
+      is_walked(last, city, city[at], need)
     } else {
       uncovered.has(from)
     }

@@ -17,8 +17,9 @@ pub const max_count = 1_000_000
 
 pub type Count = Int where 0 <= it <= max_count
 
-// The feed can't tell a quiet station from one that has lost its connection.
-const max_quiet_time = 60m
+// From a station's last report. The feed can't tell a quiet one from one that has lost its
+// connection.
+const silent_after = 60m
 
 // `bikes` are the ones that work, and `docks` are the ones that work and are free.
 pub data Counts {
@@ -46,7 +47,7 @@ pub fn Station.silence(self, counted_at: Moment) -> Duration? {
   claim (result is not none) == @is_silent(counted_at)
 
   age = counted_at - try @reported_at
-  if age > max_quiet_time { age } else { none }
+  if age > silent_after { age } else { none }
 }
 
 pub fn Counts.is_open_for(self, need: Need) -> Bool {

@@ -1,4 +1,4 @@
-// Keeps what has been learned, and the transfers, from one run to the next.
+// Keeps what has been learned, the transfers and the state of the vans from one run to the next.
 import bytes { Bytes }
 import crc
 import io
@@ -6,7 +6,7 @@ import ./demand { Demand }
 import ./ledger { Ledger }
 import ./monitor { Monitor }
 
-// Little is lost with a few minutes of learning. A change to the transfers is saved at once.
+// Little is lost with a few minutes of learning. A change to a transfer or a van is saved at once.
 const save_interval = 5m
 const retry_interval = 10s
 
