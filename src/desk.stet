@@ -78,7 +78,7 @@ pub type Desk {
 pub fn Desk.new(take watch: Monitor, take vans: Fleet, take local: Zone, now: Moment) -> Desk {
   claim result.watch.ledger.keeps_loads(old watch.ledger)
 
-  watch.settle(now)
+  watch.advance(now)
   ahead = Frozen.of(Outlook.of(watch, now, local))
   var made = Desk { watch: Frozen.of(watch), ahead, local: Frozen.of(local), vans, now }
   made.select(0)
@@ -128,7 +128,7 @@ inline fn Desk.update(edit self, now: Moment, change: nonblocking fn(edit Monito
   followed = @selected_key()
   @watch.edit_value(watch => {
     change(edit watch)
-    watch.settle(now)
+    watch.advance(now)
   })
 
   @now = now

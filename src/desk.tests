@@ -296,7 +296,11 @@ test "a neighborhood is offered a van just when none is at work there, and its s
     if state.watch.ledger.open.first() is some(oldest) {
       expect state.advice == :under_way(oldest.number) and state.cancelable() == oldest.number
     } else {
-      expect if busy.is_empty() { state.offer() is not none } else { state.advice == :van_at_work }
+      expect if busy.is_empty() {
+        state.offer() is not none
+      } else {
+        state.advice == :van_just_called
+      }
     }
 
     state.show_tab(:stations)

@@ -136,7 +136,7 @@ fn advice_lines(state: Desk, advice: Advice) {
       )
       ui.label(until_expiry(state, job), style: muted)
     }
-    :van_at_work => ui.text("A van has just called, so the counts may still be changing.")
+    :van_just_called => ui.text("A van has just called, so the counts may still be changing.")
     :no_free_van => ui.text("No van is free.{next_delivery(state) else ""}")
     :nothing_fits => ui.text("No transfer would fit and arrive in time to help.")
     :counts_too_old => ui.text("The counts are too old to suggest a transfer.")

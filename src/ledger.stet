@@ -102,10 +102,10 @@ pub spec fn was_just_seen(job: Transfer, id: Str, at: Moment) -> Bool {
 
 // A transfer ends before its whole load has moved. This says whether the van of one that has ended
 // may have been at work at the station when these counts were taken.
-pub fn Ledger.is_settling(self, id: Str, counted_at: Moment) -> Bool {
+pub fn Ledger.van_just_called(self, id: Str, counted_at: Moment) -> Bool {
   claim result == any over in @ended { was_just_seen(over.transfer, id, counted_at) }
 
-  @ended.any(each => each.transfer.may_still_be_at(id, counted_at))
+  @ended.any(each => each.transfer.van_just_called(id, counted_at))
 }
 
 pub fn Ledger.may_disturb(self, id: Str, at: Moment) -> Bool {
@@ -126,7 +126,7 @@ pub fn Ledger.may_disturb(self, id: Str, at: Moment) -> Bool {
 
   @open.any(each => each.may_disturb(id, at))
     or @ended.any(each => at < each.at and each.transfer.may_disturb(id, at))
-    or @is_settling(id, at)
+    or @van_just_called(id, at)
 }
 
 // Returns the new transfer's number.
@@ -211,7 +211,7 @@ pub spec fn is_under_way(job: Transfer, now: Moment) -> Bool {
 }
 
 // Ends the transfers that have been confirmed or have expired.
-pub fn Ledger.settle(edit self, now: Moment) {
+pub fn Ledger.end_finished(edit self, now: Moment) {
   claim @follows_vans(old self)
   claim every each in @open { is_under_way(each, now) and (old @open).has(each) }
   claim every each in old @open {

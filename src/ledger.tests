@@ -20,12 +20,12 @@ test "a transfer holds its stations until both ends are confirmed" {
   var book = Ledger.new()
   expect book.send("a", "b", noon) == 1 and book.send("c", "d", noon) == 2
   book.observe("a", nine_bikes(noon + 9m), quiet)
-  book.settle(noon + 9m)
+  book.end_finished(noon + 9m)
   expect book.is_engaged("a") and book.call_at("a", noon + 9m) is none
   expect book.call_at("c", noon + 9m) == VanCall { minute: 1, bikes: -9 }
 
   book.observe("b", nine_bikes(noon + 20m), quiet)
-  book.settle(noon + 20m)
+  book.end_finished(noon + 20m)
   expect book.outcomes() == [(1, :confirmed)] and not book.is_engaged("a") and book.is_engaged("d")
   expect book.may_disturb("b", noon + 21m) and not book.may_disturb("b", noon + 25m)
 }
@@ -33,13 +33,13 @@ test "a transfer holds its stations until both ends are confirmed" {
 test "a transfer expires after an hour, and is forgotten two hours later" {
   var book = Ledger.new()
   _ = book.send("a", "b", noon)
-  book.settle(noon + 1h - 1s)
+  book.end_finished(noon + 1h - 1s)
   expect book.is_engaged("b")
-  book.settle(noon + 1h)
+  book.end_finished(noon + 1h)
   expect book.outcomes() == [(1, :expired)] and not book.is_engaged("b")
-  book.settle(noon + 3h - 1s)
+  book.end_finished(noon + 3h - 1s)
   expect book.outcomes() == [(1, :expired)]
-  book.settle(noon + 3h)
+  book.end_finished(noon + 3h)
   expect book.ended.is_empty() and book.send("a", "b", noon + 3h) == 2
 }
 
@@ -61,7 +61,7 @@ test "marking takes one stop out of the forecast, and holds its station for five
 
   expect book.mark(2, noon + 2m) == :delivery("d")
   expect book.mark(2, noon + 3m) is none
-  book.settle(noon + 3m)
+  book.end_finished(noon + 3m)
   expect book.outcomes() == [(2, :confirmed)] and book.call_at("d", noon + 3m) is none
   expect book.may_disturb("d", noon + 7m - 1s) and not book.may_disturb("d", noon + 7m)
 }
@@ -86,7 +86,7 @@ test "a van is busy from its transfer's acceptance, and then free at the destina
   expect not book.is_free("Blue") and book.is_free("Red")
   expect book.transfer_of("Blue")?.number == number
   for id in ["a", "b"] { book.observe(id, nine_bikes(noon + 20m), quiet) }
-  book.settle(noon + 20m)
+  book.end_finished(noon + 20m)
   expect book.is_free("Blue") and book.describe("Blue") == "b with 0"
   expect book.van("Blue").last_stop?.pin.place() == Place.on_grid(900, 0)
 }
@@ -95,7 +95,7 @@ test "a transfer that's cut short leaves its van at the last confirmed stop, or 
   var book = Ledger.new()
   earlier = book.send("x", "y", noon, "Blue")
   for _ in 0..2 { _ = book.mark(earlier, noon) }
-  book.settle(noon)
+  book.end_finished(noon)
 
   number = book.send("a", "b", noon, "Blue")
   (seen, expected) = each(("neither", "y with 0"), ("a", "a with 9"), ("b", "b with 0"))
@@ -103,7 +103,12 @@ test "a transfer that's cut short leaves its van at the last confirmed stop, or 
   expect book.describe("Blue") == "y with 0"
 
   // The last of these expires and is forgotten at once.
-  if each(true, false) { book.cancel(number, noon + 21m) } else { book.settle(noon + each(1h, 9h)) }
+  if each(true, false) {
+    book.cancel(number, noon + 21m)
+  } else {
+    book.end_finished(noon + each(1h, 9h))
+  }
+
   expect book.describe("Blue") == expected and book.is_free("Blue") == (seen != "a")
 }
 
@@ -117,7 +122,7 @@ test "bikes stay on board until the van is sent home, which leaves its duty as i
   expect book == before
 
   book.cancel(number, noon)
-  book.settle(noon + 48h)
+  book.end_finished(noon + 48h)
   book.send_home("Red")
   expect book.describe("Blue") == "a with 9"
   book.send_home("Blue")

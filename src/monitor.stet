@@ -67,7 +67,7 @@ pub fn Monitor.observe(edit self, take snapshot: Snapshot, now: Moment, local: Z
   @learn(snapshot, local)
   @look_for_vans(snapshot, local)
   @latest = snapshot
-  @settle(now)
+  @advance(now)
 }
 
 fn Monitor.learn(edit self, snapshot: Snapshot, local: Zone) {
@@ -116,8 +116,8 @@ fn Monitor.look_for_vans(edit self, snapshot: Snapshot, local: Zone) {
 }
 
 // Transfers expire by the clock, even while the feed is down.
-pub fn Monitor.settle(edit self, now: Moment) {
-  @ledger.settle(now)
+pub fn Monitor.advance(edit self, now: Moment) {
+  @ledger.end_finished(now)
 
   // Once the clock has been set back past the counts, there's no telling how old they are.
   if @latest is some(last) and last.at > now + max_clock_lead { @latest = none }

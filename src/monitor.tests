@@ -194,7 +194,7 @@ test "the rest of a load isn't learned as riders if its transfer is canceled or 
   start = eight_am + each(5m, 58m)
   feed_monitor(edit watch, start, hill_and_quay(0, 18))
   feed_monitor(edit watch, start + 1m, hill_and_quay(0, 11))
-  if start == eight_am + 5m { watch.cancel(1, eight_am + 6m) } else { watch.settle(eight_am + 1h) }
+  if start == eight_am + 5m { watch.cancel(1, eight_am + 6m) } else { watch.advance(eight_am + 1h) }
   feed_monitor(edit watch, start + 2m, hill_and_quay(0, 8))
   expect watch.ledger.open.is_empty() and watch.seen("Quay", :bike) == (0.0, 0)
 }
@@ -202,7 +202,7 @@ test "the rest of a load isn't learned as riders if its transfer is canceled or 
 test "a van isn't learned as riders if its transfer ends before the reading that shows it" {
   var watch = with_transfer()
   feed_monitor(edit watch, eight_am + 55m, hill_and_quay(0, 18))
-  if each(true, false) { watch.cancel(1, eight_am + 59m) } else { watch.settle(eight_am + 1h) }
+  if each(true, false) { watch.cancel(1, eight_am + 59m) } else { watch.advance(eight_am + 1h) }
   watch.observe(snapshot_of(eight_am + 58m, hill_and_quay(0, 8)), eight_am + 61m, Zone.new_utc())
   expect watch.seen("Quay", :bike) == (0.0, 0)
 }

@@ -29,7 +29,7 @@ pub data Outlook {
 pub type Advice =
   | send(Plan)
   | under_way(Size)
-  | van_at_work
+  | van_just_called
   | no_free_van
   | nothing_fits
   | counts_too_old
@@ -97,7 +97,7 @@ pub fn Outlook.advice(self, book: Ledger, targets: [Size], need: Need, vans: Fle
   claim if result is :send(plan) { not planner.partner_of(plan, need).is_silent(@counted_at) }
 
   // It only gives up if the planner has nothing for any of them.
-  claim if result is :nothing_fits | :no_free_van | :van_at_work {
+  claim if result is :nothing_fits | :no_free_van | :van_just_called {
     every target in targets {
       planner.suggest(@city, @counted_at, book, target, need, vans) is none
     }
@@ -124,7 +124,7 @@ pub fn Outlook.advice(self, book: Ledger, targets: [Size], need: Need, vans: Fle
     return :under_way(holder.number)
   }
 
-  if ids.any(id => book.is_settling(id, @counted_at)) { return :van_at_work }
+  if ids.any(id => book.van_just_called(id, @counted_at)) { return :van_just_called }
   if planner.free_vans(vans, book).is_empty() { :no_free_van } else { :nothing_fits }
 }
 
@@ -150,7 +150,7 @@ pub spec fn Outlook.keeps_to_one_van(
 
   every over in book.ended {
     if @relief(area, over.transfer)?.confirmed_at is some(seen) and @counted_at < seen + 5m {
-      if @is_stale { given is :counts_too_old } else { given is :van_at_work }
+      if @is_stale { given is :counts_too_old } else { given is :van_just_called }
     }
   }
 }
@@ -166,8 +166,8 @@ pub fn Outlook.neighborhood_advice(self, book: Ledger, area: Neighborhood, vans:
   }
 
   for over in book.ended {
-    if ids.any(id => over.transfer.stop_easing(need).is_settling(id, @counted_at)) {
-      return if @is_stale { :counts_too_old } else { :van_at_work }
+    if ids.any(id => over.transfer.stop_easing(need).van_just_called(id, @counted_at)) {
+      return if @is_stale { :counts_too_old } else { :van_just_called }
     }
   }
 

@@ -71,8 +71,8 @@ pub spec fn is_sound(
     and plan.source.id != plan.destination.id
     and not book.is_engaged(plan.source.id)
     and not book.is_engaged(plan.destination.id)
-    and not book.is_settling(plan.source.id, counted_at)
-    and not book.is_settling(plan.destination.id, counted_at)
+    and not book.van_just_called(plan.source.id, counted_at)
+    and not book.van_just_called(plan.destination.id, counted_at)
     and any each in city {
       identical(each.station, plan.source) and can_spare(each, :bike, plan.pickup, plan.bikes)
     }
@@ -227,7 +227,7 @@ fn driving_minutes(from: Place, to: Place) -> Size {
 
 // An open transfer holds both its stations, and so does the wait after a van's call.
 fn is_held(book: Ledger, id: Str, counted_at: Moment) -> Bool {
-  book.is_engaged(id) or book.is_settling(id, counted_at)
+  book.is_engaged(id) or book.van_just_called(id, counted_at)
 }
 
 // The largest useful load between two stations. `need` is the destination's if it's for a bike, and

@@ -11,7 +11,7 @@ pub const lifetime = 1h
 const loading_window = 10m
 
 // A stop is confirmed before the whole load has moved, so the van is still there for a while.
-const settling_time = 5m
+const wait_after_call = 5m
 
 // A smaller load can't be told from a few riders.
 const least_countable_load = 5
@@ -164,16 +164,16 @@ fn Stop.call(self, bikes: Int, now: Moment) -> VanCall {
 // Whether a change in the station's counts from this time on could be the van's doing.
 pub fn Transfer.may_disturb(self, id: Str, at: Moment) -> Bool {
   is_awaited = @pickup.is_awaited_at(id) or @delivery.is_awaited_at(id)
-  (is_awaited and at < @expires_at()) or @may_still_be_at(id, at)
+  (is_awaited and at < @expires_at()) or @van_just_called(id, at)
 }
 
 // Whether the van has been seen at the station, and may not have finished there by this time.
-pub fn Transfer.may_still_be_at(self, id: Str, at: Moment) -> Bool {
-  @pickup.is_settling(id, at) or @delivery.is_settling(id, at)
+pub fn Transfer.van_just_called(self, id: Str, at: Moment) -> Bool {
+  @pickup.van_just_called(id, at) or @delivery.van_just_called(id, at)
 }
 
-pub fn Stop.is_settling(self, id: Str, at: Moment) -> Bool {
-  @station_id == id and @confirmed_at is some(seen) and at < seen + settling_time
+pub fn Stop.van_just_called(self, id: Str, at: Moment) -> Bool {
+  @station_id == id and @confirmed_at is some(seen) and at < seen + wait_after_call
 }
 
 // Whether `after` is the same stop, whatever counts it has seen since. A confirmation is final.

@@ -108,7 +108,7 @@ fn follow(trip: Trip, polls: [Poll]) {
     now = eight_am + tick * 119
     expect watch.mark(1, now) == :pickup("Quay")
     expect watch.mark(1, now) == :delivery("Hill")
-    watch.settle(now)
+    watch.advance(now)
   }
 
   expect watch.ledger.ended.map(each => each.outcome) == [:confirmed]

@@ -38,7 +38,7 @@ test "a marked delivery changes no count, and its station waits five minutes for
   shown = screen.press("d1")
   expect shown.contains("Hill empty now 0 20") and shown.contains("empty {"·".repeat(61)}")
   screen.state.observe(snapshot_of(eight_am + 7m - 1s, hill_and_quay(0, 18)), eight_am + 7m)
-  expect screen.state.advice == :van_at_work
+  expect screen.state.advice == :van_just_called
   screen.read(eight_am + 7m, hill_and_quay(0, 18))
   expect screen.text().contains("Suggested: 10 bikes from Quay")
 }
