@@ -290,7 +290,7 @@ fn Desk.advice_for_selection(self) -> Advice? {
     return @ahead.neighborhood_advice(@watch.ledger, @ahead.neighborhoods[@selected], @vans)
   }
 
-  @ahead.advice(@watch.ledger, [at.station], at.need, @vans)
+  @ahead.station_advice(@watch.ledger, at.station, at.need, @vans)
 }
 
 // The suggestion on the screen. It has the dispatcher's number of bikes, or as many of them as fit.

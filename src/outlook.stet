@@ -89,43 +89,17 @@ pub fn Outlook.of(watch: Monitor, now: Moment, local: Zone) -> Outlook {
   Outlook { city, rates, shortages, neighborhoods, counted_at: snapshot.at, is_stale }
 }
 
-// What to do about a shortage that a van could ease at any of `targets`, which are positions in
-// `city`. The earlier ones are preferred.
-pub fn Outlook.advice(self, book: Ledger, targets: [Size], need: Need, vans: Fleet) -> Advice {
-  claim if @is_stale { result is not :send(_) }
-  claim if result is :send(plan) { planner.is_sound(plan, @city, @counted_at, book, vans) }
-  claim if result is :send(plan) { not planner.partner_of(plan, need).is_silent(@counted_at) }
+// What to do about the station at position `target` in `city`. A van serves it until its stop there
+// is done.
+pub fn Outlook.station_advice(self, book: Ledger, target: Size, need: Need, vans: Fleet) -> Advice {
+  claim result is :under_way(_) or identical(result, @ask_for_van(book, [target], need, vans))
 
-  // It only gives up if the planner has nothing for any of them.
-  claim if result is :nothing_fits | :no_free_van | :van_just_called {
-    every target in targets {
-      planner.suggest(@city, @counted_at, book, target, need, vans) is none
-    }
-  }
-
-  // It blames the vans if none is free, and only then.
-  spec all_busy = vans is :listed(listed) and every van in listed { not book.is_free(van.name) }
-  claim if result is :no_free_van { all_busy }
-  claim if result is :nothing_fits { not all_busy }
-
-  ids = targets.map(target => @city[target].station.id)
-  if book.open.first_where(job => ids.any(id => job.will_ease(id, need))) is some(coming) {
+  id = @city[target].station.id
+  if book.open.first_where(job => job.will_ease(id, need)) is some(coming) {
     return :under_way(coming.number)
   }
 
-  if @is_stale { return :counts_too_old }
-  for target in targets {
-    if planner.suggest(@city, @counted_at, book, target, need, vans) is some(plan) {
-      return :send(plan)
-    }
-  }
-
-  if book.open.first_where(job => ids.any(id => job.stops_at(id))) is some(holder) {
-    return :under_way(holder.number)
-  }
-
-  if ids.any(id => book.van_just_called(id, @counted_at)) { return :van_just_called }
-  if planner.free_vans(vans, book).is_empty() { :no_free_van } else { :nothing_fits }
+  @ask_for_van(book, [target], need, vans)
 }
 
 // The transfer's stop that brings the neighborhood what it lacks, if it has one.
@@ -155,7 +129,8 @@ pub spec fn Outlook.keeps_to_one_van(
   }
 }
 
-// A van at any one of a neighborhood's stations serves them all.
+// What to do about a neighborhood. A van that eases any of its stations serves them all, until its
+// transfer has ended and the wait after that stop is over.
 pub fn Outlook.neighborhood_advice(self, book: Ledger, area: Neighborhood, vans: Fleet) -> Advice {
   claim @keeps_to_one_van(area, book, result)
 
@@ -173,5 +148,46 @@ pub fn Outlook.neighborhood_advice(self, book: Ledger, area: Neighborhood, vans:
 
   var targets: List<Size> = [area.center.station]
   for member in area.members { targets.push_unique(member) }
-  @advice(book, targets, need, vans)
+  @ask_for_van(book, targets, need, vans)
+}
+
+// Asks the planner about a shortage that no van serves. A van could ease it at any of `targets`,
+// which are positions in `city`, and the earlier ones are preferred.
+fn Outlook.ask_for_van(self, book: Ledger, targets: [Size], need: Need, vans: Fleet) -> Advice {
+  claim if @is_stale { result is not :send(_) }
+  claim if result is :send(plan) { planner.is_sound(plan, @city, @counted_at, book, vans) }
+  claim if result is :send(plan) { not planner.partner_of(plan, need).is_silent(@counted_at) }
+
+  // It only gives up if the planner has nothing for any of them.
+  claim if result is :nothing_fits | :no_free_van | :van_just_called {
+    every target in targets {
+      planner.suggest(@city, @counted_at, book, target, need, vans) is none
+    }
+  }
+
+  // It blames the vans if none is free, and only then.
+  spec all_busy = vans is :listed(listed) and every van in listed { not book.is_free(van.name) }
+  claim if result is :no_free_van { all_busy }
+  claim if result is :nothing_fits { not all_busy }
+
+  if @is_stale { return :counts_too_old }
+  for target in targets {
+    if planner.suggest(@city, @counted_at, book, target, need, vans) is some(plan) {
+      return :send(plan)
+    }
+  }
+
+  @reason_for_no_plan(book, targets, vans)
+}
+
+// Only explains why the planner had nothing, and holds no van back. The planner passes over a
+// station that any transfer holds, even one that does nothing for this shortage.
+fn Outlook.reason_for_no_plan(self, book: Ledger, targets: [Size], vans: Fleet) -> Advice {
+  ids = targets.map(target => @city[target].station.id)
+  if book.open.first_where(job => ids.any(id => job.stops_at(id))) is some(holder) {
+    return :under_way(holder.number)
+  }
+
+  if ids.any(id => book.van_just_called(id, @counted_at)) { return :van_just_called }
+  if planner.free_vans(vans, book).is_empty() { :no_free_van } else { :nothing_fits }
 }

@@ -15,7 +15,7 @@ fn draining_hill() -> Monitor {
 fn Monitor.at(self, now: Moment) -> Outlook { Outlook.of(self, now, Zone.new_utc()) }
 
 fn Monitor.advice_at(self, now: Moment) -> Advice {
-  @at(now).advice(@ledger, [0], :bike, :assumed(12))
+  @at(now).station_advice(@ledger, 0, :bike, :assumed(12))
 }
 
 // The bikes that Hill and Quay will have in an hour.
@@ -86,6 +86,12 @@ test "no van is suggested from old counts" {
   expect draining_hill().advice_at(half_past + 11m) is :counts_too_old
 }
 
+// The city's first two stations, around the first.
+fn first_two(need: Need) -> Neighborhood {
+  center = Shortage { station: 0, need, from: 0, stranded: 0, walk: none, cut_off_from: 0 }
+  Neighborhood { center, from: 0, members: [0, 1] }
+}
+
 test "a neighborhood gets one van, at the first of its stations that has room" {
   ahead = Outlook {
     city: [
@@ -97,11 +103,12 @@ test "a neighborhood gets one van, at the first of its stations that has room" {
   }
 
   var book = Ledger.new()
-  expect ahead.advice(book, [0], :bike, :assumed(20)) is :nothing_fits
-  :send(plan) = ahead.advice(book, [0, 1], :bike, :assumed(20)) else panic("a has room")
+  expect ahead.station_advice(book, 0, :bike, :assumed(20)) is :nothing_fits
+  :send(plan) =
+    ahead.neighborhood_advice(book, first_two(:bike), :assumed(20)) else panic("a has room")
   expect plan.destination.name == "a"
   _ = book.accept(plan, eight_am, eight_am)
-  expect ahead.advice(book, [0, 1], :bike, :assumed(20)) == :under_way(1)
+  expect ahead.neighborhood_advice(book, first_two(:bike), :assumed(20)) == :under_way(1)
 }
 
 test "a full neighborhood gets one van too, and a station that's held says by which transfer" {
@@ -115,10 +122,11 @@ test "a full neighborhood gets one van too, and a station that's held says by wh
   }
 
   var book = Ledger.new()
-  :send(plan) = ahead.advice(book, [0, 1], :dock, :assumed(20)) else panic("c has room")
+  :send(plan) =
+    ahead.neighborhood_advice(book, first_two(:dock), :assumed(20)) else panic("c has room")
   _ = book.accept(plan, eight_am, eight_am)
-  expect ahead.advice(book, [0, 1], :dock, :assumed(20)) == :under_way(1)
-  expect ahead.advice(book, [2], :dock, :assumed(20)) == :under_way(1)
+  expect ahead.neighborhood_advice(book, first_two(:dock), :assumed(20)) == :under_way(1)
+  expect ahead.station_advice(book, 2, :dock, :assumed(20)) == :under_way(1)
 }
 
 // `stocks` has what Hill offers at each reading in the hour, which is often nothing.
