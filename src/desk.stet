@@ -2,6 +2,7 @@
 import zone { Zone }
 import ./fleet { Fleet, VanSize }
 import ./ledger { Outcome, is_under_way, was_just_seen }
+import ./load { could_move, largest_load }
 import ./monitor { Monitor }
 import ./outlook { Advice, Outlook, max_count_age }
 import ./planner
@@ -302,7 +303,7 @@ pub fn Desk.offer(self) -> Plan? {
     identical(shown, Plan { ..own, bikes: shown.bikes })
       and shown.bikes
         == if @choice is some(made) {
-          min(made.bikes, planner.largest_load(own, @ahead.city, @vans))
+          min(made.bikes, largest_load(own, @ahead.city, @vans))
         } else {
           own.bikes
         }
@@ -310,12 +311,12 @@ pub fn Desk.offer(self) -> Plan? {
 
   // No driver is sent for bikes that won't be there, or with more than the van or the docks take.
   claim if result is some(shown) {
-    1 <= shown.bikes and planner.could_move(shown, shown.bikes, @ahead.city, @vans)
+    1 <= shown.bikes and could_move(shown, shown.bikes, @ahead.city, @vans)
   }
 
   some(:send(plan)) = @advice else return none
   made = @choice else return plan
-  Plan { ..plan, bikes: min(made.bikes, planner.largest_load(plan, @ahead.city, @vans)) }
+  Plan { ..plan, bikes: min(made.bikes, largest_load(plan, @ahead.city, @vans)) }
 }
 
 // The warning for while the dispatcher's number doesn't fit, which the driver may have been told.
@@ -338,7 +339,7 @@ pub fn Desk.change_load(edit self, step: Int) {
       and (old self).offer() is some(before)
       and @advice is some(:send(own)) {
     asked = before.bikes + step
-    is_possible = 1 <= asked <= planner.largest_load(own, @ahead.city, @vans)
+    is_possible = 1 <= asked <= largest_load(own, @ahead.city, @vans)
     @offer() is some(after) and after.bikes == if is_possible { asked } else { before.bikes }
   }
 
@@ -346,7 +347,7 @@ pub fn Desk.change_load(edit self, step: Int) {
   some(:send(own)) = @advice else return
   (some(shown), some(key)) = (@offer(), @suggestion_key()) else panic("advice is for a row")
   bikes = shown.bikes + step
-  if bikes > planner.largest_load(own, @ahead.city, @vans) {
+  if bikes > largest_load(own, @ahead.city, @vans) {
     @notice = "No more bikes would fit the van and both stations."
   } else if bikes >= 1 {
     @choice = Choice { key, bikes }
@@ -393,7 +394,7 @@ pub fn Desk.accept(edit self, now: Moment) {
   claim if (old self).offer() is some(plan) {
     old @watch.latest is some(counted)
       and can_be_done(plan, counted)
-      and planner.could_move(plan, plan.bikes, old @ahead.city, @vans)
+      and could_move(plan, plan.bikes, old @ahead.city, @vans)
   }
 
   // Nothing is accepted from counts that are over 10 minutes old at this very moment.

@@ -1,7 +1,9 @@
 import ./demand { Rates }
 import ./fleet { Van }
 import ./forecast { Traffic, VanCall, project }
-import ./testing/samples { Few, Sketch, blue, city_of, gaining, projected, station_at, van_at }
+import ./testing/samples {
+  Few, Sketch, blue, city_of, draining, empty_hill, gaining, projected, station_at, van_at,
+}
 
 // The suggestion for the first station.
 fn describe(
@@ -13,8 +15,6 @@ fn describe(
   plan = suggest(city, Moment.epoch(), book, 0, need, vans) else return "none"
   "{plan.bikes} from {plan.source.name} to {plan.destination.name} by {plan.delivery}"
 }
-
-fn draining() -> Projection { projected("a", 0, 0, 20, gain: -4) }
 
 test "the load covers the stranded riders and leaves the station half full" {
   expect describe([draining(), projected("b", 1000, 30, 5)]) == "14 from b to a by 19"
@@ -110,10 +110,6 @@ fn offer(city: [Projection], vans: [Van], need: Need = :bike, book: Ledger = Led
   plan = suggest(city, Moment.epoch(), book, 0, need, :listed(vans)) else return "none"
   van = plan.van else panic("there's a fleet")
   "{van}: {plan.bikes} from {plan.source.name} in {plan.pickup}, by {plan.delivery}"
-}
-
-fn empty_hill() -> List<Projection> {
-  [projected("Hill", 0, 0, 20), projected("Quay", 1000, 18, 2)]
 }
 
 test "the van that moves the most bikes per minute is chosen" {
@@ -254,31 +250,4 @@ test "the van and the partner are the ones that trying them all would choose" (
   }
 
   expect offer(city, vans, need, book) == plain_offer(city, drawn, need)
-}
-
-// The most that the first station's suggestion could be changed to.
-fn largest(city: [Projection], vans: Fleet = :assumed(50), need: Need = :bike) -> Int {
-  plan = suggest(city, Moment.epoch(), Ledger.new(), 0, need, vans) else panic("a van would help")
-  largest_load(plan, city, vans)
-}
-
-test "the largest load fills the van that's named" {
-  expect largest(empty_hill(), :assumed(12)) == 12
-  expect largest(empty_hill(), :listed([blue(), van_at("Red", 1400, 11)])) == 11
-}
-
-test "the largest load takes the last working bike or dock, and no broken one" {
-  (supply, room) = each((14, 20), (20, 14))
-  var quay = station_at("Quay", 1000, supply, 0), hill = station_at("Hill", 0, 0, room)
-  (quay.counts.broken_bikes, hill.counts.broken_docks) = (5, 5)
-  expect largest([gaining(hill, 0), gaining(quay, 0)]) == 14
-  expect largest([gaining(quay, 0), gaining(hill, 0)], need: :dock) == 14
-}
-
-test "the largest load can't use what will have gone by the van's call, or hasn't come yet" {
-  expect largest([draining(), projected("b", 1000, 15, 9, gain: -6)]) == 14
-  expect largest([draining(), projected("b", 1000, 15, 9, gain: 6)]) == 15
-  full = projected("a", 0, 20, 0)
-  expect largest([full, projected("b", 1000, 9, 15, gain: 6)], need: :dock) == 13
-  expect largest([full, projected("b", 1000, 9, 15, gain: -6)], need: :dock) == 15
 }

@@ -30,6 +30,12 @@ pub fn projected(name: Str, east: Int, bikes: Int, docks: Int, gain: Int = 0) ->
   gaining(station_at(name, east, bikes, docks), gain)
 }
 
+pub fn draining() -> Projection { projected("a", 0, 0, 20, gain: -4) }
+
+pub fn empty_hill() -> List<Projection> {
+  [projected("Hill", 0, 0, 20), projected("Quay", 1000, 18, 2)]
+}
+
 // The numbers are small, so that generated stations often run out and are often neighbors.
 pub type Few = Int where 0 <= it <= 12
 pub type Gain = Int where -15 <= it <= 15
