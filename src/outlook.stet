@@ -1,6 +1,7 @@
 // The coming hour, for the whole system.
 import zone { Zone }
 import ./demand { Demand, Rates }
+import ./driving { free_vans }
 import ./fleet { Fleet }
 import ./forecast { Traffic, project }
 import ./hour { Hour }
@@ -189,5 +190,5 @@ fn Outlook.reason_for_no_plan(self, book: Ledger, targets: [Size], vans: Fleet) 
   }
 
   if ids.any(id => book.van_just_called(id, @counted_at)) { return :van_just_called }
-  if planner.free_vans(vans, book).is_empty() { :no_free_van } else { :nothing_fits }
+  if free_vans(vans, book).is_empty() { :no_free_van } else { :nothing_fits }
 }

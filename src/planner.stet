@@ -1,26 +1,17 @@
 // Suggests a van transfer for a station that will be empty or full.
-import ./fleet { Fleet, VanSize }
+import ./driving { FreeVan, Route, Times, free_vans }
+import ./fleet { Fleet }
 import ./forecast { Minute, horizon_minutes }
 import ./ledger { Ledger }
-import ./place { Place }
 import ./shortage { Projection }
 import ./station { Count, Need, Station }
 import ./transfer { Plan }
-
-// Vans aren't tracked, so these stand in for how they drive, and for where an assumed one is.
-const assumed_minutes_to_source = 10
-const minutes_to_set_out = 2
-const minutes_to_load = 5
-const meters_per_minute = 250
 
 // This leaves a late van a quarter of an hour before its transfer expires.
 const latest_delivery = 45
 
 // The bikes that a source keeps, and the docks that a destination keeps free.
 const reserve = 2
-
-// A van that could be sent now. An assumed one has no name, and is nowhere in particular.
-pub data FreeVan { name: Text?, size: VanSize, place: Place? }
 
 // The plan names a free van of the fleet that holds its load, and collects when that van would.
 pub spec fn suits_van(plan: Plan, vans: Fleet, book: Ledger) -> Bool {
@@ -134,8 +125,7 @@ pub fn suggest(
           and not partner_of(chosen, need).is_silent(counted_at)
       }
 
-      pickup = van.minutes_to(each.source)
-      delivery = pickup + each.minutes_after_pickup
+      Times { pickup, delivery } = van.times_on(each.route)
       call = if need is :bike { delivery } else { pickup }
       if delivery > latest_delivery or call > last_out { continue }
       if F64(min(van.size, each.most_bikes)) / F64(delivery) * 2.0 <= best_merit { continue }
@@ -176,7 +166,7 @@ fn last_minute_out(at: Projection, need: Need) -> Minute? {
 }
 
 // A possible partner, at this position in the city, and what's the same for every van.
-data Prospect { at: Size, source: Place, minutes_after_pickup: Size, most_bikes: Int }
+data Prospect { at: Size, route: Route, most_bikes: Int }
 
 // The stations that might spare something. None can spare more than at the end of the hour.
 fn prospects(
@@ -196,33 +186,15 @@ fn prospects(
     most_bikes = min(most_wanted, spare(partner, need, horizon_minutes))
     if most_bikes < 1 or not may_partner(partner, needy, counted_at, book) { continue }
     if need is :dock and not partner.station.counts.is_renting { continue }
-    source = if need is :bike { partner.station.place } else { needy.station.place }
-    drive = driving_minutes(partner.station.place, needy.station.place)
-    found.push(Prospect { at, source, minutes_after_pickup: minutes_to_load + drive, most_bikes })
+    route = match need {
+      :bike => Route.between(partner.station.place, needy.station.place)
+      :dock => Route.between(needy.station.place, partner.station.place)
+    }
+
+    found.push(Prospect { at, route, most_bikes })
   }
 
   found
-}
-
-// In the file's order.
-pub fn free_vans(vans: Fleet, book: Ledger) -> List<FreeVan> {
-  match vans {
-    :assumed(size) => [FreeVan { name: none, size, place: none }]
-    :listed(listed) => listed.filter(van => book.is_free(van.name)).map(van => FreeVan {
-      name: van.name,
-      size: van.size,
-      place: book.van(van.name).last_stop?.pin.place() else van.depot,
-    })
-  }
-}
-
-fn FreeVan.minutes_to(self, source: Place) -> Size {
-  start = @place else return assumed_minutes_to_source
-  minutes_to_set_out + driving_minutes(start, source)
-}
-
-fn driving_minutes(from: Place, to: Place) -> Size {
-  from.distance_to(to).ceil_div(meters_per_minute)
 }
 
 // An open transfer holds both its stations, and so does the wait after a van's call.
@@ -246,9 +218,8 @@ fn plan_between(source: Projection, destination: Projection, need: Need, van: Fr
       and is_needed(plan, if need is :bike { destination } else { source }, need)
   }
 
-  pickup = van.minutes_to(source.station.place)
-  drive = driving_minutes(source.station.place, destination.station.place)
-  delivery = pickup + minutes_to_load + drive
+  route = Route.between(source.station.place, destination.station.place)
+  Times { pickup, delivery } = van.times_on(route)
 
   // Bikes that are left at a station that isn't renting are lost to riders.
   if delivery > latest_delivery or not destination.station.counts.is_renting { return none }
