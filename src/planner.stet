@@ -7,6 +7,8 @@ import ./shortage { Projection }
 import ./station { Count, Need, Station }
 import ./transfer { Plan }
 
+part planner/shortcuts
+
 // This leaves a late van a quarter of an hour before its transfer expires.
 const latest_delivery = 45
 
@@ -85,7 +87,8 @@ pub spec fn partner_of(plan: Plan, need: Need) -> Station {
   if need is :bike { plan.source } else { plan.destination }
 }
 
-// Returns the best transfer for the station at position `target`, or none if none would help.
+// Returns the best transfer for the station at position `target`, or none if none would help. Of
+// the plans between it and each partner, with each free van, that's the one with the most merit.
 pub fn suggest(
   city: [Projection],
   counted_at: Moment,
@@ -116,20 +119,14 @@ pub fn suggest(
         and not partner_of(chosen, need).is_silent(counted_at)
     }
 
-    // A large fleet and city make too many pairs to read the forecasts for each. So pass over those
-    // that are too late, or that couldn't win even if they counted double.
-    if van.minutes_to(needy.station.place) > min(last_out, latest_delivery) { continue }
+    if is_too_far(van, needy, last_out) { continue }
     for each in partners {
       invariant if best is some(chosen) {
         is_sound(chosen, city, counted_at, book, vans)
           and not partner_of(chosen, need).is_silent(counted_at)
       }
 
-      Times { pickup, delivery } = van.times_on(each.route)
-      call = if need is :bike { delivery } else { pickup }
-      if delivery > latest_delivery or call > last_out { continue }
-      if F64(min(van.size, each.most_bikes)) / F64(delivery) * 2.0 <= best_merit { continue }
-
+      if not each.could_win(van, need, last_out, best_merit) { continue }
       partner = city[each.at]
       possible = match need {
         :bike => plan_between(partner, needy, need, van)
@@ -155,46 +152,6 @@ fn may_partner(partner: Projection, needy: Projection, counted_at: Moment, book:
   partner.station.id != needy.station.id
     and partner.station.silence(counted_at) is none
     and not is_held(book, partner.station.id, counted_at)
-}
-
-fn last_minute_out(at: Projection, need: Need) -> Minute? {
-  for minute in reverse 0..horizon_minutes + 1 {
-    if at.forecast.available(need, minute) == 0 { return minute }
-  }
-
-  none
-}
-
-// A possible partner, at this position in the city, and what's the same for every van.
-data Prospect { at: Size, route: Route, most_bikes: Int }
-
-// The stations that might spare something. None can spare more than at the end of the hour.
-fn prospects(
-  city: [Projection],
-  counted_at: Moment,
-  book: Ledger,
-  needy: Projection,
-  need: Need,
-) -> List<Prospect> {
-  claim every each in result {
-    each.at < city.size and may_partner(city[each.at], needy, counted_at, book)
-  }
-
-  most_wanted = min(shortfall(needy, need, 0), spare(needy, need.opposite(), horizon_minutes))
-  var found = List<Prospect>()
-  for at, partner in city {
-    most_bikes = min(most_wanted, spare(partner, need, horizon_minutes))
-    if most_bikes < 1 or not may_partner(partner, needy, counted_at, book) { continue }
-    if need is :dock and not partner.station.counts.is_renting { continue }
-    route = match need {
-      :bike => Route.between(partner.station.place, needy.station.place)
-      :dock => Route.between(needy.station.place, partner.station.place)
-    }
-
-    found.push(Prospect { at, route, most_bikes })
-  }
-
-  found
 }
 
 // An open transfer holds both its stations, and so does the wait after a van's call.
@@ -254,9 +211,12 @@ fn shortfall(at: Projection, need: Need, arrival: Minute) -> Int {
   at.forecast.stranded(need) + at.station.counts.usable_docks().ceil_div(2)
 }
 
-// Bikes moved for each minute of the van's time. They count twice if the partner is heading for the
-// opposite trouble, since one trip then mends two stations.
+// One trip mends two stations if the partner is heading for the opposite trouble.
 fn merit(plan: Plan, partner: Projection, need: Need) -> F64 {
-  mends_both = partner.forecast.runs_out(need.opposite(), plan.pickup)
-  F64(plan.bikes) / F64(plan.delivery) * if mends_both { 2.0 } else { 1.0 }
+  merit_of(plan.bikes, plan.delivery, partner.forecast.runs_out(need.opposite(), plan.pickup))
+}
+
+// Bikes moved for each minute of the van's time. They count twice if they mend both stations.
+fn merit_of(bikes: Int, minutes: Int, mends_both: Bool) -> F64 {
+  F64(bikes) / F64(minutes) * if mends_both { 2.0 } else { 1.0 }
 }

@@ -1,10 +1,10 @@
 import ./demand { Rates }
 import ./fleet { Van }
 import ./forecast { Traffic, VanCall, project }
+import ./place { Place }
 import ./testing/samples {
   Few, Sketch, blue, city_of, draining, empty_hill, gaining, projected, station_at, van_at,
 }
-import ./place
 
 // The suggestion for the first station.
 fn describe(
@@ -202,7 +202,7 @@ fn plain_offer(city: [Projection], vans: [Drawn], need: Need) -> Text {
   var best = "none", best_score = 0, best_minutes = 1
   for number, van in vans {
     if van.history is :off_duty | :sent | :loaded { continue }
-    start = place.Place.on_grid(van.depot() + (if van.history is :delivered { 800 } else { 0 }), 0)
+    start = Place.on_grid(van.depot() + (if van.history is :delivered { 800 } else { 0 }), 0)
     for partner in city[1..] {
       (from, to) = if need is :bike { (partner, city[0]) } else { (city[0], partner) }
       pickup = 2 + (start.distance_to(from.station.place) + 249) / 250
