@@ -155,7 +155,7 @@ fn Desk.row_keys(self) -> List<RowKey> {
   match @tab {
     :stations => @ahead.shortages.map(each => @key_of(each))
     :neighborhoods => @ahead.neighborhoods.map(each => @key_of(each.center))
-    :transfers => @transfer_rows().map(each => RowKey.transfer(each.0.number))
+    :transfers => @transfer_rows().map(each => RowKey.transfer(each.transfer.number))
     :vans => @vans.named().map(each => RowKey.van(each.name))
   }
 }
@@ -164,11 +164,20 @@ fn Desk.key_of(self, at: Shortage) -> RowKey {
   :shortage(@ahead.city[at.station].station.id, at.need)
 }
 
+// It has no outcome while the transfer is open.
+pub data TransferRow { transfer: Transfer, outcome: Outcome? }
+
 // The open transfers, and then the ones that have ended, each with the newest first.
-pub fn Desk.transfer_rows(self) -> List<(Transfer, Outcome?)> {
-  var rows = List<(Transfer, Outcome?)>()
-  for _, each in reverse @watch.ledger.open { rows.push((each, none)) }
-  for _, each in reverse @watch.ledger.ended { rows.push((each.transfer, each.outcome)) }
+pub fn Desk.transfer_rows(self) -> List<TransferRow> {
+  var rows = List<TransferRow>()
+  for _, job in reverse @watch.ledger.open {
+    rows.push(TransferRow { transfer: job, outcome: none })
+  }
+
+  for _, over in reverse @watch.ledger.ended {
+    rows.push(TransferRow { transfer: over.transfer, outcome: over.outcome })
+  }
+
   rows
 }
 
@@ -421,8 +430,8 @@ pub fn Desk.accept(edit self, now: Moment) {
 pub fn Desk.cancelable(self) -> Size? {
   if @advice is some(:under_way(number)) { return number }
   if @tab is not :transfers { return none }
-  (job, outcome) = try @transfer_rows().get(@selected)
-  if outcome is none { job.number } else { none }
+  row = try @transfer_rows().get(@selected)
+  if row.outcome is none { row.transfer.number } else { none }
 }
 
 pub fn Desk.cancel(edit self, now: Moment) {

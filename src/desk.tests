@@ -64,7 +64,8 @@ test "with no feed, the counts grow old and the transfer expires" {
   var state = three_shortages()
   state.accept(eight_am)
   state.advance(eight_am + 1h)
-  expect state.transfer_rows().map(row => row.1) == [:expired] and state.advice == :counts_too_old
+  expect state.transfer_rows().map(row => row.outcome) == [:expired]
+    and state.advice == :counts_too_old
 }
 
 test "counts from the future are reported, until true ones come" {
@@ -100,7 +101,7 @@ test "a stop can be marked though the counts are old or missing, but not once th
   state.show_tab(:transfers)
   age = each(1h - 1s, 1h)
   state.mark(eight_am + age)
-  [(job, outcome)] = state.transfer_rows() else panic("one was accepted")
+  [TransferRow { transfer: job, outcome }] = state.transfer_rows() else panic("one was accepted")
   if age < 1h {
     expect job.pickup.confirmed_at == eight_am + age and outcome is none
   } else {
@@ -119,7 +120,7 @@ test "marking once too often doesn't reach the next transfer" {
   state.show_tab(:transfers)
   first = state.watch.ledger.open[0]
   for _ in 0..3 { state.mark(counted.at) }
-  expect state.transfer_rows().map(row => row.1) == [none, :confirmed]
+  expect state.transfer_rows().map(row => row.outcome) == [none, :confirmed]
   expect state.watch.ledger.open == [first]
 }
 
@@ -208,13 +209,13 @@ test "whatever is pressed, only free vans are sent, and each is where it was lef
         at = vans.find_where(van => van.name == plan.van) else panic("it names a van")
         expect expected[at].is_free() and plan.bikes <= vans[at].size
         state.accept(now)
-        expected[at].job = state.transfer_rows()[0].0
+        expected[at].job = state.transfer_rows()[0].transfer
       }
       :mark | :cancel => {
         edit van = expected[number % 2]
         job = van.job else continue
         state.show_tab(:transfers)
-        row = state.transfer_rows().find_where(each => each.0.number == job.number)
+        row = state.transfer_rows().find_where(each => each.transfer.number == job.number)
         state.select(row else panic("it's listed"))
         if action is :mark {
           state.mark(now)
@@ -285,9 +286,9 @@ test "a neighborhood is offered a van just when none is at work there, and its s
 
     // Every transfer has one stop in the neighborhood.
     var busy = Set<Text>()
-    for (job, outcome) in state.transfer_rows() {
-      stop = if need is :bike { job.delivery } else { job.pickup }
-      if outcome is none or (stop.confirmed_at is some(seen) and now - seen < 5m) {
+    for row in state.transfer_rows() {
+      stop = if need is :bike { row.transfer.delivery } else { row.transfer.pickup }
+      if row.outcome is none or (stop.confirmed_at is some(seen) and now - seen < 5m) {
         _ = busy.add(stop.name)
       }
     }

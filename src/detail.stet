@@ -1,7 +1,7 @@
 // The panel that explains the selected row, and says what a van could do about it.
 import extra/term_ui as ui
 import extra/tui { Frame, Style }
-import ./desk { Desk }
+import ./desk { Desk, TransferRow }
 import ./forecast { Forecast, horizon_minutes }
 import ./lists
 import ./outlook { Advice }
@@ -19,14 +19,18 @@ const bars: [Str; 9] = [" ", "▁", "▂", "▃", "▄", "▅", "▆", "▇", "�
 pub fn show(state: Desk) {
   if state.selected_shortage() is some(at) {
     shortage_panel(state, at)
-  } else if state.tab is :transfers
-      and state.transfer_rows().get(state.selected) is some((job, outcome)) {
-    ui.panel("Transfer {title(job)}: {words.bikes(job.bikes)}", padding: (1, 0), () => {
-      stop_line(state, "Collect from", job.pickup)
-      stop_line(state, "Deliver to", job.delivery)
-      if outcome is none { ui.label(until_expiry(state, job), style: muted) }
-    })
+  } else if state.tab is :transfers and state.transfer_rows().get(state.selected) is some(row) {
+    transfer_panel(state, row)
   }
+}
+
+fn transfer_panel(state: Desk, row: TransferRow) {
+  job = row.transfer
+  ui.panel("Transfer {title(job)}: {words.bikes(job.bikes)}", padding: (1, 0), () => {
+    stop_line(state, "Collect from", job.pickup)
+    stop_line(state, "Deliver to", job.delivery)
+    if row.outcome is none { ui.label(until_expiry(state, job), style: muted) }
+  })
 }
 
 fn title(job: Transfer) -> Text { "#{job.number}{words.for_van(job.run?.van)}" }

@@ -1,9 +1,10 @@
 // The table on each tab.
 import extra/term_ui as ui { TableColumn }
 import extra/tui { Style }
-import ./desk { Desk }
+import ./desk { Desk, Tab, TransferRow }
 import ./fleet { Van }
 import ./ledger { Ledger, Outcome }
+import ./neighborhood { Neighborhood }
 import ./shortage { Shortage }
 import ./transfer { Transfer }
 import ./words
@@ -44,57 +45,40 @@ const van_columns = [
 data Row { cells: List<Text>, style: Style }
 
 pub fn show(edit state: Desk) {
-  match state.tab {
-    :stations => {
-      count = state.ahead.shortages.size
-      if count == 0 {
-        return placeholder(state, "No station is expected to be empty or full.")
-      }
-
-      row = rows(state, station_columns, count, at => station_row(state, at))
-      if row != state.selected { state.select(row) }
-    }
-    :neighborhoods => {
-      count = state.ahead.neighborhoods.size
-      if count == 0 {
-        return placeholder(state, "No neighborhood is expected to run out.")
-      }
-
-      row = rows(state, neighborhood_columns, count, at => neighborhood_row(state, at))
-      if row != state.selected { state.select(row) }
-    }
-    :transfers => {
-      transfers = state.transfer_rows()
-      if transfers.is_empty() {
-        return placeholder(state, "No transfers. Press a on a suggestion.")
-      }
-
-      row = rows(state, transfer_columns, transfers.size, at => {
-        transfer_row(state, transfers[at].0, transfers[at].1)
-      })
-
-      if row != state.selected { state.select(row) }
-    }
-    :vans => {
-      vans = state.vans.named()
-      row = rows(state, van_columns, vans.size, at => van_row(state.watch.ledger, vans[at]))
-      if row != state.selected { state.select(row) }
-    }
+  row = match state.tab {
+    :stations => list(state, station_columns, state.ahead.shortages, station_row)
+    :neighborhoods => list(state, neighborhood_columns, state.ahead.neighborhoods, neighborhood_row)
+    :transfers => list(state, transfer_columns, state.transfer_rows(), transfer_row)
+    :vans => list(state, van_columns, state.vans.named(), van_row)
   }
+
+  if row != state.selected { state.select(row) }
+}
+
+// Draws a row for each item, and returns the one that's selected after the last key.
+fn list<T>(state: Desk, columns: [TableColumn], items: [T], row_of: fn(Desk, T) -> Row) -> Size {
+  if items.is_empty() and when_empty(state.tab) is some(message) {
+    placeholder(state, message)
+    return state.selected
+  }
+
+  ui.table_list(state.tab.title, columns, items.size, state.selected, (at, column) => {
+    row = row_of(state, items[at])
+    ui.label(row.cells[column], style: row.style, align: columns[column].align)
+  })
+}
+
+table when_empty(tab: Tab) -> Str? {
+  :stations      => "No station is expected to be empty or full."
+  :neighborhoods => "No neighborhood is expected to run out."
+  :transfers     => "No transfers. Press a on a suggestion."
+  :vans          => none  // A fleet always has a van.
 }
 
 // With no counts, an empty list isn't good news.
 fn placeholder(state: Desk, message: Str) {
   ui.column(height: :fill, padding: (1, 1), () => {
     ui.text(if state.ahead.city.is_empty() { "There are no counts yet." } else { message })
-  })
-}
-
-// Returns the selected row.
-fn rows(state: Desk, columns: [TableColumn], count: Size, row_at: fn(Size) -> Row) -> Size {
-  ui.table_list(state.tab.title, columns, count, state.selected, (at, column) => {
-    row = row_at(at)
-    ui.label(row.cells[column], style: row.style, align: columns[column].align)
   })
 }
 
@@ -107,8 +91,7 @@ pub fn urgency(at: Shortage) -> Style {
   }
 }
 
-fn station_row(state: Desk, rank: Size) -> Row {
-  at = state.ahead.shortages[rank]
+fn station_row(state: Desk, at: Shortage) -> Row {
   site = state.ahead.city[at.station].station
   cells: List<Text> = [
     words.distance(at.walk),
@@ -122,8 +105,7 @@ fn station_row(state: Desk, rank: Size) -> Row {
   Row { cells, style: urgency(at) }
 }
 
-fn neighborhood_row(state: Desk, rank: Size) -> Row {
-  area = state.ahead.neighborhoods[rank]
+fn neighborhood_row(state: Desk, area: Neighborhood) -> Row {
   cells: List<Text> = [
     words.distance(area.center.walk),
     state.ahead.city[area.center.station].station.name,
@@ -134,8 +116,9 @@ fn neighborhood_row(state: Desk, rank: Size) -> Row {
   Row { cells, style: urgency(area.center) }
 }
 
-fn transfer_row(state: Desk, job: Transfer, outcome: Outcome?) -> Row {
-  (status, style) = transfer_status(state, job, outcome)
+fn transfer_row(state: Desk, listed: TransferRow) -> Row {
+  job = listed.transfer
+  (status, style) = transfer_status(state, job, listed.outcome)
   Row { cells: ["#{job.number}", "{job.bikes}", job.pickup.name, job.delivery.name, status], style }
 }
 
@@ -158,7 +141,8 @@ fn transfer_status(state: Desk, job: Transfer, outcome: Outcome?) -> (Text, Styl
   }
 }
 
-fn van_row(book: Ledger, van: Van) -> Row {
+fn van_row(state: Desk, van: Van) -> Row {
+  book = state.watch.ledger
   place = book.van(van.name).last_stop?.name else "its depot"
   (status, style) = van_status(book, van.name)
   Row { cells: [van.name, "{van.size}", place, status], style }

@@ -1,5 +1,5 @@
 // The town's true demand is known, so it can check the whole of the learning.
-import ./desk { Desk }
+import ./desk { Desk, TransferRow }
 import ./hour { Hour }
 
 test "the rush is learned at about its true size, though the stations are empty for much of it" {
@@ -29,7 +29,7 @@ test "the first suggestion is carried out, and confirmed when the van calls" {
     state.observe(place.counted, place.counted.at)
   }
 
-  [(job, outcome)] = state.transfer_rows() else panic("one was accepted")
+  [TransferRow { transfer: job, outcome }] = state.transfer_rows() else panic("one was accepted")
   expect outcome == :confirmed
   expect job.pickup.confirmed_at == job.pickup.due and job.delivery.confirmed_at == job.delivery.due
 }

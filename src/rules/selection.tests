@@ -118,7 +118,7 @@ fn Screen.row(self) -> (Text, Need?)? {
 
   if @state.selected_van() is some(van) { return (van, none) }
   if @state.tab is not :transfers { return none }
-  ("#{(try @state.transfer_rows().get(@state.selected)).0.number}", none)
+  ("#{(try @state.transfer_rows().get(@state.selected)).transfer.number}", none)
 }
 
 test "a radio call only goes back to the top from a shortage whose load I haven't chosen" (
