@@ -6,20 +6,11 @@ import ./load { could_move, largest_load }
 import ./monitor { Monitor }
 import ./outlook { Advice, Outlook, max_count_age }
 import ./planner
+import ./selection { RowKey, Selection, Tab }
 import ./shortage { Shortage }
 import ./station { Need, Snapshot }
 import ./transfer { Marked, Plan, Transfer, begins, marks_one_stop }
 import ./words
-
-pub table Tab   | title: Str {
-  stations      | "Stations"
-  neighborhoods | "Neighborhoods"
-  transfers     | "Transfers"
-  vans          | "Vans"
-}
-
-// What a row is about, which stays the same while the rows are reordered.
-type RowKey = shortage(Text, Need) | transfer(Size) | van(Text)
 
 // What makes a suggestion the same one, while its load and its times change. The stations are ids.
 data SuggestionKey { tab: Tab, row: RowKey, van: Text?, source: Text, destination: Text }
@@ -35,10 +26,7 @@ pub type Desk {
   pub readonly vans: Fleet,
   // When the outlook was worked out.
   pub readonly now: Moment,
-  pub readonly tab: Tab = :stations,
-  pub readonly selected: Size = 0,
-  // The selection has left a row by itself, and the dispatcher may not know that yet.
-  has_strayed: Bool = false,
+  pub readonly selection: Selection = Selection.new(:stations, 0),
   // For the selected row, if that's a station or a neighborhood. It has the program's own load.
   pub readonly advice: Advice? = none,
   choice: Choice? = none,
@@ -70,11 +58,10 @@ pub type Desk {
   claim every method except [send_home, update] { @watch.ledger.keeps_loads(old @watch.ledger) }
   // Once the selection has strayed, no one key changes a transfer or a van, or chooses a load.
   claim every method except [observe, advance, update] {
-    if old @has_strayed {
+    if old @selection.has_strayed {
       identical(@watch, old @watch) and (@choice is none or @choice == old @choice)
     }
   }
-  claim if @has_strayed { @tab is not :vans }
 
 pub fn Desk.new(take watch: Monitor, take vans: Fleet, take local: Zone, now: Moment) -> Desk {
   claim result.watch.ledger.keeps_loads(old watch.ledger)
@@ -82,7 +69,7 @@ pub fn Desk.new(take watch: Monitor, take vans: Fleet, take local: Zone, now: Mo
   watch.advance(now)
   ahead = Frozen.of(Outlook.of(watch, now, local))
   var made = Desk { watch: Frozen.of(watch), ahead, local: Frozen.of(local), vans, now }
-  made.select(0)
+  made.refresh_advice()
   made
 }
 
@@ -95,7 +82,7 @@ spec fn Desk.follows_choice(self, had: Choice?) -> Bool {
 // The selection is marked as having strayed if it already was, or if it has left its row.
 spec fn Desk.follows_row(self, had: Desk) -> Bool {
   has_left = had.selected_key() is some(key) and @selected_key() != key
-  if had.has_strayed or has_left { @has_strayed }
+  if had.selection.has_strayed or has_left { @selection.has_strayed }
 }
 
 pub fn Desk.observe(edit self, snapshot: Snapshot, now: Moment) {
@@ -135,24 +122,14 @@ inline fn Desk.update(edit self, now: Moment, change: nonblocking fn(edit Monito
   @now = now
   @ahead = Frozen.of(Outlook.of(@watch.value, now, @local.value))
   @advice = none
-  keys = @row_keys()
-  moved_to = if followed is some(key) { keys.find(key) } else { none }
-  @shift_selection(followed, moved_to else min(@selected, max(keys.size - 1, 0)))
+  @selection.follow(followed, @row_keys())
+  @refresh_advice()
 }
 
-// Moves the selection when the dispatcher hasn't asked for that. It was on the row `from`.
-fn Desk.shift_selection(edit self, from: RowKey?, to: Size) {
-  // A van's row never goes, so o and h can't reach another van.
-  proved require if @tab is :vans and from is not none { @row_keys().get(to) == from }
-
-  @put_selection(to)
-  if from is not none and @selected_key() != from { @has_strayed = true }
-}
-
-fn Desk.selected_key(self) -> RowKey? { try @row_keys().get(@selected) }
+fn Desk.selected_key(self) -> RowKey? { try @row_keys().get(@selection.row) }
 
 fn Desk.row_keys(self) -> List<RowKey> {
-  match @tab {
+  match @selection.tab {
     :stations => @ahead.shortages.map(each => @key_of(each))
     :neighborhoods => @ahead.neighborhoods.map(each => @key_of(each.center))
     :transfers => @transfer_rows().map(each => RowKey.transfer(each.transfer.number))
@@ -204,25 +181,24 @@ pub fn Desk.tabs(self) -> List<Tab> {
 pub fn Desk.show_tab(edit self, tab: Tab) {
   claim @follows_choice(old @choice)
 
-  @confirm_selection()
-  @tab = tab
-  @put_selection(0)
+  @selection = Selection.new(tab, 0)
+  @refresh_advice()
 }
 
 pub fn Desk.select(edit self, row: Size) {
   claim @follows_choice(old @choice)
 
-  @confirm_selection()
-  @put_selection(row)
+  @selection = Selection.new(@selection.tab, row)
+  @refresh_advice()
 }
 
-// Takes it that the dispatcher knows which row is selected.
-pub fn Desk.confirm_selection(edit self) { @has_strayed = false }
+// For a key that selects the row that's selected already.
+pub fn Desk.acknowledge_selection(edit self) { @selection.acknowledge() }
 
-fn Desk.put_selection(edit self, row: Size) {
+// Works out the selected row's advice, and forgets a number that was chosen for another suggestion.
+fn Desk.refresh_advice(edit self) {
   claim @follows_choice(old @choice)
 
-  @selected = row
   @advice = @advice_for_selection()
   if @choice is some(made) and @suggestion_key() != made.key { @choice = none }
 }
@@ -231,20 +207,23 @@ fn Desk.put_selection(edit self, row: Size) {
 // shortages out of sight. But the dispatcher may be on the radio about a load, a transfer or a van.
 pub fn Desk.go_idle(edit self) {
   claim @follows_row(old self)
-  claim if old @choice is not none or old @tab is :transfers | :vans {
+  claim if old @choice is not none or old @selection.tab is :transfers | :vans {
     identical(self, old self)
   } else {
-    @selected == 0
+    @selection.row == 0
   }
 
-  if @choice is none and @tab is :stations | :neighborhoods { @shift_selection(@selected_key(), 0) }
+  if @choice is none and @selection.tab is :stations | :neighborhoods {
+    @selection.return_to_top(@row_keys())
+    @refresh_advice()
+  }
 }
 
 // Answers a key that may have been meant for the row that the selection has left.
 fn Desk.report_stray(edit self) {
   claim @only_reports(old self)
 
-  @confirm_selection()
+  @selection.acknowledge()
   @notice = if @selected_shortage() is some(at) {
     "The selection has moved to {@ahead.city[at.station].station.name}."
   } else if @selected_key() is some(:transfer(number)) {
@@ -256,13 +235,14 @@ fn Desk.report_stray(edit self) {
 
 // Nothing has changed but the notice, and the next key will work as usual.
 spec fn Desk.only_reports(self, had: Desk) -> Bool {
-  identical(self, Desk { ..had, has_strayed: false, notice: @notice })
+  selection = Selection.new(had.selection.tab, had.selection.row)
+  identical(self, Desk { ..had, selection, notice: @notice })
 }
 
 fn Desk.suggestion_key(self) -> SuggestionKey? {
   some(:send(plan)) = @advice else return none
   SuggestionKey {
-    tab: @tab,
+    tab: @selection.tab,
     row: @key_of(try @selected_shortage()),
     van: plan.van,
     source: plan.source.id,
@@ -272,9 +252,9 @@ fn Desk.suggestion_key(self) -> SuggestionKey? {
 
 // The selected station's shortage, or the one at the center of the selected neighborhood.
 pub fn Desk.selected_shortage(self) -> Shortage? {
-  match @tab {
-    :stations => try @ahead.shortages.get(@selected)
-    :neighborhoods => (try @ahead.neighborhoods.get(@selected)).center
+  match @selection.tab {
+    :stations => try @ahead.shortages.get(@selection.row)
+    :neighborhoods => (try @ahead.neighborhoods.get(@selection.row)).center
     :transfers | :vans => none
   }
 }
@@ -291,13 +271,14 @@ fn Desk.advice_for_selection(self) -> Advice? {
       and not planner.partner_of(plan, own.need).is_silent(counted.at)
   }
 
-  claim if @tab is :neighborhoods and @ahead.neighborhoods.get(@selected) is some(area) {
+  claim if @selection.tab is :neighborhoods
+      and @ahead.neighborhoods.get(@selection.row) is some(area) {
     result is some(given) and @ahead.value.keeps_to_one_van(area, @watch.ledger, given)
   }
 
   at = try @selected_shortage()
-  if @tab is :neighborhoods {
-    return @ahead.neighborhood_advice(@watch.ledger, @ahead.neighborhoods[@selected], @vans)
+  if @selection.tab is :neighborhoods {
+    return @ahead.neighborhood_advice(@watch.ledger, @ahead.neighborhoods[@selection.row], @vans)
   }
 
   @ahead.station_advice(@watch.ledger, at.station, at.need, @vans)
@@ -337,14 +318,20 @@ pub fn Desk.load_problem(self) -> Text? {
 // Adds this many bikes to the load on the screen, or takes them off if it's negative.
 pub fn Desk.change_load(edit self, step: Int) {
   // It changes no transfer or forecast, and nothing of the suggestion but its load.
-  claim identical(self, Desk { ..old self, choice: @choice, notice: @notice, has_strayed: false })
-  claim if old @has_strayed {
+  claim identical(self, Desk {
+    ..old self,
+    choice: @choice,
+    notice: @notice,
+    selection: Selection.new(old @selection.tab, old @selection.row),
+  })
+
+  claim if old @selection.has_strayed {
     @only_reports(old self)
   } else if old @advice is not some(:send(_)) {
     identical(self, old self)
   }
 
-  claim if not old @has_strayed
+  claim if not old @selection.has_strayed
       and (old self).offer() is some(before)
       and @advice is some(:send(own)) {
     asked = before.bikes + step
@@ -352,7 +339,7 @@ pub fn Desk.change_load(edit self, step: Int) {
     @offer() is some(after) and after.bikes == if is_possible { asked } else { before.bikes }
   }
 
-  if @has_strayed { return @report_stray() }
+  if @selection.has_strayed { return @report_stray() }
   some(:send(own)) = @advice else return
   (some(shown), some(key)) = (@offer(), @suggestion_key()) else panic("advice is for a row")
   bikes = shown.bikes + step
@@ -376,8 +363,8 @@ spec fn can_be_done(plan: Plan, counted: Snapshot) -> Bool {
 
 // Accepts the transfer that's on the screen.
 pub fn Desk.accept(edit self, now: Moment) {
-  claim if old @has_strayed { @only_reports(old self) } else { @follows_row(old self) }
-  claim if not old @has_strayed {
+  claim if old @selection.has_strayed { @only_reports(old self) } else { @follows_row(old self) }
+  claim if not old @selection.has_strayed {
     if old @advice is not some(:send(_)) { identical(self, old self) } else { @choice is none }
   }
 
@@ -387,7 +374,7 @@ pub fn Desk.accept(edit self, now: Moment) {
 
   // The last condition only leaves out the last moment that a clock can hold.
   claim if (old self).offer() is some(plan)
-      and not old @has_strayed
+      and not old @selection.has_strayed
       and now - old @ahead.counted_at <= 10m
       and now < now + 1h {
     any job in @watch.ledger.open { begins(job, plan, now) }
@@ -411,7 +398,7 @@ pub fn Desk.accept(edit self, now: Moment) {
     every job in @watch.ledger.open { (old @watch.ledger.open).has(job) }
   }
 
-  if @has_strayed { return @report_stray() }
+  if @selection.has_strayed { return @report_stray() }
   plan = @offer() else return
   @choice = none
   if now - @ahead.counted_at > max_count_age {
@@ -429,16 +416,16 @@ pub fn Desk.accept(edit self, now: Moment) {
 // The open transfer that's selected, or that serves the selected row.
 pub fn Desk.cancelable(self) -> Size? {
   if @advice is some(:under_way(number)) { return number }
-  if @tab is not :transfers { return none }
-  row = try @transfer_rows().get(@selected)
+  if @selection.tab is not :transfers { return none }
+  row = try @transfer_rows().get(@selection.row)
   if row.outcome is none { row.transfer.number } else { none }
 }
 
 pub fn Desk.cancel(edit self, now: Moment) {
-  claim if old @has_strayed { @only_reports(old self) } else { @follows_row(old self) }
+  claim if old @selection.has_strayed { @only_reports(old self) } else { @follows_row(old self) }
 
   // It ends the transfer that the screen offers to cancel, and no other that's still under way.
-  claim if not old @has_strayed {
+  claim if not old @selection.has_strayed {
     every job in @watch.ledger.open { (old self).cancelable() != job.number }
   }
 
@@ -448,7 +435,7 @@ pub fn Desk.cancel(edit self, now: Moment) {
     }
   }
 
-  if @has_strayed { return @report_stray() }
+  if @selection.has_strayed { return @report_stray() }
   number = @cancelable() else return
   @update(now, watch => watch.cancel(number, now))
   @notice = "Canceled #{number}."
@@ -456,10 +443,10 @@ pub fn Desk.cancel(edit self, now: Moment) {
 
 // Marks one stop as done, in the transfer that the screen offers to cancel.
 pub fn Desk.mark(edit self, now: Moment) {
-  claim if old @has_strayed { @only_reports(old self) } else { @follows_row(old self) }
+  claim if old @selection.has_strayed { @only_reports(old self) } else { @follows_row(old self) }
   spec had = old @watch.ledger
-  spec chosen = if old @has_strayed { none } else { (old self).cancelable() }
-  claim if not old @has_strayed and chosen is none { identical(self, old self) }
+  spec chosen = if old @selection.has_strayed { none } else { (old self).cancelable() }
+  claim if not old @selection.has_strayed and chosen is none { identical(self, old self) }
 
   // That transfer gains one mark, and ends only if both stops are then done. The others go on.
   claim every job in had.open {
@@ -477,7 +464,7 @@ pub fn Desk.mark(edit self, now: Moment) {
     if is_under_way(job, now) and chosen != job.number { @watch.ledger.open.has(job) }
   }
 
-  if @has_strayed { return @report_stray() }
+  if @selection.has_strayed { return @report_stray() }
   number = @cancelable() else return
   var marked: Marked? = none
   @update(now, watch => marked = watch.mark(number, now))
@@ -490,7 +477,7 @@ pub fn Desk.mark(edit self, now: Moment) {
 
 // The name of the van that's selected in the list of vans.
 pub fn Desk.selected_van(self) -> Text? {
-  if @tab is :vans { (try @vans.named().get(@selected)).name } else { none }
+  if @selection.tab is :vans { (try @vans.named().get(@selection.row)).name } else { none }
 }
 
 // Takes the selected van off duty, or puts it back on.

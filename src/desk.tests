@@ -11,7 +11,7 @@ test "the selection stays on its station as the ranking changes" {
   state.select(1)
   expect state.selected_key() == :shortage("Mill", :bike)
   feed_desk(edit state, eight_am + 20m, three_stations(5, 0, 20))
-  expect state.selected == 0 and state.selected_key() == :shortage("Mill", :bike)
+  expect state.selection.row == 0 and state.selected_key() == :shortage("Mill", :bike)
   feed_desk(edit state, eight_am + 40m, three_stations(5, 5, 5))
   expect state.selected_key() is none and state.advice is none
 }
@@ -276,7 +276,7 @@ test "a neighborhood is offered a van just when none is at work there, and its s
     now += if order is :wait { 1m * number * number } else { 1m }
     feed_desk(edit state, now, short_of(need, cut_off_street))
     state.show_tab(if number % 2 == 0 { :neighborhoods } else { :stations })
-    if state.tab is :stations { state.select(number % 3) }
+    if state.selection.tab is :stations { state.select(number % 3) }
     match order {
       :accept => state.accept(now)
       :mark => state.mark(now)

@@ -19,7 +19,8 @@ const bars: [Str; 9] = [" ", "▁", "▂", "▃", "▄", "▅", "▆", "▇", "�
 pub fn show(state: Desk) {
   if state.selected_shortage() is some(at) {
     shortage_panel(state, at)
-  } else if state.tab is :transfers and state.transfer_rows().get(state.selected) is some(row) {
+  } else if state.selection.tab is :transfers
+      and state.transfer_rows().get(state.selection.row) is some(row) {
     transfer_panel(state, row)
   }
 }

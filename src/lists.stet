@@ -1,10 +1,11 @@
 // The table on each tab.
 import extra/term_ui as ui { TableColumn }
 import extra/tui { Style }
-import ./desk { Desk, Tab, TransferRow }
+import ./desk { Desk, TransferRow }
 import ./fleet { Van }
 import ./ledger { Ledger, Outcome }
 import ./neighborhood { Neighborhood }
+import ./selection { Tab }
 import ./shortage { Shortage }
 import ./transfer { Transfer }
 import ./words
@@ -45,24 +46,25 @@ const van_columns = [
 data Row { cells: List<Text>, style: Style }
 
 pub fn show(edit state: Desk) {
-  row = match state.tab {
+  row = match state.selection.tab {
     :stations => list(state, station_columns, state.ahead.shortages, station_row)
     :neighborhoods => list(state, neighborhood_columns, state.ahead.neighborhoods, neighborhood_row)
     :transfers => list(state, transfer_columns, state.transfer_rows(), transfer_row)
     :vans => list(state, van_columns, state.vans.named(), van_row)
   }
 
-  if row != state.selected { state.select(row) }
+  if row != state.selection.row { state.select(row) }
 }
 
 // Draws a row for each item, and returns the one that's selected after the last key.
 fn list<T>(state: Desk, columns: [TableColumn], items: [T], row_of: fn(Desk, T) -> Row) -> Size {
-  if items.is_empty() and when_empty(state.tab) is some(message) {
+  (tab, selected) = (state.selection.tab, state.selection.row)
+  if items.is_empty() and when_empty(tab) is some(message) {
     placeholder(state, message)
-    return state.selected
+    return selected
   }
 
-  ui.table_list(state.tab.title, columns, items.size, state.selected, (at, column) => {
+  ui.table_list(tab.title, columns, items.size, selected, (at, column) => {
     row = row_of(state, items[at])
     ui.label(row.cells[column], style: row.style, align: columns[column].align)
   })

@@ -43,7 +43,7 @@ fn keys(edit state: Desk, now: Moment) {
 
     // The list doesn't report a key that selects the row that's selected already.
     if event is :key(:up | :down | :page_up | :page_down | :home | :end, :plain) {
-      state.confirm_selection()
+      state.acknowledge_selection()
     }
 
     false
@@ -83,7 +83,7 @@ fn is_pressed(key: Char, help: Str, is_offered: Bool) -> Bool {
 
 fn move_tab(edit state: Desk, step: Int) {
   tabs = state.tabs()
-  state.show_tab(tabs[(Int(state.tab) + step).floor_mod(tabs.size)])
+  state.show_tab(tabs[(Int(state.selection.tab) + step).floor_mod(tabs.size)])
 }
 
 fn heading(state: Desk, now: Moment) {
@@ -121,7 +121,7 @@ fn tab_bar(edit state: Desk) {
         :vans => state.vans.named().count(van => state.watch.ledger.is_free(van.name))
       }
 
-      style = if tab == state.tab {
+      style = if tab == state.selection.tab {
         Style { color: :cyan, bold: true, underline: true }
       } else {
         Style {}

@@ -214,7 +214,7 @@ test "only a fleet has a fourth list, which a digit or an arrow chooses" {
   expect shown.contains("4 Vans (2)")
   expect shown.contains("Red 6 its depot free\nBlue 20 its depot free")
   expect screen.press(right).contains("Hill empty now")
-  expect not plain.press(keys).contains("Vans") and plain.state.tab != :vans
+  expect not plain.press(keys).contains("Vans") and plain.state.selection.tab != :vans
 }
 
 test "the list says all that keeps a van from being free, and h is offered if it would work" {

@@ -125,7 +125,7 @@ test "my number follows its row down the ranking" {
   counted.stations.insert(0, station_at("Lane", 6000, 0, 20))
   _ = screen.press("++")
   screen.state.observe(counted, counted.at)
-  expect screen.state.selected == 1 and screen.text().contains("12 bikes (was 10)")
+  expect screen.state.selection.row == 1 and screen.text().contains("12 bikes (was 10)")
 }
 
 test "a key that doesn't move the selection leaves my number" {

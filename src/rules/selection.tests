@@ -1,7 +1,8 @@
 // The return to the top, and the press that's held back once the selection has left its row.
 import tasks
 import server/scenarios
-import ../desk { Desk, Tab }
+import ../desk { Desk }
+import ../selection { Tab }
 import ../station { Need }
 import ../testing/keys { down, end, home, left, page_down, page_up, right, up }
 import ../testing/machine {
@@ -14,13 +15,13 @@ test "a screen that's left alone goes back to the worst shortage" {
   var screen = Screen.new(three_shortages())
   for row in [1, 2] {
     _ = screen.press(down)
-    expect screen.state.selected == row
+    expect screen.state.selection.row == row
     screen.wait(90s)
-    expect screen.state.selected == row
+    expect screen.state.selection.row == row
   }
 
   screen.wait(31s)
-  expect screen.state.selected == 0
+  expect screen.state.selection.row == 0
 }
 
 test "my number holds the selection through a radio call" with scenarios {
@@ -117,8 +118,8 @@ fn Screen.row(self) -> (Text, Need?)? {
   }
 
   if @state.selected_van() is some(van) { return (van, none) }
-  if @state.tab is not :transfers { return none }
-  ("#{(try @state.transfer_rows().get(@state.selected)).transfer.number}", none)
+  if @state.selection.tab is not :transfers { return none }
+  ("#{(try @state.transfer_rows().get(@state.selection.row)).transfer.number}", none)
 }
 
 test "a radio call only goes back to the top from a shortage whose load I haven't chosen" (
@@ -138,7 +139,7 @@ test "a radio call only goes back to the top from a shortage whose load I haven'
     if tab is :transfers | :vans or (load is not none and not changes.is_empty()) {
       expect screen.row() == row and screen.state.offer()?.bikes == load
     } else {
-      expect screen.state.selected == 0
+      expect screen.state.selection.row == 0
     }
   }
 }
