@@ -4,13 +4,13 @@ import ./fleet { Fleet, VanSize }
 import ./ledger { Outcome, is_under_way, was_just_seen }
 import ./load { could_move, largest_load }
 import ./monitor { Monitor }
+import ./notice { Notice }
 import ./outlook { Advice, Outlook, max_count_age }
 import ./planner
 import ./selection { RowKey, Selection, Tab }
 import ./shortage { Shortage }
 import ./station { Need, Snapshot }
 import ./transfer { Marked, Plan, Transfer, begins, marks_one_stop }
-import ./words
 
 // What makes a suggestion the same one, while its load and its times change. The stations are ids.
 data SuggestionKey { tab: Tab, row: RowKey, van: Text?, source: Text, destination: Text }
@@ -31,7 +31,7 @@ pub type Desk {
   pub readonly advice: Advice? = none,
   choice: Choice? = none,
   // What the last key did.
-  pub notice: Text = "",
+  pub notice: Notice? = none,
   pub key_presses: Size = 0,
   pub feed_problem: Text? = none,
   pub save_problem: Text? = none,
@@ -225,11 +225,11 @@ fn Desk.report_stray(edit self) {
 
   @selection.acknowledge()
   @notice = if @selected_shortage() is some(at) {
-    "The selection has moved to {@ahead.city[at.station].station.name}."
+    :moved_to_station(@ahead.city[at.station].station.name)
   } else if @selected_key() is some(:transfer(number)) {
-    "The selection has moved to #{number}."
+    :moved_to_transfer(number)
   } else {
-    "The selection has moved. No row is selected."
+    :moved_to_nothing
   }
 }
 
@@ -310,9 +310,9 @@ pub fn Desk.offer(self) -> Plan? {
 }
 
 // The warning for while the dispatcher's number doesn't fit, which the driver may have been told.
-pub fn Desk.load_problem(self) -> Text? {
+pub fn Desk.load_problem(self) -> Notice? {
   (wanted, shown) = (try @choice?.bikes, try @offer()?.bikes)
-  if shown < wanted { "Only {shown} of the {wanted} that you chose would fit now." } else { none }
+  if shown < wanted { :load_cut(shown, wanted) } else { none }
 }
 
 // Adds this many bikes to the load on the screen, or takes them off if it's negative.
@@ -344,7 +344,7 @@ pub fn Desk.change_load(edit self, step: Int) {
   (some(shown), some(key)) = (@offer(), @suggestion_key()) else panic("advice is for a row")
   bikes = shown.bikes + step
   if bikes > largest_load(own, @ahead.city, @vans) {
-    @notice = "No more bikes would fit the van and both stations."
+    @notice = :no_more_fit
   } else if bikes >= 1 {
     @choice = Choice { key, bikes }
   }
@@ -403,14 +403,13 @@ pub fn Desk.accept(edit self, now: Moment) {
   @choice = none
   if now - @ahead.counted_at > max_count_age {
     @update(now, _ => {})
-    @notice = "Not accepted: the counts have grown too old."
+    @notice = :too_old_to_accept
     return
   }
 
   var number = 0
   @update(now, watch => number = watch.accept(plan, now))
-  (van, load) = (words.for_van(plan.van), words.bikes(plan.bikes))
-  @notice = "Accepted #{number}{van}: {load} from {plan.source.name} to {plan.destination.name}."
+  @notice = :accepted(number, plan)
 }
 
 // The open transfer that's selected, or that serves the selected row.
@@ -438,7 +437,7 @@ pub fn Desk.cancel(edit self, now: Moment) {
   if @selection.has_strayed { return @report_stray() }
   number = @cancelable() else return
   @update(now, watch => watch.cancel(number, now))
-  @notice = "Canceled #{number}."
+  @notice = :canceled(number)
 }
 
 // Marks one stop as done, in the transfer that the screen offers to cancel.
@@ -468,11 +467,7 @@ pub fn Desk.mark(edit self, now: Moment) {
   number = @cancelable() else return
   var marked: Marked? = none
   @update(now, watch => marked = watch.mark(number, now))
-  @notice = match marked {
-    some(:pickup(name)) => "Marked as done: #{number}'s pickup at {name}."
-    some(:delivery(name)) => "Marked as done: #{number}'s delivery to {name}."
-    none => "Not marked: #{number} has expired."
-  }
+  @notice = if marked is some(stop) { :marked(number, stop) } else { :too_late_to_mark(number) }
 }
 
 // The name of the van that's selected in the list of vans.
@@ -484,7 +479,7 @@ pub fn Desk.selected_van(self) -> Text? {
 pub fn Desk.switch_duty(edit self, now: Moment) {
   van = @selected_van() else return
   @update(now, watch => watch.switch_duty(van))
-  @notice = "{van} is {if @watch.ledger.van(van).is_on_duty { "on" } else { "off" }} duty."
+  @notice = if @watch.ledger.van(van).is_on_duty { :on_duty(van) } else { :off_duty(van) }
 }
 
 // The selected van, unless it has an open transfer.
@@ -503,5 +498,5 @@ pub fn Desk.send_home(edit self, now: Moment) {
 
   van = @van_to_send_home() else return
   @update(now, watch => watch.send_home(van))
-  @notice = "{van} is empty and at its depot."
+  @notice = :sent_home(van)
 }

@@ -21,10 +21,10 @@ test "a suggestion is accepted once, and can be canceled" {
   state.show_tab(:neighborhoods)
   state.accept(eight_am)
   state.accept(eight_am)
-  expect state.notice == "Accepted #1: 10 bikes from Quay to Hill."
+  expect state.notice?.message() == "Accepted #1: 10 bikes from Quay to Hill."
   expect state.watch.ledger.open.size == 1 and state.advice == :under_way(1)
   state.cancel(eight_am)
-  expect state.notice == "Canceled #1." and state.advice is some(:send(_))
+  expect state.notice?.message() == "Canceled #1." and state.advice is some(:send(_))
 }
 
 test "a transfer that has ended can't be canceled" {
@@ -106,7 +106,7 @@ test "a stop can be marked though the counts are old or missing, but not once th
     expect job.pickup.confirmed_at == eight_am + age and outcome is none
   } else {
     expect job.pickup.confirmed_at is none and outcome == :expired
-    expect state.notice == "Not marked: #1 has expired."
+    expect state.notice?.message() == "Not marked: #1 has expired."
   }
 }
 

@@ -27,9 +27,9 @@ pub fn show(edit state: Desk, now: Moment) {
   }))
 
   if state.load_problem() is some(problem) {
-    ui.label(problem, style: warning)
+    ui.label(problem.message(), style: warning)
   } else {
-    ui.label(state.notice, style: Style { bold: true })
+    ui.label(state.notice?.message() else "", style: Style { bold: true })
   }
 
   keys(edit state, now)
@@ -38,7 +38,7 @@ pub fn show(edit state: Desk, now: Moment) {
 
 fn keys(edit state: Desk, now: Moment) {
   ui.intercept_keys(event => {
-    state.notice.clear()
+    state.notice = none
     state.key_presses += 1
 
     // The list doesn't report a key that selects the row that's selected already.
@@ -72,7 +72,7 @@ fn keys(edit state: Desk, now: Moment) {
   if ui.is_pressed(:char('q'), help: "quit") { ui.quit() }
 
   if ui.every("idle after {state.key_presses}", idle_time) {
-    state.notice.clear()
+    state.notice = none
     state.go_idle()
   }
 }

@@ -208,7 +208,7 @@ fn works_as_usual(key: Key, before: Desk, after: Desk) -> Bool {
     (:mark | :cancel, _) => has_changed == (before.cancelable() is not none)
     (:minus, some(load)) => after.offer()?.bikes == max(load - 1, 1)
     (:plus | :equals, some(load)) =>
-      after.offer()?.bikes == load + 1 or after.notice.starts_with("No more bikes")
+      after.offer()?.bikes == load + 1 or after.notice is some(:no_more_fit)
     else => true
   }
 }
