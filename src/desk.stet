@@ -219,6 +219,39 @@ pub fn Desk.go_idle(edit self) {
   }
 }
 
+// What the dispatcher can do to the selected row's suggestion or transfer.
+pub type Action = accept | add_bike | remove_bike | cancel | mark
+
+// The one way to take an action, so that the first after the selection has strayed is held back.
+pub fn Desk.act(edit self, action: Action, now: Moment) {
+  claim if old @selection.has_strayed { @only_reports(old self) } else { @follows_row(old self) }
+
+  // Otherwise it takes that action, and no other.
+  claim Desk.accept.calls.size
+      + Desk.change_load.calls.size
+      + Desk.cancel.calls.size
+      + Desk.mark.calls.size
+    <= 1
+  claim if not old @selection.has_strayed {
+    match action {
+      :accept => Desk.accept(_, now) called
+      :add_bike => Desk.change_load(_, 1) called
+      :remove_bike => Desk.change_load(_, -1) called
+      :cancel => Desk.cancel(_, now) called
+      :mark => Desk.mark(_, now) called
+    }
+  }
+
+  if @selection.has_strayed { return @report_stray() }
+  match action {
+    :accept => @accept(now)
+    :add_bike => @change_load(1)
+    :remove_bike => @change_load(-1)
+    :cancel => @cancel(now)
+    :mark => @mark(now)
+  }
+}
+
 // Answers a key that may have been meant for the row that the selection has left.
 fn Desk.report_stray(edit self) {
   claim @only_reports(old self)
@@ -316,30 +349,18 @@ pub fn Desk.load_problem(self) -> Notice? {
 }
 
 // Adds this many bikes to the load on the screen, or takes them off if it's negative.
-pub fn Desk.change_load(edit self, step: Int) {
+fn Desk.change_load(edit self, step: Int) {
+  proved require not @selection.has_strayed
+
   // It changes no transfer or forecast, and nothing of the suggestion but its load.
-  claim identical(self, Desk {
-    ..old self,
-    choice: @choice,
-    notice: @notice,
-    selection: Selection.new(old @selection.tab, old @selection.row),
-  })
-
-  claim if old @selection.has_strayed {
-    @only_reports(old self)
-  } else if old @advice is not some(:send(_)) {
-    identical(self, old self)
-  }
-
-  claim if not old @selection.has_strayed
-      and (old self).offer() is some(before)
-      and @advice is some(:send(own)) {
+  claim identical(self, Desk { ..old self, choice: @choice, notice: @notice })
+  claim if old @advice is not some(:send(_)) { identical(self, old self) }
+  claim if (old self).offer() is some(before) and @advice is some(:send(own)) {
     asked = before.bikes + step
     is_possible = 1 <= asked <= largest_load(own, @ahead.city, @vans)
     @offer() is some(after) and after.bikes == if is_possible { asked } else { before.bikes }
   }
 
-  if @selection.has_strayed { return @report_stray() }
   some(:send(own)) = @advice else return
   (some(shown), some(key)) = (@offer(), @suggestion_key()) else panic("advice is for a row")
   bikes = shown.bikes + step
@@ -362,19 +383,15 @@ spec fn can_be_done(plan: Plan, counted: Snapshot) -> Bool {
 }
 
 // Accepts the transfer that's on the screen.
-pub fn Desk.accept(edit self, now: Moment) {
-  claim if old @selection.has_strayed { @only_reports(old self) } else { @follows_row(old self) }
-  claim if not old @selection.has_strayed {
-    if old @advice is not some(:send(_)) { identical(self, old self) } else { @choice is none }
-  }
-
+fn Desk.accept(edit self, now: Moment) {
+  proved require not @selection.has_strayed
+  claim if old @advice is not some(:send(_)) { identical(self, old self) } else { @choice is none }
   claim every job in old @watch.ledger.open {
     if is_under_way(job, now) { @watch.ledger.open.has(job) }
   }
 
   // The last condition only leaves out the last moment that a clock can hold.
   claim if (old self).offer() is some(plan)
-      and not old @selection.has_strayed
       and now - old @ahead.counted_at <= 10m
       and now < now + 1h {
     any job in @watch.ledger.open { begins(job, plan, now) }
@@ -398,7 +415,6 @@ pub fn Desk.accept(edit self, now: Moment) {
     every job in @watch.ledger.open { (old @watch.ledger.open).has(job) }
   }
 
-  if @selection.has_strayed { return @report_stray() }
   plan = @offer() else return
   @choice = none
   if now - @ahead.counted_at > max_count_age {
@@ -413,39 +429,35 @@ pub fn Desk.accept(edit self, now: Moment) {
 }
 
 // The open transfer that's selected, or that serves the selected row.
-pub fn Desk.cancelable(self) -> Size? {
+pub fn Desk.selected_open_transfer(self) -> Size? {
   if @advice is some(:under_way(number)) { return number }
   if @selection.tab is not :transfers { return none }
   row = try @transfer_rows().get(@selection.row)
   if row.outcome is none { row.transfer.number } else { none }
 }
 
-pub fn Desk.cancel(edit self, now: Moment) {
-  claim if old @selection.has_strayed { @only_reports(old self) } else { @follows_row(old self) }
+fn Desk.cancel(edit self, now: Moment) {
+  proved require not @selection.has_strayed
 
-  // It ends the transfer that the screen offers to cancel, and no other that's still under way.
-  claim if not old @selection.has_strayed {
-    every job in @watch.ledger.open { (old self).cancelable() != job.number }
-  }
-
+  // It ends the selected transfer, and no other that's still under way.
+  claim every job in @watch.ledger.open { (old self).selected_open_transfer() != job.number }
   claim every job in old @watch.ledger.open {
-    if (old self).cancelable() != job.number and is_under_way(job, now) {
+    if (old self).selected_open_transfer() != job.number and is_under_way(job, now) {
       @watch.ledger.open.has(job)
     }
   }
 
-  if @selection.has_strayed { return @report_stray() }
-  number = @cancelable() else return
+  number = @selected_open_transfer() else return
   @update(now, watch => watch.cancel(number, now))
   @notice = :canceled(number)
 }
 
-// Marks one stop as done, in the transfer that the screen offers to cancel.
-pub fn Desk.mark(edit self, now: Moment) {
-  claim if old @selection.has_strayed { @only_reports(old self) } else { @follows_row(old self) }
+// Marks one stop as done, in the selected transfer.
+fn Desk.mark(edit self, now: Moment) {
+  proved require not @selection.has_strayed
   spec had = old @watch.ledger
-  spec chosen = if old @selection.has_strayed { none } else { (old self).cancelable() }
-  claim if not old @selection.has_strayed and chosen is none { identical(self, old self) }
+  spec chosen = (old self).selected_open_transfer()
+  claim if chosen is none { identical(self, old self) }
 
   // That transfer gains one mark, and ends only if both stops are then done. The others go on.
   claim every job in had.open {
@@ -463,8 +475,7 @@ pub fn Desk.mark(edit self, now: Moment) {
     if is_under_way(job, now) and chosen != job.number { @watch.ledger.open.has(job) }
   }
 
-  if @selection.has_strayed { return @report_stray() }
-  number = @cancelable() else return
+  number = @selected_open_transfer() else return
   var marked: Marked? = none
   @update(now, watch => marked = watch.mark(number, now))
   @notice = if marked is some(stop) { :marked(number, stop) } else { :too_late_to_mark(number) }

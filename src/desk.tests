@@ -19,21 +19,21 @@ test "the selection stays on its station as the ranking changes" {
 test "a suggestion is accepted once, and can be canceled" {
   var state = three_shortages()
   state.show_tab(:neighborhoods)
-  state.accept(eight_am)
-  state.accept(eight_am)
+  state.act(:accept, eight_am)
+  state.act(:accept, eight_am)
   expect state.notice?.message() == "Accepted #1: 10 bikes from Quay to Hill."
   expect state.watch.ledger.open.size == 1 and state.advice == :under_way(1)
-  state.cancel(eight_am)
+  state.act(:cancel, eight_am)
   expect state.notice?.message() == "Canceled #1." and state.advice is some(:send(_))
 }
 
 test "a transfer that has ended can't be canceled" {
   var state = three_shortages()
-  state.accept(eight_am)
+  state.act(:accept, eight_am)
   state.show_tab(:transfers)
-  expect state.cancelable() == 1
+  expect state.selected_open_transfer() == 1
   state.advance(eight_am + 1h)
-  expect state.cancelable() is none
+  expect state.selected_open_transfer() is none
 }
 
 test "a neighborhood's van goes next door if its center has no room" {
@@ -62,7 +62,7 @@ test "a full neighborhood's van doesn't clear docks that take no returns" {
 
 test "with no feed, the counts grow old and the transfer expires" {
   var state = three_shortages()
-  state.accept(eight_am)
+  state.act(:accept, eight_am)
   state.advance(eight_am + 1h)
   expect state.transfer_rows().map(row => row.outcome) == [:expired]
     and state.advice == :counts_too_old
@@ -86,13 +86,13 @@ test "old counts don't pass for new ones when the clock is set back" {
 test "a suggestion can't be accepted once its counts are too old, though it's still shown" {
   var state = three_shortages()
   age = each(10m, 10m + 1s, 3h)
-  state.accept(eight_am + age)
+  state.act(:accept, eight_am + age)
   expect state.watch.ledger.open.size == if age == 10m { 1 } else { 0 }
 }
 
 test "a stop can be marked though the counts are old or missing, but not once the hour is up" {
   var state = three_shortages()
-  state.accept(eight_am)
+  state.act(:accept, eight_am)
   if each(false, true) {
     state =
       Desk.new(Monitor.new(ledger: state.watch.ledger), :assumed(12), Zone.new_utc(), eight_am)
@@ -100,7 +100,7 @@ test "a stop can be marked though the counts are old or missing, but not once th
 
   state.show_tab(:transfers)
   age = each(1h - 1s, 1h)
-  state.mark(eight_am + age)
+  state.act(:mark, eight_am + age)
   [TransferRow { transfer: job, outcome }] = state.transfer_rows() else panic("one was accepted")
   if age < 1h {
     expect job.pickup.confirmed_at == eight_am + age and outcome is none
@@ -113,13 +113,13 @@ test "a stop can be marked though the counts are old or missing, but not once th
 test "marking once too often doesn't reach the next transfer" {
   var state = three_shortages(), counted = snapshot_of(eight_am + 1m, three_stations(0, 0, 20))
   counted.stations.push(station_at("Lane", 2000, 15, 5))
-  state.accept(eight_am)
+  state.act(:accept, eight_am)
   state.observe(counted, counted.at)
   state.select(1)
-  state.accept(counted.at)
+  state.act(:accept, counted.at)
   state.show_tab(:transfers)
   first = state.watch.ledger.open[0]
-  for _ in 0..3 { state.mark(counted.at) }
+  for _ in 0..3 { state.act(:mark, counted.at) }
   expect state.transfer_rows().map(row => row.outcome) == [none, :confirmed]
   expect state.watch.ledger.open == [first]
 }
@@ -136,11 +136,11 @@ test "whatever happens, what's accepted fits the latest counts" (steps: List<Ste
       :wait(minutes) => now += 1m * minutes
       :tab(tab) => state.show_tab(tab)
       :select(row) => state.select(row % 3)
-      :cancel => state.cancel(now)
-      :mark => state.mark(now)
+      :cancel => state.act(:cancel, now)
+      :mark => state.act(:mark, now)
       :accept => {
         open = state.watch.ledger.open.size
-        state.accept(now)
+        state.act(:accept, now)
         job = state.watch.ledger.open.get(open) else continue
         latest = state.watch.latest else panic("it began with a reading")
         expect job.bikes <= 12 and now - latest.at <= 10m
@@ -181,10 +181,10 @@ fn Expected.end_job(edit self) {
   @marks = 0
 }
 
-type Action = accept | mark | cancel | duty | home | wait | restart
+type FleetStep = accept | mark | cancel | duty | home | wait | restart
 
 test "whatever is pressed, only free vans are sent, and each is where it was left" (
-  steps: [(Action, Few); 40],
+  steps: [(FleetStep, Few); 40],
 ) {
   vans: List<Van> = [van_at("Blue", 0, 20), van_at("Red", 2000, 6)]
   var state = empty_desk(:listed(vans)), now = eight_am
@@ -208,7 +208,7 @@ test "whatever is pressed, only free vans are sent, and each is where it was lef
         some(:send(plan)) = copy state.advice else continue
         at = vans.find_where(van => van.name == plan.van) else panic("it names a van")
         expect expected[at].is_free() and plan.bikes <= vans[at].size
-        state.accept(now)
+        state.act(:accept, now)
         expected[at].job = state.transfer_rows()[0].transfer
       }
       :mark | :cancel => {
@@ -218,10 +218,10 @@ test "whatever is pressed, only free vans are sent, and each is where it was lef
         row = state.transfer_rows().find_where(each => each.transfer.number == job.number)
         state.select(row else panic("it's listed"))
         if action is :mark {
-          state.mark(now)
+          state.act(:mark, now)
           van.marks += 1
         } else {
-          state.cancel(now)
+          state.act(:cancel, now)
         }
 
         if action is :cancel or van.marks == 2 { van.end_job() }
@@ -278,9 +278,9 @@ test "a neighborhood is offered a van just when none is at work there, and its s
     state.show_tab(if number % 2 == 0 { :neighborhoods } else { :stations })
     if state.selection.tab is :stations { state.select(number % 3) }
     match order {
-      :accept => state.accept(now)
-      :mark => state.mark(now)
-      :cancel => state.cancel(now)
+      :accept => state.act(:accept, now)
+      :mark => state.act(:mark, now)
+      :cancel => state.act(:cancel, now)
       :wait => {}
     }
 
@@ -295,7 +295,8 @@ test "a neighborhood is offered a van just when none is at work there, and its s
 
     state.show_tab(:neighborhoods)
     if state.watch.ledger.open.first() is some(oldest) {
-      expect state.advice == :under_way(oldest.number) and state.cancelable() == oldest.number
+      expect state.advice == :under_way(oldest.number)
+        and state.selected_open_transfer() == oldest.number
     } else {
       expect if busy.is_empty() {
         state.offer() is not none

@@ -11,7 +11,7 @@ fn load_bytes(contents: [u8]) -> Monitor {
 
 test "a saved file reads back, but not with any bit flipped or its end cut off" {
   var state = three_shortages()
-  state.accept(eight_am)
+  state.act(:accept, eight_am)
   save(".", state.watch.value)
   whole = io.read(file_in("."))
   expect load_bytes(whole).ledger == state.watch.ledger

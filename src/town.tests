@@ -23,7 +23,7 @@ test "the rush is learned at about its true size, though the stations are empty 
 test "the first suggestion is carried out, and confirmed when the van calls" {
   var place = Town.new(each(1..4))
   var state = Desk.new(place.make_history(), :assumed(20), Zone.new_utc(), place.counted.at)
-  state.accept(place.counted.at)
+  state.act(:accept, place.counted.at)
   for _ in 0..50 {
     place.pass_minute(state.watch.ledger)
     state.observe(place.counted, place.counted.at)

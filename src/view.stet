@@ -51,13 +51,13 @@ fn keys(edit state: Desk, now: Moment) {
 
   // These are heard even when they aren't offered, in case they were meant for a row that has gone.
   has_offer = state.advice is some(:send(_))
-  if is_pressed('a', "accept", has_offer) { state.accept(now) }
-  if is_pressed('+', "or = more bikes", has_offer) { state.change_load(1) }
-  if ui.is_pressed(:char('=')) { state.change_load(1) }
-  if is_pressed('-', "fewer", has_offer) { state.change_load(-1) }
-  has_transfer = state.cancelable() is not none
-  if is_pressed('x', "cancel the transfer", has_transfer) { state.cancel(now) }
-  if is_pressed('d', "mark a stop done", has_transfer) { state.mark(now) }
+  if is_pressed('a', "accept", has_offer) { state.act(:accept, now) }
+  if is_pressed('+', "or = more bikes", has_offer) { state.act(:add_bike, now) }
+  if ui.is_pressed(:char('=')) { state.act(:add_bike, now) }
+  if is_pressed('-', "fewer", has_offer) { state.act(:remove_bike, now) }
+  has_transfer = state.selected_open_transfer() is not none
+  if is_pressed('x', "cancel the transfer", has_transfer) { state.act(:cancel, now) }
+  if is_pressed('d', "mark a stop done", has_transfer) { state.act(:mark, now) }
 
   if state.selected_van() is not none and ui.is_pressed(:char('o'), help: "off or on duty") {
     state.switch_duty(now)

@@ -92,7 +92,7 @@ test "old counts offer nothing to change or accept, in either list" {
 
 test "a transfer shows what it's waiting for" {
   var screen = Screen.new(three_shortages())
-  screen.state.accept(eight_am)
+  screen.state.act(:accept, eight_am)
   expect screen.press("3").contains("#1 10 Quay Hill pickup due 08:10")
   screen.state.advance(eight_am + 11m)
   expect screen.text().contains("pickup is late")

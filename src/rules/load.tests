@@ -267,7 +267,7 @@ test "whatever is pressed or read, the load on the screen fits, and is the one t
     if move is :accept {
       _ = screen.press("a")
       expect screen.state.watch.ledger.open.map(job => job.bikes) == [load]
-      screen.state.cancel(screen.state.now)
+      screen.state.act(:cancel, screen.state.now)
     }
   }
 }

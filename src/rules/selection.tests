@@ -205,7 +205,7 @@ fn works_as_usual(key: Key, before: Desk, after: Desk) -> Bool {
   has_changed = after.watch.ledger != before.watch.ledger
   match (key, before.offer()?.bikes) {
     (:accept, load) => has_changed == (load is not none)
-    (:mark | :cancel, _) => has_changed == (before.cancelable() is not none)
+    (:mark | :cancel, _) => has_changed == (before.selected_open_transfer() is not none)
     (:minus, some(load)) => after.offer()?.bikes == max(load - 1, 1)
     (:plus | :equals, some(load)) =>
       after.offer()?.bikes == load + 1 or after.notice is some(:no_more_fit)

@@ -7,7 +7,7 @@ import ../testing/screens { Screen }
 
 test "a station that a van has just called at says why it isn't offered another yet" {
   var screen = Screen.new(three_shortages())
-  screen.state.accept(eight_am)
+  screen.state.act(:accept, eight_am)
   for (minute, hill) in [(20, 10), (24, 0)] {
     now = eight_am + 1m * minute
     screen.read(now, three_stations(hill, 10, 10))
