@@ -32,7 +32,8 @@ pub type Desk {
   choice: Choice? = none,
   // What the last key did.
   pub notice: Notice? = none,
-  pub key_presses: Size = 0,
+  // How often a key has restarted the view's idle timer, which is named by this number.
+  pub idle_restarts: Size = 0,
   pub feed_problem: Text? = none,
   pub save_problem: Text? = none,
 }

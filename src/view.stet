@@ -33,13 +33,13 @@ pub fn show(edit state: Desk, now: Moment) {
   }
 
   keys(edit state, now)
+  idle_timer(edit state)
   ui.key_help()
 }
 
 fn keys(edit state: Desk, now: Moment) {
   ui.intercept_keys(event => {
     state.notice = none
-    state.key_presses += 1
 
     // The list doesn't report a key that selects the row that's selected already.
     if event is :key(:up | :down | :page_up | :page_down | :home | :end, :plain) {
@@ -49,15 +49,14 @@ fn keys(edit state: Desk, now: Moment) {
     false
   })
 
-  // These are heard even when they aren't offered, in case they were meant for a row that has gone.
   has_offer = state.advice is some(:send(_))
-  if is_pressed('a', "accept", has_offer) { state.act(:accept, now) }
-  if is_pressed('+', "or = more bikes", has_offer) { state.act(:add_bike, now) }
+  if hears_action('a', "accept", has_offer) { state.act(:accept, now) }
+  if hears_action('+', "or = more bikes", has_offer) { state.act(:add_bike, now) }
   if ui.is_pressed(:char('=')) { state.act(:add_bike, now) }
-  if is_pressed('-', "fewer", has_offer) { state.act(:remove_bike, now) }
+  if hears_action('-', "fewer", has_offer) { state.act(:remove_bike, now) }
   has_transfer = state.selected_open_transfer() is not none
-  if is_pressed('x', "cancel the transfer", has_transfer) { state.act(:cancel, now) }
-  if is_pressed('d', "mark a stop done", has_transfer) { state.act(:mark, now) }
+  if hears_action('x', "cancel the transfer", has_transfer) { state.act(:cancel, now) }
+  if hears_action('d', "mark a stop done", has_transfer) { state.act(:mark, now) }
 
   if state.selected_van() is not none and ui.is_pressed(:char('o'), help: "off or on duty") {
     state.switch_duty(now)
@@ -70,15 +69,25 @@ fn keys(edit state: Desk, now: Moment) {
   if ui.is_pressed(:right, help: "next list") { move_tab(edit state, 1) }
   if ui.is_pressed(:left) { move_tab(edit state, -1) }
   if ui.is_pressed(:char('q'), help: "quit") { ui.quit() }
+}
 
-  if ui.every("idle after {state.key_presses}", idle_time) {
+// The help line lists the key only while it's offered. It's heard even when it isn't, in case it
+// was meant for a row that has gone.
+fn hears_action(key: Char, help: Str, is_offered: Bool) -> Bool {
+  if is_offered { ui.is_pressed(:char(key), help: help) } else { ui.is_pressed(:char(key)) }
+}
+
+// A timer can't be reset, but one with a new name starts afresh. So each key renames this one.
+fn idle_timer(edit state: Desk) {
+  ui.intercept_keys(_ => {
+    state.idle_restarts += 1
+    false
+  })
+
+  if ui.every("idle {state.idle_restarts}", idle_time) {
     state.notice = none
     state.go_idle()
   }
-}
-
-fn is_pressed(key: Char, help: Str, is_offered: Bool) -> Bool {
-  ui.is_pressed(:char(key), help: if is_offered { help } else { "" })
 }
 
 fn move_tab(edit state: Desk, step: Int) {
