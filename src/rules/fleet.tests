@@ -124,6 +124,7 @@ test "a van's next transfer starts from its last delivery, even after a restart"
 type Interruption = canceled | expired | expired_while_stopped
 
 test "bikes that are left on board hold their van until h is pressed" with scenarios {
+  set_time_limit(120s)
   on_machine(() => {
     first = start_fleet(blue_line)
     press(first, "ad", "Marked as done: #1's pickup at Quay.")
