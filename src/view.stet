@@ -33,13 +33,14 @@ pub fn show(edit state: Desk, now: Moment) {
   }
 
   keys(edit state, now)
-  idle_timer(edit state)
   ui.key_help()
 }
 
 fn keys(edit state: Desk, now: Moment) {
+  // All that every key does is in this one handler, since each handler costs a pass of the view.
   ui.intercept_keys(event => {
     state.notice = none
+    state.idle_restarts += 1
 
     // The list doesn't report a key that selects the row that's selected already.
     if event is :key(:up | :down | :page_up | :page_down | :home | :end, :plain) {
@@ -69,25 +70,18 @@ fn keys(edit state: Desk, now: Moment) {
   if ui.is_pressed(:right, help: "next list") { move_tab(edit state, 1) }
   if ui.is_pressed(:left) { move_tab(edit state, -1) }
   if ui.is_pressed(:char('q'), help: "quit") { ui.quit() }
+
+  // A timer can't be reset, but one with a new name starts afresh. So each key renames this one.
+  if ui.every("idle {state.idle_restarts}", idle_time) {
+    state.notice = none
+    state.go_idle()
+  }
 }
 
 // The help line lists the key only while it's offered. It's heard even when it isn't, in case it
 // was meant for a row that has gone.
 fn hears_action(key: Char, help: Str, is_offered: Bool) -> Bool {
   if is_offered { ui.is_pressed(:char(key), help: help) } else { ui.is_pressed(:char(key)) }
-}
-
-// A timer can't be reset, but one with a new name starts afresh. So each key renames this one.
-fn idle_timer(edit state: Desk) {
-  ui.intercept_keys(_ => {
-    state.idle_restarts += 1
-    false
-  })
-
-  if ui.every("idle {state.idle_restarts}", idle_time) {
-    state.notice = none
-    state.go_idle()
-  }
 }
 
 fn move_tab(edit state: Desk, step: Int) {
