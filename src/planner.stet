@@ -126,11 +126,12 @@ pub fn suggest(
           and not partner_of(chosen, need).is_silent(counted_at)
       }
 
-      if not each.could_win(van, need, last_out, best_merit) { continue }
+      times = van.times_on(each.route)
+      if not each.could_win(van, times, need, last_out, best_merit) { continue }
       partner = city[each.at]
       possible = match need {
-        :bike => plan_between(partner, needy, need, van)
-        :dock => plan_between(needy, partner, need, van)
+        :bike => plan_between(partner, needy, need, van, times)
+        :dock => plan_between(needy, partner, need, van, times)
       }
 
       plan = possible else continue
@@ -161,7 +162,15 @@ fn is_held(book: Ledger, id: Str, counted_at: Moment) -> Bool {
 
 // The largest useful load between two stations. `need` is the destination's if it's for a bike, and
 // the source's if it's for a dock.
-fn plan_between(source: Projection, destination: Projection, need: Need, van: FreeVan) -> Plan? {
+fn plan_between(
+  source: Projection,
+  destination: Projection,
+  need: Need,
+  van: FreeVan,
+  times: Times,
+) -> Plan? {
+  proved require times
+    == van.times_on(Route.between(source.station.place, destination.station.place))
   claim if result is some(plan) {
     fits(plan)
       and plan.van == van.name
@@ -175,8 +184,7 @@ fn plan_between(source: Projection, destination: Projection, need: Need, van: Fr
       and is_needed(plan, if need is :bike { destination } else { source }, need)
   }
 
-  route = Route.between(source.station.place, destination.station.place)
-  Times { pickup, delivery } = van.times_on(route)
+  Times { pickup, delivery } = times
 
   // Bikes that are left at a station that isn't renting are lost to riders.
   if delivery > latest_delivery or not destination.station.counts.is_renting { return none }

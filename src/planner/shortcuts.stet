@@ -15,7 +15,9 @@ fn prospects(
   need: Need,
 ) -> List<Prospect> {
   claim every each in result {
-    each.at < city.size and may_partner(city[each.at], needy, counted_at, book)
+    each.at < city.size
+      and may_partner(city[each.at], needy, counted_at, book)
+      and identical(each.route, route_for(needy, city[each.at], need))
   }
 
   most_wanted = min(shortfall(needy, need, 0), spare(needy, need.opposite(), horizon_minutes))
@@ -24,15 +26,17 @@ fn prospects(
     most_bikes = min(most_wanted, spare(partner, need, horizon_minutes))
     if most_bikes < 1 or not may_partner(partner, needy, counted_at, book) { continue }
     if need is :dock and not partner.station.counts.is_renting { continue }
-    route = match need {
-      :bike => Route.between(partner.station.place, needy.station.place)
-      :dock => Route.between(needy.station.place, partner.station.place)
-    }
-
-    found.push(Prospect { at, route, most_bikes })
+    found.push(Prospect { at, route: route_for(needy, partner, need), most_bikes })
   }
 
   found
+}
+
+fn route_for(needy: Projection, partner: Projection, need: Need) -> Route {
+  match need {
+    :bike => Route.between(partner.station.place, needy.station.place)
+    :dock => Route.between(needy.station.place, partner.station.place)
+  }
 }
 
 // A van that calls after this minute is no help.
@@ -50,8 +54,15 @@ fn is_too_far(van: FreeVan, needy: Projection, last_out: Minute) -> Bool {
 }
 
 // Whether this van would be in time, and could beat `best_merit` if all went its way.
-fn Prospect.could_win(self, van: FreeVan, need: Need, last_out: Minute, best_merit: F64) -> Bool {
-  Times { pickup, delivery } = van.times_on(@route)
+fn Prospect.could_win(
+  self,
+  van: FreeVan,
+  times: Times,
+  need: Need,
+  last_out: Minute,
+  best_merit: F64,
+) -> Bool {
+  Times { pickup, delivery } = times
   call = if need is :bike { delivery } else { pickup }
   if delivery > latest_delivery or call > last_out { return false }
   merit_of(min(van.size, @most_bikes), delivery, mends_both: true) > best_merit
