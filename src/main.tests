@@ -43,6 +43,29 @@ test "the demo runs by itself, pauses, and saves nothing" with scenarios {
   })
 }
 
+test "the demo opens as README.md shows it" with scenarios {
+  on_machine(() => {
+    app = start("--demo")
+    press(app, " ", "Stranded Van 934 m Allotments empty in 16 min 2 7 4")
+    expect_shown(app, "Riders would walk up to 934 m for a bike, to Rope Works.")
+    expect_shown(app, "Suggested: 5 bikes from Shipyard │ │ by 08:00 to Allotments")
+    press(app, "a", "Accepted #1: 5 bikes from Shipyard to Allotments.")
+  })
+}
+
+test "README.md's first transfer is confirmed, even for a reader who's slow to pause"
+    with scenarios {
+  on_machine(() => {
+    app = start("--demo")
+    _ = tasks.sleep(each(1s, 11s, 41s))
+    press(app, " a", "bikes from Shipyard to Allotments.")
+    press(app, "3 ", "Shipyard Allotments pickup due")
+    expect_shown(app, "Shipyard Allotments delivery due")
+    expect_shown(app, "Shipyard Allotments confirmed")
+    stop(app)
+  })
+}
+
 test "a bad line in the fleet stops the program before the screen opens" with scenarios {
   on_machine(() => {
     line = each("Blue, 8, 45.5, -73.6", "Red, 0, 45.5, -73.6", "Red, 6, 91, -73.6", "Red, 6, 45.5")
