@@ -197,7 +197,7 @@ fn onward(at: Projection, need: Need, from: Int) -> List<Int> {
   List.filled_by(61 - from, later => at.forecast.available(need, from + later))
 }
 
-// The rules as NOTES.md gives them, tried on every van, partner and load.
+// The rules as README.md and NOTES.md give them, tried on every van, partner and load.
 fn plain_offer(city: [Projection], vans: [Drawn], need: Need) -> Text {
   var best = "none", best_score = 0, best_minutes = 1
   for number, van in vans {

@@ -149,7 +149,7 @@ test "a second load fits beside the first, however that one is unloaded" (trip: 
 }
 
 // Nine bikes stand out from these riders even over 20 minutes: the slowest loading, with the
-// longest of these gaps on each side. NOTES.md allows a smaller load to be lost among more riders.
+// longest of these gaps on each side. README.md allows a smaller load to be lost among more riders.
 type Gain = Int where -9 <= it <= 9
 type Gap = Int where 1 <= it <= 10
 type LargeLoad = Int where 9 <= it <= 16
