@@ -59,7 +59,7 @@ If you know more than the forecast does, change the load before you accept it. T
 Your number stays through new readings and minutes. It's forgotten when you accept, when the selection moves to another row or list, or when the row has no suggestion, or one with another van or station.
 
 ## The selection
-The selection follows its row as the ranking changes. After two minutes without a key it goes back to the top, but never while your number for a load is kept, or in the Transfers or Vans list.
+The selection follows its row as the ranking changes. After each two minutes without a key it goes back to the top, but never while your number for a load is kept, or in the Transfers or Vans list.
 
 If it leaves a row without your moving it, because the row has gone or by that return to the top, your next press of a, d, x, +, = or - changes nothing. It only says that the selection has moved, and names the selected row. After that press, or any key that selects a row or a list, the keys work as usual. A row that only changes rank hasn't gone, but a neighborhood that takes another station's name counts as gone.
 
@@ -92,7 +92,7 @@ Only a *free* van is suggested: one that's on duty, has no open transfer and has
 - **The longest walk comes first.** Every open station that's forecast to run out is listed, and its walk is to the nearest station that's forecast to have a bike, or a dock, when the rider sets out.
 - **A suggested load fits,** even if you've changed it. It fits the van, the source's bikes and the destination's free docks, both as last counted and as forecast for the van's call. Nothing is accepted from counts that the feed dated over 10 minutes ago. Finding a transfer when one would help, and choosing the best, are only tested.
 - **Nothing is promised twice.** No station or van is in two open transfers, and only a van that's listed as free is suggested. Once a van is listed with bikes on board, only sending it home empties it.
-- **An accepted transfer has the suggestion's van, stations and load,** with any change that you made. Each stop is in the forecast until it's confirmed or marked, or the transfer is canceled or expires, and not after.
+- **An accepted transfer has the suggestion's van, stations and load.** If you chose a number, that's the load, cut if need be so that it fits. Each stop is in the forecast until it's confirmed or marked, or the transfer is canceled or expires, and not after.
 - **The counts confirm a stop only once they've moved the van's way by two thirds of the load,** and never for a load of under 5. That a real van is confirmed, and is told from riders, is only tested.
 - **After the selection leaves a row by itself,** your next attempt to accept, cancel, mark or change a load changes no transfer, van or load.
 - **A neighborhood's row offers no second van** while a transfer that brings what it lacks is open, or from counts taken less than 5 minutes after that stop was confirmed or marked. Which stations make up a neighborhood is only tested.
